@@ -1,0 +1,12 @@
+# Notes
+
+## Open questions
+- **May a subquery use a table that a query around it uses too?** SQL lets the inner one hide the outer one, which silently turns `employees.manager_id = employees.id` into a comparison of a row with itself. The spec doesn't say, so this is refused until one of the two has a label.
+
+## Rules that must always hold
+1. A value that I supply never appears in the SQL text, whatever it contains.
+2. Every placeholder has its value, and every value has its placeholder, in the same order.
+3. A query that uses a column outside its scope is refused, and a column never refers to a different use of its table than the one I named.
+4. A grouped query that uses a column which is neither grouped nor aggregated is refused.
+5. Membership in an empty list matches nothing.
+6. A query that I built correctly is accepted, and the database returns the rows that my calls describe.
