@@ -1,0 +1,31 @@
+// Describes how one database's SQL differs from another's. A description only chooses among fixed
+// spellings, so it can't carry outside text into a statement.
+
+pub table Placeholders | mark: Str | is_numbered: Bool {
+  question_mark        | "?"       | false
+  question_mark_number | "?"       | true
+  dollar_number        | "$"       | true
+  colon_number         | ":"       | true
+}
+
+// What surrounds the name of a table or a column.
+pub table Quotes | mark: Str {
+  double_quotes  | "\""
+  backticks      | "`"
+}
+
+pub data Dialect { placeholders: Placeholders, quotes: Quotes }
+
+pub const postgres = Dialect { placeholders: :dollar_number, quotes: :double_quotes }
+pub const sqlite = Dialect { placeholders: :question_mark, quotes: :double_quotes }
+pub const mysql = Dialect { placeholders: :question_mark, quotes: :backticks }
+
+// The placeholder for the value at this position, counting from 1.
+pub fn Dialect.placeholder(self, number: Int) -> Text {
+  if @placeholders.is_numbered { "{@placeholders.mark}{number}" } else { @placeholders.mark }
+}
+
+pub fn Dialect.quoted(self, name: Literal) -> Text {
+  mark = @quotes.mark
+  "{mark}{name.replace(mark, mark.repeat(2))}{mark}"
+}

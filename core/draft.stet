@@ -1,0 +1,69 @@
+// A statement that's being written. This is the only module that makes placeholders, and it keeps
+// them in step with their values.
+import ./dialect { Dialect }
+import ./words { Word }
+
+// A value to bind to a placeholder.
+pub type Value =
+  | integer(Int)
+  | float(F64)
+  | text(Text)
+  | boolean(Bool)
+  | bytes(List<u8>)
+  | time(Moment)
+
+// SQL text, and the value for each of its placeholders, in the order that those appear.
+pub data Statement { text: Text, values: List<Value> }
+
+pub type Piece = word(Word) | placeholder(Int)
+
+pub type Draft { pub readonly pieces: List<Piece> = [], pub readonly values: List<Value> = [] }
+  // There are as many placeholders as values, and they're numbered from 1, left to right.
+  claim @pieces.count(piece => piece is :placeholder(_)) == @values.size
+  claim every at, piece in @pieces {
+    if piece is :placeholder(number) {
+      number == 1 + @pieces[..at].count(earlier => earlier is :placeholder(_))
+    }
+  }
+
+pub fn Draft.new() -> Draft {
+  claim result.pieces.is_empty() and result.values.is_empty()
+
+  Draft {}
+}
+
+pub fn Draft.add(edit self, word: Word) {
+  claim @pieces == old @pieces + [:word(word)]
+  claim identical(@values, old @values)
+
+  @pieces.push(:word(word))
+}
+
+// Adds a placeholder and its value. What's added to the text doesn't depend on the value.
+pub fn Draft.bind(edit self, take value: Value) {
+  claim @pieces == old @pieces + [:placeholder(@values.size)]
+  claim identical(@values, old @values + [old value])
+
+  @values.push(value)
+  @pieces.push(:placeholder(@values.size))
+}
+
+pub fn Draft.finish(take self, dialect: Dialect) -> Statement {
+  claim result.text == spell(old @pieces, dialect)
+  claim identical(result.values, old @values)
+
+  Statement { text: spell(@pieces, dialect), values: @values }
+}
+
+// This isn't given the values, so they can't reach the text.
+pub fn spell(pieces: [Piece], dialect: Dialect) -> Text {
+  var text = ""
+  for piece in pieces {
+    match piece {
+      :word(word) => text.add(word.sql(dialect))
+      :placeholder(number) => text.add(dialect.placeholder(number))
+    }
+  }
+
+  text
+}
