@@ -1,16 +1,22 @@
-// Builds SELECT statements from typed columns, joins and subqueries.
+// Builds SELECT statements from typed columns, joins and subqueries. Declare each `Table` and its
+// columns once, start a query with `Query.from`, and finish it with `render`.
 
 pub module
 
+part api/tables, api/expressions, api/queries
+
 import ./core/dialect
 import ./core/draft
-
-pub type Quotes = dialect.Quotes
-
-pub type Placeholders = dialect.Placeholders
+import ./core/problem
+import ./core/scope { check_scope }
+import ./core/syntax { Column, Output, Select, TableId, Term, connect }
+import ./core/words { Operator }
+import ./core/writer { write }
 
 // How a database's SQL is spelled. Start from one of the three below to describe another.
 pub type Dialect = dialect.Dialect
+pub type Placeholders = dialect.Placeholders
+pub type Quotes = dialect.Quotes
 
 pub const postgres: Dialect = dialect.postgres
 pub const sqlite: Dialect = dialect.sqlite
@@ -19,3 +25,13 @@ pub const mysql: Dialect = dialect.mysql
 // SQL text, and the values to bind to its placeholders, in order.
 pub type Statement = draft.Statement
 pub type Value = draft.Value
+
+// Why `render` refused a query.
+pub type Problem = problem.Problem
+
+// Checks the query, and returns its SQL text with the values to bind.
+pub fn Query.render(self, target: Dialect) -> Statement fails Problem {
+  if @tree.outputs.is_empty() { fail :nothing_selected }
+  check_scope(@tree)
+  write(@tree, target)
+}

@@ -2,7 +2,13 @@
 // from run time, and that's what keeps supplied values out of the SQL.
 import ./dialect { Dialect }
 
-pub type Word = keyword(Keyword) | quoted(Literal) | table_alias(Int)
+pub type Word =
+  | keyword(Keyword)
+  | before(Operator)
+  | between(Operator)
+  | after(Operator)
+  | quoted(Literal)
+  | table_alias(Int)
 
 pub table Keyword | sql: Str {
   select          | "SELECT "
@@ -11,11 +17,32 @@ pub table Keyword | sql: Str {
   named           | " AS "
   comma           | ", "
   dot             | "."
+  open            | "("
+  close           | ")"
+}
+
+// An operator is written as `before`, its operands with `between` between them, and `after`. One
+// that isn't enclosed gets parentheses when it's an operand, since databases differ on precedence.
+pub table Operator | before: Str | between: Str | after: Str     | is_enclosed: Bool {
+  equal            | ""          | " = "        | ""             | false
+  not_equal        | ""          | " <> "       | ""             | false
+  less             | ""          | " < "        | ""             | false
+  at_most          | ""          | " <= "       | ""             | false
+  greater          | ""          | " > "        | ""             | false
+  at_least         | ""          | " >= "       | ""             | false
+  is_null          | ""          | ""           | " IS NULL"     | false
+  is_not_null      | ""          | ""           | " IS NOT NULL" | false
+  conjunction      | ""          | " AND "      | ""             | false
+  disjunction      | ""          | " OR "       | ""             | false
+  negation         | "NOT "      | ""           | ""             | false
 }
 
 pub fn Word.sql(self, dialect: Dialect) -> Text {
   match self {
     :keyword(keyword) => keyword.sql
+    :before(operator) => operator.before
+    :between(operator) => operator.between
+    :after(operator) => operator.after
     :quoted(name) => dialect.quoted(name)
     :table_alias(number) => "t{number}"
   }

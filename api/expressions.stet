@@ -1,0 +1,95 @@
+part of typedsql
+
+// A column, a supplied value, or something computed from those. In the database it's a T or NULL.
+// As in SQL, a comparison with NULL is neither true nor false, so it matches no row.
+pub type Expr<T> { term: Term }
+
+// What an operator accepts: an expression, or a value, which is bound to a placeholder. To use a
+// type of your own, such as an id, give it a line that calls `parameter`.
+pub trait Operand {
+  type Type
+  expr(self) -> Expr<Self.Type>
+}
+
+// An expression that's sent as this value.
+pub fn parameter<T>(take value: Value) -> Expr<T> { Expr { term: :value(value) } }
+
+pub Expr<T> is Operand {
+  fn expr(self) -> Expr<T> { self }
+}
+
+pub Int is Operand {
+  fn expr(self) -> Expr<Int> { parameter(:integer(self)) }
+}
+
+pub F64 is Operand {
+  fn expr(self) -> Expr<F64> { parameter(:float(self)) }
+}
+
+pub Str is Operand {
+  fn expr(self) -> Expr<Text> { parameter(:text(self)) }
+}
+
+pub Text is Operand {
+  fn expr(self) -> Expr<Text> { parameter(:text(self)) }
+}
+
+pub Bool is Operand {
+  fn expr(self) -> Expr<Bool> { parameter(:boolean(self)) }
+}
+
+pub Moment is Operand {
+  fn expr(self) -> Expr<Moment> { parameter(:time(self)) }
+}
+
+pub fn Expr.equals(take self, other: any Operand of T) -> Expr<Bool> { binary(:equal, self, other) }
+
+pub fn Expr.differs_from(take self, other: any Operand of T) -> Expr<Bool> {
+  binary(:not_equal, self, other)
+}
+
+pub fn Expr.less_than(take self, other: any Operand of T) -> Expr<Bool> {
+  binary(:less, self, other)
+}
+
+pub fn Expr.at_most(take self, other: any Operand of T) -> Expr<Bool> {
+  binary(:at_most, self, other)
+}
+
+pub fn Expr.greater_than(take self, other: any Operand of T) -> Expr<Bool> {
+  binary(:greater, self, other)
+}
+
+pub fn Expr.at_least(take self, other: any Operand of T) -> Expr<Bool> {
+  binary(:at_least, self, other)
+}
+
+pub fn Expr.is_null(take self) -> Expr<Bool> { apply(:is_null, [@term]) }
+
+pub fn Expr.is_not_null(take self) -> Expr<Bool> { apply(:is_not_null, [@term]) }
+
+// Only a Bool has this trait, so only a condition has `and`, `or` and `not`.
+trait Truth {}
+pub Bool is Truth
+
+pub fn Expr.and<T: Truth>(take self, take other: Expr<Bool>) -> Expr<Bool> {
+  Expr { term: connect(:conjunction, @term, other.term) }
+}
+
+pub fn Expr.or<T: Truth>(take self, take other: Expr<Bool>) -> Expr<Bool> {
+  Expr { term: connect(:disjunction, @term, other.term) }
+}
+
+pub fn Expr.not<T: Truth>(take self) -> Expr<Bool> { apply(:negation, [@term]) }
+
+fn apply<T>(operator: Operator, take operands: List<Term>) -> Expr<T> {
+  Expr { term: :apply(operator, operands) }
+}
+
+fn binary<T, Result>(
+  operator: Operator,
+  take left: Expr<T>,
+  right: any Operand of T,
+) -> Expr<Result> {
+  apply(operator, [left.term, right.expr().term])
+}

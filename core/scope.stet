@@ -1,0 +1,17 @@
+// Checks that each column's table is visible where the column is used.
+import ./problem { Problem }
+import ./syntax { Select, TableId, Term }
+
+pub fn check_scope(select: Select) fails Problem {
+  visible = [select.from]
+  for output in select.outputs { check_term(output.term, visible) }
+  if select.filter is some(filter) { check_term(filter, visible) }
+}
+
+fn check_term(term: Term, visible: [TableId]) fails Problem {
+  match term {
+    :column(column) => if not visible.has(column.table) { fail :out_of_scope(column.description()) }
+    :value(_) => {}
+    :apply(_, operands) => for operand in operands { check_term(operand, visible) }
+  }
+}

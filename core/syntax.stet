@@ -1,0 +1,37 @@
+// The tree that the builder's calls make. It has no types, and nothing in it has been checked.
+import ./draft { Value }
+import ./words { Operator }
+
+// One use of a table. The label tells two uses of the same table apart, and isn't part of the SQL.
+pub data TableId { schema: Literal?, name: Literal, label: Text }
+
+pub data Column { table: TableId, name: Literal }
+
+pub type Term = column(Column) | value(Value) | apply(Operator, List<Term>)
+
+pub data Output { term: Term, name: Literal? = none }
+
+pub data Select { from: TableId, outputs: List<Output> = [], filter: Term? = none }
+
+// Joins conditions by AND or OR. A condition that's joined the same way is merged in, so that
+// adding conditions one at a time doesn't make the tree deeper.
+pub fn connect(operator: Operator, take left: Term, take right: Term) -> Term {
+  var conditions = operands_of(operator, left)
+  conditions.append(operands_of(operator, right))
+  :apply(operator, conditions)
+}
+
+fn operands_of(operator: Operator, take term: Term) -> List<Term> {
+  match take term {
+    :apply(inner, operands) => if inner == operator { operands } else { [:apply(inner, operands)] }
+    other => [other]
+  }
+}
+
+// How a refusal names a table.
+pub fn TableId.description(self) -> Text {
+  name = if @schema is some(schema) { "{schema}.{@name}" } else { "{@name}" }
+  if @label.is_empty() { name } else { "{name}[{@label}]" }
+}
+
+pub fn Column.description(self) -> Text { "{@table.description()}.{@name}" }
