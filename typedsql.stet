@@ -9,7 +9,7 @@ import ./core/dialect
 import ./core/draft
 import ./core/problem
 import ./core/scope { check_scope }
-import ./core/syntax { Column, Output, Select, TableId, Term, connect }
+import ./core/syntax { Column, Join, Output, Select, Source, TableId, Term, connect }
 import ./core/words { Operator }
 import ./core/writer { write }
 

@@ -4,7 +4,39 @@ part of typedsql
 // the start of several others. Nothing is checked until `render`.
 pub type Query { tree: Select }
 
-pub fn Query.from(table: Table) -> Query { Query { tree: Select { from: table.id } } }
+pub fn Query.from(table: Table) -> Query {
+  Query { tree: Select { sources: [Source { join: :first, table: table.id }] } }
+}
+
+// Pairs each row so far with the table's rows that meet the condition. That can use this table and
+// those before it.
+pub fn Query.join(take self, table: Table, take on: Expr<Bool>) -> Query {
+  @with_source(:inner, table, on.term)
+}
+
+// A join that also keeps the rows so far that match nothing, with NULL in the table's columns.
+pub fn Query.left_join(take self, table: Table, take on: Expr<Bool>) -> Query {
+  @with_source(:left, table, on.term)
+}
+
+// A join that also keeps the table's rows that match nothing.
+pub fn Query.right_join(take self, table: Table, take on: Expr<Bool>) -> Query {
+  @with_source(:right, table, on.term)
+}
+
+// A join that also keeps the rows of both sides that match nothing.
+pub fn Query.full_join(take self, table: Table, take on: Expr<Bool>) -> Query {
+  @with_source(:full, table, on.term)
+}
+
+// Pairs each row so far with every row of the table.
+pub fn Query.cross_join(take self, table: Table) -> Query { @with_source(:cross, table, none) }
+
+fn Query.with_source(take self, join: Join, table: Table, take on: Term?) -> Query {
+  var tree = @tree
+  tree.sources.push(Source { join, table: table.id, on })
+  Query { tree }
+}
 
 // Adds a column to the result. Give it a name if your driver reads rows by name.
 pub fn Query.select<T>(take self, take expr: Expr<T>, name: Literal? = none) -> Query {

@@ -14,11 +14,11 @@ pub table Quotes | mark: Str {
   backticks      | "`"
 }
 
-pub data Dialect { placeholders: Placeholders, quotes: Quotes }
+pub data Dialect { placeholders: Placeholders, quotes: Quotes, has_full_join: Bool = true }
 
 pub const postgres = Dialect { placeholders: :dollar_number, quotes: :double_quotes }
 pub const sqlite = Dialect { placeholders: :question_mark, quotes: :double_quotes }
-pub const mysql = Dialect { placeholders: :question_mark, quotes: :backticks }
+pub const mysql = Dialect { placeholders: :question_mark, quotes: :backticks, has_full_join: false }
 
 // The placeholder for the value at this position, counting from 1.
 pub fn Dialect.placeholder(self, number: Int) -> Text {

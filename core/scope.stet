@@ -3,7 +3,16 @@ import ./problem { Problem }
 import ./syntax { Select, TableId, Term }
 
 pub fn check_scope(select: Select) fails Problem {
-  visible = [select.from]
+  var visible = List<TableId>()
+  for source in select.sources {
+    // Otherwise a column of this table could mean either use of it.
+    if visible.has(source.table) { fail :table_used_twice(source.table.description()) }
+    visible.push(source.table)
+
+    // A join's condition can't see the tables that are joined after it.
+    if source.on is some(on) { check_term(on, visible) }
+  }
+
   for output in select.outputs { check_term(output.term, visible) }
   if select.filter is some(filter) { check_term(filter, visible) }
 }

@@ -1,6 +1,6 @@
 // The tree that the builder's calls make. It has no types, and nothing in it has been checked.
 import ./draft { Value }
-import ./words { Operator }
+import ./words { Keyword, Operator }
 
 // One use of a table. The label tells two uses of the same table apart, and isn't part of the SQL.
 pub data TableId { schema: Literal?, name: Literal, label: Text }
@@ -11,7 +11,19 @@ pub type Term = column(Column) | value(Value) | apply(Operator, List<Term>)
 
 pub data Output { term: Term, name: Literal? = none }
 
-pub data Select { from: TableId, outputs: List<Output> = [], filter: Term? = none }
+// How a table is combined with those before it.
+pub table Join | keyword: Keyword {
+  first        | :from
+  inner        | :inner_join
+  left         | :left_join
+  right        | :right_join
+  full         | :full_join
+  cross        | :cross_join
+}
+
+pub data Source { join: Join, table: TableId, on: Term? = none }
+
+pub data Select { sources: List<Source>, outputs: List<Output> = [], filter: Term? = none }
 
 // Joins conditions by AND or OR. A condition that's joined the same way is merged in, so that
 // adding conditions one at a time doesn't make the tree deeper.

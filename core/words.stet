@@ -19,6 +19,12 @@ pub table Keyword | sql: Str {
   dot             | "."
   open            | "("
   close           | ")"
+  inner_join      | " JOIN "
+  left_join       | " LEFT JOIN "
+  right_join      | " RIGHT JOIN "
+  full_join       | " FULL JOIN "
+  cross_join      | " CROSS JOIN "
+  on              | " ON "
 }
 
 // An operator is written as `before`, its operands with `between` between them, and `after`. One

@@ -1,18 +1,25 @@
 // Writes a query that has passed its checks, and invents its aliases.
 import ./dialect { Dialect }
 import ./draft { Draft, Statement }
-import ./syntax { Select, TableId, Term }
+import ./problem { Problem }
+import ./syntax { Select, Source, TableId, Term }
 import ./words { Keyword }
 
-type Writer { draft: Draft }
+type Writer { dialect: Dialect, draft: Draft, aliases: List<Alias> = [] }
 
-pub fn write(select: Select, dialect: Dialect) -> Statement {
-  var writer = Writer { draft: Draft() }
+type Alias { table: TableId, number: Int }
+
+pub fn write(select: Select, dialect: Dialect) -> Statement fails Problem {
+  var writer = Writer { dialect, draft: Draft() }
   writer.select(select)
   writer.draft.finish(dialect)
 }
 
 fn Writer.select(edit self, select: Select) {
+  for source in select.sources {
+    @aliases.push(Alias { table: source.table, number: @aliases.size + 1 })
+  }
+
   for at, output in select.outputs {
     @keyword(if at == 0 { :select } else { :comma })
     @term(output.term)
@@ -22,9 +29,17 @@ fn Writer.select(edit self, select: Select) {
     }
   }
 
-  @keyword(:from)
-  @table(select.from)
+  for source in select.sources { @source(source) }
   @condition(:where, select.filter)
+}
+
+fn Writer.source(edit self, source: Source) {
+  if source.join == :full and not @dialect.has_full_join { fail Problem.no_full_join }
+  @keyword(source.join.keyword)
+  @table(source.table)
+  @keyword(:named)
+  @alias(source.table)
+  @condition(:on, source.on)
 }
 
 fn Writer.table(edit self, table: TableId) {
@@ -34,8 +49,11 @@ fn Writer.table(edit self, table: TableId) {
   }
 
   @draft.add(:quoted(table.name))
-  @keyword(:named)
-  @draft.add(:table_alias(1))
+}
+
+fn Writer.alias(edit self, table: TableId) {
+  alias = @aliases.last_where(alias => alias.table == table) else panic("the scope was checked")
+  @draft.add(:table_alias(alias.number))
 }
 
 fn Writer.condition(edit self, keyword: Keyword, condition: Term?) {
@@ -47,7 +65,7 @@ fn Writer.condition(edit self, keyword: Keyword, condition: Term?) {
 fn Writer.term(edit self, term: Term) {
   match term {
     :column(column) => {
-      @draft.add(:table_alias(1))
+      @alias(column.table)
       @keyword(:dot)
       @draft.add(:quoted(column.name))
     }
