@@ -3,13 +3,13 @@
 
 pub module
 
-part api/tables, api/expressions, api/queries
+part api/tables, api/expressions, api/conditions, api/queries
 
 import ./core/dialect
 import ./core/draft
 import ./core/problem
 import ./core/scope { check_scope }
-import ./core/syntax { Column, Join, Output, Select, Source, TableId, Term, connect }
+import ./core/syntax { Column, Join, Output, Select, Source, TableId, Term, connect, membership }
 import ./core/words { Operator }
 import ./core/writer { write }
 

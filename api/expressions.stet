@@ -42,46 +42,6 @@ pub Moment is Operand {
   fn expr(self) -> Expr<Moment> { parameter(:time(self)) }
 }
 
-pub fn Expr.equals(take self, other: any Operand of T) -> Expr<Bool> { binary(:equal, self, other) }
-
-pub fn Expr.differs_from(take self, other: any Operand of T) -> Expr<Bool> {
-  binary(:not_equal, self, other)
-}
-
-pub fn Expr.less_than(take self, other: any Operand of T) -> Expr<Bool> {
-  binary(:less, self, other)
-}
-
-pub fn Expr.at_most(take self, other: any Operand of T) -> Expr<Bool> {
-  binary(:at_most, self, other)
-}
-
-pub fn Expr.greater_than(take self, other: any Operand of T) -> Expr<Bool> {
-  binary(:greater, self, other)
-}
-
-pub fn Expr.at_least(take self, other: any Operand of T) -> Expr<Bool> {
-  binary(:at_least, self, other)
-}
-
-pub fn Expr.is_null(take self) -> Expr<Bool> { apply(:is_null, [@term]) }
-
-pub fn Expr.is_not_null(take self) -> Expr<Bool> { apply(:is_not_null, [@term]) }
-
-// Only a Bool has this trait, so only a condition has `and`, `or` and `not`.
-trait Truth {}
-pub Bool is Truth
-
-pub fn Expr.and<T: Truth>(take self, take other: Expr<Bool>) -> Expr<Bool> {
-  Expr { term: connect(:conjunction, @term, other.term) }
-}
-
-pub fn Expr.or<T: Truth>(take self, take other: Expr<Bool>) -> Expr<Bool> {
-  Expr { term: connect(:disjunction, @term, other.term) }
-}
-
-pub fn Expr.not<T: Truth>(take self) -> Expr<Bool> { apply(:negation, [@term]) }
-
 fn apply<T>(operator: Operator, take operands: List<Term>) -> Expr<T> {
   Expr { term: :apply(operator, operands) }
 }

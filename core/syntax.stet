@@ -40,6 +40,24 @@ fn operands_of(operator: Operator, take term: Term) -> List<Term> {
   }
 }
 
+// The condition that `operand` equals one of `items`.
+pub fn membership(take operand: Term, take items: List<Term>) -> Term {
+  // With no items, it's an AND that ends in `1 = 0`, which is false whatever the operand is.
+  claim if (old items).is_empty() {
+    result is :apply(:conjunction, [_, :apply(:falsehood, [])])
+  } else {
+    identical(result, :apply(:member, [old operand, :apply(:list, old items)]))
+  }
+
+  // `IN ()` isn't SQL, and `IN (NULL)` stays unknown under NOT. The operand has to stay, so that
+  // its columns are still checked and an aggregate in it still makes the query a grouped one.
+  if items.is_empty() {
+    return :apply(:conjunction, [:apply(:is_null, [operand]), :apply(:falsehood, [])])
+  }
+
+  :apply(:member, [operand, :apply(:list, items)])
+}
+
 // How a refusal names a table.
 pub fn TableId.description(self) -> Text {
   name = if @schema is some(schema) { "{schema}.{@name}" } else { "{@name}" }

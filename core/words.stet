@@ -41,6 +41,12 @@ pub table Operator | before: Str | between: Str | after: Str     | is_enclosed: 
   conjunction      | ""          | " AND "      | ""             | false
   disjunction      | ""          | " OR "       | ""             | false
   negation         | "NOT "      | ""           | ""             | false
+  truth            | "1 = 1"     | ""           | ""             | false
+  falsehood        | "1 = 0"     | ""           | ""             | false
+  member           | ""          | " IN "       | ""             | false
+  list             | "("         | ", "         | ")"            | true
+  like             | ""          | " LIKE "     | ""             | false
+  escaped_like     | ""          | " LIKE "     | " ESCAPE '!'"  | false
 }
 
 pub fn Word.sql(self, dialect: Dialect) -> Text {

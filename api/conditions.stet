@@ -1,0 +1,96 @@
+part of typedsql
+
+pub fn Expr.equals(take self, other: any Operand of T) -> Expr<Bool> { binary(:equal, self, other) }
+
+pub fn Expr.differs_from(take self, other: any Operand of T) -> Expr<Bool> {
+  binary(:not_equal, self, other)
+}
+
+pub fn Expr.less_than(take self, other: any Operand of T) -> Expr<Bool> {
+  binary(:less, self, other)
+}
+
+pub fn Expr.at_most(take self, other: any Operand of T) -> Expr<Bool> {
+  binary(:at_most, self, other)
+}
+
+pub fn Expr.greater_than(take self, other: any Operand of T) -> Expr<Bool> {
+  binary(:greater, self, other)
+}
+
+pub fn Expr.at_least(take self, other: any Operand of T) -> Expr<Bool> {
+  binary(:at_least, self, other)
+}
+
+pub fn Expr.is_null(take self) -> Expr<Bool> { apply(:is_null, [@term]) }
+
+pub fn Expr.is_not_null(take self) -> Expr<Bool> { apply(:is_not_null, [@term]) }
+
+// Only a Bool has this trait, so only a condition has `and`, `or` and `not`.
+trait Truth {}
+pub Bool is Truth
+
+pub fn Expr.and<T: Truth>(take self, take other: Expr<Bool>) -> Expr<Bool> {
+  Expr { term: connect(:conjunction, @term, other.term) }
+}
+
+pub fn Expr.or<T: Truth>(take self, take other: Expr<Bool>) -> Expr<Bool> {
+  Expr { term: connect(:disjunction, @term, other.term) }
+}
+
+pub fn Expr.not<T: Truth>(take self) -> Expr<Bool> { apply(:negation, [@term]) }
+
+// True if every condition is, and so true if there are none.
+pub fn all_of(conditions: [Expr<Bool>]) -> Expr<Bool> {
+  connect_all(:conjunction, conditions, :truth)
+}
+
+// True if some condition is, and so false if there are none.
+pub fn any_of(conditions: [Expr<Bool>]) -> Expr<Bool> {
+  connect_all(:disjunction, conditions, :falsehood)
+}
+
+fn connect_all(operator: Operator, conditions: [Expr<Bool>], if_empty: Operator) -> Expr<Bool> {
+  [first, ..] = conditions else return apply(if_empty, [])
+  var term = first.term
+  for condition in conditions[1..] { term = connect(operator, term, condition.term) }
+  Expr { term }
+}
+
+// True if this equals one of the items. With no items it's false, even for NULL, so its `not`
+// matches every row.
+pub fn Expr.is_in(take self, items: [any Operand of T]) -> Expr<Bool> {
+  Expr { term: membership(@term, items.map(item => item.expr().term)) }
+}
+
+// Only a Text has this trait.
+trait Textual {}
+pub Text is Textual
+
+// Matches a LIKE pattern, where % and _ are wildcards. For what a person typed, use the three
+// below.
+pub fn Expr.like<T: Textual>(take self, pattern: any Operand of Text) -> Expr<Bool> {
+  apply(:like, [@term, pattern.expr().term])
+}
+
+// These match the text as it is, with no wildcards. The database decides whether case matters.
+pub fn Expr.contains<T: Textual>(take self, text: Str) -> Expr<Bool> {
+  matches(@term, "%{escaped(text)}%")
+}
+
+pub fn Expr.starts_with<T: Textual>(take self, text: Str) -> Expr<Bool> {
+  matches(@term, "{escaped(text)}%")
+}
+
+pub fn Expr.ends_with<T: Textual>(take self, text: Str) -> Expr<Bool> {
+  matches(@term, "%{escaped(text)}")
+}
+
+fn matches(take term: Term, take pattern: Text) -> Expr<Bool> {
+  apply(:escaped_like, [term, :value(:text(pattern))])
+}
+
+// The escape is ! and not a backslash, since databases differ on what that means in a string.
+fn escaped(text: Str) -> Text {
+  text.replace("!", "!!").replace("%", "!%").replace("_", "!_")
+}
