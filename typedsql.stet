@@ -3,7 +3,7 @@
 
 pub module
 
-part api/tables, api/expressions, api/conditions, api/queries
+part api/tables, api/expressions, api/conditions, api/calculations, api/queries
 
 import ./core/dialect
 import ./core/draft
@@ -17,6 +17,7 @@ import ./core/writer { write }
 pub type Dialect = dialect.Dialect
 pub type Placeholders = dialect.Placeholders
 pub type Quotes = dialect.Quotes
+pub type Quotients = dialect.Quotients
 
 pub const postgres: Dialect = dialect.postgres
 pub const sqlite: Dialect = dialect.sqlite

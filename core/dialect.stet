@@ -14,11 +14,31 @@ pub table Quotes | mark: Str {
   backticks      | "`"
 }
 
-pub data Dialect { placeholders: Placeholders, quotes: Quotes, has_full_join: Bool = true }
+// How to divide integers and drop the remainder. A plain / keeps the fraction in MySQL, and in
+// Postgres too if it's given a SUM.
+pub type Quotients = slash | div_operator | div_function
 
-pub const postgres = Dialect { placeholders: :dollar_number, quotes: :double_quotes }
+pub data Dialect {
+  placeholders: Placeholders,
+  quotes: Quotes,
+  quotients: Quotients = :slash,
+  has_full_join: Bool = true,
+}
+
+pub const postgres = Dialect {
+  placeholders: :dollar_number,
+  quotes: :double_quotes,
+  quotients: :div_function,
+}
+
 pub const sqlite = Dialect { placeholders: :question_mark, quotes: :double_quotes }
-pub const mysql = Dialect { placeholders: :question_mark, quotes: :backticks, has_full_join: false }
+
+pub const mysql = Dialect {
+  placeholders: :question_mark,
+  quotes: :backticks,
+  quotients: :div_operator,
+  has_full_join: false,
+}
 
 // The placeholder for the value at this position, counting from 1.
 pub fn Dialect.placeholder(self, number: Int) -> Text {

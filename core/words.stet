@@ -47,6 +47,17 @@ pub table Operator | before: Str | between: Str | after: Str     | is_enclosed: 
   list             | "("         | ", "         | ")"            | true
   like             | ""          | " LIKE "     | ""             | false
   escaped_like     | ""          | " LIKE "     | " ESCAPE '!'"  | false
+  plus             | ""          | " + "        | ""             | false
+  minus            | ""          | " - "        | ""             | false
+  times            | ""          | " * "        | ""             | false
+  divide           | ""          | " / "        | ""             | false
+  quotient         | ""          | " DIV "      | ""             | false
+  quotient_call    | "DIV("      | ", "         | ")"            | true
+  lower            | "LOWER("    | ""           | ")"            | true
+  upper            | "UPPER("    | ""           | ")"            | true
+  coalesce         | "COALESCE(" | ", "         | ")"            | true
+  case             | "CASE "     | " ELSE "     | " END"         | true
+  when             | "WHEN "     | " THEN "     | ""             | true
 }
 
 pub fn Word.sql(self, dialect: Dialect) -> Text {

@@ -3,7 +3,7 @@ import ./dialect { Dialect }
 import ./draft { Draft, Statement }
 import ./problem { Problem }
 import ./syntax { Select, Source, TableId, Term }
-import ./words { Keyword }
+import ./words { Keyword, Operator }
 
 type Writer { dialect: Dialect, draft: Draft, aliases: List<Alias> = [] }
 
@@ -70,20 +70,32 @@ fn Writer.term(edit self, term: Term) {
       @draft.add(:quoted(column.name))
     }
     :value(value) => @draft.bind(value)
-    :apply(operator, operands) => {
-      @draft.add(:before(operator))
-      for at, operand in operands {
-        if at > 0 { @draft.add(:between(operator)) }
-        @operand(operand)
-      }
-
-      @draft.add(:after(operator))
-    }
+    :apply(operator, operands) => @apply(@spelling(operator), operands)
   }
 }
 
+fn Writer.spelling(self, operator: Operator) -> Operator {
+  if operator != :quotient { return operator }
+
+  match @dialect.quotients {
+    :slash => :divide
+    :div_operator => :quotient
+    :div_function => :quotient_call
+  }
+}
+
+fn Writer.apply(edit self, operator: Operator, operands: [Term]) {
+  @draft.add(:before(operator))
+  for at, operand in operands {
+    if at > 0 { @draft.add(:between(operator)) }
+    @operand(operand)
+  }
+
+  @draft.add(:after(operator))
+}
+
 fn Writer.operand(edit self, term: Term) {
-  needs_parentheses = term is :apply(operator, _) and not operator.is_enclosed
+  needs_parentheses = term is :apply(operator, _) and not @spelling(operator).is_enclosed
   if needs_parentheses { @keyword(:open) }
   @term(term)
   if needs_parentheses { @keyword(:close) }

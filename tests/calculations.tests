@@ -1,0 +1,32 @@
+import typedsql { Dialect, Expr, Query, choose, mysql, postgres, sqlite }
+import ./shop { condition_sql, customers }
+
+fn written<T>(expr: Expr<T>, dialect: Dialect = postgres) -> Text {
+  text = Query.from(customers.table).select(expr).render(dialect).text
+  text.cut_text(" FROM ").0.trim_prefix("SELECT ").replace(dialect.quotes.mark, "")
+}
+
+test "arithmetic is done in the order of the calls" {
+  id = customers.id
+  expect written(id.plus(1).times(2)) == "(t1.id + $1) * $2"
+  expect written(id.minus(id.minus(1))) == "t1.id - (t1.id - $1)"
+  expect written(customers.table.column<F64>("score").divided_by(2.0)) == "t1.score / $1"
+}
+
+test "each dialect divides integers in its own way" {
+  tens = customers.id.quotient(10).times(10)
+  expect written(tens, sqlite) == "(t1.id / ?) * ?"
+  expect written(tens, mysql) == "(t1.id DIV ?) * ?"
+  expect written(tens, postgres) == "DIV(t1.id, $1) * $2"
+}
+
+test "functions of text and of NULL" {
+  expect condition_sql(customers.name.lower().equals(customers.city.upper()))
+    == "LOWER(t1.name) = UPPER(t1.city)"
+  expect written(customers.city.or_else("unknown")) == "COALESCE(t1.city, $1)"
+}
+
+test "a choice between two values" {
+  expect written(choose(customers.city.is_null(), "unknown", customers.name))
+    == "CASE WHEN (t1.city IS NULL) THEN $1 ELSE t1.name END"
+}
