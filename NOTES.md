@@ -10,3 +10,6 @@
 4. A grouped query that uses a column which is neither grouped nor aggregated is refused.
 5. Membership in an empty list matches nothing.
 6. A query that I built correctly is accepted, and the database returns the rows that my calls describe.
+
+## Other rules
+- A selected sort key that holds a supplied value is written as its position, as in `ORDER BY 2`.

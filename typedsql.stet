@@ -9,7 +9,9 @@ import ./core/dialect
 import ./core/draft
 import ./core/problem
 import ./core/scope { check_scope }
-import ./core/syntax { Column, Join, Output, Select, Source, TableId, Term, connect, membership }
+import ./core/syntax {
+  Column, Join, Output, Select, SortKey, Source, TableId, Term, connect, membership,
+}
 import ./core/words { Operator }
 import ./core/writer { write }
 
@@ -17,6 +19,7 @@ import ./core/writer { write }
 pub type Dialect = dialect.Dialect
 pub type Placeholders = dialect.Placeholders
 pub type Quotes = dialect.Quotes
+pub type Paging = dialect.Paging
 pub type Quotients = dialect.Quotients
 
 pub const postgres: Dialect = dialect.postgres
@@ -26,6 +29,8 @@ pub const mysql: Dialect = dialect.mysql
 // SQL text, and the values to bind to its placeholders, in order.
 pub type Statement = draft.Statement
 pub type Value = draft.Value
+
+pub type Direction = syntax.Direction
 
 // Why `render` refused a query.
 pub type Problem = problem.Problem

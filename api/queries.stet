@@ -52,6 +52,26 @@ pub fn Query.where(take self, take condition: Expr<Bool>) -> Query {
   Query { tree }
 }
 
+// Leaves out repeated rows. The query can then only be sorted by what it selects.
+pub fn Query.distinct(take self) -> Query { Query { tree: Select { ..@tree, is_distinct: true } } }
+
+// Sorts by this key, among the rows that tie on the keys that were given before.
+pub fn Query.order_by<T>(take self, take key: Expr<T>, direction: Direction = :ascending) -> Query {
+  var tree = @tree
+  tree.order.push(SortKey { term: key.term, direction })
+  Query { tree }
+}
+
+// Returns at most this many rows. It replaces any earlier limit.
+pub fn Query.limit(take self, count: Int) -> Query {
+  Query { tree: Select { ..@tree, limit: count } }
+}
+
+// Skips this many rows before the limit applies. It replaces any earlier offset.
+pub fn Query.offset(take self, count: Int) -> Query {
+  Query { tree: Select { ..@tree, offset: count } }
+}
+
 fn both(take earlier: Term?, take condition: Term) -> Term {
   if take earlier is some(term) { connect(:conjunction, term, condition) } else { condition }
 }

@@ -18,9 +18,13 @@ pub table Quotes | mark: Str {
 // Postgres too if it's given a SUM.
 pub type Quotients = slash | div_operator | div_function
 
+// How to ask for some of the rows. With `limit_required`, there's no OFFSET without a LIMIT.
+pub type Paging = limit_offset | limit_required | offset_fetch
+
 pub data Dialect {
   placeholders: Placeholders,
   quotes: Quotes,
+  paging: Paging = :limit_offset,
   quotients: Quotients = :slash,
   has_full_join: Bool = true,
 }
@@ -31,11 +35,16 @@ pub const postgres = Dialect {
   quotients: :div_function,
 }
 
-pub const sqlite = Dialect { placeholders: :question_mark, quotes: :double_quotes }
+pub const sqlite = Dialect {
+  placeholders: :question_mark,
+  quotes: :double_quotes,
+  paging: :limit_required,
+}
 
 pub const mysql = Dialect {
   placeholders: :question_mark,
   quotes: :backticks,
+  paging: :limit_required,
   quotients: :div_operator,
   has_full_join: false,
 }

@@ -4,6 +4,8 @@ pub type Problem =
   | nothing_selected
   | out_of_scope(column: Text)
   | table_used_twice(table: Text)
+  | sort_key_not_selected
+  | negative_row_count(Int)
   | no_full_join
 
 Problem is Shown {
@@ -13,6 +15,8 @@ Problem is Shown {
       :out_of_scope(column) => "{column} is used where its table isn't in scope"
       :table_used_twice(table) =>
         "{table} is already in scope, so give this use of it its own label"
+      :sort_key_not_selected => "a DISTINCT query can only be sorted by what it selects"
+      :negative_row_count(count) => "a limit or an offset can't be {count}"
       :no_full_join => "this dialect has no FULL JOIN"
     }
   }

@@ -15,6 +15,7 @@ pub fn check_scope(select: Select) fails Problem {
 
   for output in select.outputs { check_term(output.term, visible) }
   if select.filter is some(filter) { check_term(filter, visible) }
+  for key in select.order { check_term(key.term, visible) }
 }
 
 fn check_term(term: Term, visible: [TableId]) fails Problem {

@@ -23,7 +23,31 @@ pub table Join | keyword: Keyword {
 
 pub data Source { join: Join, table: TableId, on: Term? = none }
 
-pub data Select { sources: List<Source>, outputs: List<Output> = [], filter: Term? = none }
+pub type Direction = ascending | descending
+
+pub data SortKey { term: Term, direction: Direction }
+
+pub data Select {
+  sources: List<Source>,
+  outputs: List<Output> = [],
+  is_distinct: Bool = false,
+  filter: Term? = none,
+  order: List<SortKey> = [],
+  limit: Int? = none,
+  offset: Int? = none,
+}
+
+pub fn Select.selects(self, term: Term) -> Bool { @outputs.any(output => output.term == term) }
+
+// Whether a database that meets this term twice can tell that it's the same. It can't if the term
+// has a value, since each copy gets its own placeholder.
+pub fn Term.is_repeatable(self) -> Bool {
+  match self {
+    :column(_) => true
+    :value(_) => false
+    :apply(_, operands) => operands.all(operand => operand.is_repeatable())
+  }
+}
 
 // Joins conditions by AND or OR. A condition that's joined the same way is merged in, so that
 // adding conditions one at a time doesn't make the tree deeper.

@@ -9,6 +9,7 @@ pub type Word =
   | after(Operator)
   | quoted(Literal)
   | table_alias(Int)
+  | output_position(Int)
 
 pub table Keyword | sql: Str {
   select          | "SELECT "
@@ -25,6 +26,15 @@ pub table Keyword | sql: Str {
   full_join       | " FULL JOIN "
   cross_join      | " CROSS JOIN "
   on              | " ON "
+  distinct        | "DISTINCT "
+  order_by        | " ORDER BY "
+  descending      | " DESC"
+  limit           | " LIMIT "
+  limit_to_all    | " LIMIT 9223372036854775807"
+  offset          | " OFFSET "
+  rows            | " ROWS"
+  fetch_next      | " FETCH NEXT "
+  rows_only       | " ROWS ONLY"
 }
 
 // An operator is written as `before`, its operands with `between` between them, and `after`. One
@@ -68,5 +78,6 @@ pub fn Word.sql(self, dialect: Dialect) -> Text {
     :after(operator) => operator.after
     :quoted(name) => dialect.quoted(name)
     :table_alias(number) => "t{number}"
+    :output_position(number) => "{number}"
   }
 }

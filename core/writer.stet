@@ -20,17 +20,24 @@ fn Writer.select(edit self, select: Select) {
     @aliases.push(Alias { table: source.table, number: @aliases.size + 1 })
   }
 
+  @outputs(select)
+  for source in select.sources { @source(source) }
+  @condition(:where, select.filter)
+  @order(select)
+  @page(select.limit, select.offset)
+}
+
+fn Writer.outputs(edit self, select: Select) {
+  @keyword(:select)
+  if select.is_distinct { @keyword(:distinct) }
   for at, output in select.outputs {
-    @keyword(if at == 0 { :select } else { :comma })
+    if at > 0 { @keyword(:comma) }
     @term(output.term)
     if output.name is some(name) {
       @keyword(:named)
       @draft.add(:quoted(name))
     }
   }
-
-  for source in select.sources { @source(source) }
-  @condition(:where, select.filter)
 }
 
 fn Writer.source(edit self, source: Source) {
@@ -60,6 +67,55 @@ fn Writer.condition(edit self, keyword: Keyword, condition: Term?) {
   term = condition else return
   @keyword(keyword)
   @term(term)
+}
+
+fn Writer.order(edit self, select: Select) {
+  for at, key in select.order {
+    // Rows that DISTINCT merges could disagree on such a key.
+    if select.is_distinct and not select.selects(key.term) { fail Problem.sort_key_not_selected }
+
+    @keyword(if at == 0 { :order_by } else { :comma })
+    position = select.outputs.find_where(output => output.term == key.term)
+    if position is some(index) and not key.term.is_repeatable() {
+      @draft.add(:output_position(index + 1))
+    } else {
+      @term(key.term)
+    }
+
+    if key.direction == :descending { @keyword(:descending) }
+  }
+}
+
+fn Writer.page(edit self, limit: Int?, offset: Int?) {
+  match @dialect.paging {
+    :limit_offset | :limit_required => {
+      if limit is some(count) {
+        @row_count(:limit, count)
+      } else if offset is not none and @dialect.paging == :limit_required {
+        @keyword(:limit_to_all)
+      }
+
+      if offset is some(count) { @row_count(:offset, count) }
+    }
+    :offset_fetch => {
+      if offset is some(count) {
+        @row_count(:offset, count)
+        @keyword(:rows)
+      }
+
+      if limit is some(count) {
+        @row_count(:fetch_next, count)
+        @keyword(:rows_only)
+      }
+    }
+  }
+}
+
+fn Writer.row_count(edit self, keyword: Keyword, count: Int) {
+  // SQLite would take a negative limit to mean every row.
+  if count < 0 { fail Problem.negative_row_count(count) }
+  @keyword(keyword)
+  @draft.bind(:integer(count))
 }
 
 fn Writer.term(edit self, term: Term) {
