@@ -3,10 +3,11 @@
 
 pub module
 
-part api/tables, api/expressions, api/conditions, api/calculations, api/queries
+part api/tables, api/expressions, api/conditions, api/calculations, api/aggregates, api/queries
 
 import ./core/dialect
 import ./core/draft
+import ./core/grouping { check_grouping }
 import ./core/problem
 import ./core/scope { check_scope }
 import ./core/syntax {
@@ -39,5 +40,6 @@ pub type Problem = problem.Problem
 pub fn Query.render(self, target: Dialect) -> Statement fails Problem {
   if @tree.outputs.is_empty() { fail :nothing_selected }
   check_scope(@tree)
+  check_grouping(@tree)
   write(@tree, target)
 }

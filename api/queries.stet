@@ -52,6 +52,21 @@ pub fn Query.where(take self, take condition: Expr<Bool>) -> Query {
   Query { tree }
 }
 
+// Makes one row of the rows that agree on this key and on any others. What's selected, sorted by or
+// tested by `having` can then only use the keys and aggregates.
+pub fn Query.group_by<T>(take self, take key: Expr<T>) -> Query {
+  var tree = @tree
+  tree.group_keys.push(key.term)
+  Query { tree }
+}
+
+// Keeps the groups that meet this condition, as well as any that were given before.
+pub fn Query.having(take self, take condition: Expr<Bool>) -> Query {
+  var tree = @tree
+  tree.having = both(tree.having.take(), condition.term)
+  Query { tree }
+}
+
 // Leaves out repeated rows. The query can then only be sorted by what it selects.
 pub fn Query.distinct(take self) -> Query { Query { tree: Select { ..@tree, is_distinct: true } } }
 

@@ -15,6 +15,8 @@ pub fn check_scope(select: Select) fails Problem {
 
   for output in select.outputs { check_term(output.term, visible) }
   if select.filter is some(filter) { check_term(filter, visible) }
+  for key in select.group_keys { check_term(key, visible) }
+  if select.having is some(having) { check_term(having, visible) }
   for key in select.order { check_term(key.term, visible) }
 }
 
@@ -22,6 +24,8 @@ fn check_term(term: Term, visible: [TableId]) fails Problem {
   match term {
     :column(column) => if not visible.has(column.table) { fail :out_of_scope(column.description()) }
     :value(_) => {}
-    :apply(_, operands) => for operand in operands { check_term(operand, visible) }
+    :apply(_, operands) | :aggregate(_, operands) => for operand in operands {
+      check_term(operand, visible)
+    }
   }
 }

@@ -7,7 +7,11 @@ pub data TableId { schema: Literal?, name: Literal, label: Text }
 
 pub data Column { table: TableId, name: Literal }
 
-pub type Term = column(Column) | value(Value) | apply(Operator, List<Term>)
+pub type Term =
+  | column(Column)
+  | value(Value)
+  | apply(Operator, List<Term>)
+  | aggregate(Operator, List<Term>)
 
 pub data Output { term: Term, name: Literal? = none }
 
@@ -32,6 +36,8 @@ pub data Select {
   outputs: List<Output> = [],
   is_distinct: Bool = false,
   filter: Term? = none,
+  group_keys: List<Term> = [],
+  having: Term? = none,
   order: List<SortKey> = [],
   limit: Int? = none,
   offset: Int? = none,
@@ -45,7 +51,8 @@ pub fn Term.is_repeatable(self) -> Bool {
   match self {
     :column(_) => true
     :value(_) => false
-    :apply(_, operands) => operands.all(operand => operand.is_repeatable())
+    :apply(_, operands) | :aggregate(_, operands) =>
+      operands.all(operand => operand.is_repeatable())
   }
 }
 

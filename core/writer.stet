@@ -23,6 +23,8 @@ fn Writer.select(edit self, select: Select) {
   @outputs(select)
   for source in select.sources { @source(source) }
   @condition(:where, select.filter)
+  @group_keys(select)
+  @condition(:having, select.having)
   @order(select)
   @page(select.limit, select.offset)
 }
@@ -69,15 +71,40 @@ fn Writer.condition(edit self, keyword: Keyword, condition: Term?) {
   @term(term)
 }
 
+// The positions in the select list to write in place of a key, counting from 1. There are none if
+// the key can just be written again.
+fn positions(select: Select, key: Term) -> List<Int> {
+  var found = List<Int>()
+  if key.is_repeatable() { return found }
+  for at, output in select.outputs {
+    if output.term == key { found.push(at + 1) }
+  }
+
+  found
+}
+
+fn Writer.group_keys(edit self, select: Select) {
+  for at, key in select.group_keys {
+    @keyword(if at == 0 { :group_by } else { :comma })
+
+    // To the database each selected copy is a different expression, so each has to be a key.
+    copies = positions(select, key)
+    if copies.is_empty() { @term(key) }
+    for index, position in copies {
+      if index > 0 { @keyword(:comma) }
+      @draft.add(:output_position(position))
+    }
+  }
+}
+
 fn Writer.order(edit self, select: Select) {
   for at, key in select.order {
     // Rows that DISTINCT merges could disagree on such a key.
     if select.is_distinct and not select.selects(key.term) { fail Problem.sort_key_not_selected }
 
     @keyword(if at == 0 { :order_by } else { :comma })
-    position = select.outputs.find_where(output => output.term == key.term)
-    if position is some(index) and not key.term.is_repeatable() {
-      @draft.add(:output_position(index + 1))
+    if positions(select, key.term) is [first, ..] {
+      @draft.add(:output_position(first))
     } else {
       @term(key.term)
     }
@@ -127,6 +154,7 @@ fn Writer.term(edit self, term: Term) {
     }
     :value(value) => @draft.bind(value)
     :apply(operator, operands) => @apply(@spelling(operator), operands)
+    :aggregate(function, operands) => @apply(function, operands)
   }
 }
 
