@@ -16,4 +16,6 @@
 - A query is grouped if it has a group key, a `having`, or an aggregate in what it selects or sorts by.
 - Grouping by a primary key doesn't let a query use the table's other columns, since keys aren't declared.
 - An aggregate is refused in a join's condition, a `where`, a group key or another aggregate.
+- An aggregate in a subquery is refused if all its columns come from outer queries.
+- A subquery in a grouped query's select list, `having` or order can use that query's keys only if they're plain columns.
 - A group key that's an AND isn't recognized as part of a longer AND, and the same goes for OR.

@@ -3,7 +3,13 @@
 
 pub module
 
-part api/tables, api/expressions, api/conditions, api/calculations, api/aggregates, api/queries
+part api/tables
+part api/expressions
+part api/conditions
+part api/calculations
+part api/aggregates
+part api/queries
+part api/subqueries
 
 import ./core/dialect
 import ./core/draft
@@ -39,7 +45,7 @@ pub type Problem = problem.Problem
 // Checks the query, and returns its SQL text with the values to bind.
 pub fn Query.render(self, target: Dialect) -> Statement fails Problem {
   if @tree.outputs.is_empty() { fail :nothing_selected }
-  check_scope(@tree)
+  check_scope(@tree, [])
   check_grouping(@tree)
   write(@tree, target)
 }

@@ -2,8 +2,9 @@
 import ./problem { Problem }
 import ./syntax { Select, TableId, Term }
 
-pub fn check_scope(select: Select) fails Problem {
-  var visible = List<TableId>()
+// `outer` has the tables that are visible from the queries around this one.
+pub fn check_scope(select: Select, outer: [TableId]) fails Problem {
+  var visible = copy outer
   for source in select.sources {
     // Otherwise a column of this table could mean either use of it.
     if visible.has(source.table) { fail :table_used_twice(source.table.description()) }
@@ -24,6 +25,7 @@ fn check_term(term: Term, visible: [TableId]) fails Problem {
   match term {
     :column(column) => if not visible.has(column.table) { fail :out_of_scope(column.description()) }
     :value(_) => {}
+    :subquery(select) | :exists(select) => check_scope(select, visible)
     :apply(_, operands) | :aggregate(_, operands) => for operand in operands {
       check_term(operand, visible)
     }

@@ -12,6 +12,8 @@ pub type Term =
   | value(Value)
   | apply(Operator, List<Term>)
   | aggregate(Operator, List<Term>)
+  | subquery(Select)
+  | exists(Select)
 
 pub data Output { term: Term, name: Literal? = none }
 
@@ -43,14 +45,16 @@ pub data Select {
   offset: Int? = none,
 }
 
+pub fn Select.reads(self, table: TableId) -> Bool { @sources.any(source => source.table == table) }
+
 pub fn Select.selects(self, term: Term) -> Bool { @outputs.any(output => output.term == term) }
 
 // Whether a database that meets this term twice can tell that it's the same. It can't if the term
-// has a value, since each copy gets its own placeholder.
+// has a value or a subquery, since each copy gets its own placeholders and aliases.
 pub fn Term.is_repeatable(self) -> Bool {
   match self {
     :column(_) => true
-    :value(_) => false
+    :value(_) | :subquery(_) | :exists(_) => false
     :apply(_, operands) | :aggregate(_, operands) =>
       operands.all(operand => operand.is_repeatable())
   }

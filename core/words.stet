@@ -37,6 +37,8 @@ pub table Keyword | sql: Str {
   rows_only       | " ROWS ONLY"
   group_by        | " GROUP BY "
   having          | " HAVING "
+  exists          | "EXISTS "
+  one             | "1"
 }
 
 // An operator is written as `before`, its operands with `between` between them, and `after`. One

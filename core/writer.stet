@@ -1,11 +1,13 @@
 // Writes a query that has passed its checks, and invents its aliases.
 import ./dialect { Dialect }
 import ./draft { Draft, Statement }
+import ./grouping { is_grouped }
 import ./problem { Problem }
 import ./syntax { Select, Source, TableId, Term }
 import ./words { Keyword, Operator }
 
-type Writer { dialect: Dialect, draft: Draft, aliases: List<Alias> = [] }
+// `aliases` has the tables of the query that's being written, after those of the queries around it.
+type Writer { dialect: Dialect, draft: Draft, aliases: List<Alias> = [], table_count: Int = 0 }
 
 type Alias { table: TableId, number: Int }
 
@@ -16,8 +18,10 @@ pub fn write(select: Select, dialect: Dialect) -> Statement fails Problem {
 }
 
 fn Writer.select(edit self, select: Select) {
+  outer_count = @aliases.size
   for source in select.sources {
-    @aliases.push(Alias { table: source.table, number: @aliases.size + 1 })
+    @table_count += 1
+    @aliases.push(Alias { table: source.table, number: @table_count })
   }
 
   @outputs(select)
@@ -27,11 +31,24 @@ fn Writer.select(edit self, select: Select) {
   @condition(:having, select.having)
   @order(select)
   @page(select.limit, select.offset)
+  @aliases.truncate(outer_count)
+}
+
+fn Writer.subquery(edit self, select: Select) {
+  @keyword(:open)
+  @select(select)
+  @keyword(:close)
 }
 
 fn Writer.outputs(edit self, select: Select) {
   @keyword(:select)
   if select.is_distinct { @keyword(:distinct) }
+
+  // Only EXISTS allows this. SQLite won't group without a key unless an aggregate is selected.
+  if select.outputs.is_empty() {
+    if is_grouped(select) { @apply(:count_rows, []) } else { @keyword(:one) }
+  }
+
   for at, output in select.outputs {
     if at > 0 { @keyword(:comma) }
     @term(output.term)
@@ -155,6 +172,14 @@ fn Writer.term(edit self, term: Term) {
     :value(value) => @draft.bind(value)
     :apply(operator, operands) => @apply(@spelling(operator), operands)
     :aggregate(function, operands) => @apply(function, operands)
+    :subquery(select) => {
+      if select.outputs.size != 1 { fail Problem.subquery_too_wide }
+      @subquery(select)
+    }
+    :exists(select) => {
+      @keyword(:exists)
+      @subquery(select)
+    }
   }
 }
 
@@ -179,7 +204,12 @@ fn Writer.apply(edit self, operator: Operator, operands: [Term]) {
 }
 
 fn Writer.operand(edit self, term: Term) {
-  needs_parentheses = term is :apply(operator, _) and not @spelling(operator).is_enclosed
+  needs_parentheses = match term {
+    :apply(operator, _) => not @spelling(operator).is_enclosed
+    :exists(_) => true
+    :column(_) | :value(_) | :aggregate(_, _) | :subquery(_) => false
+  }
+
   if needs_parentheses { @keyword(:open) }
   @term(term)
   if needs_parentheses { @keyword(:close) }

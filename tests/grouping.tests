@@ -85,8 +85,8 @@ test "a key that has a value is written once, and then named by its position" {
   expect sql(grouped.select(bonus).order_by(bonus))
     == "SELECT COUNT(*), t1.cents + $1 FROM orders AS t1 GROUP BY 2 ORDER BY 2"
   expect sql(grouped.select(bonus).select(bonus)).ends_with("GROUP BY 2, 3")
-  expect sql(grouped.select(orders.cents.plus(99))) fails :ungrouped("orders.cents")
+  expect sql(grouped.select(orders.cents.plus(99))) fails :unrepeatable_key("orders.cents")
 
   query = each(grouped.order_by(bonus), grouped.select(bonus).having(bonus.is_null()))
-  expect sql(query) fails :group_key_repeated("orders.cents")
+  expect sql(query) fails :unrepeatable_key("orders.cents")
 }
