@@ -44,7 +44,6 @@ pub type Problem = problem.Problem
 
 // Checks the query, and returns its SQL text with the values to bind.
 pub fn Query.render(self, target: Dialect) -> Statement fails Problem {
-  if @tree.outputs.is_empty() { fail :nothing_selected }
   check_scope(@tree, [])
   check_grouping(@tree)
   write(@tree, target)

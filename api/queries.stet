@@ -4,37 +4,37 @@ part of typedsql
 // the start of several others. Nothing is checked until `render`.
 pub type Query { tree: Select }
 
-pub fn Query.from(table: Table) -> Query {
-  Query { tree: Select { sources: [Source { join: :first, table: table.id }] } }
+pub fn Query.from(table: any Rows) -> Query {
+  Query { tree: Select { sources: [table.relation().source] } }
 }
 
 // Pairs each row so far with the table's rows that meet the condition. That can use this table and
 // those before it.
-pub fn Query.join(take self, table: Table, take on: Expr<Bool>) -> Query {
+pub fn Query.join(take self, table: any Rows, take on: Expr<Bool>) -> Query {
   @with_source(:inner, table, on.term)
 }
 
 // A join that also keeps the rows so far that match nothing, with NULL in the table's columns.
-pub fn Query.left_join(take self, table: Table, take on: Expr<Bool>) -> Query {
+pub fn Query.left_join(take self, table: any Rows, take on: Expr<Bool>) -> Query {
   @with_source(:left, table, on.term)
 }
 
 // A join that also keeps the table's rows that match nothing.
-pub fn Query.right_join(take self, table: Table, take on: Expr<Bool>) -> Query {
+pub fn Query.right_join(take self, table: any Rows, take on: Expr<Bool>) -> Query {
   @with_source(:right, table, on.term)
 }
 
 // A join that also keeps the rows of both sides that match nothing.
-pub fn Query.full_join(take self, table: Table, take on: Expr<Bool>) -> Query {
+pub fn Query.full_join(take self, table: any Rows, take on: Expr<Bool>) -> Query {
   @with_source(:full, table, on.term)
 }
 
 // Pairs each row so far with every row of the table.
-pub fn Query.cross_join(take self, table: Table) -> Query { @with_source(:cross, table, none) }
+pub fn Query.cross_join(take self, table: any Rows) -> Query { @with_source(:cross, table, none) }
 
-fn Query.with_source(take self, join: Join, table: Table, take on: Term?) -> Query {
+fn Query.with_source(take self, join: Join, table: any Rows, take on: Term?) -> Query {
   var tree = @tree
-  tree.sources.push(Source { join, table: table.id, on })
+  tree.sources.push(Source { ..table.relation().source, join, on })
   Query { tree }
 }
 

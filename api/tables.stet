@@ -6,10 +6,36 @@ pub type Table { id: TableId }
 // Names have to be written in the source, so that outside text can't become one. To use a table
 // twice, as a self-join does, give each use its own label. A label never appears in the SQL.
 pub fn Table.new(name: Literal, label: Str = "", schema: Literal? = none) -> Table {
-  Table { id: TableId { schema, name, label } }
+  Table { id: :stored(schema, name, label) }
 }
 
 // Declares a column that holds values of type T, and maybe NULL.
 pub fn Table.column<T>(self, name: Literal) -> Expr<T> {
-  Expr { term: :column(Column { table: @id, name }) }
+  Expr { term: :column(Column { table: @id, field: :named(name) }) }
+}
+
+// A query's rows, used as a table. It can't use the other tables of the query that it's joined to.
+pub type DerivedTable { label: Text, tree: Select }
+
+// The label tells this table from the query's other derived tables, and never appears in the SQL.
+pub fn Query.as_table(take self, label: Str) -> DerivedTable { DerivedTable { label, tree: @tree } }
+
+// The column that holds `selected`, which has to be one of the things that the query selects.
+pub fn DerivedTable.column<T>(self, take selected: Expr<T>) -> Expr<T> {
+  Expr { term: :column(Column { table: :derived(@label), field: :output(selected.term) }) }
+}
+
+// What a query can read from or join: a Table or a DerivedTable.
+pub trait Rows { relation(self) -> Relation }
+
+pub type Relation { source: Source }
+
+pub Table is Rows {
+  fn relation(self) -> Relation { Relation { source: Source { table: @id } } }
+}
+
+pub DerivedTable is Rows {
+  fn relation(self) -> Relation {
+    Relation { source: Source { table: :derived(@label), query: @tree } }
+  }
 }

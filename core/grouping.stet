@@ -5,6 +5,7 @@ import ./syntax { Column, Select, Term }
 
 pub fn check_grouping(select: Select) fails Problem {
   for source in select.sources {
+    if source.query is some(query) { check_grouping(query) }
     if source.on is some(on) { check_per_row(on) }
   }
 
@@ -109,6 +110,7 @@ fn outside_columns(term: Term) -> List<Column> {
 fn correlated_columns(select: Select) -> List<Column> {
   var columns = select.outputs.flat_map(output => outside_columns(output.term))
   for source in select.sources {
+    if source.query is some(query) { columns.append(correlated_columns(query)) }
     if source.on is some(on) { columns.append(outside_columns(on)) }
   }
 

@@ -3,6 +3,7 @@
 pub type Problem =
   | nothing_selected
   | out_of_scope(column: Text)
+  | not_selected(column: Text)
   | table_used_twice(table: Text)
   | ungrouped(column: Text)
   | unrepeatable_key(column: Text)
@@ -18,6 +19,7 @@ Problem is Shown {
     match self {
       :nothing_selected => "the query selects nothing"
       :out_of_scope(column) => "{column} is used where its table isn't in scope"
+      :not_selected(column) => "{column} is used, but the derived table's query doesn't select it"
       :table_used_twice(table) =>
         "{table} is already in scope, so give this use of it its own label"
       :ungrouped(column) => "{column} is neither grouped nor aggregated"

@@ -1,14 +1,20 @@
 // Checks that each column's table is visible where the column is used.
 import ./problem { Problem }
-import ./syntax { Select, TableId, Term }
+import ./syntax { Column, Select, Source, Term }
 
 // `outer` has the tables that are visible from the queries around this one.
-pub fn check_scope(select: Select, outer: [TableId]) fails Problem {
+pub fn check_scope(select: Select, outer: [read Source]) fails Problem {
   var visible = copy outer
   for source in select.sources {
+    // A derived table can't see the other tables of its own FROM clause.
+    if source.query is some(query) { check_scope(query, outer) }
+
     // Otherwise a column of this table could mean either use of it.
-    if visible.has(source.table) { fail :table_used_twice(source.table.description()) }
-    visible.push(source.table)
+    if visible.any(other => other.table == source.table) {
+      fail :table_used_twice(source.table.description())
+    }
+
+    visible.push(source)
 
     // A join's condition can't see the tables that are joined after it.
     if source.on is some(on) { check_term(on, visible) }
@@ -21,13 +27,22 @@ pub fn check_scope(select: Select, outer: [TableId]) fails Problem {
   for key in select.order { check_term(key.term, visible) }
 }
 
-fn check_term(term: Term, visible: [TableId]) fails Problem {
+fn check_term(term: Term, visible: [read Source]) fails Problem {
   match term {
-    :column(column) => if not visible.has(column.table) { fail :out_of_scope(column.description()) }
+    :column(column) => check_column(column, visible)
     :value(_) => {}
     :subquery(select) | :exists(select) => check_scope(select, visible)
     :apply(_, operands) | :aggregate(_, operands) => for operand in operands {
       check_term(operand, visible)
     }
+  }
+}
+
+fn check_column(column: Column, visible: [read Source]) fails Problem {
+  source = visible.first_where(source => source.table == column.table)
+    else fail :out_of_scope(column.description())
+
+  if column.field is :output(term) and not (source.query is some(query) and query.selects(term)) {
+    fail :not_selected(column.description())
   }
 }

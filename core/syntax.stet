@@ -3,9 +3,12 @@ import ./draft { Value }
 import ./words { Keyword, Operator }
 
 // One use of a table. The label tells two uses of the same table apart, and isn't part of the SQL.
-pub data TableId { schema: Literal?, name: Literal, label: Text }
+pub type TableId = stored(schema: Literal?, name: Literal, label: Text) | derived(label: Text)
 
-pub data Column { table: TableId, name: Literal }
+pub data Column { table: TableId, field: Field }
+
+// A derived table's column is known by the term that its query selects.
+pub type Field = named(Literal) | output(Term)
 
 pub type Term =
   | column(Column)
@@ -27,7 +30,8 @@ pub table Join | keyword: Keyword {
   cross        | :cross_join
 }
 
-pub data Source { join: Join, table: TableId, on: Term? = none }
+// A table in a FROM clause. It has a query if it's a derived one.
+pub data Source { table: TableId, query: Select? = none, join: Join = :first, on: Term? = none }
 
 pub type Direction = ascending | descending
 
@@ -95,8 +99,19 @@ pub fn membership(take operand: Term, take items: List<Term>) -> Term {
 
 // How a refusal names a table.
 pub fn TableId.description(self) -> Text {
-  name = if @schema is some(schema) { "{schema}.{@name}" } else { "{@name}" }
-  if @label.is_empty() { name } else { "{name}[{@label}]" }
+  match self {
+    :stored(schema, name, label) => {
+      full_name = if schema is some(prefix) { "{prefix}.{name}" } else { "{name}" }
+      if label.is_empty() { full_name } else { "{full_name}[{label}]" }
+    }
+    :derived(label) => "[{label}]"
+  }
 }
 
-pub fn Column.description(self) -> Text { "{@table.description()}.{@name}" }
+pub fn Column.description(self) -> Text {
+  match @field {
+    :named(name) => "{@table.description()}.{name}"
+    :output(:column(Column { field: :named(name), .. })) => "{@table.description()}.{name}"
+    :output(_) => "a column of {@table.description()}"
+  }
+}

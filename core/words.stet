@@ -9,6 +9,7 @@ pub type Word =
   | after(Operator)
   | quoted(Literal)
   | table_alias(Int)
+  | column_alias(Int)
   | output_position(Int)
 
 pub table Keyword | sql: Str {
@@ -89,6 +90,7 @@ pub fn Word.sql(self, dialect: Dialect) -> Text {
     :after(operator) => operator.after
     :quoted(name) => dialect.quoted(name)
     :table_alias(number) => "t{number}"
+    :column_alias(number) => "c{number}"
     :output_position(number) => "{number}"
   }
 }

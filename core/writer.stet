@@ -3,28 +3,36 @@ import ./dialect { Dialect }
 import ./draft { Draft, Statement }
 import ./grouping { is_grouped }
 import ./problem { Problem }
-import ./syntax { Select, Source, TableId, Term }
-import ./words { Keyword, Operator }
+import ./syntax { Column, Output, Select, Source, TableId, Term }
+import ./words { Keyword, Operator, Word }
 
 // `aliases` has the tables of the query that's being written, after those of the queries around it.
 type Writer { dialect: Dialect, draft: Draft, aliases: List<Alias> = [], table_count: Int = 0 }
 
-type Alias { table: TableId, number: Int }
+// Only a derived table has outputs.
+type Alias { table: TableId, number: Int, outputs: List<Output> }
+
+// What the rows of a query are for.
+type Role = result | derived_table | value | existence
 
 pub fn write(select: Select, dialect: Dialect) -> Statement fails Problem {
   var writer = Writer { dialect, draft: Draft() }
-  writer.select(select)
+  writer.select(select, :result)
   writer.draft.finish(dialect)
 }
 
-fn Writer.select(edit self, select: Select) {
+fn Writer.select(edit self, select: Select, role: Role) {
+  if select.outputs.is_empty() and role != :existence { fail Problem.nothing_selected }
+  if select.outputs.size > 1 and role == :value { fail Problem.subquery_too_wide }
+
   outer_count = @aliases.size
   for source in select.sources {
     @table_count += 1
-    @aliases.push(Alias { table: source.table, number: @table_count })
+    outputs: List<Output> = if source.query is some(query) { query.outputs } else { [] }
+    @aliases.push(Alias { table: source.table, number: @table_count, outputs })
   }
 
-  @outputs(select)
+  @outputs(select, role)
   for source in select.sources { @source(source) }
   @condition(:where, select.filter)
   @group_keys(select)
@@ -34,13 +42,13 @@ fn Writer.select(edit self, select: Select) {
   @aliases.truncate(outer_count)
 }
 
-fn Writer.subquery(edit self, select: Select) {
+fn Writer.subquery(edit self, select: Select, role: Role) {
   @keyword(:open)
-  @select(select)
+  @select(select, role)
   @keyword(:close)
 }
 
-fn Writer.outputs(edit self, select: Select) {
+fn Writer.outputs(edit self, select: Select, role: Role) {
   @keyword(:select)
   if select.is_distinct { @keyword(:distinct) }
 
@@ -52,7 +60,10 @@ fn Writer.outputs(edit self, select: Select) {
   for at, output in select.outputs {
     if at > 0 { @keyword(:comma) }
     @term(output.term)
-    if output.name is some(name) {
+    if role == :derived_table {
+      @keyword(:named)
+      @draft.add(:column_alias(at + 1))
+    } else if output.name is some(name) {
       @keyword(:named)
       @draft.add(:quoted(name))
     }
@@ -62,24 +73,44 @@ fn Writer.outputs(edit self, select: Select) {
 fn Writer.source(edit self, source: Source) {
   if source.join == :full and not @dialect.has_full_join { fail Problem.no_full_join }
   @keyword(source.join.keyword)
-  @table(source.table)
+  match source.table {
+    :stored(schema, name, _) => {
+      if schema is some(prefix) {
+        @draft.add(:quoted(prefix))
+        @keyword(:dot)
+      }
+
+      @draft.add(:quoted(name))
+    }
+    :derived(_) => @subquery(source.query else panic("a derived table has a query"), :derived_table)
+  }
+
   @keyword(:named)
-  @alias(source.table)
+  number = @alias(source.table).number
+  @draft.add(:table_alias(number))
   @condition(:on, source.on)
 }
 
-fn Writer.table(edit self, table: TableId) {
-  if table.schema is some(schema) {
-    @draft.add(:quoted(schema))
-    @keyword(:dot)
-  }
-
-  @draft.add(:quoted(table.name))
+// An earlier alias for the same table would be one that isn't visible here, such as a later join's.
+fn Writer.alias(self, table: TableId) -> read Alias {
+  @aliases.last_where(alias => alias.table == table) else panic("the scope was checked")
 }
 
-fn Writer.alias(edit self, table: TableId) {
-  alias = @aliases.last_where(alias => alias.table == table) else panic("the scope was checked")
-  @draft.add(:table_alias(alias.number))
+fn Writer.column(edit self, column: Column) {
+  alias = @alias(column.table)
+  table: Word = :table_alias(alias.number)
+  name: Word = match column.field {
+    :named(name) => :quoted(name)
+    :output(term) => {
+      at = alias.outputs.find_where(output => output.term == term)
+        else panic("the scope was checked")
+      :column_alias(at + 1)
+    }
+  }
+
+  @draft.add(table)
+  @keyword(:dot)
+  @draft.add(name)
 }
 
 fn Writer.condition(edit self, keyword: Keyword, condition: Term?) {
@@ -164,21 +195,14 @@ fn Writer.row_count(edit self, keyword: Keyword, count: Int) {
 
 fn Writer.term(edit self, term: Term) {
   match term {
-    :column(column) => {
-      @alias(column.table)
-      @keyword(:dot)
-      @draft.add(:quoted(column.name))
-    }
+    :column(column) => @column(column)
     :value(value) => @draft.bind(value)
     :apply(operator, operands) => @apply(@spelling(operator), operands)
     :aggregate(function, operands) => @apply(function, operands)
-    :subquery(select) => {
-      if select.outputs.size != 1 { fail Problem.subquery_too_wide }
-      @subquery(select)
-    }
+    :subquery(select) => @subquery(select, :value)
     :exists(select) => {
       @keyword(:exists)
-      @subquery(select)
+      @subquery(select, :existence)
     }
   }
 }
