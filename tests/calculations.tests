@@ -1,5 +1,6 @@
 import typedsql { Dialect, Expr, Query, choose, mysql, postgres, sqlite }
-import ./shop { condition_sql, customers }
+import ./helpers { condition_sql }
+import /test/support/shop { customers }
 
 fn written<T>(expr: Expr<T>, dialect: Dialect = postgres) -> Text {
   text = Query.from(customers.table).select(expr).render(dialect).text

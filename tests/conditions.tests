@@ -1,5 +1,6 @@
 import typedsql { Query, all_of, any_of, sqlite }
-import ./shop { condition_sql, customers, orders, sql }
+import ./helpers { condition_sql, sql }
+import /test/support/shop { customers, orders }
 
 const ids = Query.from(customers.table).select(customers.id)
 

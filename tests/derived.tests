@@ -1,5 +1,6 @@
 import typedsql { Query, count_rows, sqlite }
-import ./shop { customers, orders, sql }
+import ./helpers { sql }
+import /test/support/shop { customers, orders }
 
 const spent = orders.cents.sum()
 const by_customer = Query.from(orders.table).group_by(orders.customer_id)

@@ -1,5 +1,6 @@
 import typedsql { Query, count_rows }
-import ./shop { Orders, customers, orders, sql }
+import ./helpers { sql }
+import /test/support/shop { Orders, customers, orders }
 
 const all_orders = Query.from(orders.table)
 const by_customer = all_orders.group_by(orders.customer_id).select(orders.customer_id)

@@ -1,5 +1,6 @@
 import typedsql { Query, Table, mysql, sqlite }
-import ./shop { Customers, customers, orders, sql }
+import ./helpers { sql }
+import /test/support/shop { Customers, customers, orders }
 
 const placed = orders.customer_id.equals(customers.id)
 const names = Query.from(customers.table).select(customers.name)

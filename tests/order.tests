@@ -1,5 +1,6 @@
 import typedsql { Dialect, Query, mysql, postgres, sqlite }
-import ./shop { customers, orders, sql }
+import ./helpers { sql }
+import /test/support/shop { customers, orders }
 
 const cities = Query.from(customers.table).select(customers.city)
 

@@ -1,5 +1,6 @@
 import typedsql { Expr, Operand, Query, Statement, Table, mysql, postgres, sqlite }
-import ./shop { condition_sql, customers, orders, sql }
+import ./helpers { condition_sql, sql }
+import /test/support/shop { customers, orders }
 
 test "one query is rendered for each dialect" {
   query = Query.from(customers.table)

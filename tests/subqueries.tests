@@ -1,5 +1,6 @@
 import typedsql { Query, count_rows, sqlite }
-import ./shop { Customers, condition_sql, customers, orders, sql }
+import ./helpers { condition_sql, sql }
+import /test/support/shop { Customers, customers, orders }
 
 const names = Query.from(customers.table).select(customers.name)
 const their_orders = Query.from(orders.table).where(orders.customer_id.equals(customers.id))

@@ -1,5 +1,5 @@
 // The tables that the tests query.
-import typedsql { Expr, Query, Table }
+import typedsql { Expr, Table }
 
 pub data Customers {
   table: Table,
@@ -34,12 +34,3 @@ pub fn Orders.new(label: Str = "") -> Orders {
 
 pub const customers = Customers()
 pub const orders = Orders()
-
-// Renders a query for Postgres, and leaves out the quotes so that the text is easier to read.
-pub fn sql(query: Query) -> Text { query.render(typedsql.postgres).text.replace(`"`, "") }
-
-// What a condition on customers is rendered as.
-pub fn condition_sql(condition: Expr<Bool>) -> Text {
-  text = sql(Query.from(customers.table).select(customers.id).where(condition))
-  text.cut_text(" WHERE ").1 else panic("the query has a condition")
-}

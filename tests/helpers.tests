@@ -1,0 +1,11 @@
+import typedsql { Expr, Query }
+import /test/support/shop { customers }
+
+// Renders a query for Postgres, and leaves out the quotes so that the text is easier to read.
+pub fn sql(query: Query) -> Text { query.render(typedsql.postgres).text.replace(`"`, "") }
+
+// What a condition on customers is rendered as.
+pub fn condition_sql(condition: Expr<Bool>) -> Text {
+  text = sql(Query.from(customers.table).select(customers.id).where(condition))
+  text.cut_text(" WHERE ").1 else panic("the query has a condition")
+}
