@@ -1,18 +1,16 @@
 part of typedsql
 
-pub fn Expr.plus<T: Number>(take self, other: any Operand of T) -> Expr<T> {
-  binary(:plus, self, other)
-}
+pub fn Expr.plus<T: Number>(self, other: any Operand of T) -> Expr<T> { binary(:plus, self, other) }
 
-pub fn Expr.minus<T: Number>(take self, other: any Operand of T) -> Expr<T> {
+pub fn Expr.minus<T: Number>(self, other: any Operand of T) -> Expr<T> {
   binary(:minus, self, other)
 }
 
-pub fn Expr.times<T: Number>(take self, other: any Operand of T) -> Expr<T> {
+pub fn Expr.times<T: Number>(self, other: any Operand of T) -> Expr<T> {
   binary(:times, self, other)
 }
 
-pub fn Expr.divided_by<T: Float>(take self, other: any Operand of T) -> Expr<T> {
+pub fn Expr.divided_by<T: Float>(self, other: any Operand of T) -> Expr<T> {
   binary(:divide, self, other)
 }
 
@@ -21,22 +19,22 @@ trait Whole {}
 pub Int is Whole
 
 // Divides, and rounds toward 0.
-pub fn Expr.quotient<T: Whole>(take self, other: any Operand of T) -> Expr<T> {
+pub fn Expr.quotient<T: Whole>(self, other: any Operand of T) -> Expr<T> {
   binary(:quotient, self, other)
 }
 
-pub fn Expr.lower<T: Textual>(take self) -> Expr<T> { apply(:lower, [@term]) }
+pub fn Expr.lower<T: Textual>(self) -> Expr<T> { apply(:lower, [@term]) }
 
-pub fn Expr.upper<T: Textual>(take self) -> Expr<T> { apply(:upper, [@term]) }
+pub fn Expr.upper<T: Textual>(self) -> Expr<T> { apply(:upper, [@term]) }
 
 // This, or the fallback where this is NULL.
-pub fn Expr.or_else(take self, fallback: any Operand of T) -> Expr<T> {
+pub fn Expr.or_else(self, fallback: any Operand of T) -> Expr<T> {
   binary(:coalesce, self, fallback)
 }
 
 // `if_true` where the condition holds, and `otherwise` where it's false or NULL.
 pub fn choose<T, A: Operand of T>(
-  take condition: Expr<Bool>,
+  condition: Expr<Bool>,
   if_true: A,
   otherwise: any Operand of T,
 ) -> Expr<T> {

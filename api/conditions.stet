@@ -1,30 +1,24 @@
 part of typedsql
 
-pub fn Expr.equals(take self, other: any Operand of T) -> Expr<Bool> { binary(:equal, self, other) }
+pub fn Expr.equals(self, other: any Operand of T) -> Expr<Bool> { binary(:equal, self, other) }
 
-pub fn Expr.differs_from(take self, other: any Operand of T) -> Expr<Bool> {
+pub fn Expr.differs_from(self, other: any Operand of T) -> Expr<Bool> {
   binary(:not_equal, self, other)
 }
 
-pub fn Expr.less_than(take self, other: any Operand of T) -> Expr<Bool> {
-  binary(:less, self, other)
-}
+pub fn Expr.less_than(self, other: any Operand of T) -> Expr<Bool> { binary(:less, self, other) }
 
-pub fn Expr.at_most(take self, other: any Operand of T) -> Expr<Bool> {
-  binary(:at_most, self, other)
-}
+pub fn Expr.at_most(self, other: any Operand of T) -> Expr<Bool> { binary(:at_most, self, other) }
 
-pub fn Expr.greater_than(take self, other: any Operand of T) -> Expr<Bool> {
+pub fn Expr.greater_than(self, other: any Operand of T) -> Expr<Bool> {
   binary(:greater, self, other)
 }
 
-pub fn Expr.at_least(take self, other: any Operand of T) -> Expr<Bool> {
-  binary(:at_least, self, other)
-}
+pub fn Expr.at_least(self, other: any Operand of T) -> Expr<Bool> { binary(:at_least, self, other) }
 
-pub fn Expr.is_null(take self) -> Expr<Bool> { apply(:is_null, [@term]) }
+pub fn Expr.is_null(self) -> Expr<Bool> { apply(:is_null, [@term]) }
 
-pub fn Expr.is_not_null(take self) -> Expr<Bool> { apply(:is_not_null, [@term]) }
+pub fn Expr.is_not_null(self) -> Expr<Bool> { apply(:is_not_null, [@term]) }
 
 // Only a Bool has this trait, so only a condition has `and`, `or` and `not`.
 trait Truth {}
@@ -59,7 +53,7 @@ fn connect_all(operator: Operator, conditions: [Expr<Bool>], if_empty: Operator)
 
 // True if this equals one of the items. With no items it's false, even for NULL, so its `not`
 // matches every row.
-pub fn Expr.is_in(take self, items: [any Operand of T]) -> Expr<Bool> {
+pub fn Expr.is_in(self, items: [any Operand of T]) -> Expr<Bool> {
   Expr { term: membership(@term, items.map(item => item.expr().term)) }
 }
 
@@ -69,20 +63,20 @@ pub Text is Textual
 
 // Matches a LIKE pattern, where % and _ are wildcards. For what a person typed, use the three
 // below.
-pub fn Expr.like<T: Textual>(take self, pattern: any Operand of Text) -> Expr<Bool> {
+pub fn Expr.like<T: Textual>(self, pattern: any Operand of Text) -> Expr<Bool> {
   apply(:like, [@term, pattern.expr().term])
 }
 
 // These match the text as it is, with no wildcards. The database decides whether case matters.
-pub fn Expr.contains<T: Textual>(take self, text: Str) -> Expr<Bool> {
+pub fn Expr.contains<T: Textual>(self, text: Str) -> Expr<Bool> {
   matches(@term, "%{escaped(text)}%")
 }
 
-pub fn Expr.starts_with<T: Textual>(take self, text: Str) -> Expr<Bool> {
+pub fn Expr.starts_with<T: Textual>(self, text: Str) -> Expr<Bool> {
   matches(@term, "{escaped(text)}%")
 }
 
-pub fn Expr.ends_with<T: Textual>(take self, text: Str) -> Expr<Bool> {
+pub fn Expr.ends_with<T: Textual>(self, text: Str) -> Expr<Bool> {
   matches(@term, "%{escaped(text)}")
 }
 

@@ -46,10 +46,6 @@ fn apply<T>(operator: Operator, take operands: List<Term>) -> Expr<T> {
   Expr { term: :apply(operator, operands) }
 }
 
-fn binary<T, Result>(
-  operator: Operator,
-  take left: Expr<T>,
-  right: any Operand of T,
-) -> Expr<Result> {
+fn binary<T, Result>(operator: Operator, left: Expr<T>, right: any Operand of T) -> Expr<Result> {
   apply(operator, [left.term, right.expr().term])
 }

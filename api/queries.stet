@@ -39,7 +39,7 @@ fn Query.with_source(take self, join: Join, table: any Rows, take on: Term?) -> 
 }
 
 // Adds a column to the result. Give it a name if your driver reads rows by name.
-pub fn Query.select<T>(take self, take expr: Expr<T>, name: Literal? = none) -> Query {
+pub fn Query.select<T>(take self, expr: Expr<T>, name: Literal? = none) -> Query {
   var tree = @tree
   tree.outputs.push(Output { term: expr.term, name })
   Query { tree }
@@ -54,7 +54,7 @@ pub fn Query.where(take self, take condition: Expr<Bool>) -> Query {
 
 // Makes one row of the rows that agree on this key and on any others. What's selected, sorted by or
 // tested by `having` can then only use the keys and aggregates.
-pub fn Query.group_by<T>(take self, take key: Expr<T>) -> Query {
+pub fn Query.group_by<T>(take self, key: Expr<T>) -> Query {
   var tree = @tree
   tree.group_keys.push(key.term)
   Query { tree }
@@ -71,7 +71,7 @@ pub fn Query.having(take self, take condition: Expr<Bool>) -> Query {
 pub fn Query.distinct(take self) -> Query { Query { tree: Select { ..@tree, is_distinct: true } } }
 
 // Sorts by this key, among the rows that tie on the keys that were given before.
-pub fn Query.order_by<T>(take self, take key: Expr<T>, direction: Direction = :ascending) -> Query {
+pub fn Query.order_by<T>(take self, key: Expr<T>, direction: Direction = :ascending) -> Query {
   var tree = @tree
   tree.order.push(SortKey { term: key.term, direction })
   Query { tree }

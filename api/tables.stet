@@ -21,7 +21,7 @@ pub type DerivedTable { label: Text, tree: Select }
 pub fn Query.as_table(take self, label: Str) -> DerivedTable { DerivedTable { label, tree: @tree } }
 
 // The column that holds `selected`, which has to be one of the things that the query selects.
-pub fn DerivedTable.column<T>(self, take selected: Expr<T>) -> Expr<T> {
+pub fn DerivedTable.column<T>(self, selected: Expr<T>) -> Expr<T> {
   Expr { term: :column(Column { table: :derived(@label), field: :output(selected.term) }) }
 }
 

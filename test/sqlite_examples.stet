@@ -33,10 +33,11 @@ fn empty_lists(edit trial: Trial) {
 
 fn placeholder_styles(edit trial: Trial) {
   query = ids.limit(5).offset(1).where(customers.id.at_least(2)).select(customers.id.times(10))
+  skipping = ids.offset(1)
   for placeholders in Placeholders.all {
     dialect = Dialect { ..sqlite, placeholders }
     trial.returns(query.render(dialect), ["3,30"])
-    trial.returns(ids.offset(1).render(dialect), ["2", "3"])
+    trial.returns(skipping.render(dialect), ["2", "3"])
   }
 }
 
@@ -92,7 +93,7 @@ fn awkward_text(edit trial: Trial) {
       name.starts_with(text),
       name.ends_with(text),
     ] {
-      trial.returns(ids.where(search).render(sqlite), ["{10 + at}"])
+      trial.returns((copy ids).where(search).render(sqlite), ["{10 + at}"])
     }
   }
 
