@@ -12,7 +12,7 @@
 6. A query that I built correctly is accepted, and the database returns the rows that my calls describe.
 
 ## Other rules
-- A selected sort key or group key that holds a supplied value is written as its position, as in `ORDER BY 2`.
+- A selected sort key or group key that holds a supplied value, a subquery or an outer query's column is written as its position, as in `ORDER BY 2`.
 - A query is grouped if it has a group key, a `having`, or an aggregate in what it selects or sorts by.
 - Grouping by a primary key doesn't let a query use the table's other columns, since keys aren't declared.
 - An aggregate is refused in a join's condition, a `where`, a group key or another aggregate.

@@ -96,7 +96,7 @@ fn check_aggregated(operand: Term, select: Select) fails Problem {
 }
 
 // The columns that a term uses, apart from those of its subqueries' own tables.
-fn outside_columns(term: Term) -> List<Column> {
+pub fn outside_columns(term: Term) -> List<Column> {
   match term {
     :column(column) => [column]
     :value(_) => []

@@ -1,7 +1,7 @@
 // Writes a query that has passed its checks, and invents its aliases.
 import ./dialect { Dialect }
 import ./draft { Draft, Statement }
-import ./grouping { is_grouped }
+import ./grouping { is_grouped, outside_columns }
 import ./problem { Problem }
 import ./syntax { Column, Output, Select, Source, TableId, Term }
 import ./words { Keyword, Operator, Word }
@@ -123,7 +123,11 @@ fn Writer.condition(edit self, keyword: Keyword, condition: Term?) {
 // the key can just be written again.
 fn positions(select: Select, key: Term) -> List<Int> {
   var found = List<Int>()
-  if key.is_repeatable() { return found }
+
+  // SQLite doesn't look in outer queries for the columns of a key.
+  is_local = outside_columns(key).all(column => select.reads(column.table))
+  if is_local and key.is_repeatable() { return found }
+
   for at, output in select.outputs {
     if output.term == key { found.push(at + 1) }
   }
