@@ -19,3 +19,4 @@
 - An aggregate in a subquery is refused if all its columns come from outer queries.
 - A subquery in a grouped query's select list, `having` or order can use that query's keys only if they're plain columns.
 - A group key that's an AND isn't recognized as part of a longer AND, and the same goes for OR.
+- For SQLite, a subquery with both DISTINCT and an offset is wrapped in `SELECT * FROM (…)`.

@@ -27,6 +27,8 @@ pub data Dialect {
   paging: Paging = :limit_offset,
   quotients: Quotients = :slash,
   has_full_join: Bool = true,
+  // SQLite miscounts the OFFSET of a DISTINCT subquery, unless that's wrapped in another SELECT.
+  wraps_distinct_offset: Bool = false,
 }
 
 pub const postgres = Dialect {
@@ -39,6 +41,7 @@ pub const sqlite = Dialect {
   placeholders: :question_mark,
   quotes: :double_quotes,
   paging: :limit_required,
+  wraps_distinct_offset: true,
 }
 
 pub const mysql = Dialect {

@@ -40,6 +40,7 @@ pub table Keyword | sql: Str {
   having          | " HAVING "
   exists          | "EXISTS "
   one             | "1"
+  select_all_from | "SELECT * FROM "
 }
 
 // An operator is written as `before`, its operands with `between` between them, and `after`. One

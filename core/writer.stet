@@ -43,8 +43,15 @@ fn Writer.select(edit self, select: Select, role: Role) {
 }
 
 fn Writer.subquery(edit self, select: Select, role: Role) {
+  is_wrapped = @dialect.wraps_distinct_offset and select.is_distinct and select.offset is not none
   @keyword(:open)
+  if is_wrapped {
+    @keyword(:select_all_from)
+    @keyword(:open)
+  }
+
   @select(select, role)
+  if is_wrapped { @keyword(:close) }
   @keyword(:close)
 }
 
@@ -54,7 +61,11 @@ fn Writer.outputs(edit self, select: Select, role: Role) {
 
   // Only EXISTS allows this. SQLite won't group without a key unless an aggregate is selected.
   if select.outputs.is_empty() {
-    if is_grouped(select) { @apply(:count_rows, []) } else { @keyword(:one) }
+    if select.group_keys.is_empty() and is_grouped(select) {
+      @apply(:count_rows, [])
+    } else {
+      @keyword(:one)
+    }
   }
 
   for at, output in select.outputs {

@@ -16,6 +16,7 @@ fn main() -> u8 {
   empty_lists(edit trial)
   placeholder_styles(edit trial)
   calculations(edit trial)
+  distinct_offsets(edit trial)
   awkward_names(edit trial)
   awkward_text(edit trial)
   trial.run()
@@ -57,6 +58,14 @@ fn calculations(edit trial: Trial) {
   dollars = cents.quotient(100)
   bands = Query.from(orders.table).group_by(dollars).select(dollars).select(count_rows())
   trial.returns(bands.order_by(dollars, :descending).render(sqlite), ["5,1", "1,2"])
+}
+
+// Only Ann has two orders, and both have the same customer, so nobody has a second distinct one.
+fn distinct_offsets(edit trial: Trial) {
+  theirs = Query.from(orders.table).where(orders.customer_id.equals(customers.id))
+  second = theirs.distinct().order_by(orders.customer_id).offset(1).limit(1)
+  trial.returns(ids.where(second.select(orders.customer_id).exists()).render(sqlite), [])
+  trial.returns(ids.where(second.scalar(orders.customer_id).is_not_null()).render(sqlite), [])
 }
 
 // A name may be a keyword or an alias, and may hold quotes and placeholders.

@@ -89,3 +89,8 @@ test "a selected sort key that uses an outer column is named by its position" {
   expect sql(names.select(their_orders.order_by(gap).limit(1).scalar(gap)))
     .contains("ORDER BY 1 LIMIT")
 }
+
+test "an EXISTS with keys selects a constant, so that DISTINCT merges its rows" {
+  groups = their_orders.group_by(orders.cents).distinct()
+  expect condition_sql(groups.exists()).starts_with("EXISTS (SELECT DISTINCT 1 FROM")
+}
