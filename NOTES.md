@@ -20,3 +20,4 @@
 - A subquery in a grouped query's select list, `having` or order can use that query's keys only if they're plain columns.
 - A group key that's an AND isn't recognized as part of a longer AND, and the same goes for OR.
 - For SQLite, a subquery with both DISTINCT and an offset is wrapped in `SELECT * FROM (…)`.
+- There's no limit on a query's size. Conditions joined by `where`, `and` or `or` don't nest, but an expression that's nested far beyond 100,000 levels runs out of stack, which is a panic.
