@@ -43,8 +43,9 @@ pub table Keyword | sql: Str {
   select_all_from | "SELECT * FROM "
 }
 
-// An operator is written as `before`, its operands with `between` between them, and `after`. One
-// that isn't enclosed gets parentheses when it's an operand, since databases differ on precedence.
+// An operator is written as `before`, its operands with `between` between them, and `after`. Where
+// one that isn't enclosed is an operand of another such, it gets parentheses, since databases
+// differ on precedence.
 pub table Operator | before: Str       | between: Str | after: Str     | is_enclosed: Bool {
   equal            | ""                | " = "        | ""             | false
   not_equal        | ""                | " <> "       | ""             | false

@@ -236,7 +236,7 @@ fn Writer.apply(edit self, operator: Operator, operands: [Term]) {
   @draft.add(:before(operator))
   for at, operand in operands {
     if at > 0 { @draft.add(:between(operator)) }
-    @operand(operand)
+    if operator.is_enclosed { @term(operand) } else { @operand(operand) }
   }
 
   @draft.add(:after(operator))

@@ -29,5 +29,5 @@ test "functions of text and of NULL" {
 
 test "a choice between two values" {
   expect written(choose(customers.city.is_null(), "unknown", customers.name))
-    == "CASE WHEN (t1.city IS NULL) THEN $1 ELSE t1.name END"
+    == "CASE WHEN t1.city IS NULL THEN $1 ELSE t1.name END"
 }
