@@ -11,11 +11,10 @@ part api/aggregates
 part api/queries
 part api/subqueries
 
+import ./core/checker { check_query }
 import ./core/dialect
 import ./core/draft
-import ./core/grouping { check_grouping }
 import ./core/problem
-import ./core/scope { check_scope }
 import ./core/syntax {
   Column, Join, Output, Select, SortKey, Source, TableId, Term, connect, membership,
 }
@@ -44,7 +43,6 @@ pub type Problem = problem.Problem
 
 // Checks the query, and returns its SQL text with the values to bind.
 pub fn Query.render(self, target: Dialect) -> Statement fails Problem {
-  check_scope(@tree, [])
-  check_grouping(@tree)
+  check_query(@tree, [])
   write(@tree, target)
 }

@@ -3,23 +3,19 @@
 import ./problem { Problem }
 import ./syntax { Column, Select, Term }
 
+// This is about one query. Its subqueries each need their own call.
 pub fn check_grouping(select: Select) fails Problem {
   for source in select.sources {
-    if source.query is some(query) { check_grouping(query) }
     if source.on is some(on) { check_per_row(on) }
   }
 
   if select.filter is some(filter) { check_per_row(filter) }
   for key in select.group_keys { check_per_row(key) }
 
-  if is_grouped(select) {
-    for output in select.outputs { check_result(output.term, select) }
-    if select.having is some(having) { check_per_group(having, select) }
-    for key in select.order { check_result(key.term, select) }
-  } else {
-    for output in select.outputs { check_per_row(output.term) }
-    for key in select.order { check_per_row(key.term) }
-  }
+  if not is_grouped(select) { return }
+  for output in select.outputs { check_result(output.term, select) }
+  if select.having is some(having) { check_per_group(having, select) }
+  for key in select.order { check_result(key.term, select) }
 }
 
 pub fn is_grouped(select: Select) -> Bool {
@@ -40,12 +36,7 @@ fn has_aggregate(term: Term) -> Bool {
 
 // Checks a term that's worked out for each row, before any grouping.
 fn check_per_row(term: Term) fails Problem {
-  match term {
-    :column(_) | :value(_) => {}
-    :apply(_, operands) => for operand in operands { check_per_row(operand) }
-    :aggregate(_, _) => fail :misplaced_aggregate
-    :subquery(inner) | :exists(inner) => check_grouping(inner)
-  }
+  if has_aggregate(term) { fail :misplaced_aggregate }
 }
 
 // Checks a term that's selected or sorted by. A selected key needn't be repeatable, since the
@@ -64,11 +55,9 @@ fn check_per_group(term: Term, select: Select) fails Problem {
     :value(_) => {}
     :apply(_, operands) => for operand in operands { check_per_group(operand, select) }
     :aggregate(_, operands) => for operand in operands { check_aggregated(operand, select) }
-    :subquery(inner) | :exists(inner) => {
-      check_grouping(inner)
-
-      // In a subquery, databases only recognize the keys that are plain columns.
-      for column in outside_columns(term) { check_column(column, select) }
+    // In a subquery, databases only recognize the keys that are plain columns.
+    :subquery(_) | :exists(_) => for column in outside_columns(term) {
+      check_column(column, select)
     }
   }
 }

@@ -1,13 +1,15 @@
-// Checks that each column's table is visible where the column is used.
+// Checks a query and each of its subqueries: that every column is visible where it's used, and that
+// the grouping rules are kept.
+import ./grouping { check_grouping }
 import ./problem { Problem }
 import ./syntax { Column, Select, Source, Term }
 
 // `outer` has the tables that are visible from the queries around this one.
-pub fn check_scope(select: Select, outer: [read Source]) fails Problem {
+pub fn check_query(select: Select, outer: [read Source]) fails Problem {
   var visible = copy outer
   for source in select.sources {
     // A derived table can't see the other tables of its own FROM clause.
-    if source.query is some(query) { check_scope(query, outer) }
+    if source.query is some(query) { check_query(query, outer) }
 
     // Otherwise a column of this table could mean either use of it.
     if visible.any(other => other.table == source.table) {
@@ -25,13 +27,15 @@ pub fn check_scope(select: Select, outer: [read Source]) fails Problem {
   for key in select.group_keys { check_term(key, visible) }
   if select.having is some(having) { check_term(having, visible) }
   for key in select.order { check_term(key.term, visible) }
+
+  check_grouping(select)
 }
 
 fn check_term(term: Term, visible: [read Source]) fails Problem {
   match term {
     :column(column) => check_column(column, visible)
     :value(_) => {}
-    :subquery(select) | :exists(select) => check_scope(select, visible)
+    :subquery(select) | :exists(select) => check_query(select, visible)
     :apply(_, operands) | :aggregate(_, operands) => for operand in operands {
       check_term(operand, visible)
     }
