@@ -1,10 +1,13 @@
 // Checks that aggregates are only where SQL allows them, and that a grouped query asks for nothing
 // on which the rows of a group could disagree.
+import ./grouping_rules as rules
 import ./problem { Problem }
-import ./syntax { Column, Select, Term }
+import ./syntax { Column, Select, Source, Term }
 
 // This is about one query. Its subqueries each need their own call.
 pub fn check_grouping(select: Select) fails Problem {
+  claim succeeds == rules.is_well_grouped(select)
+
   for source in select.sources {
     if source.on is some(on) { check_per_row(on) }
   }
@@ -19,6 +22,8 @@ pub fn check_grouping(select: Select) fails Problem {
 }
 
 pub fn is_grouped(select: Select) -> Bool {
+  claim result == rules.has_groups(select)
+
   not select.group_keys.is_empty()
     or select.having is not none
     or select.outputs.any(output => has_aggregate(output.term))
@@ -27,6 +32,8 @@ pub fn is_grouped(select: Select) -> Bool {
 
 // An aggregate in a subquery belongs to that subquery, so it doesn't count.
 fn has_aggregate(term: Term) -> Bool {
+  claim result == rules.aggregates(term)
+
   match term {
     :column(_) | :value(_) | :subquery(_) | :exists(_) => false
     :apply(_, operands) => operands.any(operand => has_aggregate(operand))
@@ -42,12 +49,16 @@ fn check_per_row(term: Term) fails Problem {
 // Checks a term that's selected or sorted by. A selected key needn't be repeatable, since the
 // writer can refer to it by its position.
 fn check_result(term: Term, select: Select) fails Problem {
+  claim succeeds == rules.is_group_result(term, select)
+
   if select.group_keys.has(term) and select.selects(term) { return }
   check_per_group(term, select)
 }
 
 // Checks a term that's worked out once for each group.
 fn check_per_group(term: Term, select: Select) fails Problem {
+  claim succeeds == rules.is_per_group(term, select)
+
   if select.group_keys.has(term) and term.is_repeatable() { return }
 
   match term {
@@ -64,6 +75,8 @@ fn check_per_group(term: Term, select: Select) fails Problem {
 
 // A column of an outer query has one value for the whole of this one, so it needs no grouping.
 fn check_column(column: Column, select: Select) fails Problem {
+  claim succeeds == rules.is_fixed_in_group(column, select)
+
   if not select.reads(column.table) or select.group_keys.has(:column(column)) { return }
 
   // "Not grouped" alone would puzzle someone who has grouped by this very expression.
@@ -75,6 +88,8 @@ fn check_column(column: Column, select: Select) fails Problem {
 }
 
 fn check_aggregated(operand: Term, select: Select) fails Problem {
+  claim succeeds == rules.can_aggregate(operand, select)
+
   check_per_row(operand)
 
   // SQL would give such an aggregate to the outer query, and so silently make that a grouped one.
@@ -86,26 +101,82 @@ fn check_aggregated(operand: Term, select: Select) fails Problem {
 
 // The columns that a term uses, apart from those of its subqueries' own tables.
 pub fn outside_columns(term: Term) -> List<Column> {
+  claim identical(result, rules.free_columns(term))
+
   match term {
     :column(column) => [column]
     :value(_) => []
-    :apply(_, operands) | :aggregate(_, operands) =>
-      operands.flat_map(operand => outside_columns(operand))
+    :apply(_, operands) | :aggregate(_, operands) => all_columns(operands)
     :subquery(inner) | :exists(inner) => correlated_columns(inner)
   }
 }
 
 // The columns that a query uses from the queries around it.
 fn correlated_columns(select: Select) -> List<Column> {
-  var columns = select.outputs.flat_map(output => outside_columns(output.term))
-  for source in select.sources {
-    if source.query is some(query) { columns.append(correlated_columns(query)) }
-    if source.on is some(on) { columns.append(outside_columns(on)) }
+  claim identical(result, rules.free_in_query(select))
+
+  used_columns(select).filter(column => not select.reads(column.table))
+}
+
+fn used_columns(select: Select) -> List<Column> {
+  claim identical(result, rules.used_in_query(select))
+
+  var used = List<Column>()
+  for at, source in select.sources {
+    invariant identical(used, select.sources[..at].flat_map(each => rules.free_in_source(each)))
+
+    used.append(source_columns(source))
   }
 
-  if select.filter is some(filter) { columns.append(outside_columns(filter)) }
-  for key in select.group_keys { columns.append(outside_columns(key)) }
-  if select.having is some(having) { columns.append(outside_columns(having)) }
-  for key in select.order { columns.append(outside_columns(key.term)) }
-  columns.filter(column => not select.reads(column.table))
+  spec in_sources = used
+  for at, output in select.outputs {
+    invariant identical(
+      used,
+      in_sources + select.outputs[..at].flat_map(each => rules.free_columns(each.term)),
+    )
+
+    used.append(outside_columns(output.term))
+  }
+
+  used.append(condition_columns(select.filter))
+  used.append(all_columns(select.group_keys))
+  used.append(condition_columns(select.having))
+
+  spec before_order = used
+  for at, key in select.order {
+    invariant identical(
+      used,
+      before_order + select.order[..at].flat_map(each => rules.free_columns(each.term)),
+    )
+
+    used.append(outside_columns(key.term))
+  }
+
+  used
+}
+
+fn all_columns(terms: [Term]) -> List<Column> {
+  claim identical(result, terms.flat_map(term => rules.free_columns(term)))
+
+  var columns = List<Column>()
+  for at, term in terms {
+    invariant identical(columns, terms[..at].flat_map(each => rules.free_columns(each)))
+
+    columns.append(outside_columns(term))
+  }
+
+  columns
+}
+
+fn source_columns(source: Source) -> List<Column> {
+  claim identical(result, rules.free_in_source(source))
+
+  in_query: List<Column> = if source.query is some(query) { correlated_columns(query) } else { [] }
+  in_query + condition_columns(source.on)
+}
+
+fn condition_columns(condition: Term?) -> List<Column> {
+  claim identical(result, rules.free_in_condition(condition))
+
+  if condition is some(term) { outside_columns(term) } else { [] }
 }

@@ -1,5 +1,6 @@
 // The tree that the builder's calls make. It has no types, and nothing in it has been checked.
 import ./draft { Value }
+import ./grouping_rules { is_plain }
 import ./words { Keyword, Operator }
 
 // One use of a table. The label tells two uses of the same table apart, and isn't part of the SQL.
@@ -56,6 +57,8 @@ pub fn Select.selects(self, term: Term) -> Bool { @outputs.any(output => output.
 // Whether a database that meets this term twice can tell that it's the same. It can't if the term
 // has a value or a subquery, since each copy gets its own placeholders and aliases.
 pub fn Term.is_repeatable(self) -> Bool {
+  claim result == is_plain(self)
+
   match self {
     :column(_) => true
     :value(_) | :subquery(_) | :exists(_) => false

@@ -22,6 +22,9 @@ pub fn write(select: Select, dialect: Dialect) -> Statement fails Problem {
 }
 
 fn Writer.select(edit self, select: Select, role: Role) {
+  // allow(deep-input): it goes no deeper than the query, which the checker has already walked.
+  claim terminates
+
   if select.outputs.is_empty() and role != :existence { fail Problem.nothing_selected }
   if select.outputs.size > 1 and role == :value { fail Problem.subquery_too_wide }
 
@@ -62,7 +65,7 @@ fn Writer.outputs(edit self, select: Select, role: Role) {
   // Only EXISTS allows this. SQLite won't group without a key unless an aggregate is selected.
   if select.outputs.is_empty() {
     if select.group_keys.is_empty() and is_grouped(select) {
-      @apply(:count_rows, [])
+      @draft.add(:before(:count_rows))
     } else {
       @keyword(:one)
     }

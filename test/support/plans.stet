@@ -78,7 +78,7 @@ fn Maker.input(edit self, outer: [Cell], depth: Int) -> Input {
     // A derived table's column is known by what it selects, so two equal ones would be one column.
     var plan = @plan(outer, depth - 1, 2)
     if plan.outputs[0] == plan.outputs[1] {
-      plan.outputs[1] = :minus(plan.outputs[1], :constant(1))
+      plan.outputs[1] = :minus(plan.outputs[0], :constant(1))
     }
 
     :derived(plan)
