@@ -15,6 +15,7 @@ import ./core/checker { check_query }
 import ./core/dialect
 import ./core/draft
 import ./core/problem
+import ./core/scope_rules
 import ./core/syntax {
   Column, Join, Output, Select, SortKey, Source, TableId, Term, connect, membership,
 }
@@ -43,6 +44,19 @@ pub type Problem = problem.Problem
 
 // Checks the query, and returns its SQL text with the values to bind.
 pub fn Query.render(self, target: Dialect) -> Statement fails Problem {
+  claim if succeeds { scope_rules.is_valid(@tree, []) }
+
+  // Whatever those rules say, no column is selected from a table that the query doesn't read, or
+  // from an arbitrary row of a group.
+  claim if succeeds {
+    every output in @tree.outputs {
+      if output.term is :column(column) {
+        (any source in @tree.sources { source.table == column.table })
+          and (@tree.group_keys.is_empty() or @tree.group_keys.has(output.term))
+      }
+    }
+  }
+
   check_query(@tree, [])
   write(@tree, target)
 }

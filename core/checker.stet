@@ -2,12 +2,20 @@
 // the grouping rules are kept.
 import ./grouping { check_grouping }
 import ./problem { Problem }
+import ./scope_rules as rules
 import ./syntax { Column, Select, Source, Term }
 
 // `outer` has the tables that are visible from the queries around this one.
 pub fn check_query(select: Select, outer: [read Source]) fails Problem {
+  claim succeeds == rules.is_valid(select, outer)
+
   var visible = copy outer
-  for source in select.sources {
+  for at, source in select.sources {
+    invariant identical(visible, outer + select.sources[..at])
+    invariant every done in 0..at {
+      rules.is_valid_source(select.sources[done], outer, outer + select.sources[..done])
+    }
+
     // A derived table can't see the other tables of its own FROM clause.
     if source.query is some(query) { check_query(query, outer) }
 
@@ -22,16 +30,28 @@ pub fn check_query(select: Select, outer: [read Source]) fails Problem {
     if source.on is some(on) { check_term(on, visible) }
   }
 
+  prove identical(visible, outer + select.sources)
   for output in select.outputs { check_term(output.term, visible) }
   if select.filter is some(filter) { check_term(filter, visible) }
   for key in select.group_keys { check_term(key, visible) }
   if select.having is some(having) { check_term(having, visible) }
   for key in select.order { check_term(key.term, visible) }
 
+  prove every output in select.outputs { rules.is_valid_term(output.term, outer + select.sources) }
+  prove every key in select.group_keys { rules.is_valid_term(key, outer + select.sources) }
+  prove every key in select.order { rules.is_valid_term(key.term, outer + select.sources) }
+  prove if select.filter is some(filter) { rules.is_valid_term(filter, outer + select.sources) }
+  prove if select.having is some(having) { rules.is_valid_term(having, outer + select.sources) }
+  prove every at, source in select.sources {
+    rules.is_valid_source(source, outer, outer + select.sources[..at])
+  }
+
   check_grouping(select)
 }
 
 fn check_term(term: Term, visible: [read Source]) fails Problem {
+  claim succeeds == rules.is_valid_term(term, visible)
+
   match term {
     :column(column) => check_column(column, visible)
     :value(_) => {}
@@ -43,10 +63,18 @@ fn check_term(term: Term, visible: [read Source]) fails Problem {
 }
 
 fn check_column(column: Column, visible: [read Source]) fails Problem {
-  source = visible.first_where(source => source.table == column.table)
-    else fail :out_of_scope(column.description())
+  claim succeeds == any source in visible { rules.provides(source, column) }
 
-  if column.field is :output(term) and not (source.query is some(query) and query.selects(term)) {
+  if visible.any(source => has_column(source, column)) { return }
+  if visible.any(source => source.table == column.table) {
     fail :not_selected(column.description())
   }
+
+  fail :out_of_scope(column.description())
+}
+
+fn has_column(source: Source, column: Column) -> Bool {
+  if source.table != column.table { return false }
+  :output(term) = column.field else return true
+  source.query is some(query) and query.selects(term)
 }
