@@ -57,13 +57,17 @@ pub fn Draft.finish(take self, dialect: Dialect) -> Statement {
 
 // This isn't given the values, so they can't reach the text.
 pub fn spell(pieces: [Piece], dialect: Dialect) -> Text {
-  var text = ""
-  for piece in pieces {
-    match piece {
-      :word(word) => text.add(word.sql(dialect))
-      :placeholder(number) => text.add(dialect.placeholder(number))
-    }
-  }
+  // Each piece is written once, in order, and nothing else is.
+  claim result == pieces.flat_map(piece => piece.sql(dialect).bytes)
 
+  var text = ""
+  for piece in pieces { text.add(piece.sql(dialect)) }
   text
+}
+
+pub fn Piece.sql(self, dialect: Dialect) -> Text {
+  match self {
+    :word(word) => word.sql(dialect)
+    :placeholder(number) => dialect.placeholder(number)
+  }
 }

@@ -16,6 +16,10 @@ type Alias { table: TableId, number: Int, outputs: List<Output> }
 type Role = result | derived_table | value | existence
 
 pub fn write(select: Select, dialect: Dialect) -> Statement fails Problem {
+  claim if succeeds {
+    last Draft.finish returned finished and identical(finished, result)
+  }
+
   var writer = Writer { dialect, draft: Draft() }
   writer.select(select, :result)
   writer.draft.finish(dialect)

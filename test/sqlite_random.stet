@@ -38,6 +38,10 @@ fn main() -> u8 {
       }
 
       if made.has_mistake { panic("seed {seed} wasn't refused: {statement.text}") }
+      if build(made.plan, shift: 1000).render(dialect).text != statement.text {
+        panic("seed {seed} has a text that depends on its values")
+      }
+
       trial.returns(statement, rows_of(made.plan).map(show), made.plan.page is not none)
     }
   }
@@ -50,13 +54,14 @@ fn show(row: Row) -> Text {
   row.map(cell => if cell is some(n) { "{n}" } else { "null" }).join(",")
 }
 
-fn build(plan: Plan) -> Query {
-  var builder = Builder {}
+// `shift` is added to every supplied value.
+fn build(plan: Plan, shift: Int = 0) -> Query {
+  var builder = Builder { shift }
   builder.query(plan)
 }
 
 // Turns a plan into the package's calls, and remembers the columns of each table that it has met.
-type Builder { columns: Map<Cell, Expr<Int>> = Map() }
+type Builder { shift: Int, columns: Map<Cell, Expr<Int>> = Map() }
 
 fn Builder.query(edit self, plan: Plan) -> Query {
   var query = @without_outputs(plan)
@@ -90,7 +95,7 @@ fn Builder.without_outputs(edit self, plan: Plan) -> Query {
     query = query.order_by(output, if page.is_descending { :descending } else { :ascending })
   }
 
-  query.limit(page.limit).offset(page.offset)
+  query.limit(page.limit + @shift).offset(page.offset + @shift)
 }
 
 type AnyTable { relation: typedsql.Relation }
@@ -122,7 +127,7 @@ fn Builder.remember(edit self, input: Input, columns: [Expr<Int>]) {
 fn Builder.number(edit self, number: Number) -> Expr<Int> {
   match number {
     :cell(cell) => @columns.get(cell) else panic("a plan only uses tables that come earlier in it")
-    :constant(n) => typedsql.parameter(:integer(n))
+    :constant(n) => typedsql.parameter(:integer(n + @shift))
     :minus(a, b) => @number(a).minus(@number(b))
     :times(a, b) => @number(a).times(@number(b))
     :choice(condition, a, b) => choose(@condition(condition), @number(a), @number(b))
@@ -136,7 +141,7 @@ fn Builder.condition(edit self, condition: Condition) -> Expr<Bool> {
   match condition {
     :less(a, b) => @number(a).less_than(@number(b))
     :missing(a) => @number(a).is_null()
-    :listed(a, items) => @number(a).is_in(items)
+    :listed(a, items) => @number(a).is_in(items.map(item => item + @shift))
     :among(a, plan) => @number(a).is_in_query(@without_outputs(plan), @number(plan.outputs[0]))
     :all(parts) => all_of(parts.map(part => @condition(part)))
     :some_of(parts) => any_of(parts.map(part => @condition(part)))
