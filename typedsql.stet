@@ -14,6 +14,7 @@ part api/subqueries
 import ./core/checker { check_query }
 import ./core/dialect
 import ./core/draft
+import ./core/name { Name }
 import ./core/problem
 import ./core/scope_rules
 import ./core/syntax {

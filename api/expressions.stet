@@ -14,6 +14,9 @@ pub trait Operand {
 // An expression that's sent as this value.
 pub fn parameter<T>(take value: Value) -> Expr<T> { Expr { term: :value(value) } }
 
+// Binary data, for a column that's declared as a `List<u8>`.
+pub fn blob(bytes: [u8]) -> Expr<List<u8>> { parameter(:bytes(bytes)) }
+
 pub Expr<T> is Operand {
   fn expr(self) -> Expr<T> { self }
 }

@@ -41,7 +41,7 @@ fn Query.with_source(take self, join: Join, table: any Rows, take on: Term?) -> 
 // Adds a column to the result. Give it a name if your driver reads rows by name.
 pub fn Query.select<T>(take self, expr: Expr<T>, name: Literal? = none) -> Query {
   var tree = @tree
-  tree.outputs.push(Output { term: expr.term, name })
+  tree.outputs.push(Output { term: expr.term, name: optional_name(name) })
   Query { tree }
 }
 

@@ -6,12 +6,14 @@ pub type Table { id: TableId }
 // Names have to be written in the source, so that outside text can't become one. To use a table
 // twice, as a self-join does, give each use its own label. A label never appears in the SQL.
 pub fn Table.new(name: Literal, label: Str = "", schema: Literal? = none) -> Table {
-  Table { id: :stored(schema, name, label) }
+  Table { id: :stored(optional_name(schema), Name(name), label) }
 }
+
+fn optional_name(written: Literal?) -> Name? { Name(try written) }
 
 // Declares a column that holds values of type T, and maybe NULL.
 pub fn Table.column<T>(self, name: Literal) -> Expr<T> {
-  Expr { term: :column(Column { table: @id, field: :named(name) }) }
+  Expr { term: :column(Column { table: @id, field: :named(Name(name)) }) }
 }
 
 // A query's rows, used as a table. It can't use the other tables of the query that it's joined to.

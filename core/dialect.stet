@@ -57,7 +57,7 @@ pub fn Dialect.placeholder(self, number: Int) -> Text {
   if @placeholders.is_numbered { "{@placeholders.mark}{number}" } else { @placeholders.mark }
 }
 
-pub fn Dialect.quoted(self, name: Literal) -> Text {
+pub fn Dialect.quoted(self, name: Str) -> Text {
   mark = @quotes.mark
   "{mark}{name.replace(mark, mark.repeat(2))}{mark}"
 }

@@ -1,5 +1,6 @@
 // A statement that's being written. This is the only module that makes placeholders, and it keeps
 // them in step with their values.
+import json { Json }
 import ./dialect { Dialect }
 import ./words { Word }
 
@@ -11,6 +12,22 @@ pub type Value =
   | boolean(Bool)
   | bytes(List<u8>)
   | time(Moment)
+
+Value is Json
+
+// This is for a person to read. It isn't SQL.
+Value is Shown {
+  fn text(self) -> Text {
+    match self {
+      :integer(number) => "{number}"
+      :float(number) => "{number}"
+      :text(text) => "\"{text}\""
+      :boolean(truth) => "{truth}"
+      :bytes(bytes) => "{bytes.map(byte => Int(byte))}"
+      :time(moment) => "{moment}"
+    }
+  }
+}
 
 // SQL text, and the value for each of its placeholders, in the order that those appear.
 pub data Statement { text: Text, values: List<Value> }

@@ -1,4 +1,5 @@
 import ./dialect { postgres, sqlite }
+import ./name { Name }
 
 test "placeholders are numbered in the order of their values" {
   var draft = Draft()
@@ -7,7 +8,7 @@ test "placeholders are numbered in the order of their values" {
   draft.add(:keyword(:comma))
   draft.bind(:integer(7))
   draft.add(:keyword(:from))
-  draft.add(:quoted("orders"))
+  draft.add(:quoted(Name("orders")))
 
   values: List<Value> = [:text("'; --"), :integer(7)]
   expect draft.finish(postgres) == Statement { text: `SELECT $1, $2 FROM "orders"`, values }

@@ -1,15 +1,16 @@
 // The tree that the builder's calls make. It has no types, and nothing in it has been checked.
 import ./draft { Value }
 import ./grouping_rules { is_plain }
+import ./name { Name }
 import ./words { Keyword, Operator }
 
 // One use of a table. The label tells two uses of the same table apart, and isn't part of the SQL.
-pub type TableId = stored(schema: Literal?, name: Literal, label: Text) | derived(label: Text)
+pub type TableId = stored(schema: Name?, name: Name, label: Text) | derived(label: Text)
 
 pub data Column { table: TableId, field: Field }
 
 // A derived table's column is known by the term that its query selects.
-pub type Field = named(Literal) | output(Term)
+pub type Field = named(Name) | output(Term)
 
 pub type Term =
   | column(Column)
@@ -19,7 +20,7 @@ pub type Term =
   | subquery(Select)
   | exists(Select)
 
-pub data Output { term: Term, name: Literal? = none }
+pub data Output { term: Term, name: Name? = none }
 
 // How a table is combined with those before it.
 pub table Join | keyword: Keyword {

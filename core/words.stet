@@ -1,13 +1,14 @@
 // Everything that a statement's text is made of, apart from its placeholders. No word can hold text
 // from run time, and that's what keeps supplied values out of the SQL.
 import ./dialect { Dialect }
+import ./name { Name }
 
 pub type Word =
   | keyword(Keyword)
   | before(Operator)
   | between(Operator)
   | after(Operator)
-  | quoted(Literal)
+  | quoted(Name)
   | table_alias(Int)
   | column_alias(Int)
   | output_position(Int)
@@ -90,7 +91,7 @@ pub fn Word.sql(self, dialect: Dialect) -> Text {
     :before(operator) => operator.before
     :between(operator) => operator.between
     :after(operator) => operator.after
-    :quoted(name) => dialect.quoted(name)
+    :quoted(name) => dialect.quoted(name.spelling)
     :table_alias(number) => "t{number}"
     :column_alias(number) => "c{number}"
     :output_position(number) => "{number}"

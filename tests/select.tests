@@ -75,3 +75,21 @@ test "a column of another table is refused" {
   expect sql(query.select(orders.id)) fails :out_of_scope("orders.id")
   expect sql(query.where(customers.id.equals(orders.id).not())) fails :out_of_scope("orders.id")
 }
+
+test "bytes are bound as bytes" {
+  photo = customers.table.column<List<u8>>("photo")
+  query = Query.from(customers.table).select(photo.equals(typedsql.blob([1, 2])))
+  expect query.render(sqlite).values == [:bytes([1, 2])]
+}
+
+test "values can be printed" {
+  values: List<typedsql.Value> = [
+    :integer(1),
+    :float(0.5),
+    :text("a"),
+    :boolean(true),
+    :bytes([2]),
+    :time(Moment.epoch()),
+  ]
+  expect "{values}" == `[1, 0.5, "a", true, [2], 1970-01-01T00:00:00.000Z]`
+}

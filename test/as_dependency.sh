@@ -1,27 +1,42 @@
 #!/bin/sh
-# Checks that mistakes with types and names don't compile in a program that uses the package.
+# Adds the package to a new project, with no trust and no grants, as a user would. The demo has to
+# run there, and mistakes with types and names mustn't compile.
 set -e
 
-folder=tmp/misuse
-mkdir -p "$folder"
-trap 'rm -rf "$folder"' EXIT
+package=$PWD
+project=$(mktemp -d)
+trap 'rm -rf "$project"' EXIT
+cd "$project"
+mkdir src
+cp "$package/package.stet" .
+
+# Copies one of the package's own files, and has it import the package as a dependency.
+as_user() { sed 's|^import typedsql|import acme/typedsql|' "$package/$1" > "$2"; }
+
+as_user demo/main.stet src/main.stet
+as_user test/support/shop.stet src/shop.stet
+stet add "$package" acme/typedsql
+stet build src/main.stet --dev -o demo
+./demo > printed
+grep -F '["Ann", 0, 10000]' printed
+grep -F 'refused: customers.name is neither grouped nor aggregated' printed
 
 builds() {
-  cat > "$folder/main.stet" <<END
-import typedsql { Query, Table }
-import /test/support/shop { customers, orders }
+  cat > src/main.stet <<END
+import acme/typedsql { Query, Table }
+import ./shop { customers, orders }
 
 fn main() {
   typed: Text = "from a user"
   _ = $1
 }
 END
-  stet build "$folder/main.stet" --dev -o "$folder/main" > "$folder/log" 2>&1
+  stet build src/main.stet --dev -o main > log 2>&1
 }
 
 # Takes a line that's right, and one like it that's wrong.
 refuses() {
-  builds "$1" || { echo "didn't compile: $1"; cat "$folder/log"; exit 1; }
+  builds "$1" || { echo "didn't compile: $1"; cat log; exit 1; }
   if builds "$2"; then echo "compiled: $2"; exit 1; fi
 }
 
