@@ -20,7 +20,7 @@
 - A subquery in a grouped query's select list, `having` or order can use that query's keys only if they're plain columns.
 - A group key that's an AND isn't recognized as part of a longer AND, and the same goes for OR.
 - For SQLite, a subquery with both DISTINCT and an offset is wrapped in `SELECT * FROM (…)`.
-- There's no limit on a query's size. Conditions joined by `where`, `and` or `or` don't nest, but an expression that's nested far beyond 100,000 levels runs out of stack, which is a panic.
+- There's no limit on a query's size. Conditions joined by `where`, `and` or `or` don't nest, but an expression that's nested too deeply for the stack is a panic. A native program holds 100,000 levels of `not`.
 - A join's condition can't use a table that's joined later. Otherwise the order of the calls doesn't matter to scope.
 - A negative limit or offset is refused, and so is a query or a derived table that selects nothing.
 - Two derived tables with the same label count as the same table, so they can't both be in scope.

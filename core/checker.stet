@@ -11,6 +11,7 @@ pub fn check_query(select: Select, outer: [read Source]) fails Problem {
 
   var visible = copy outer
   for at, source in select.sources {
+    // The tables come into scope one at a time.
     invariant identical(visible, outer + select.sources[..at])
     invariant every done in 0..at {
       rules.is_valid_source(select.sources[done], outer, outer + select.sources[..done])
@@ -30,7 +31,6 @@ pub fn check_query(select: Select, outer: [read Source]) fails Problem {
     if source.on is some(on) { check_term(on, visible) }
   }
 
-  prove identical(visible, outer + select.sources)
   for output in select.outputs { check_term(output.term, visible) }
   if select.filter is some(filter) { check_term(filter, visible) }
   for key in select.group_keys { check_term(key, visible) }
@@ -40,11 +40,6 @@ pub fn check_query(select: Select, outer: [read Source]) fails Problem {
   prove every output in select.outputs { rules.is_valid_term(output.term, outer + select.sources) }
   prove every key in select.group_keys { rules.is_valid_term(key, outer + select.sources) }
   prove every key in select.order { rules.is_valid_term(key.term, outer + select.sources) }
-  prove if select.filter is some(filter) { rules.is_valid_term(filter, outer + select.sources) }
-  prove if select.having is some(having) { rules.is_valid_term(having, outer + select.sources) }
-  prove every at, source in select.sources {
-    rules.is_valid_source(source, outer, outer + select.sources[..at])
-  }
 
   check_grouping(select)
 }

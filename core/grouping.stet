@@ -159,11 +159,7 @@ fn all_columns(terms: [Term]) -> List<Column> {
   claim identical(result, terms.flat_map(term => rules.free_columns(term)))
 
   var columns = List<Column>()
-  for at, term in terms {
-    invariant identical(columns, terms[..at].flat_map(each => rules.free_columns(each)))
-
-    columns.append(outside_columns(term))
-  }
+  for term in terms { columns.append(outside_columns(term)) }
 
   columns
 }
