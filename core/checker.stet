@@ -6,7 +6,7 @@ import ./scope_rules as rules
 import ./syntax { Column, Select, Source, Term }
 
 // `outer` has the tables that are visible from the queries around this one.
-pub fn check_query(select: Select, outer: [read Source]) fails Problem {
+pub fn check_query(select: Select, outer: [Source]) fails Problem {
   claim succeeds == rules.is_valid(select, outer)
 
   var visible = copy outer
@@ -25,7 +25,7 @@ pub fn check_query(select: Select, outer: [read Source]) fails Problem {
       fail :table_used_twice(source.table.description())
     }
 
-    visible.push(source)
+    visible.push(copy source)
 
     // A join's condition can't see the tables that are joined after it.
     if source.on is some(on) { check_term(on, visible) }
@@ -44,7 +44,7 @@ pub fn check_query(select: Select, outer: [read Source]) fails Problem {
   check_grouping(select)
 }
 
-fn check_term(term: Term, visible: [read Source]) fails Problem {
+fn check_term(term: Term, visible: [Source]) fails Problem {
   claim succeeds == rules.is_valid_term(term, visible)
 
   match term {
@@ -57,7 +57,7 @@ fn check_term(term: Term, visible: [read Source]) fails Problem {
   }
 }
 
-fn check_column(column: Column, visible: [read Source]) fails Problem {
+fn check_column(column: Column, visible: [Source]) fails Problem {
   claim succeeds == any source in visible { rules.provides(source, column) }
 
   if visible.any(source => has_column(source, column)) { return }
