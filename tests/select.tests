@@ -93,3 +93,8 @@ test "values can be printed" {
   ]
   expect "{values}" == `[1, 0.5, "a", true, [2], 1970-01-01T00:00:00.000Z]`
 }
+
+test "a refusal says which column is at fault" {
+  message = sql(Query.from(customers.table).select(orders.id)) catch problem { "{problem}" }
+  expect message == "orders.id is used where its table isn't in scope"
+}

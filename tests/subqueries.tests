@@ -94,3 +94,9 @@ test "an EXISTS with keys selects a constant, so that DISTINCT merges its rows" 
   groups = their_orders.group_by(orders.cents).distinct()
   expect condition_sql(groups.exists()).starts_with("EXISTS (SELECT DISTINCT 1 FROM")
 }
+
+test "a subquery can't sort by an ungrouped column of a grouped query" {
+  nearest = Query.from(orders.table).order_by(orders.id.minus(customers.id)).limit(1)
+  query = names.group_by(customers.name).select(nearest.scalar(orders.id))
+  expect sql(query) fails :ungrouped("customers.id")
+}
