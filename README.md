@@ -70,6 +70,6 @@ A dialect only changes the spelling. Where NULL sorts, and whether LIKE ignores 
 ## What's only tested
 That the builder's calls make the right query, that each clause and value is written in its place, and how words, names and placeholders are spelled. Three thousand random queries are run on a real SQLite and compared with a plain model, their text is checked not to change with their values, and others with a planted mistake have to be refused. Queries with a million values are rendered too. Those tests need Python's sqlite3 module.
 
-The output for Postgres and MySQL is only compared with expected text, and hasn't been run on those databases.
+Hand-written queries, including the example above, are run on both SQLite and Postgres. test/postgres.sh is skipped where Postgres isn't installed. The output for MySQL is only compared with expected text, and hasn't been run on that database.
 
 SQLite 3.40 returns wrong rows for two kinds of correct SQL that the package can write. One is an inner join whose condition has a part that's always false, such as an empty list, followed by a right or full join. The other is an outer join to a derived table that selects a bare column of an outer query.

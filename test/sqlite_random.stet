@@ -13,7 +13,7 @@ const seed_count = 3000
 const table_names: List<Literal> = ["a", "b", "c", "d"]
 
 fn main() -> u8 {
-  var trial = Trial(), refusals = 0
+  var trial = Trial(:sqlite), refusals = 0
   for at, rows in stored_tables {
     trial.execute("create table {table_names[at]} (x integer, y integer)")
     for row in rows {

@@ -1,21 +1,42 @@
-// Collects statements with the rows that they should return, and then tries them on a real SQLite.
+// Collects statements with the rows that they should return, and then tries them on a real
+// database.
 import exec
 import json { Json }
-import typedsql { Statement, Value }
+import typedsql { Dialect, Query, Statement, Value }
 
-pub type Trial { cases: List<Case> = [] }
+pub type Database = sqlite | postgres
+
+// The one that the script's argument names. With none it's SQLite, which needs no server.
+pub fn Database.chosen() -> Database {
+  [name] = Env.args() else return :sqlite
+  if name == "postgres" { :postgres } else { panic("the only other database is postgres") }
+}
+
+pub fn Database.dialect(self) -> Dialect {
+  match self {
+    :sqlite => typedsql.sqlite
+    :postgres => typedsql.postgres
+  }
+}
+
+pub type Trial { pub readonly database: Database, cases: List<Case> = [] }
 
 data Case { statement: Statement, expected: List<Text>, is_ordered: Bool }
 data Request is Json { text: Text, values: List<Value> }
 
-pub fn Trial.new() -> Trial { Trial {} }
+pub fn Trial.new(database: Database) -> Trial { Trial { database } }
 
 // Adds a statement that sets up the database.
 pub fn Trial.execute(edit self, text: Str, values: [Value] = []) {
   @returns(Statement { text, values }, [])
 }
 
-// Adds a query. Each expected row is its cells, with commas between them.
+// Adds a query in the database's own dialect.
+pub fn Trial.finds(edit self, query: Query, take expected: List<Text>) {
+  @returns(query.render(@database.dialect()), expected)
+}
+
+// Adds a rendered query. Each expected row is its cells, with commas between them.
 pub fn Trial.returns(
   edit self,
   take statement: Statement,
@@ -30,7 +51,10 @@ pub fn Trial.run(self) -> u8 {
   requests =
     @cases.map(case => Request { text: case.statement.text, values: case.statement.values })
   output = exec.output(
-    "python3 test/support/sqlite.py",
+    match @database {
+      :sqlite => "python3 test/support/database.py sqlite"
+      :postgres => "python3 test/support/database.py postgres"
+    },
     exec.Start { input_permit: exec.any_input() },
     input: json.encode(requests).bytes,
   )

@@ -1,42 +1,60 @@
 // Runs rendered statements on a real database, and looks at the rows that come back.
-import typedsql { Dialect, Placeholders, Query, Quotes, Table, choose, count_rows, sqlite }
-import ./support/database { Trial }
+import typedsql { Dialect, Paging, Placeholders, Query, Table, blob, choose, count_rows }
+import ./support/database { Database, Trial }
 import ./support/shop { customers, orders }
 
 const ids = Query.from(customers.table).select(customers.id).order_by(customers.id)
 
 fn main() -> u8 {
-  var trial = Trial()
+  var trial = Trial(Database.chosen())
   trial.execute("create table customers (id integer, name text, city text, referrer_id integer)")
   trial.execute("insert into customers values (1, 'Ann', 'Oslo', null), (2, 'Bo', 'Rome', 1)")
   trial.execute("insert into customers values (3, 'Cy', null, 1)")
   trial.execute("create table orders (id integer, customer_id integer, cents integer)")
   trial.execute("insert into orders values (1, 1, 150), (2, 1, 199), (3, 2, 500)")
 
+  readme_example(edit trial)
   empty_lists(edit trial)
-  placeholder_styles(edit trial)
+  dialect_styles(edit trial)
   calculations(edit trial)
+  other_types(edit trial)
   distinct_offsets(edit trial)
   awkward_names(edit trial)
   awkward_text(edit trial)
   trial.run()
 }
 
+fn readme_example(edit trial: Trial) {
+  sales = Query.from(customers.table)
+    .join(orders.table, orders.customer_id.equals(customers.id))
+    .where(customers.city.is_in(["Oslo", "Rome"]))
+    .group_by(customers.city)
+    .select(customers.city)
+    .select(orders.cents.sum())
+  statement = sales.render(trial.database.dialect())
+  trial.returns(statement, ["Oslo,349", "Rome,500"], is_ordered: false)
+}
+
 // An empty list matches nothing, and its negation matches every row, even one with NULL.
 fn empty_lists(edit trial: Trial) {
   nowhere = customers.city.is_in(List<Text>())
-  trial.returns(ids.where(nowhere).render(sqlite), [])
-  trial.returns(ids.where(nowhere.not()).render(sqlite), ["1", "2", "3"])
+  trial.finds(ids.where(nowhere), [])
+  trial.finds(ids.where(nowhere.not()), ["1", "2", "3"])
 
   one_group = Query.from(customers.table).select(count_rows().is_in(List<Int>()))
-  trial.returns(one_group.render(sqlite), ["0"])
+  trial.finds(one_group, ["0"])
 }
 
-fn placeholder_styles(edit trial: Trial) {
+fn dialect_styles(edit trial: Trial) {
   query = ids.limit(5).offset(1).where(customers.id.at_least(2)).select(customers.id.times(10))
   skipping = ids.offset(1)
-  for placeholders in Placeholders.all {
-    dialect = Dialect { ..sqlite, placeholders }
+  own = trial.database.dialect()
+  dialects = match trial.database {
+    :sqlite => Placeholders.all.map(placeholders => Dialect { ..own, placeholders })
+    :postgres => Paging.all.map(paging => Dialect { ..own, paging })
+  }
+
+  for dialect in dialects {
     trial.returns(query.render(dialect), ["3,30"])
     trial.returns(skipping.render(dialect), ["2", "3"])
   }
@@ -49,23 +67,50 @@ fn calculations(edit trial: Trial) {
     .select(cents.average().divided_by(2.0))
     .select(cents.max().minus(cents.min()))
     .select(orders.customer_id.count_distinct())
-  trial.returns(totals.render(sqlite), ["-8,141.5,350,2"])
+  trial.finds(totals, ["-8,141.5,350,2"])
 
   name = choose(customers.city.equals("Oslo"), customers.name.upper(), customers.name.lower())
   labels = ids.select(name).select(customers.city.or_else("-"))
-  trial.returns(labels.render(sqlite), ["1,ANN,Oslo", "2,bo,Rome", "3,cy,-"])
+  trial.finds(labels, ["1,ANN,Oslo", "2,bo,Rome", "3,cy,-"])
 
   dollars = cents.quotient(100)
   bands = Query.from(orders.table).group_by(dollars).select(dollars).select(count_rows())
-  trial.returns(bands.order_by(dollars, :descending).render(sqlite), ["5,1", "1,2"])
+  trial.finds(bands.order_by(dollars, :descending), ["5,1", "1,2"])
+}
+
+// A Bool, an F64, bytes and a Moment each find the row that they were stored in.
+fn other_types(edit trial: Trial) {
+  trial.execute(
+    "create table events (id integer, is_open boolean, score float8, photo bytea, at timestamptz)"
+  )
+  later = Moment.epoch() + 1500ms
+  insert = "insert into events values ($1, $2, $3, $4, $5)"
+  trial.execute(insert, [
+    :integer(1),
+    :boolean(false),
+    :float(0.25),
+    :bytes([0]),
+    :time(Moment.epoch()),
+  ])
+  trial.execute(insert, [:integer(2), :boolean(true), :float(0.1), :bytes([0, 255]), :time(later)])
+
+  events = Table("events")
+  for search in [
+    events.column<Bool>("is_open").equals(true),
+    events.column<F64>("score").at_most(0.1),
+    events.column<List<u8>>("photo").equals(blob([0, 255])),
+    events.column<Moment>("at").is_in([later]),
+  ] {
+    trial.finds(Query.from(events).select(events.column<Int>("id")).where(search), ["2"])
+  }
 }
 
 // Only Ann has two orders, and both have the same customer, so nobody has a second distinct one.
 fn distinct_offsets(edit trial: Trial) {
   theirs = Query.from(orders.table).where(orders.customer_id.equals(customers.id))
   second = theirs.distinct().order_by(orders.customer_id).offset(1).limit(1)
-  trial.returns(ids.where(second.select(orders.customer_id).exists()).render(sqlite), [])
-  trial.returns(ids.where(second.scalar(orders.customer_id).is_not_null()).render(sqlite), [])
+  trial.finds(ids.where(second.select(orders.customer_id).exists()), [])
+  trial.finds(ids.where(second.scalar(orders.customer_id).is_not_null()), [])
 }
 
 // A name may be a keyword or an alias, and may hold quotes and placeholders.
@@ -73,12 +118,14 @@ fn awkward_names(edit trial: Trial) {
   trial.execute(`create table "t1" ("select" integer, "a""b ? $1" integer)`)
   trial.execute(`insert into "t1" values (1, 2)`)
 
-  table = Table("t1", schema: "main")
+  is_sqlite = trial.database == :sqlite
+  table = Table("t1", schema: if is_sqlite { "main" } else { "public" })
   query = Query.from(table)
     .select(table.column<Int>("a\"b ? $1"), "?")
     .where(table.column<Int>("select").equals(1))
-  for quotes in Quotes.all {
-    trial.returns(query.render(Dialect { ..sqlite, quotes }), ["2"])
+  trial.finds(query, ["2"])
+  if is_sqlite {
+    trial.returns(query.render(Dialect { ..typedsql.sqlite, quotes: :backticks }), ["2"])
   }
 }
 
@@ -88,7 +135,7 @@ fn awkward_text(edit trial: Trial) {
     text => "<{text}>"
   )
   for at, text in texts {
-    trial.execute("insert into customers (id, name) values (?, ?)", [
+    trial.execute("insert into customers (id, name) values ($1, $2)", [
       :integer(10 + at),
       :text(text),
     ])
@@ -102,9 +149,9 @@ fn awkward_text(edit trial: Trial) {
       name.starts_with(text),
       name.ends_with(text),
     ] {
-      trial.returns((copy ids).where(search).render(sqlite), ["{10 + at}"])
+      trial.finds((copy ids).where(search), ["{10 + at}"])
     }
   }
 
-  trial.returns(ids.where(name.like("_o")).render(sqlite), ["2"])
+  trial.finds(ids.where(name.like("_o")), ["2"])
 }

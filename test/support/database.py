@@ -1,0 +1,79 @@
+"""Runs statements on the database that the argument names, which is sqlite or postgres.
+
+Reads a JSON list of statements, and writes a JSON list that has the rows of each. A row is its
+cells with commas between them, and a Bool is 1 or 0. A statement that the database refuses has one
+row, which says why.
+"""
+import base64
+import ctypes
+import ctypes.util
+import json
+import os
+import sqlite3
+import sys
+
+
+class Refused(Exception):
+    pass
+
+
+class Sqlite:
+    """A new database in memory."""
+
+    def __init__(self):
+        self.connection = sqlite3.connect(":memory:")
+
+    def rows(self, text, values):
+        contents = [base64.b64decode(it) if kind == "bytes" else it for kind, it in values]
+        try:
+            return self.connection.execute(text, contents).fetchall()
+        except sqlite3.Error as error:
+            raise Refused(error)
+
+
+class Postgres:
+    """The database in DATABASE_URL, through libpq, which binds each value with its type."""
+
+    TYPES = {"boolean": 16, "bytes": 17, "integer": 20, "text": 25, "float": 701, "time": 1184}
+
+    def __init__(self):
+        self.pq = ctypes.CDLL(ctypes.util.find_library("pq"))
+        self.pq.PQconnectdb.restype = self.pq.PQexecParams.restype = ctypes.c_void_p
+        self.pq.PQerrorMessage.restype = self.pq.PQgetvalue.restype = ctypes.c_char_p
+        self.connection = ctypes.c_void_p(self.pq.PQconnectdb(os.environ["DATABASE_URL"].encode()))
+
+    def rows(self, text, values):
+        types = (ctypes.c_uint * len(values))(*[self.TYPES[kind] for kind, _ in values])
+        contents = (ctypes.c_char_p * len(values))(*[self.spelled(*value) for value in values])
+        result = ctypes.c_void_p(self.pq.PQexecParams(
+            self.connection, text.encode(), len(values), types, contents, None, None, 0))
+        try:
+            if problem := self.pq.PQerrorMessage(self.connection):
+                raise Refused(problem.decode().splitlines()[0])
+            return [[self.cell(result, row, column) for column in range(self.pq.PQnfields(result))]
+                    for row in range(self.pq.PQntuples(result))]
+        finally:
+            self.pq.PQclear(result)
+
+    @staticmethod
+    def spelled(kind, content):
+        return ("\\x" + base64.b64decode(content).hex() if kind == "bytes" else str(content)).encode()
+
+    def cell(self, result, row, column):
+        if self.pq.PQgetisnull(result, row, column):
+            return None
+        text = self.pq.PQgetvalue(result, row, column).decode()
+        return int(text == "t") if self.pq.PQftype(result, column) == self.TYPES["boolean"] else text
+
+
+def run(database, statement):
+    values = [item for value in statement["values"] for item in value.items()]
+    try:
+        rows = database.rows(statement["text"], values)
+    except Refused as error:
+        return [f"refused: {error}"]
+    return [",".join("null" if cell is None else str(cell) for cell in row) for row in rows]
+
+
+database = {"sqlite": Sqlite, "postgres": Postgres}[sys.argv[1]]()
+json.dump([run(database, statement) for statement in json.load(sys.stdin)], sys.stdout)
