@@ -1,56 +1,84 @@
-// A slow, plain account of what a query means, over small tables of integers. It shares no code
-// with the package, and knows nothing of SQL text.
+// A slow, plain account of what a query means, over small tables. It shares no code with the
+// package, and knows nothing of SQL text.
+
+pub type Kind = number | text | truth
+pub type Datum = number(Int) | text(Text) | truth(Bool)
 
 // `table` numbers one use of a table within the whole query.
-pub data Cell { table: Int, column: Int }
+pub data Cell { table: Int, column: Int, kind: Kind }
 
-pub type Number =
+pub type Formula =
   | cell(Cell)
-  | constant(Int)
-  | minus(Number, Number)
-  | times(Number, Number)
-  | choice(Condition, Number, Number)
-  | count
-  | sum(Number)
+  | constant(Datum)
+  | minus(Formula, Formula)
+  | times(Formula, Formula)
+  | choice(Formula, Formula, Formula)
+  | count_rows
+  | sum(Formula)
   | scalar(Plan)
-
-pub type Condition =
-  | less(Number, Number)
-  | missing(Number)
-  | listed(Number, List<Int>)
-  | among(Number, Plan)
-  | all(List<Condition>)
-  | some_of(List<Condition>)
-  | opposite(Condition)
+  | less(Formula, Formula)
+  | missing(Formula)
+  | listed(Formula, List<Formula>)
+  | among(Formula, Plan)
+  | all(List<Formula>)
+  | some_of(List<Formula>)
+  | opposite(Formula)
   | exists(Plan)
+
+pub fn Formula.kind(self) -> Kind {
+  match self {
+    :cell(cell) => cell.kind
+    :constant(:text(_)) => :text
+    :constant(:number(_)) | :minus(_, _) | :times(_, _) | :count_rows | :sum(_) => :number
+    :choice(_, a, _) => a.kind()
+    :scalar(plan) => plan.outputs[0].kind()
+    else => :truth
+  }
+}
 
 pub type Origin = stored(Int) | derived(Plan)
 pub type Join = inner | left | right | full | cross
-pub data Input { table: Int, origin: Origin, join: Join = :cross, on: Condition = :all([]) }
+pub data Input { table: Int, origin: Origin, join: Join = :cross, on: Formula = :all([]) }
 
 // The rows are sorted by every output, so that a page of them is well defined.
 pub data Page { is_descending: Bool, offset: Int, limit: Int }
 
 pub data Plan {
   inputs: List<Input>,
-  filter: Condition = :all([]),
+  filter: Formula = :all([]),
   is_grouped: Bool = false,
-  keys: List<Number> = [],
-  having: Condition? = none,
-  outputs: List<Number> = [],
+  keys: List<Formula> = [],
+  having: Formula? = none,
+  outputs: List<Formula> = [],
   is_distinct: Bool = false,
   page: Page? = none,
 }
 
-pub type Row = List<Int?>
+// None stands for NULL, which is also SQL's "unknown".
+pub type Row = List<Datum?>
 
-// Each table has two columns. The last has no rows.
+pub const stored_kinds: List<Kind> = [:number, :number, :text, :truth]
+
+// The last has no rows.
 pub const stored_tables: List<List<Row>> = [
-  [[1, 2], [2, none], [2, 3], [none, 1]],
-  [[1, 1], [3, 0], [1, 1]],
-  [[0, 2], [none, none]],
+  [
+    stored(1, 2, "a", true),
+    stored(2, none, "B%", false),
+    stored(2, 3, none, true),
+    stored(none, 1, "a", none),
+  ],
+  [stored(1, 1, "ab", false), stored(3, 0, "", none), stored(1, 1, "ab", false)],
+  [stored(0, -2, "_b", true), stored(none, none, none, none)],
   [],
 ]
+
+fn stored(x: Int?, y: Int?, text: Str?, truth: Bool?) -> Row {
+  [of_number(x), of_number(y), of_text(text), of_truth(truth)]
+}
+
+fn of_number(number: Int?) -> Datum? { :number(try number) }
+fn of_text(text: Str?) -> Datum? { :text(try text) }
+fn of_truth(truth: Bool?) -> Datum? { :truth(try truth) }
 
 // The current row of each table. A table that an outer join didn't match has none.
 type Current = Map<Int, Row>
@@ -61,12 +89,12 @@ pub fn rows_of(plan: Plan, outer: Current = Map()) -> List<Row> {
   for group in groups(plan, kept) {
     current = group.first() else outer
     if plan.having is some(having) and truth(having, current, group) != true { continue }
-    row = plan.outputs.map(output => value(output, current, group))
-    if not (plan.is_distinct and rows.has(row)) { rows.push(row) }
+    cells = plan.outputs.map(output => value(output, current, group))
+    if not (plan.is_distinct and rows.has(cells)) { rows.push(cells) }
   }
 
   page = plan.page else return rows
-  rows.sort_by(row => row.map(cell => cell else Int.min_value()))  // SQLite puts NULL first.
+  rows.sort_by(row => row.map(cell => cell.map(rank) else (Int.min_value(), "")))  // NULL is first.
   if page.is_descending { rows.reverse() }
   copy rows[min(page.offset, rows.size)..].first_items(page.limit)
 }
@@ -116,45 +144,60 @@ fn groups(plan: Plan, rows: [Current]) -> List<List<Current>> {
   rows.group_by(row => plan.keys.map(key => value(key, row, []))).values()
 }
 
-// None stands for NULL, so each `try` passes a NULL on.
-fn value(number: Number, current: Current, group: [Current]) -> Int? {
-  match number {
+// Each `try` passes a NULL on.
+fn value(formula: Formula, current: Current, group: [Current]) -> Datum? {
+  match formula {
     :cell(cell) => (try current.get(cell.table))[cell.column]
-    :constant(n) => n
-    :minus(a, b) => (try value(a, current, group)) - (try value(b, current, group))
-    :times(a, b) => (try value(a, current, group)) * (try value(b, current, group))
+    :constant(datum) => datum
+    :minus(a, b) => :number((try number(a, current, group)) - (try number(b, current, group)))
+    :times(a, b) => :number((try number(a, current, group)) * (try number(b, current, group)))
     :choice(condition, a, b) =>
       value(if truth(condition, current, group) == true { a } else { b }, current, group)
-    :count => group.size
+    :count_rows => :number(group.size)
     :sum(a) => {
-      known = group.filter_map(row => value(a, row, []))
-      if known.is_empty() { none } else { known.sum() }
+      known = group.filter_map(row => number(a, row, []))
+      if known.is_empty() { none } else { :number(known.sum()) }
     }
     :scalar(plan) => (try rows_of(plan, current).first())[0]
-  }
-}
-
-// None stands for SQL's "unknown".
-fn truth(condition: Condition, current: Current, group: [Current]) -> Bool? {
-  match condition {
-    :less(a, b) => (try value(a, current, group)) < (try value(b, current, group))
-    :missing(a) => value(a, current, group) is none
-    :listed(a, items) => is_among(value(a, current, group), items.map(item => some(item)))
+    :less(a, b) => :truth(rank(try value(a, current, group)) < rank(try value(b, current, group)))
+    :missing(a) => :truth(value(a, current, group) is none)
+    :listed(a, items) =>
+      is_among(value(a, current, group), items.map(item => value(item, current, group)))
     :among(a, plan) => is_among(value(a, current, group), rows_of(plan, current).map(row => row[0]))
     :all(parts) => decided_by(false, parts.map(part => truth(part, current, group)))
     :some_of(parts) => decided_by(true, parts.map(part => truth(part, current, group)))
-    :opposite(part) => not (try truth(part, current, group))
-    :exists(plan) => not rows_of(plan, current).is_empty()
+    :opposite(part) => :truth(not (try truth(part, current, group)))
+    :exists(plan) => :truth(not rows_of(plan, current).is_empty())
   }
 }
 
-fn is_among(wanted: Int?, items: [Int?]) -> Bool? {
+fn number(formula: Formula, current: Current, group: [Current]) -> Int? {
+  :number(found) = (try value(formula, current, group)) else panic("it's a number")
+  found
+}
+
+fn truth(formula: Formula, current: Current, group: [Current]) -> Bool? {
+  :truth(found) = (try value(formula, current, group)) else panic("it's a condition")
+  found
+}
+
+// Data of one kind are in the order of their ranks.
+fn rank(datum: Datum) -> (Int, Text) {
+  match datum {
+    :number(n) => (n, "")
+    :text(text) => (0, text)
+    :truth(is_true) => (if is_true { 1 } else { 0 }, "")
+  }
+}
+
+fn is_among(wanted: Datum?, items: [Datum?]) -> Datum? {
   decided_by(true, items.map(item => is_equal(wanted, item)))
 }
 
-fn is_equal(a: Int?, b: Int?) -> Bool? { (try a) == (try b) }
+fn is_equal(a: Datum?, b: Datum?) -> Bool? { (try a) == (try b) }
 
 // One true decides an OR, and one false decides an AND.
-fn decided_by(decisive: Bool, parts: [Bool?]) -> Bool? {
-  if parts.has(decisive) { decisive } else if parts.has(none) { none } else { not decisive }
+fn decided_by(decisive: Bool, parts: [Bool?]) -> Datum? {
+  if parts.has(decisive) { return :truth(decisive) }
+  if parts.has(none) { none } else { :truth(not decisive) }
 }

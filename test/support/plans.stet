@@ -1,13 +1,15 @@
 // Makes random plans that are correct by construction, apart from one mistake if that's asked for.
 import random
-import ./model { Cell, Condition, Input, Join, Number, Origin, Page, Plan, stored_tables }
+import ./model {
+  Cell, Datum, Formula, Input, Join, Kind, Origin, Page, Plan, stored_kinds, stored_tables,
+}
 
 pub data Sample { plan: Plan, has_mistake: Bool }
 
 // The mistake is a column in a place where it's out of scope, or not grouped.
 pub fn sample(seed: Int, wants_mistake: Bool) -> Sample {
   var maker = Maker { rng: random.new(seed), wants_mistake }
-  plan = maker.plan([], 3, 2)
+  plan = maker.plan([], 3, maker.kinds(2))
   Sample { plan, has_mistake: wants_mistake and not maker.wants_mistake }
 }
 
@@ -16,7 +18,8 @@ type Maker { rng: random.Rng, wants_mistake: Bool, cells: List<Cell> = [], table
 // The cells that can be used as they are, and those that can be aggregated.
 data Place { usable: List<Cell>, aggregable: List<Cell> = [] }
 
-fn Maker.plan(edit self, outer: [Cell], depth: Int, width: Int) -> Plan {
+// Its first outputs are of these kinds.
+fn Maker.plan(edit self, outer: [Cell], depth: Int, kinds: [Kind]) -> Plan {
   // allow(may-not-terminate): every nested part has a smaller depth, and one at 0 is a leaf.
   var plan = Plan {
     inputs: List.filled_by(@rng.between(1, max(depth, 1)), _ => @input(outer, depth)),
@@ -24,7 +27,7 @@ fn Maker.plan(edit self, outer: [Cell], depth: Int, width: Int) -> Plan {
 
   var own = List<Cell>()
   for at, edit input in plan.inputs {
-    own.append(cells_of(input.table))
+    own.append(cells_of(input))
     if at > 0 { input.join = @pick(Join.all) }
     if input.join != :cross {
       input.on = @condition(Place { usable: outer + copy own }, depth - 1)
@@ -38,26 +41,38 @@ fn Maker.plan(edit self, outer: [Cell], depth: Int, width: Int) -> Plan {
   var place = Place { usable: outer + own }
   if @rng.chance(0.6) { plan.filter = @condition(place, depth) }
 
+  var extras = List<Formula>()
   if @rng.chance(0.4) {
     plan.is_grouped = true
     keys = @rng.sample(own, @rng.below(3))
-    plan.keys = keys.map(key => Number.cell(key))
+    plan.keys = keys.map(key => Formula.cell(key))
     place = Place { usable: outer + keys, aggregable: own }
 
     if @rng.chance(0.3) {
-      key: Number =
-        :times(:cell(@pick(own)), if @rng.chance(0.5) { :constant(2) } else { :cell(@pick(own)) })
+      key = @computed_key(own)
       plan.keys.push(key)
-      plan.outputs.push(key)
+      extras.push(key)
     }
 
     if @rng.chance(0.4) { plan.having = @condition(place, depth - 1) }
 
     // With no keys, it takes an aggregate to make the query a grouped one.
-    if plan.keys.is_empty() { plan.outputs.push(:minus(:count, @number(place, depth - 1))) }
+    if plan.keys.is_empty() {
+      extras.push(:minus(:count_rows, @formula(:number, place, depth - 1)))
+    }
   }
 
-  while plan.outputs.size < width { plan.outputs.push(@number(place, depth)) }
+  for kind in kinds {
+    plan.outputs.push(match extras.pop() {
+      none => @formula(kind, place, depth)
+      some(extra) if extra.kind() == kind => extra
+      // Only an aggregate has to be used.
+      some(_) if not plan.keys.is_empty() => @formula(kind, place, depth)
+      some(extra) => :choice(:missing(extra), :constant(@datum(kind)), @formula(kind, place, depth))
+    })
+  }
+
+  plan.outputs.append(extras)
   plan.is_distinct = @rng.chance(0.2)
   if @rng.chance(0.2) { plan.page = @page(@rng.below(4)) }
   plan
@@ -65,8 +80,20 @@ fn Maker.plan(edit self, outer: [Cell], depth: Int, width: Int) -> Plan {
 
 // The same condition, in a form that mentions a column. SQLite 3.40 wrongly returns no rows for
 // `a JOIN b ON 1 = 0 RIGHT JOIN c`, since it moves a constant condition to the WHERE clause.
-fn not_constant(condition: Condition, cell: Cell) -> Condition {
-  :less(:constant(0), :choice(condition, :constant(1), :minus(:cell(cell), :cell(cell))))
+fn not_constant(condition: Formula, cell: Cell) -> Formula {
+  :choice(condition, :constant(:truth(true)), :less(:cell(cell), :cell(cell)))
+}
+
+// A group key that's more than a column. It may hold a value.
+fn Maker.computed_key(edit self, own: [Cell]) -> Formula {
+  cell = @pick(own)
+  other: Formula = if @rng.chance(0.5) {
+    :constant(@datum(cell.kind))
+  } else {
+    @leaf(cell.kind, own)
+  }
+
+  if cell.kind == :number { :times(:cell(cell), other) } else { :less(:cell(cell), other) }
 }
 
 fn Maker.page(edit self, limit: Int) -> Page {
@@ -76,11 +103,8 @@ fn Maker.page(edit self, limit: Int) -> Page {
 fn Maker.input(edit self, outer: [Cell], depth: Int) -> Input {
   origin: Origin = if depth > 0 and @rng.chance(0.2) {
     // A derived table's column is known by what it selects, so two equal ones would be one column.
-    var plan = @plan(outer, depth - 1, 2)
-    if plan.outputs[0] == plan.outputs[1] {
-      plan.outputs[1] = :minus(plan.outputs[0], :constant(1))
-    }
-
+    var plan = @plan(outer, depth - 1, @kinds(2))
+    if plan.outputs[0] == plan.outputs[1] { plan.outputs[1] = :missing(plan.outputs[0]) }
     :derived(plan)
   } else if @rng.chance(0.05) {
     :stored(stored_tables.size - 1)
@@ -89,46 +113,102 @@ fn Maker.input(edit self, outer: [Cell], depth: Int) -> Input {
   }
 
   @table_count += 1
-  @cells.append(cells_of(@table_count))
-  Input { table: @table_count, origin }
+  input = Input { table: @table_count, origin }
+  @cells.append(cells_of(input))
+  input
 }
 
-fn cells_of(table: Int) -> List<Cell> { [Cell { table, column: 0 }, Cell { table, column: 1 }] }
-
-fn Maker.number(edit self, place: Place, depth: Int) -> Number {
-  if @wants_mistake and @rng.chance(0.1) {
-    if @rng.choice(@cells.filter(cell => not place.usable.has(cell))) is some(cell) {
-      @wants_mistake = false
-      return :cell(cell)
-    }
+fn cells_of(input: Input) -> List<Cell> {
+  kinds = if input.origin is :derived(plan) {
+    plan.outputs.map(output => output.kind())
+  } else {
+    stored_kinds
   }
+
+  List.filled_by(kinds.size, column => Cell { table: input.table, column, kind: kinds[column] })
+}
+
+fn Maker.formula(edit self, kind: Kind, place: Place, depth: Int) -> Formula {
+  if @mistake(kind, place) is some(cell) { return :cell(cell) }
+
+  if kind == :truth and depth >= 0 and @rng.chance(0.6) { return @test(place, depth) }
 
   match @rng.below(if depth > 0 { 10 } else { 7 }) {
-    0 => :constant(@rng.below(4))
-    1 if not place.aggregable.is_empty() => :count
-    2 | 3 if not place.aggregable.is_empty() => {
-      each_row = Place { usable: (copy place.usable) + (copy place.aggregable) }
-      :sum(:minus(:cell(@pick(place.aggregable)), @number(each_row, depth - 1)))
-    }
-    7 => :minus(@number(place, depth - 1), @number(place, depth - 1))
-    8 => :choice(@condition(place, depth - 1), @number(place, depth - 1), @number(place, depth - 1))
-    9 => :scalar(Plan { ..@plan(place.usable, depth - 1, 1), page: @page(1) })
-    else => if @rng.choice(place.usable) is some(cell) { :cell(cell) } else { :constant(1) }
+    0 => :constant(@datum(kind))
+    1 | 2 | 3 if kind == :number and not place.aggregable.is_empty() => @aggregate(place, depth)
+    7 if kind == :number =>
+      :minus(@formula(kind, place, depth - 1), @formula(kind, place, depth - 1))
+    8 => :choice(
+      @condition(place, depth - 1),
+      @formula(kind, place, depth - 1),
+      @formula(kind, place, depth - 1),
+    )
+    9 => :scalar(Plan { ..@plan(place.usable, depth - 1, [kind]), page: @page(1) })
+    else => @leaf(kind, place.usable)
   }
 }
 
-fn Maker.condition(edit self, place: Place, depth: Int) -> Condition {
+fn Maker.mistake(edit self, kind: Kind, place: Place) -> Cell? {
+  if not (@wants_mistake and @rng.chance(0.1)) { return none }
+  cell = try @rng.choice(@cells.filter(cell => cell.kind == kind and not place.usable.has(cell)))
+  @wants_mistake = false
+  cell
+}
+
+fn Maker.leaf(edit self, kind: Kind, cells: [Cell]) -> Formula {
+  cell = @rng.choice(cells.filter(cell => cell.kind == kind)) else return :constant(@datum(kind))
+  :cell(cell)
+}
+
+fn Maker.aggregate(edit self, place: Place, depth: Int) -> Formula {
+  if @rng.chance(0.3) { return :count_rows }
+  :sum(@aggregated(:number, place, depth - 1))
+}
+
+// It has a column of the query's own, or the aggregate would belong to an outer query.
+fn Maker.aggregated(edit self, kind: Kind, place: Place, depth: Int) -> Formula {
+  own = @leaf(kind, place.aggregable)
+  if own is :cell(_) and @rng.chance(0.5) { return own }
+  each_row = Place { usable: (copy place.usable) + (copy place.aggregable) }
+  :choice(:missing(:cell(@pick(place.aggregable))), own, @formula(kind, each_row, depth))
+}
+
+fn Maker.condition(edit self, place: Place, depth: Int) -> Formula {
+  if @rng.chance(0.15) { @formula(:truth, place, depth) } else { @test(place, depth) }
+}
+
+// A condition that's more than a column or a value.
+fn Maker.test(edit self, place: Place, depth: Int) -> Formula {
+  kind = @kind()
   match @rng.below(if depth > 0 { 9 } else { 4 }) {
-    0 | 1 => :less(@number(place, depth - 1), @number(place, depth - 1))
-    2 => :missing(@number(place, depth - 1))
-    3 => :listed(@number(place, depth - 1), List.filled_by(@rng.below(4), _ => @rng.below(4)))
+    0 | 1 => :less(@formula(kind, place, depth - 1), @formula(kind, place, depth - 1))
+    2 => :missing(@formula(kind, place, depth - 1))
+    3 => :listed(
+      @formula(kind, place, depth - 1),
+      List.filled_by(@rng.below(4), _ => Formula.constant(@datum(kind))),
+    )
     4 => :all(List.filled_by(@rng.below(3), _ => @condition(place, depth - 1)))
     5 => :some_of(List.filled_by(@rng.below(4), _ => @condition(place, depth - 1)))
     6 => :opposite(@condition(place, depth - 1))
-    7 => :exists(@plan(place.usable, depth - 1, 0))
-    else => :among(@number(place, depth - 1), @plan(place.usable, depth - 1, 1))
+    7 => :exists(@plan(place.usable, depth - 1, []))
+    else => :among(@formula(kind, place, depth - 1), @plan(place.usable, depth - 1, [kind]))
   }
 }
+
+fn Maker.datum(edit self, kind: Kind) -> Datum {
+  match kind {
+    :number => :number(@rng.between(-1, 3))
+    :text => :text(@pick(texts))
+    :truth => :truth(@rng.chance(0.5))
+  }
+}
+
+const texts: List<Text> = ["", "a", "b", "B", "ab", "%", "_b", "'"]
+
+// The stored tables have twice as many numbers, and so do the formulas.
+fn Maker.kind(edit self) -> Kind { @pick(stored_kinds) }
+
+fn Maker.kinds(edit self, count: Int) -> List<Kind> { List.filled_by(count, _ => @kind()) }
 
 fn Maker.pick<T: Copy>(edit self, items: [T]) -> T {
   @rng.choice(items) else panic("there's something to pick")

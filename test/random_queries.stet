@@ -1,0 +1,72 @@
+// Builds random queries. Each correct one has to give the model's rows on a real SQLite, and each
+// one with a misplaced column has to be refused.
+import typedsql { Dialect, Placeholders, sqlite }
+import ./support/calls { build, table_names }
+import ./support/database { Trial }
+import ./support/model { Datum, Row, rows_of, stored_tables }
+import ./support/plans { sample }
+
+// With 100,000 seeds, five queries meet a fault in SQLite 3.40: where a derived table selects a
+// bare column of an outer query, an outer join that finds no match doesn't make that column NULL.
+const seed_count = 3000
+
+// Each query is rendered again with its numbers moved by one of these, and its other values
+// changed.
+const shifts = [1000, -1000, 1 << 40, -(1 << 62)]
+
+fn main() -> u8 {
+  var trial = Trial(:sqlite), refusals = 0
+  for at, rows in stored_tables {
+    trial.execute("create table {table_names[at]} (x integer, y integer, word text, flag boolean)")
+    for row in rows {
+      trial.execute("insert into {table_names[at]} values ({row.map(literal).join(", ")})")
+    }
+  }
+
+  for seed in 0..seed_count {
+    for wants_mistake in [false, true] {
+      made = sample(seed, wants_mistake)
+      if made.has_mistake != wants_mistake { continue }
+
+      dialect = Dialect { ..sqlite, placeholders: Placeholders.all[seed % Placeholders.all.size] }
+      statement = build(made.plan).render(dialect) catch problem {
+        if not (made.has_mistake
+            and problem is :out_of_scope(_) | :ungrouped(_) | :unrepeatable_key(_)) {
+          panic("seed {seed} was refused: {problem}")
+        }
+
+        refusals += 1
+        continue
+      }
+
+      if made.has_mistake { panic("seed {seed} wasn't refused: {statement.text}") }
+      if build(made.plan, shifts[seed % shifts.size]).render(dialect).text != statement.text {
+        panic("seed {seed} has a text that depends on its values")
+      }
+
+      trial.returns(statement, rows_of(made.plan).map(show), made.plan.page is not none)
+    }
+  }
+
+  if refusals < seed_count / 4 { panic("only {refusals} queries had a mistake") }
+  trial.run()
+}
+
+fn literal(cell: Datum?) -> Text {
+  match cell {
+    none => "null"
+    some(:number(n)) => "{n}"
+    some(:text(text)) => "'{text}'"
+    some(:truth(is_true)) => "{is_true}"
+  }
+}
+
+fn show(row: Row) -> Text {
+  row
+    .map(cell => match cell {
+      some(:text(text)) => text
+      some(:truth(is_true)) => if is_true { "1" } else { "0" }
+      else => literal(cell)
+    })
+    .join(",")
+}

@@ -1,0 +1,162 @@
+// Turns a plan into the package's calls.
+import typedsql {
+  Direction, Expr, Query, Rows, Table, Value, all_of, any_of, choose, count_rows, parameter,
+}
+import ./model { Cell, Datum, Formula, Input, Plan }
+
+pub const table_names: List<Literal> = ["a", "b", "c", "d"]
+const column_names: List<Literal> = ["x", "y", "word", "flag"]
+
+// A `shift` other than 0 changes every supplied value, and keeps different ones different.
+pub fn build(plan: Plan, shift: Int = 0) -> Query {
+  var builder = Builder { shift }
+  builder.query(plan)
+}
+
+fn value_of(datum: Datum, shift: Int) -> Value {
+  match datum {
+    :number(n) => :integer(n + shift)
+    :text(text) => :text(if shift == 0 { text } else { "{shift}'{text}" })
+    :truth(is_true) => :boolean(is_true == (shift == 0))
+  }
+}
+
+// It remembers each table that it has met.
+type Builder { shift: Int, inputs: Map<Int, Input> = Map() }
+
+fn Builder.query(edit self, plan: Plan) -> Query {
+  // allow(may-not-terminate): it walks the plan, and a cell only leads to an earlier table.
+  var query = @without_outputs(plan)
+  for output in plan.outputs { query = @add(query, :select, output) }
+  query
+}
+
+fn Builder.without_outputs(edit self, plan: Plan) -> Query {
+  tables = plan.inputs.map(input => @table(input))
+  var query = Query.from(tables[0])
+  for at in 1..tables.size {
+    on = @expr<Bool>(plan.inputs[at].on)
+    query = match plan.inputs[at].join {
+      :inner => query.join(tables[at], on)
+      :left => query.left_join(tables[at], on)
+      :right => query.right_join(tables[at], on)
+      :full => query.full_join(tables[at], on)
+      :cross => query.cross_join(tables[at])
+    }
+  }
+
+  query = query.where(@expr<Bool>(plan.filter))
+  for key in plan.keys { query = @add(query, :group_by, key) }
+  if plan.having is some(having) { query = query.having(@expr<Bool>(having)) }
+  if plan.is_distinct { query = query.distinct() }
+
+  page = plan.page else return query
+  direction: Direction = if page.is_descending { :descending } else { :ascending }
+  for output in plan.outputs { query = @add(query, :order_by(direction), output) }
+  extra = @shift.abs()
+  query.limit(page.limit + extra).offset(page.offset + extra)
+}
+
+type Clause = select | group_by | order_by(Direction)
+
+fn Builder.add(edit self, take query: Query, clause: Clause, formula: Formula) -> Query {
+  match formula.kind() {
+    :number => with_clause(query, clause, @expr<Int>(formula))
+    :text => with_clause(query, clause, @expr<Text>(formula))
+    :truth => with_clause(query, clause, @expr<Bool>(formula))
+  }
+}
+
+fn with_clause<T>(take query: Query, clause: Clause, expr: Expr<T>) -> Query {
+  match clause {
+    :select => query.select(expr)
+    :group_by => query.group_by(expr)
+    :order_by(direction) => query.order_by(expr, direction)
+  }
+}
+
+type AnyTable { relation: typedsql.Relation }
+
+AnyTable is Rows {
+  fn relation(self) -> typedsql.Relation { @relation }
+}
+
+fn Builder.table(edit self, input: Input) -> AnyTable {
+  @inputs[input.table] = input
+  relation = match input.origin {
+    :stored(number) => Table(table_names[number], label_of(input)).relation()
+    :derived(plan) => @query(plan).as_table(label_of(input)).relation()
+  }
+
+  AnyTable { relation }
+}
+
+fn label_of(input: Input) -> Text { "use {input.table}" }
+
+fn Builder.column<T: Built>(edit self, cell: Cell) -> Expr<T> {
+  // allow(may-not-terminate): a derived table only uses tables that come earlier in the plan.
+  input = @inputs.get(cell.table) else panic("a plan only uses tables that come earlier in it")
+  match input.origin {
+    :stored(number) =>
+      Table(table_names[number], label_of(input)).column<T>(column_names[cell.column])
+    :derived(plan) =>
+      @query(plan).as_table(label_of(input)).column(@expr<T>(plan.outputs[cell.column]))
+  }
+}
+
+fn Builder.expr<T: Built>(edit self, formula: Formula) -> Expr<T> {
+  match formula {
+    :cell(cell) => @column<T>(cell)
+    :constant(datum) => parameter(value_of(datum, @shift))
+    :choice(condition, a, b) => choose(@expr<Bool>(condition), @expr<T>(a), @expr<T>(b))
+    :scalar(plan) => @without_outputs(plan).scalar(@expr<T>(plan.outputs[0]))
+    else => T.build(edit self, formula)
+  }
+}
+
+// Makes the calls that give only this type.
+trait Built { build(edit builder: Builder, formula: Formula) -> Expr<Self> }
+
+Int is Built {
+  fn build(edit builder: Builder, formula: Formula) -> Expr<Int> {
+    match formula {
+      :minus(a, b) => builder.expr<Int>(a).minus(builder.expr<Int>(b))
+      :times(a, b) => builder.expr<Int>(a).times(builder.expr<Int>(b))
+      :count_rows => count_rows()
+      :sum(a) => builder.expr<Int>(a).sum()
+      else => panic("it's a number")
+    }
+  }
+}
+
+Text is Built {
+  fn build(edit _builder: Builder, _formula: Formula) -> Expr<Text> { panic("it's a text") }
+}
+
+Bool is Built {
+  fn build(edit builder: Builder, formula: Formula) -> Expr<Bool> {
+    match formula {
+      :all(parts) => all_of(parts.map(part => builder.expr<Bool>(part)))
+      :some_of(parts) => any_of(parts.map(part => builder.expr<Bool>(part)))
+      :opposite(part) => builder.expr<Bool>(part).not()
+      :exists(plan) => builder.query(plan).exists()
+      :less(a, _) | :missing(a) | :listed(a, _) | :among(a, _) => match a.kind() {
+        :number => builder.test(builder.expr<Int>(a), formula)
+        :text => builder.test(builder.expr<Text>(a), formula)
+        :truth => builder.test(builder.expr<Bool>(a), formula)
+      }
+      else => panic("it's a condition")
+    }
+  }
+}
+
+// `tested` is the formula's first operand.
+fn Builder.test<T: Built>(edit self, tested: Expr<T>, formula: Formula) -> Expr<Bool> {
+  match formula {
+    :less(_, b) => tested.less_than(@expr<T>(b))
+    :missing(_) => tested.is_null()
+    :listed(_, items) => tested.is_in(items.map(item => @expr<T>(item)))
+    :among(_, plan) => tested.is_in_query(@without_outputs(plan), @expr<T>(plan.outputs[0]))
+    else => panic("it tests an operand")
+  }
+}
