@@ -16,6 +16,7 @@ const shifts = [1000, -1000, 1 << 40, -(1 << 62)]
 
 fn main() -> u8 {
   var trial = Trial(:sqlite), refusals = 0
+  trial.execute("pragma case_sensitive_like = on")
   for at, rows in stored_tables {
     trial.execute("create table {table_names[at]} (x integer, y integer, word text, flag boolean)")
     for row in rows {

@@ -2,7 +2,7 @@
 import typedsql {
   Direction, Expr, Query, Rows, Table, Value, all_of, any_of, choose, count_rows, parameter,
 }
-import ./model { Cell, Datum, Formula, Input, Plan }
+import ./model { Aggregate, Cell, Datum, Formula, Input, Plan }
 
 pub const table_names: List<Literal> = ["a", "b", "c", "d"]
 const column_names: List<Literal> = ["x", "y", "word", "flag"]
@@ -16,9 +16,13 @@ pub fn build(plan: Plan, shift: Int = 0) -> Query {
 fn value_of(datum: Datum, shift: Int) -> Value {
   match datum {
     :number(n) => :integer(n + shift)
-    :text(text) => :text(if shift == 0 { text } else { "{shift}'{text}" })
+    :text(text) => :text(shifted(text, shift))
     :truth(is_true) => :boolean(is_true == (shift == 0))
   }
+}
+
+fn shifted(text: Str, shift: Int) -> Text {
+  if shift == 0 { text } else { "{shift}'{text}" }
 }
 
 // It remembers each table that it has met.
@@ -94,7 +98,6 @@ fn Builder.table(edit self, input: Input) -> AnyTable {
 fn label_of(input: Input) -> Text { "use {input.table}" }
 
 fn Builder.column<T: Built>(edit self, cell: Cell) -> Expr<T> {
-  // allow(may-not-terminate): a derived table only uses tables that come earlier in the plan.
   input = @inputs.get(cell.table) else panic("a plan only uses tables that come earlier in it")
   match input.origin {
     :stored(number) =>
@@ -105,9 +108,13 @@ fn Builder.column<T: Built>(edit self, cell: Cell) -> Expr<T> {
 }
 
 fn Builder.expr<T: Built>(edit self, formula: Formula) -> Expr<T> {
+  // allow(may-not-terminate): it walks the formula, and a cell only leads to an earlier table.
   match formula {
     :cell(cell) => @column<T>(cell)
     :constant(datum) => parameter(value_of(datum, @shift))
+    :or_else(a, b) => @expr<T>(a).or_else(@expr<T>(b))
+    :aggregate(:min, a) => @expr<T>(a).min()
+    :aggregate(:max, a) => @expr<T>(a).max()
     :choice(condition, a, b) => choose(@expr<Bool>(condition), @expr<T>(a), @expr<T>(b))
     :scalar(plan) => @without_outputs(plan).scalar(@expr<T>(plan.outputs[0]))
     else => T.build(edit self, formula)
@@ -120,31 +127,68 @@ trait Built { build(edit builder: Builder, formula: Formula) -> Expr<Self> }
 Int is Built {
   fn build(edit builder: Builder, formula: Formula) -> Expr<Int> {
     match formula {
-      :minus(a, b) => builder.expr<Int>(a).minus(builder.expr<Int>(b))
-      :times(a, b) => builder.expr<Int>(a).times(builder.expr<Int>(b))
+      :calculated(a, arithmetic, b) => {
+        (left, right) = (builder.expr<Int>(a), builder.expr<Int>(b))
+        match arithmetic {
+          :plus => left.plus(right)
+          :minus => left.minus(right)
+          :times => left.times(right)
+          :quotient => left.quotient(right)
+        }
+      }
       :count_rows => count_rows()
-      :sum(a) => builder.expr<Int>(a).sum()
+      :aggregate(:sum, a) => builder.expr<Int>(a).sum()
+      :aggregate(function, a) => match a.kind() {
+        :number => counted(function, builder.expr<Int>(a))
+        :text => counted(function, builder.expr<Text>(a))
+        :truth => counted(function, builder.expr<Bool>(a))
+      }
       else => panic("it's a number")
     }
   }
 }
 
+fn counted<T>(function: Aggregate, expr: Expr<T>) -> Expr<Int> {
+  if function == :count_distinct { expr.count_distinct() } else { expr.count() }
+}
+
 Text is Built {
-  fn build(edit _builder: Builder, _formula: Formula) -> Expr<Text> { panic("it's a text") }
+  fn build(edit builder: Builder, formula: Formula) -> Expr<Text> {
+    match formula {
+      :lower(a) => builder.expr<Text>(a).lower()
+      :upper(a) => builder.expr<Text>(a).upper()
+      else => panic("it's a text")
+    }
+  }
 }
 
 Bool is Built {
   fn build(edit builder: Builder, formula: Formula) -> Expr<Bool> {
     match formula {
+      :all([a, b]) => builder.expr<Bool>(a).and(builder.expr<Bool>(b))
+      :some_of([a, b]) => builder.expr<Bool>(a).or(builder.expr<Bool>(b))
       :all(parts) => all_of(parts.map(part => builder.expr<Bool>(part)))
       :some_of(parts) => any_of(parts.map(part => builder.expr<Bool>(part)))
       :opposite(part) => builder.expr<Bool>(part).not()
       :exists(plan) => builder.query(plan).exists()
-      :less(a, _) | :missing(a) | :listed(a, _) | :among(a, _) => match a.kind() {
-        :number => builder.test(builder.expr<Int>(a), formula)
-        :text => builder.test(builder.expr<Text>(a), formula)
-        :truth => builder.test(builder.expr<Bool>(a), formula)
+      :like(a, b) => builder.expr<Text>(a).like(builder.expr<Text>(b))
+      :searched(a, search, text) => {
+        (searched, wanted) = (builder.expr<Text>(a), shifted(text, builder.shift))
+        match search {
+          :contains => searched.contains(wanted)
+          :starts_with => searched.starts_with(wanted)
+          :ends_with => searched.ends_with(wanted)
+        }
       }
+      :compared(a, _, _)
+        | :missing(a)
+        | :present(a)
+        | :listed(a, _)
+        | :among(a, _) => match a.kind() {
+          :number => builder.test(builder.expr<Int>(a), formula)
+          :text => builder.test(builder.expr<Text>(a), formula)
+          :truth => builder.test(builder.expr<Bool>(a), formula)
+        }
       else => panic("it's a condition")
     }
   }
@@ -153,7 +197,13 @@ Bool is Built {
 // `tested` is the formula's first operand.
 fn Builder.test<T: Built>(edit self, tested: Expr<T>, formula: Formula) -> Expr<Bool> {
   match formula {
-    :less(_, b) => tested.less_than(@expr<T>(b))
+    :compared(_, :equal, b) => tested.equals(@expr<T>(b))
+    :compared(_, :different, b) => tested.differs_from(@expr<T>(b))
+    :compared(_, :less, b) => tested.less_than(@expr<T>(b))
+    :compared(_, :at_most, b) => tested.at_most(@expr<T>(b))
+    :compared(_, :greater, b) => tested.greater_than(@expr<T>(b))
+    :compared(_, :at_least, b) => tested.at_least(@expr<T>(b))
+    :present(_) => tested.is_not_null()
     :missing(_) => tested.is_null()
     :listed(_, items) => tested.is_in(items.map(item => @expr<T>(item)))
     :among(_, plan) => tested.is_in_query(@without_outputs(plan), @expr<T>(plan.outputs[0]))

@@ -7,17 +7,27 @@ pub type Datum = number(Int) | text(Text) | truth(Bool)
 // `table` numbers one use of a table within the whole query.
 pub data Cell { table: Int, column: Int, kind: Kind }
 
+pub type Arithmetic = plus | minus | times | quotient
+pub type Comparison = equal | different | less | at_most | greater | at_least
+pub type Search = contains | starts_with | ends_with
+pub type Aggregate = count | count_distinct | sum | min | max
+
 pub type Formula =
   | cell(Cell)
   | constant(Datum)
-  | minus(Formula, Formula)
-  | times(Formula, Formula)
+  | calculated(Formula, Arithmetic, Formula)
+  | lower(Formula)
+  | upper(Formula)
+  | or_else(Formula, Formula)
   | choice(Formula, Formula, Formula)
   | count_rows
-  | sum(Formula)
+  | aggregate(Aggregate, Formula)
   | scalar(Plan)
-  | less(Formula, Formula)
+  | compared(Formula, Comparison, Formula)
+  | searched(Formula, Search, Text)
+  | like(Formula, Formula)
   | missing(Formula)
+  | present(Formula)
   | listed(Formula, List<Formula>)
   | among(Formula, Plan)
   | all(List<Formula>)
@@ -28,10 +38,10 @@ pub type Formula =
 pub fn Formula.kind(self) -> Kind {
   match self {
     :cell(cell) => cell.kind
-    :constant(:text(_)) => :text
-    :constant(:number(_)) | :minus(_, _) | :times(_, _) | :count_rows | :sum(_) => :number
-    :choice(_, a, _) => a.kind()
+    :or_else(a, _) | :choice(_, a, _) | :aggregate(:min | :max, a) => a.kind()
     :scalar(plan) => plan.outputs[0].kind()
+    :constant(:number(_)) | :calculated(_, _, _) | :count_rows | :aggregate(_, _) => :number
+    :constant(:text(_)) | :lower(_) | :upper(_) => :text
     else => :truth
   }
 }
@@ -149,17 +159,21 @@ fn value(formula: Formula, current: Current, group: [Current]) -> Datum? {
   match formula {
     :cell(cell) => (try current.get(cell.table))[cell.column]
     :constant(datum) => datum
-    :minus(a, b) => :number((try number(a, current, group)) - (try number(b, current, group)))
-    :times(a, b) => :number((try number(a, current, group)) * (try number(b, current, group)))
+    :calculated(a, arithmetic, b) =>
+      :number(calculate(try number(a, current, group), arithmetic, try number(b, current, group)))
+    :lower(a) => :text((try text_of(a, current, group)).lower_ascii())
+    :upper(a) => :text((try text_of(a, current, group)).upper_ascii())
+    :or_else(a, b) => value(a, current, group) else value(b, current, group)
     :choice(condition, a, b) =>
       value(if truth(condition, current, group) == true { a } else { b }, current, group)
     :count_rows => :number(group.size)
-    :sum(a) => {
-      known = group.filter_map(row => number(a, row, []))
-      if known.is_empty() { none } else { :number(known.sum()) }
-    }
+    :aggregate(function, a) => aggregate(function, group.filter_map(row => value(a, row, [])))
     :scalar(plan) => (try rows_of(plan, current).first())[0]
-    :less(a, b) => :truth(rank(try value(a, current, group)) < rank(try value(b, current, group)))
+    :compared(a, comparison, b) =>
+      :truth(compare(try value(a, current, group), comparison, try value(b, current, group)))
+    :searched(a, search, wanted) => :truth(finds(try text_of(a, current, group), search, wanted))
+    :like(a, b) => :truth(is_like(try text_of(a, current, group), try text_of(b, current, group)))
+    :present(a) => :truth(value(a, current, group) is not none)
     :missing(a) => :truth(value(a, current, group) is none)
     :listed(a, items) =>
       is_among(value(a, current, group), items.map(item => value(item, current, group)))
@@ -176,9 +190,65 @@ fn number(formula: Formula, current: Current, group: [Current]) -> Int? {
   found
 }
 
+fn text_of(formula: Formula, current: Current, group: [Current]) -> Text? {
+  :text(found) = (try value(formula, current, group)) else panic("it's a text")
+  found
+}
+
 fn truth(formula: Formula, current: Current, group: [Current]) -> Bool? {
   :truth(found) = (try value(formula, current, group)) else panic("it's a condition")
   found
+}
+
+fn calculate(a: Int, arithmetic: Arithmetic, b: Int) -> Int {
+  match arithmetic {
+    :plus => a + b
+    :minus => a - b
+    :times => a * b
+    :quotient => a / b
+  }
+}
+
+fn compare(a: Datum, comparison: Comparison, b: Datum) -> Bool {
+  match comparison {
+    :equal => a == b
+    :different => a != b
+    :less => rank(a) < rank(b)
+    :at_most => rank(a) <= rank(b)
+    :greater => rank(a) > rank(b)
+    :at_least => rank(a) >= rank(b)
+  }
+}
+
+fn finds(text: Str, search: Search, wanted: Str) -> Bool {
+  match search {
+    :contains => text.contains(wanted)
+    :starts_with => text.starts_with(wanted)
+    :ends_with => text.ends_with(wanted)
+  }
+}
+
+fn is_like(text: [u8], pattern: [u8]) -> Bool {
+  // allow(may-not-terminate): each call has a shorter pattern.
+  first = pattern.first() else return text.is_empty()
+  if first == '%' {
+    return any skipped in 0..=text.size { is_like(text[skipped..], pattern[1..]) }
+  }
+
+  text.first() is some(letter)
+    and (first == '_' or first == letter)
+    and is_like(text[1..], pattern[1..])
+}
+
+// `known` leaves out the NULLs.
+fn aggregate(function: Aggregate, known: [Datum]) -> Datum? {
+  match function {
+    :count => :number(known.size)
+    :count_distinct => :number(Set.of(known).size)
+    :sum => if known.is_empty() { none } else { :number(known.sum(datum => rank(datum).0)) }
+    :min => known.min_by(datum => rank(datum))
+    :max => known.max_by(datum => rank(datum))
+  }
 }
 
 // Data of one kind are in the order of their ranks.

@@ -1,7 +1,8 @@
 // Makes random plans that are correct by construction, apart from one mistake if that's asked for.
 import random
 import ./model {
-  Cell, Datum, Formula, Input, Join, Kind, Origin, Page, Plan, stored_kinds, stored_tables,
+  Aggregate, Arithmetic, Cell, Comparison, Search, Datum, Formula, Input, Join, Kind, Origin, Page,
+  Plan, stored_kinds, stored_tables,
 }
 
 pub data Sample { plan: Plan, has_mistake: Bool }
@@ -15,8 +16,9 @@ pub fn sample(seed: Int, wants_mistake: Bool) -> Sample {
 
 type Maker { rng: random.Rng, wants_mistake: Bool, cells: List<Cell> = [], table_count: Int = 0 }
 
-// The cells that can be used as they are, and those that can be aggregated.
-data Place { usable: List<Cell>, aggregable: List<Cell> = [] }
+// The cells that can be used as they are, those that can be aggregated, and a computed group key
+// that can be part of a formula.
+data Place { usable: List<Cell>, aggregable: List<Cell> = [], key: Formula? = none }
 
 // Its first outputs are of these kinds.
 fn Maker.plan(edit self, outer: [Cell], depth: Int, kinds: [Kind]) -> Plan {
@@ -49,7 +51,11 @@ fn Maker.plan(edit self, outer: [Cell], depth: Int, kinds: [Kind]) -> Plan {
     place = Place { usable: outer + keys, aggregable: own }
 
     if @rng.chance(0.3) {
-      key = @computed_key(own)
+      // One that holds a value can only be selected whole.
+      cell = @pick(own)
+      other = @leaf(cell.kind, if @rng.chance(0.5) { own } else { [] })
+      key = @combined(:cell(cell), other)
+      if other is :cell(_) { place.key = key }
       plan.keys.push(key)
       extras.push(key)
     }
@@ -58,7 +64,7 @@ fn Maker.plan(edit self, outer: [Cell], depth: Int, kinds: [Kind]) -> Plan {
 
     // With no keys, it takes an aggregate to make the query a grouped one.
     if plan.keys.is_empty() {
-      extras.push(:minus(:count_rows, @formula(:number, place, depth - 1)))
+      extras.push(:calculated(:count_rows, :minus, @formula(:number, place, depth - 1)))
     }
   }
 
@@ -81,19 +87,17 @@ fn Maker.plan(edit self, outer: [Cell], depth: Int, kinds: [Kind]) -> Plan {
 // The same condition, in a form that mentions a column. SQLite 3.40 wrongly returns no rows for
 // `a JOIN b ON 1 = 0 RIGHT JOIN c`, since it moves a constant condition to the WHERE clause.
 fn not_constant(condition: Formula, cell: Cell) -> Formula {
-  :choice(condition, :constant(:truth(true)), :less(:cell(cell), :cell(cell)))
+  :choice(condition, :constant(:truth(true)), :compared(:cell(cell), :less, :cell(cell)))
 }
 
-// A group key that's more than a column. It may hold a value.
-fn Maker.computed_key(edit self, own: [Cell]) -> Formula {
-  cell = @pick(own)
-  other: Formula = if @rng.chance(0.5) {
-    :constant(@datum(cell.kind))
-  } else {
-    @leaf(cell.kind, own)
+// A formula of two others of one kind, with no value of its own.
+fn Maker.combined(edit self, a: Formula, b: Formula) -> Formula {
+  match @rng.below(3) {
+    0 => :or_else(a, b)
+    1 if a.kind() == :number => :calculated(a, @pick([Arithmetic.plus, :minus, :times]), b)
+    1 if a.kind() == :text => :upper(:or_else(a, b))
+    else => :compared(a, @pick(Comparison.all), b)
   }
-
-  if cell.kind == :number { :times(:cell(cell), other) } else { :less(:cell(cell), other) }
 }
 
 fn Maker.page(edit self, limit: Int) -> Page {
@@ -129,23 +133,44 @@ fn cells_of(input: Input) -> List<Cell> {
 }
 
 fn Maker.formula(edit self, kind: Kind, place: Place, depth: Int) -> Formula {
-  if @mistake(kind, place) is some(cell) { return :cell(cell) }
+  if @mistake(kind, place) is some(cell) {
+    // A bare cell could happen to complete a copy of the key, which wouldn't be a mistake.
+    return if place.key is none { :cell(cell) } else { :choice(:all([]), :cell(cell), :cell(cell)) }
+  }
 
+  if place.key is some(key) and key.kind() == kind and @rng.chance(0.3) { return copy key }
   if kind == :truth and depth >= 0 and @rng.chance(0.6) { return @test(place, depth) }
 
-  match @rng.below(if depth > 0 { 10 } else { 7 }) {
+  below = depth - 1
+  match @rng.below(if depth > 0 { 12 } else { 7 }) {
     0 => :constant(@datum(kind))
-    1 | 2 | 3 if kind == :number and not place.aggregable.is_empty() => @aggregate(place, depth)
-    7 if kind == :number =>
-      :minus(@formula(kind, place, depth - 1), @formula(kind, place, depth - 1))
-    8 => :choice(
-      @condition(place, depth - 1),
-      @formula(kind, place, depth - 1),
-      @formula(kind, place, depth - 1),
+    1 | 2 | 3 if not place.aggregable.is_empty() => @aggregate(kind, place, below)
+    7 | 8 if kind == :number => @calculation(place, below)
+    7 if kind == :text => :lower(@formula(kind, place, below))
+    8 if kind == :text => :upper(@formula(kind, place, below))
+    9 => :or_else(@formula(kind, place, below), @formula(kind, place, below))
+    10 => :choice(
+      @condition(place, below),
+      @formula(kind, place, below),
+      @formula(kind, place, below),
     )
-    9 => :scalar(Plan { ..@plan(place.usable, depth - 1, [kind]), page: @page(1) })
+    11 => @scalar(kind, place, below)
     else => @leaf(kind, place.usable)
   }
+}
+
+fn Maker.calculation(edit self, place: Place, depth: Int) -> Formula {
+  (a, b) = (@formula(:number, place, depth), @formula(:number, place, depth))
+  arithmetic = @pick(Arithmetic.all)
+  if arithmetic != :quotient { return :calculated(a, arithmetic, b) }
+
+  // Databases differ on dividing by 0, and a square is never 2.
+  divisor: Formula = :calculated(:calculated(b, :times, b), :minus, :constant(:number(2)))
+  :calculated(a, :quotient, divisor)
+}
+
+fn Maker.scalar(edit self, kind: Kind, place: Place, depth: Int) -> Formula {
+  :scalar(Plan { ..@plan(place.usable, depth, [kind]), page: @page(1) })
 }
 
 fn Maker.mistake(edit self, kind: Kind, place: Place) -> Cell? {
@@ -160,9 +185,11 @@ fn Maker.leaf(edit self, kind: Kind, cells: [Cell]) -> Formula {
   :cell(cell)
 }
 
-fn Maker.aggregate(edit self, place: Place, depth: Int) -> Formula {
-  if @rng.chance(0.3) { return :count_rows }
-  :sum(@aggregated(:number, place, depth - 1))
+fn Maker.aggregate(edit self, kind: Kind, place: Place, depth: Int) -> Formula {
+  if kind == :number and @rng.chance(0.2) { return :count_rows }
+  function = if kind == :number { @pick(Aggregate.all) } else { @pick([Aggregate.min, :max]) }
+  operand_kind = if function is :count | :count_distinct { @kind() } else { kind }
+  :aggregate(function, @aggregated(operand_kind, place, depth))
 }
 
 // It has a column of the query's own, or the aggregate would belong to an outer query.
@@ -180,18 +207,23 @@ fn Maker.condition(edit self, place: Place, depth: Int) -> Formula {
 // A condition that's more than a column or a value.
 fn Maker.test(edit self, place: Place, depth: Int) -> Formula {
   kind = @kind()
-  match @rng.below(if depth > 0 { 9 } else { 4 }) {
-    0 | 1 => :less(@formula(kind, place, depth - 1), @formula(kind, place, depth - 1))
-    2 => :missing(@formula(kind, place, depth - 1))
-    3 => :listed(
-      @formula(kind, place, depth - 1),
-      List.filled_by(@rng.below(4), _ => Formula.constant(@datum(kind))),
+  below = depth - 1
+  match @rng.below(if depth > 0 { 13 } else { 8 }) {
+    0 | 1 | 2 =>
+      :compared(@formula(kind, place, below), @pick(Comparison.all), @formula(kind, place, below))
+    3 => :missing(@formula(kind, place, below))
+    4 => :present(@formula(kind, place, below))
+    5 => :listed(
+      @formula(kind, place, below),
+      List.filled_by(@rng.below(4), _ => @formula(kind, place, below)),
     )
-    4 => :all(List.filled_by(@rng.below(3), _ => @condition(place, depth - 1)))
-    5 => :some_of(List.filled_by(@rng.below(4), _ => @condition(place, depth - 1)))
-    6 => :opposite(@condition(place, depth - 1))
-    7 => :exists(@plan(place.usable, depth - 1, []))
-    else => :among(@formula(kind, place, depth - 1), @plan(place.usable, depth - 1, [kind]))
+    6 => :searched(@formula(:text, place, below), @pick(Search.all), @pick(texts))
+    7 => :like(@formula(:text, place, below), @formula(:text, place, below))
+    8 => :all(List.filled_by(@rng.below(4), _ => @condition(place, below)))
+    9 => :some_of(List.filled_by(@rng.below(4), _ => @condition(place, below)))
+    10 => :opposite(@condition(place, below))
+    11 => :exists(@plan(place.usable, below, []))
+    else => :among(@formula(kind, place, below), @plan(place.usable, below, [kind]))
   }
 }
 
@@ -203,7 +235,7 @@ fn Maker.datum(edit self, kind: Kind) -> Datum {
   }
 }
 
-const texts: List<Text> = ["", "a", "b", "B", "ab", "%", "_b", "'"]
+const texts: List<Text> = ["", "a", "b", "B", "ab", "%", "_b", "!", "'"]
 
 // The stored tables have twice as many numbers, and so do the formulas.
 fn Maker.kind(edit self) -> Kind { @pick(stored_kinds) }
