@@ -55,8 +55,15 @@ fn Builder.without_outputs(edit self, plan: Plan) -> Query {
   if plan.is_distinct { query = query.distinct() }
 
   page = plan.page else return query
-  direction: Direction = if page.is_descending { :descending } else { :ascending }
-  for output in plan.outputs { query = @add(query, :order_by(direction), output) }
+
+  // A mistake may use a column of an output's subquery, so those have to be met first.
+  for output in plan.outputs { _ = @add(copy query, :select, output) }
+
+  for key in page.keys {
+    query =
+      @add(query, :order_by(if key.is_descending { :descending } else { :ascending }), key.formula)
+  }
+
   extra = @shift.abs()
   query.limit(page.limit + extra).offset(page.offset + extra)
 }
@@ -95,7 +102,7 @@ fn Builder.table(edit self, input: Input) -> AnyTable {
   AnyTable { relation }
 }
 
-fn label_of(input: Input) -> Text { "use {input.table}" }
+fn label_of(input: Input) -> Text { "use {input.label}" }
 
 fn Builder.column<T: Built>(edit self, cell: Cell) -> Expr<T> {
   input = @inputs.get(cell.table) else panic("a plan only uses tables that come earlier in it")

@@ -48,10 +48,20 @@ pub fn Formula.kind(self) -> Kind {
 
 pub type Origin = stored(Int) | derived(Plan)
 pub type Join = inner | left | right | full | cross
-pub data Input { table: Int, origin: Origin, join: Join = :cross, on: Formula = :all([]) }
 
-// The rows are sorted by every output, so that a page of them is well defined.
-pub data Page { is_descending: Bool, offset: Int, limit: Int }
+// Uses that can't see each other may share a label.
+pub data Input {
+  table: Int,
+  label: Int,
+  origin: Origin,
+  join: Join = :cross,
+  on: Formula = :all([]),
+}
+
+pub data SortKey { formula: Formula, is_descending: Bool }
+
+// Every output is among the keys, so that a page of the rows is well defined.
+pub data Page { keys: List<SortKey>, offset: Int, limit: Int }
 
 pub data Plan {
   inputs: List<Input>,
@@ -95,18 +105,32 @@ type Current = Map<Int, Row>
 
 pub fn rows_of(plan: Plan, outer: Current = Map()) -> List<Row> {
   kept = joined(plan, outer).filter(current => truth(plan.filter, current, []) == true)
-  var rows = List<Row>()
+  sort_keys: [SortKey] = if plan.page is some(page) { page.keys } else { [] }
+  var found = List<Found>()
   for group in groups(plan, kept) {
     current = group.first() else outer
     if plan.having is some(having) and truth(having, current, group) != true { continue }
-    cells = plan.outputs.map(output => value(output, current, group))
-    if not (plan.is_distinct and rows.has(cells)) { rows.push(cells) }
+    row = plan.outputs.map(output => value(output, current, group))
+    if plan.is_distinct and found.any(earlier => earlier.row == row) { continue }
+    found.push(Found { row, sorted_by: sort_keys.map(key => value(key.formula, current, group)) })
   }
 
-  page = plan.page else return rows
-  rows.sort_by(row => row.map(cell => cell.map(rank) else (Int.min_value(), "")))  // NULL is first.
-  if page.is_descending { rows.reverse() }
-  copy rows[min(page.offset, rows.size)..].first_items(page.limit)
+  page = plan.page else return found.map(each => each.row)
+  found.sort_with((a, b) => comes_before(a.sorted_by, b.sorted_by, page))
+  found[min(page.offset, found.size)..].first_items(page.limit).map(each => each.row)
+}
+
+data Found { row: Row, sorted_by: Row }
+
+fn comes_before(a: Row, b: Row, page: Page) -> Bool {
+  for at, key in page.keys {
+    if a[at] == b[at] { continue }
+    (low, high) = if key.is_descending { (b[at], a[at]) } else { (a[at], b[at]) }
+    if low is some(x) and high is some(y) { return rank(x) < rank(y) }
+    return low is none  // SQLite puts NULL first.
+  }
+
+  false
 }
 
 fn joined(plan: Plan, outer: Current) -> List<Current> {
@@ -229,7 +253,9 @@ fn finds(text: Str, search: Search, wanted: Str) -> Bool {
 }
 
 fn is_like(text: [u8], pattern: [u8]) -> Bool {
-  // allow(may-not-terminate): each call has a shorter pattern.
+  // allow(deep-input): the tests' patterns are a few letters long.
+  decreases pattern.size
+
   first = pattern.first() else return text.is_empty()
   if first == '%' {
     return any skipped in 0..=text.size { is_like(text[skipped..], pattern[1..]) }

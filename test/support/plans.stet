@@ -1,46 +1,56 @@
 // Makes random plans that are correct by construction, apart from one mistake if that's asked for.
 import random
 import ./model {
-  Aggregate, Arithmetic, Cell, Comparison, Search, Datum, Formula, Input, Join, Kind, Origin, Page,
-  Plan, stored_kinds, stored_tables,
+  Aggregate, Arithmetic, Cell, Comparison, Search, SortKey, Datum, Formula, Input, Join, Kind,
+  Origin, Page, Plan, stored_kinds, stored_tables,
 }
 
 pub data Sample { plan: Plan, has_mistake: Bool }
 
 // The mistake is a column in a place where it's out of scope, or not grouped.
 pub fn sample(seed: Int, wants_mistake: Bool) -> Sample {
-  var maker = Maker { rng: random.new(seed), wants_mistake }
-  plan = maker.plan([], 3, maker.kinds(2))
+  var maker = Maker { rng: random.new(seed), is_correct: not wants_mistake, wants_mistake }
+  plan = maker.plan(Place { usable: [], table_count: 0 }, 3, maker.kinds(2))
   Sample { plan, has_mistake: wants_mistake and not maker.wants_mistake }
 }
 
-type Maker { rng: random.Rng, wants_mistake: Bool, cells: List<Cell> = [], table_count: Int = 0 }
+type Maker {
+  rng: random.Rng,
+  is_correct: Bool,
+  wants_mistake: Bool,
+  cells: List<Cell> = [],
+  table_count: Int = 0,
+}
 
-// The cells that can be used as they are, those that can be aggregated, and a computed group key
-// that can be part of a formula.
-data Place { usable: List<Cell>, aggregable: List<Cell> = [], key: Formula? = none }
+// The cells that can be used as they are, those that can be aggregated, a computed group key that
+// can be part of a formula, and how many tables are in scope.
+data Place {
+  usable: List<Cell>,
+  aggregable: List<Cell> = [],
+  key: Formula? = none,
+  table_count: Int,
+}
 
 // Its first outputs are of these kinds.
-fn Maker.plan(edit self, outer: [Cell], depth: Int, kinds: [Kind]) -> Plan {
+fn Maker.plan(edit self, outer: Place, depth: Int, kinds: [Kind], is_scalar: Bool = false) -> Plan {
   // allow(may-not-terminate): every nested part has a smaller depth, and one at 0 is a leaf.
   var plan = Plan {
-    inputs: List.filled_by(@rng.between(1, max(depth, 1)), _ => @input(outer, depth)),
+    inputs: List.filled_by(@rng.between(1, max(depth, 1)), at => @input(outer, at, depth)),
   }
 
-  var own = List<Cell>()
+  var own = List<Cell>(), place = Place { usable: outer.usable, table_count: outer.table_count }
   for at, edit input in plan.inputs {
     own.append(cells_of(input))
+    place.usable.append(cells_of(input))
+    place.table_count += 1
     if at > 0 { input.join = @pick(Join.all) }
-    if input.join != :cross {
-      input.on = @condition(Place { usable: outer + copy own }, depth - 1)
-    }
+    if input.join != :cross { input.on = @condition(place, depth - 1) }
   }
 
   if plan.inputs is [_, Input { join: :inner, .. }, Input { join: :right | :full, .. }] {
     plan.inputs[1].on = not_constant(plan.inputs[1].on, own[0])
   }
 
-  var place = Place { usable: outer + own }
   if @rng.chance(0.6) { plan.filter = @condition(place, depth) }
 
   var extras = List<Formula>()
@@ -48,7 +58,7 @@ fn Maker.plan(edit self, outer: [Cell], depth: Int, kinds: [Kind]) -> Plan {
     plan.is_grouped = true
     keys = @rng.sample(own, @rng.below(3))
     plan.keys = keys.map(key => Formula.cell(key))
-    place = Place { usable: outer + keys, aggregable: own }
+    place = Place { ..place, usable: outer.usable + keys, aggregable: own }
 
     if @rng.chance(0.3) {
       // One that holds a value can only be selected whole.
@@ -80,7 +90,17 @@ fn Maker.plan(edit self, outer: [Cell], depth: Int, kinds: [Kind]) -> Plan {
 
   plan.outputs.append(extras)
   plan.is_distinct = @rng.chance(0.2)
-  if @rng.chance(0.2) { plan.page = @page(@rng.below(4)) }
+  if is_scalar or @rng.chance(0.3) {
+    // SQLite won't sort by an outer column that isn't selected.
+    if @is_correct { place.usable.retain(cell => own.has(cell)) }
+    keys = @sort_keys(plan, place, depth - 1)
+    plan.page = Page {
+      keys,
+      offset: @rng.below(2),
+      limit: if is_scalar { 1 } else { @rng.below(5) },
+    }
+  }
+
   plan
 }
 
@@ -100,11 +120,15 @@ fn Maker.combined(edit self, a: Formula, b: Formula) -> Formula {
   }
 }
 
-fn Maker.page(edit self, limit: Int) -> Page {
-  Page { is_descending: @rng.chance(0.5), offset: @rng.below(2), limit }
+// Some keys that needn't be selected, and then the outputs in any order.
+fn Maker.sort_keys(edit self, plan: Plan, place: Place, depth: Int) -> List<SortKey> {
+  other_count = if plan.is_distinct { 0 } else { @rng.below(3) }
+  others = @kinds(other_count).map(kind => @formula(kind, place, depth))
+  formulas = others + @rng.sample(plan.outputs, plan.outputs.size)
+  formulas.map(formula => SortKey { formula, is_descending: @rng.chance(0.5) })
 }
 
-fn Maker.input(edit self, outer: [Cell], depth: Int) -> Input {
+fn Maker.input(edit self, outer: Place, at: Int, depth: Int) -> Input {
   origin: Origin = if depth > 0 and @rng.chance(0.2) {
     // A derived table's column is known by what it selects, so two equal ones would be one column.
     var plan = @plan(outer, depth - 1, @kinds(2))
@@ -117,7 +141,11 @@ fn Maker.input(edit self, outer: [Cell], depth: Int) -> Input {
   }
 
   @table_count += 1
-  input = Input { table: @table_count, origin }
+
+  // A correct plan has as few labels as it can, so a subquery often has the same table and label as
+  // a neighbor or a later join. That could give a misplaced column a meaning.
+  label = if @is_correct { outer.table_count + at } else { @table_count }
+  input = Input { table: @table_count, label, origin }
   @cells.append(cells_of(input))
   input
 }
@@ -154,7 +182,7 @@ fn Maker.formula(edit self, kind: Kind, place: Place, depth: Int) -> Formula {
       @formula(kind, place, below),
       @formula(kind, place, below),
     )
-    11 => @scalar(kind, place, below)
+    11 => :scalar(@plan(place, below, [kind], is_scalar: true))
     else => @leaf(kind, place.usable)
   }
 }
@@ -167,10 +195,6 @@ fn Maker.calculation(edit self, place: Place, depth: Int) -> Formula {
   // Databases differ on dividing by 0, and a square is never 2.
   divisor: Formula = :calculated(:calculated(b, :times, b), :minus, :constant(:number(2)))
   :calculated(a, :quotient, divisor)
-}
-
-fn Maker.scalar(edit self, kind: Kind, place: Place, depth: Int) -> Formula {
-  :scalar(Plan { ..@plan(place.usable, depth, [kind]), page: @page(1) })
 }
 
 fn Maker.mistake(edit self, kind: Kind, place: Place) -> Cell? {
@@ -196,7 +220,11 @@ fn Maker.aggregate(edit self, kind: Kind, place: Place, depth: Int) -> Formula {
 fn Maker.aggregated(edit self, kind: Kind, place: Place, depth: Int) -> Formula {
   own = @leaf(kind, place.aggregable)
   if own is :cell(_) and @rng.chance(0.5) { return own }
-  each_row = Place { usable: (copy place.usable) + (copy place.aggregable) }
+  each_row = Place {
+    usable: (copy place.usable) + (copy place.aggregable),
+    table_count: place.table_count,
+  }
+
   :choice(:missing(:cell(@pick(place.aggregable))), own, @formula(kind, each_row, depth))
 }
 
@@ -222,8 +250,8 @@ fn Maker.test(edit self, place: Place, depth: Int) -> Formula {
     8 => :all(List.filled_by(@rng.below(4), _ => @condition(place, below)))
     9 => :some_of(List.filled_by(@rng.below(4), _ => @condition(place, below)))
     10 => :opposite(@condition(place, below))
-    11 => :exists(@plan(place.usable, below, []))
-    else => :among(@formula(kind, place, below), @plan(place.usable, below, [kind]))
+    11 => :exists(@plan(place, below, []))
+    else => :among(@formula(kind, place, below), @plan(place, below, [kind]))
   }
 }
 
