@@ -2,6 +2,7 @@
 
 ## Open questions
 - **May a subquery use a table that a query around it uses too?** SQL lets the inner one hide the outer one, which silently turns `employees.manager_id = employees.id` into a comparison of a row with itself. The spec doesn't say, so this is refused until one of the two has a label.
+- **Should `min` and `max` compile for a Bool or for bytes?** SQLite has them, but Postgres 15 refuses such a statement, which falls short of rule 6. The builder can't tell an expression's type unless every type that's used with them needs a trait, which would break callers. So they still compile, and README.md warns of it.
 
 ## Rules that must always hold
 1. A value that I supply never appears in the SQL text, whatever it contains.
@@ -19,6 +20,7 @@
 - An aggregate in a subquery is refused if all its columns come from outer queries.
 - A subquery in a grouped query's select list, `having` or order can use that query's keys only if they're plain columns.
 - A group key that's an AND isn't recognized as part of a longer AND, and the same goes for OR.
+- Membership in a list whose only item is a subquery is written with `=`.
 - For SQLite, a subquery with both DISTINCT and an offset is wrapped in `SELECT * FROM (…)`.
 - There's no limit on a query's size. Conditions joined by `where`, `and` or `or` don't nest, but an expression that's nested too deeply for the stack is a panic. A native program holds 100,000 levels of `not`.
 - A join's condition can't use a table that's joined later. Otherwise the order of the calls doesn't matter to scope.

@@ -88,6 +88,8 @@ pub fn membership(take operand: Term, take items: List<Term>) -> Term {
   // With no items, it's an AND that ends in `1 = 0`, which is false whatever the operand is.
   claim if (old items).is_empty() {
     result is :apply(:conjunction, [_, :apply(:falsehood, [])])
+  } else if old items is [:subquery(_)] {
+    identical(result, :apply(:equal, [old operand, (old items)[0]]))
   } else {
     identical(result, :apply(:member, [old operand, :apply(:list, old items)]))
   }
@@ -97,6 +99,9 @@ pub fn membership(take operand: Term, take items: List<Term>) -> Term {
   if items.is_empty() {
     return :apply(:conjunction, [:apply(:is_null, [operand]), :apply(:falsehood, [])])
   }
+
+  // Postgres reads `IN ((SELECT …))` as `IN (SELECT …)`, where no rows means false and not NULL.
+  if items is [:subquery(_)] { return :apply(:equal, [operand, items[0]]) }
 
   :apply(:member, [operand, :apply(:list, items)])
 }

@@ -1,5 +1,5 @@
 // Runs rendered statements on a real database, and looks at the rows that come back.
-import typedsql { Dialect, Paging, Placeholders, Query, Table, blob, choose, count_rows }
+import typedsql { Dialect, Query, Table, blob, choose, count_rows }
 import ./support/database { Database, Trial }
 import ./support/shop { customers, orders }
 
@@ -15,6 +15,7 @@ fn main() -> u8 {
 
   readme_example(edit trial)
   empty_lists(edit trial)
+  listed_subquery(edit trial)
   dialect_styles(edit trial)
   calculations(edit trial)
   other_types(edit trial)
@@ -45,16 +46,17 @@ fn empty_lists(edit trial: Trial) {
   trial.finds(one_group, ["0"])
 }
 
+// Cy has no orders, so his list holds a NULL, and it's unknown whether he's in it.
+fn listed_subquery(edit trial: Trial) {
+  theirs = Query.from(orders.table).where(orders.customer_id.equals(customers.id))
+  first_order = theirs.order_by(orders.id).limit(1).scalar(orders.id)
+  trial.finds(ids.where(customers.id.is_in([first_order]).not()), ["2"])
+}
+
 fn dialect_styles(edit trial: Trial) {
   query = ids.limit(5).offset(1).where(customers.id.at_least(2)).select(customers.id.times(10))
   skipping = ids.offset(1)
-  own = trial.database.dialect()
-  dialects = match trial.database {
-    :sqlite => Placeholders.all.map(placeholders => Dialect { ..own, placeholders })
-    :postgres => Paging.all.map(paging => Dialect { ..own, paging })
-  }
-
-  for dialect in dialects {
+  for dialect in trial.database.dialects() {
     trial.returns(query.render(dialect), ["3,30"])
     trial.returns(skipping.render(dialect), ["2", "3"])
   }

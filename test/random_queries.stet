@@ -1,13 +1,12 @@
-// Builds random queries. Each correct one has to give the model's rows on a real SQLite, and each
+// Builds random queries. Each correct one has to give the model's rows on a real database, and each
 // one with a misplaced column has to be refused.
-import typedsql { Dialect, Placeholders, sqlite }
 import ./support/calls { build, table_names }
-import ./support/database { Trial }
+import ./support/database { Database, Trial }
 import ./support/model { Datum, Row, rows_of, stored_tables }
 import ./support/plans { sample }
 
-// With 100,000 seeds, five queries meet a fault in SQLite 3.40: where a derived table selects a
-// bare column of an outer query, an outer join that finds no match doesn't make that column NULL.
+// With tens of thousands of seeds, a few queries meet the faults in SQLite 3.40 that README.md
+// lists.
 const seed_count = 3000
 
 // Each query is rendered again with its numbers moved by one of these, and its other values
@@ -15,8 +14,13 @@ const seed_count = 3000
 const shifts = [1000, -1000, 1 << 40, -(1 << 62)]
 
 fn main() -> u8 {
-  var trial = Trial(:sqlite), refusals = 0
-  trial.execute("pragma case_sensitive_like = on")
+  database = Database.chosen()
+  var trial = Trial(database), refusals = 0
+  trial.execute(match database {
+    :sqlite => "pragma case_sensitive_like = on"
+    :postgres => "set jit = off"  // Compiling each query would take minutes in all.
+  })
+
   for at, rows in stored_tables {
     trial.execute("create table {table_names[at]} (x integer, y integer, word text, flag boolean)")
     for row in rows {
@@ -24,12 +28,13 @@ fn main() -> u8 {
     }
   }
 
+  dialects = database.dialects()
   for seed in 0..seed_count {
     for wants_mistake in [false, true] {
-      made = sample(seed, wants_mistake)
+      made = sample(seed, database, wants_mistake)
       if made.has_mistake != wants_mistake { continue }
 
-      dialect = Dialect { ..sqlite, placeholders: Placeholders.all[seed % Placeholders.all.size] }
+      dialect = dialects[seed % dialects.size]
       statement = build(made.plan).render(dialect) catch problem {
         if not (made.has_mistake
             and problem is :out_of_scope(_) | :ungrouped(_) | :unrepeatable_key(_)) {

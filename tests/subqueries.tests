@@ -16,6 +16,12 @@ test "a subquery can use the columns of the query around it" {
     == "EXISTS (SELECT COUNT(*) {rest} HAVING COUNT(*) >= $1)"
 }
 
+test "a list of one subquery isn't written as if it were the subquery's rows" {
+  first = their_orders.limit(1).scalar(orders.id)
+  expect condition_sql(customers.id.is_in([first])) == condition_sql(customers.id.equals(first))
+  expect condition_sql(customers.id.is_in([first, first])).starts_with("t1.id IN ((SELECT")
+}
+
 test "each copy of a subquery has its own aliases and values" {
   is_large = their_orders.where(orders.cents.at_least(2)).exists()
   query = names.where(customers.id.at_least(1).and(is_large)).select(is_large).limit(3)

@@ -2,7 +2,7 @@
 // database.
 import exec
 import json { Json }
-import typedsql { Dialect, Query, Statement, Value }
+import typedsql { Dialect, Paging, Placeholders, Query, Statement, Value }
 
 pub type Database = sqlite | postgres
 
@@ -16,6 +16,14 @@ pub fn Database.dialect(self) -> Dialect {
   match self {
     :sqlite => typedsql.sqlite
     :postgres => typedsql.postgres
+  }
+}
+
+// Its own dialect, in each style that it accepts.
+pub fn Database.dialects(self) -> List<Dialect> {
+  match self {
+    :sqlite => Placeholders.all.map(placeholders => Dialect { ..@dialect(), placeholders })
+    :postgres => Paging.all.map(paging => Dialect { ..@dialect(), paging })
   }
 }
 

@@ -61,7 +61,7 @@ pub data Input {
 pub data SortKey { formula: Formula, is_descending: Bool }
 
 // Every output is among the keys, so that a page of the rows is well defined.
-pub data Page { keys: List<SortKey>, offset: Int, limit: Int }
+pub data Page { keys: List<SortKey>, is_null_least: Bool, offset: Int, limit: Int }
 
 pub data Plan {
   inputs: List<Input>,
@@ -127,7 +127,7 @@ fn comes_before(a: Row, b: Row, page: Page) -> Bool {
     if a[at] == b[at] { continue }
     (low, high) = if key.is_descending { (b[at], a[at]) } else { (a[at], b[at]) }
     if low is some(x) and high is some(y) { return rank(x) < rank(y) }
-    return low is none  // SQLite puts NULL first.
+    return if page.is_null_least { low is none } else { high is none }
   }
 
   false
@@ -253,17 +253,20 @@ fn finds(text: Str, search: Search, wanted: Str) -> Bool {
 }
 
 fn is_like(text: [u8], pattern: [u8]) -> Bool {
-  // allow(deep-input): the tests' patterns are a few letters long.
-  decreases pattern.size
-
-  first = pattern.first() else return text.is_empty()
-  if first == '%' {
-    return any skipped in 0..=text.size { is_like(text[skipped..], pattern[1..]) }
+  // The lengths of the starts of the text that match the pattern so far.
+  var lengths: List<Int> = [0]
+  for symbol in pattern {
+    shortest = lengths.first() else return false
+    lengths = if symbol == '%' {
+      List.filled_by(text.size + 1 - shortest, more => shortest + more)
+    } else {
+      lengths
+        .filter(at => at < text.size and (symbol == '_' or symbol == text[at]))
+        .map(at => at + 1)
+    }
   }
 
-  text.first() is some(letter)
-    and (first == '_' or first == letter)
-    and is_like(text[1..], pattern[1..])
+  lengths.has(text.size)
 }
 
 // `known` leaves out the NULLs.

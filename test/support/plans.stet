@@ -1,5 +1,6 @@
 // Makes random plans that are correct by construction, apart from one mistake if that's asked for.
 import random
+import ./database { Database }
 import ./model {
   Aggregate, Arithmetic, Cell, Comparison, Search, SortKey, Datum, Formula, Input, Join, Kind,
   Origin, Page, Plan, stored_kinds, stored_tables,
@@ -8,14 +9,21 @@ import ./model {
 pub data Sample { plan: Plan, has_mistake: Bool }
 
 // The mistake is a column in a place where it's out of scope, or not grouped.
-pub fn sample(seed: Int, wants_mistake: Bool) -> Sample {
-  var maker = Maker { rng: random.new(seed), is_correct: not wants_mistake, wants_mistake }
+pub fn sample(seed: Int, database: Database, wants_mistake: Bool) -> Sample {
+  var maker = Maker {
+    rng: random.new(seed),
+    database,
+    is_correct: not wants_mistake,
+    wants_mistake,
+  }
+
   plan = maker.plan(Place { usable: [], table_count: 0 }, 3, maker.kinds(2))
   Sample { plan, has_mistake: wants_mistake and not maker.wants_mistake }
 }
 
 type Maker {
   rng: random.Rng,
+  database: Database,
   is_correct: Bool,
   wants_mistake: Bool,
   cells: List<Cell> = [],
@@ -45,9 +53,15 @@ fn Maker.plan(edit self, outer: Place, depth: Int, kinds: [Kind], is_scalar: Boo
     place.table_count += 1
     if at > 0 { input.join = @pick(Join.all) }
     if input.join != :cross { input.on = @condition(place, depth - 1) }
+
+    // Postgres only does a full join by an equality between its two sides.
+    if input.join == :full and @database == :postgres {
+      input.on = :all([equality(own[0], cells_of(input)[0]), input.on])
+    }
   }
 
-  if plan.inputs is [_, Input { join: :inner, .. }, Input { join: :right | :full, .. }] {
+  if @database == :sqlite
+      and plan.inputs is [_, Input { join: :inner, .. }, Input { join: :right | :full, .. }] {
     plan.inputs[1].on = not_constant(plan.inputs[1].on, own[0])
   }
 
@@ -92,10 +106,11 @@ fn Maker.plan(edit self, outer: Place, depth: Int, kinds: [Kind], is_scalar: Boo
   plan.is_distinct = @rng.chance(0.2)
   if is_scalar or @rng.chance(0.3) {
     // SQLite won't sort by an outer column that isn't selected.
-    if @is_correct { place.usable.retain(cell => own.has(cell)) }
+    if @is_correct and @database == :sqlite { place.usable.retain(cell => own.has(cell)) }
     keys = @sort_keys(plan, place, depth - 1)
     plan.page = Page {
       keys,
+      is_null_least: @database == :sqlite,
       offset: @rng.below(2),
       limit: if is_scalar { 1 } else { @rng.below(5) },
     }
@@ -108,6 +123,11 @@ fn Maker.plan(edit self, outer: Place, depth: Int, kinds: [Kind], is_scalar: Boo
 // `a JOIN b ON 1 = 0 RIGHT JOIN c`, since it moves a constant condition to the WHERE clause.
 fn not_constant(condition: Formula, cell: Cell) -> Formula {
   :choice(condition, :constant(:truth(true)), :compared(:cell(cell), :less, :cell(cell)))
+}
+
+fn equality(a: Cell, b: Cell) -> Formula {
+  if a.kind == b.kind { return :compared(:cell(a), :equal, :cell(b)) }
+  :compared(:missing(:cell(a)), :equal, :missing(:cell(b)))
 }
 
 // A formula of two others of one kind, with no value of its own.
@@ -210,6 +230,9 @@ fn Maker.leaf(edit self, kind: Kind, cells: [Cell]) -> Formula {
 }
 
 fn Maker.aggregate(edit self, kind: Kind, place: Place, depth: Int) -> Formula {
+  // Postgres has no MIN or MAX for a Bool.
+  if kind == :truth and @database == :postgres { return :missing(@aggregate(:text, place, depth)) }
+
   if kind == :number and @rng.chance(0.2) { return :count_rows }
   function = if kind == :number { @pick(Aggregate.all) } else { @pick([Aggregate.min, :max]) }
   operand_kind = if function is :count | :count_distinct { @kind() } else { kind }
