@@ -17,6 +17,7 @@ import ./core/draft
 import ./core/name { Name }
 import ./core/problem
 import ./core/scope_rules
+import ./core/supplied { Supplied }
 import ./core/syntax {
   Column, Join, Output, Select, SortKey, Source, TableId, Term, connect, membership,
 }

@@ -12,7 +12,11 @@ pub trait Operand {
 }
 
 // An expression that's sent as this value.
-pub fn parameter<T>(take value: Value) -> Expr<T> { Expr { term: :value(value) } }
+pub fn parameter<T>(take value: Value) -> Expr<T> {
+  claim result.term is :value(supplied) and identical(supplied.value(), value)
+
+  Expr { term: :value(Supplied(value)) }
+}
 
 // Binary data, for a column that's declared as a `List<u8>`.
 pub fn blob(bytes: [u8]) -> Expr<List<u8>> { parameter(:bytes(bytes)) }

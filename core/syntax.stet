@@ -1,7 +1,7 @@
 // The tree that the builder's calls make. It has no types, and nothing in it has been checked.
-import ./draft { Value }
 import ./grouping_rules { is_plain }
 import ./name { Name }
+import ./supplied { Supplied }
 import ./words { Keyword, Operator }
 
 // One use of a table. The label tells two uses of the same table apart, and isn't part of the SQL.
@@ -14,7 +14,7 @@ pub type Field = named(Name) | output(Term)
 
 pub type Term =
   | column(Column)
-  | value(Value)
+  | value(Supplied)
   | apply(Operator, List<Term>)
   | aggregate(Operator, List<Term>)
   | subquery(Select)

@@ -218,7 +218,7 @@ fn Writer.row_count(edit self, keyword: Keyword, count: Int) {
 fn Writer.term(edit self, term: Term) {
   match term {
     :column(column) => @column(column)
-    :value(value) => @draft.bind(value)
+    :value(supplied) => @draft.bind(supplied.value())
     :apply(operator, operands) => @apply(@spelling(operator), operands)
     :aggregate(function, operands) => @apply(function, operands)
     :subquery(select) => @subquery(select, :value)

@@ -71,3 +71,16 @@ test "a derived table's values are bound once, where it's written" {
   query = Query.from(bonuses).group_by(key).having(key.at_least(3)).select(key.plus(1))
   expect query.render(sqlite).values == [:integer(1), :integer(2), :integer(3)]
 }
+
+test "a derived table's column is found by a value's bits, even if that's NaN or -0" {
+  score = orders.table.column<F64>("score")
+  scaled = [0.0, -0.0, 0.0 / 0.0].map(factor => score.times(factor))
+  scores = Query.from(orders.table)
+    .select(scaled[0])
+    .select(scaled[1])
+    .select(scaled[2])
+    .as_table("scores")
+  at = each(0..3)
+  expect sql(Query.from(scores).select(scores.column(scaled[at])))
+    .starts_with("SELECT t1.c{at + 1} ")
+}

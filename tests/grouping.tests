@@ -91,3 +91,9 @@ test "a key that has a value is written once, and then named by its position" {
   query = each(grouped.order_by(bonus), grouped.select(bonus).having(bonus.is_null()))
   expect sql(query) fails :unrepeatable_key("orders.cents")
 }
+
+test "a key that holds NaN is the same key each time that it's used" {
+  gap = orders.table.column<F64>("score").minus(0.0 / 0.0)
+  expect sql(all_orders.group_by(gap).select(gap).distinct().order_by(gap))
+    .ends_with("GROUP BY 1 ORDER BY 1")
+}

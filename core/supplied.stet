@@ -1,0 +1,35 @@
+// A value as the tree holds it. Keys and a derived table's columns are found by comparing terms, so
+// a float is kept as its bits. By `==`, a NaN would differ from itself, and -0 would pass for 0.
+import ./draft { Value }
+
+pub type Supplied =
+  | integer(Int)
+  | float_bits(u64)
+  | text(Text)
+  | boolean(Bool)
+  | bytes(List<u8>)
+  | time(Moment)
+
+pub fn Supplied.new(take value: Value) -> Supplied {
+  claim identical(result.value(), value)
+
+  match take value {
+    :integer(number) => :integer(number)
+    :float(number) => :float_bits(number.bits())
+    :text(text) => :text(text)
+    :boolean(truth) => :boolean(truth)
+    :bytes(bytes) => :bytes(bytes)
+    :time(moment) => :time(moment)
+  }
+}
+
+pub fn Supplied.value(self) -> Value {
+  match self {
+    :integer(number) => :integer(number)
+    :float_bits(bits) => :float(F64.from_bits(bits))
+    :text(text) => :text(text)
+    :boolean(truth) => :boolean(truth)
+    :bytes(bytes) => :bytes(bytes)
+    :time(moment) => :time(moment)
+  }
+}
