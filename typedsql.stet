@@ -15,14 +15,15 @@ import ./core/checker { check_query }
 import ./core/dialect
 import ./core/draft
 import ./core/name { Name }
+import ./core/outline { outline_of }
 import ./core/problem
 import ./core/scope_rules
-import ./core/supplied { Supplied }
+import ./core/supplied { Supplied, value_of }
 import ./core/syntax {
   Column, Join, Output, Select, SortKey, Source, TableId, Term, connect, membership,
 }
 import ./core/words { Operator }
-import ./core/writer { write }
+import ./core/writer { spells, write }
 
 // How a database's SQL is spelled. Start from one of the three below to describe another.
 pub type Dialect = dialect.Dialect
@@ -58,6 +59,10 @@ pub fn Query.render(self, target: Dialect) -> Statement fails Problem {
       }
     }
   }
+
+  // Apart from fixed words, it has just the query's own values, names, aliases and positions, in
+  // order. So a value is only ever bound, and a column has the alias of the use that's in scope.
+  claim if succeeds { spells(result, outline_of(@tree, target.paging), target) }
 
   check_query(@tree, [])
   write(@tree, target)

@@ -13,7 +13,7 @@ pub trait Operand {
 
 // An expression that's sent as this value.
 pub fn parameter<T>(take value: Value) -> Expr<T> {
-  claim result.term is :value(supplied) and identical(supplied.value(), value)
+  claim result.term is :value(supplied) and identical(value_of(supplied), value)
 
   Expr { term: :value(Supplied(value)) }
 }

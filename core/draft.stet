@@ -2,6 +2,7 @@
 // them in step with their values.
 import json { Json }
 import ./dialect { Dialect }
+import ./name { Name }
 import ./words { Word }
 
 // A value to bind to a placeholder.
@@ -43,6 +44,42 @@ pub type Draft { pub readonly pieces: List<Piece> = [], pub readonly values: Lis
     }
   }
 
+// A part of a statement that isn't a keyword, an operator or punctuation.
+pub spec type Mark =
+  | value(Value)
+  | name(Name)
+  | table_alias(Int)
+  | column_alias(Int)
+  | position(Int)
+
+// Each placeholder is read as the value that a database would bind to it.
+pub spec fn Draft.marks(self) -> [Mark] { marks_of(@pieces, @values) }
+
+spec fn marks_of(pieces: [Piece], values: [Value]) -> [Mark] {
+  pieces.flat_map(piece => marks_of_piece(piece, values))
+}
+
+spec fn marks_of_piece(piece: Piece, values: [Value]) -> [Mark] {
+  match piece {
+    :word(word) => marks_of_word(word)
+    :placeholder(number) => if 1 <= number <= values.size {
+      [:value(values[number - 1])]
+    } else {
+      []
+    }
+  }
+}
+
+pub spec fn marks_of_word(word: Word) -> [Mark] {
+  match word {
+    :keyword(_) | :before(_) | :between(_) | :after(_) => []
+    :quoted(name) => [:name(name)]
+    :table_alias(number) => [:table_alias(number)]
+    :column_alias(number) => [:column_alias(number)]
+    :output_position(number) => [:position(number)]
+  }
+}
+
 pub fn Draft.new() -> Draft {
   claim result.pieces.is_empty() and result.values.is_empty()
 
@@ -52,6 +89,7 @@ pub fn Draft.new() -> Draft {
 pub fn Draft.add(edit self, word: Word) {
   claim @pieces == old @pieces + [:word(word)]
   claim identical(@values, old @values)
+  claim identical(@marks(), (old self).marks() + marks_of_word(word))
 
   @pieces.push(:word(word))
 }
@@ -60,9 +98,28 @@ pub fn Draft.add(edit self, word: Word) {
 pub fn Draft.bind(edit self, take value: Value) {
   claim @pieces == old @pieces + [:placeholder(@values.size)]
   claim identical(@values, old @values + [old value])
+  claim identical(@marks(), (old self).marks() + [:value(value)])
 
+  prove every piece in @pieces {
+    if piece is :placeholder(number) { number <= @values.size }
+  }
+
+  proof later_value_is_ignored(@pieces, @values, value)
   @values.push(value)
   @pieces.push(:placeholder(@values.size))
+}
+
+proof fn later_value_is_ignored(pieces: [Piece], values: [Value], later: Value) {
+  require every piece in pieces {
+    if piece is :placeholder(number) { number <= values.size }
+  }
+
+  claim identical(marks_of(pieces, values + [later]), marks_of(pieces, values))
+
+  if pieces.last() is some(last) {
+    later_value_is_ignored(pieces[..pieces.size - 1], values, later)
+    prove identical(marks_of_piece(last, values + [later]), marks_of_piece(last, values))
+  }
 }
 
 pub fn Draft.finish(take self, dialect: Dialect) -> Statement {

@@ -52,7 +52,7 @@ pub spec fn can_aggregate(operand: Term, select: Select) -> Bool {
     and (columns.size == 0 or any column in columns { is_own(column, select) })
 }
 
-spec fn is_own(column: Column, select: Select) -> Bool {
+pub spec fn is_own(column: Column, select: Select) -> Bool {
   any source in select.sources { source.table == column.table }
 }
 

@@ -11,7 +11,7 @@ pub type Supplied =
   | time(Moment)
 
 pub fn Supplied.new(take value: Value) -> Supplied {
-  claim identical(result.value(), value)
+  claim identical(value_of(result), value)
 
   match take value {
     :integer(number) => :integer(number)
@@ -24,7 +24,20 @@ pub fn Supplied.new(take value: Value) -> Supplied {
 }
 
 pub fn Supplied.value(self) -> Value {
+  claim identical(result, value_of(self))
+
   match self {
+    :integer(number) => :integer(number)
+    :float_bits(bits) => :float(F64.from_bits(bits))
+    :text(text) => :text(text)
+    :boolean(truth) => :boolean(truth)
+    :bytes(bytes) => :bytes(bytes)
+    :time(moment) => :time(moment)
+  }
+}
+
+pub spec fn value_of(supplied: Supplied) -> Value {
+  match supplied {
     :integer(number) => :integer(number)
     :float_bits(bits) => :float(F64.from_bits(bits))
     :text(text) => :text(text)

@@ -1,13 +1,43 @@
 // Writes a query that has passed its checks, and invents its aliases.
 import ./dialect { Dialect }
-import ./draft { Draft, Statement }
+import ./draft { Draft, Mark, Statement, spell }
 import ./grouping { is_grouped, outside_columns }
+import ./outline { Outline, Use, outline_of, outputs_of, marks_of_column, positions_of, uses_of }
 import ./problem { Problem }
+import ./scope_rules { is_valid, is_valid_source, is_valid_term }
 import ./syntax { Column, Output, Select, Source, TableId, Term }
 import ./words { Keyword, Operator, Word }
 
 // `aliases` has the tables of the query that's being written, after those of the queries around it.
-type Writer { dialect: Dialect, draft: Draft, aliases: List<Alias> = [], table_count: Int = 0 }
+// `scope` has just those that are visible at this point.
+type Writer {
+  dialect: Dialect,
+  draft: Draft,
+  aliases: List<Alias> = [],
+  table_count: Int = 0,
+  scope: ProofOnly<List<Use>> = proof_only([]),
+}
+  claim every use in @scope { is_found(use, @aliases) }
+  claim every method {
+    if succeeds { @keeps(old self) }
+  }
+
+spec fn Writer.keeps(self, before: Writer) -> Bool {
+  @dialect == before.dialect and @aliases == before.aliases and @scope == before.scope
+}
+
+// Whether the last alias for this use's table is its own.
+spec fn is_found(use: Use, aliases: [Alias]) -> Bool {
+  aliases.find_last_where(alias => alias.table == use.source.table) is some(at)
+    and aliases[at].number == use.number
+    and aliases[at].outputs == outputs_of(use.source)
+}
+
+spec fn sources_of(scope: [Use]) -> [Source] { scope.map(use => use.source) }
+
+spec fn Writer.outline(self) -> Outline {
+  Outline { marks: @draft.marks(), table_count: @table_count, paging: @dialect.paging }
+}
 
 // Only a derived table has outputs.
 type Alias { table: TableId, number: Int, outputs: List<Output> }
@@ -15,10 +45,22 @@ type Alias { table: TableId, number: Int, outputs: List<Output> }
 // What the rows of a query are for.
 type Role = result | derived_table | value | existence
 
+// Whether the statement is the text and the values of a draft that has exactly these marks.
+pub spec fn spells(statement: Statement, marks: [Mark], dialect: Dialect) -> Bool {
+  any draft: Draft {
+    statement.text == spell(draft.pieces, dialect)
+      and identical(statement.values, draft.values)
+      and identical(draft.marks(), marks)
+  }
+}
+
 pub fn write(select: Select, dialect: Dialect) -> Statement fails Problem {
+  proved require is_valid(select, [])
   claim if succeeds {
     last Draft.finish returned finished and identical(finished, result)
   }
+
+  claim if succeeds { spells(result, outline_of(select, dialect.paging), dialect) }
 
   var writer = Writer { dialect, draft: Draft() }
   writer.select(select, :result)
@@ -26,30 +68,49 @@ pub fn write(select: Select, dialect: Dialect) -> Statement fails Problem {
 }
 
 fn Writer.select(edit self, select: Select, role: Role) {
+  proved require is_valid(select, sources_of(@scope))
+  claim if succeeds {
+    identical(@outline(), (old self).outline().with_query(select, @scope, role == :derived_table))
+  }
+
   // allow(deep-input): it goes no deeper than the query, which the checker has already walked.
   claim terminates
 
   if select.outputs.is_empty() and role != :existence { fail Problem.nothing_selected }
   if select.outputs.size > 1 and role == :value { fail Problem.subquery_too_wide }
 
+  spec outer = @scope
+  spec own = uses_of(select.sources, @table_count)
   outer_count = @aliases.size
-  for source in select.sources {
+  for at, source in select.sources {
+    invariant @table_count == old @table_count + at
+    invariant @aliases.size == outer_count + at and @aliases[..outer_count] == old @aliases
+    invariant every use in outer + own[..at] { is_found(use, @aliases) }
+
     @table_count += 1
     outputs: List<Output> = if source.query is some(query) { query.outputs } else { [] }
     @aliases.push(Alias { table: source.table, number: @table_count, outputs })
   }
 
+  @scope = proof_only(outer + own)
+  prove sources_of(@scope) == sources_of(outer) + select.sources
   @outputs(select, role)
-  for source in select.sources { @source(source) }
+  @sources(select.sources, proof_only(outer), proof_only(old @table_count))
   @condition(:where, select.filter)
   @group_keys(select)
   @condition(:having, select.having)
   @order(select)
   @page(select.limit, select.offset)
   @aliases.truncate(outer_count)
+  @scope = proof_only(outer)
 }
 
 fn Writer.subquery(edit self, select: Select, role: Role) {
+  proved require is_valid(select, sources_of(@scope))
+  claim if succeeds {
+    identical(@outline(), (old self).outline().with_query(select, @scope, role == :derived_table))
+  }
+
   is_wrapped = @dialect.wraps_distinct_offset and select.is_distinct and select.offset is not none
   @keyword(:open)
   if is_wrapped {
@@ -63,6 +124,14 @@ fn Writer.subquery(edit self, select: Select, role: Role) {
 }
 
 fn Writer.outputs(edit self, select: Select, role: Role) {
+  proved require every output in select.outputs { is_valid_term(output.term, sources_of(@scope)) }
+  claim if succeeds {
+    identical(
+      @outline(),
+      (old self).outline().with_outputs(select.outputs, @scope, role == :derived_table),
+    )
+  }
+
   @keyword(:select)
   if select.is_distinct { @keyword(:distinct) }
 
@@ -76,6 +145,12 @@ fn Writer.outputs(edit self, select: Select, role: Role) {
   }
 
   for at, output in select.outputs {
+    invariant @keeps(old self)
+    invariant identical(
+      @outline(),
+      (old self).outline().with_outputs(select.outputs[..at], @scope, role == :derived_table),
+    )
+
     if at > 0 { @keyword(:comma) }
     @term(output.term)
     if role == :derived_table {
@@ -88,9 +163,50 @@ fn Writer.outputs(edit self, select: Select, role: Role) {
   }
 }
 
-fn Writer.source(edit self, source: Source) {
-  if source.join == :full and not @dialect.has_full_join { fail Problem.no_full_join }
-  @keyword(source.join.keyword)
+fn Writer.sources(
+  edit self,
+  sources: [Source],
+  outer: ProofOnly<List<Use>>,
+  table_count: ProofOnly<Int>,
+) {
+  proved require @scope == outer + uses_of(sources, table_count)
+  proved require every at, source in sources {
+    is_valid_source(source, sources_of(outer), sources_of(outer) + sources[..at])
+  }
+
+  claim if succeeds {
+    identical(@outline(), (old self).outline().with_sources(sources, outer, table_count))
+  }
+
+  for at, source in sources {
+    invariant @keeps(old self)
+    invariant identical(
+      @outline(),
+      (old self).outline().with_sources(sources[..at], outer, table_count),
+    )
+
+    if source.join == :full and not @dialect.has_full_join { fail Problem.no_full_join }
+    @keyword(source.join.keyword)
+    @scope = proof_only(outer)
+    @table(source)
+
+    @scope = proof_only(outer + uses_of(sources[..=at], table_count))
+    prove sources_of(@scope) == sources_of(outer) + sources[..at] + [source]
+    prove is_found(@scope[outer.size + at], @aliases)
+    @keyword(:named)
+    number = @alias(source.table).number
+    @draft.add(:table_alias(number))
+    @condition(:on, source.on)
+    @scope = proof_only(old @scope)
+  }
+}
+
+fn Writer.table(edit self, source: Source) {
+  proved require if source.query is some(query) { is_valid(query, sources_of(@scope)) }
+  claim if succeeds {
+    identical(@outline(), (old self).outline().with_table(source, @scope))
+  }
+
   match source.table {
     :stored(schema, name, _) => {
       if schema is some(prefix) {
@@ -102,11 +218,6 @@ fn Writer.source(edit self, source: Source) {
     }
     :derived(_) => @subquery(source.query else panic("a derived table has a query"), :derived_table)
   }
-
-  @keyword(:named)
-  number = @alias(source.table).number
-  @draft.add(:table_alias(number))
-  @condition(:on, source.on)
 }
 
 // An earlier alias for the same table would be one that isn't visible here, such as a later join's.
@@ -115,6 +226,9 @@ fn Writer.alias(self, table: TableId) -> read Alias {
 }
 
 fn Writer.column(edit self, column: Column) {
+  proved require is_valid_term(:column(column), sources_of(@scope))
+  claim identical(@outline(), (old self).outline().with_marks(marks_of_column(column, @scope)))
+
   alias = @alias(column.table)
   table: Word = :table_alias(alias.number)
   name: Word = match column.field {
@@ -132,6 +246,11 @@ fn Writer.column(edit self, column: Column) {
 }
 
 fn Writer.condition(edit self, keyword: Keyword, condition: Term?) {
+  proved require if condition is some(term) { is_valid_term(term, sources_of(@scope)) }
+  claim if succeeds {
+    identical(@outline(), (old self).outline().with_condition(condition, @scope))
+  }
+
   term = condition else return
   @keyword(keyword)
   @term(term)
@@ -140,6 +259,8 @@ fn Writer.condition(edit self, keyword: Keyword, condition: Term?) {
 // The positions in the select list to write in place of a key, counting from 1. There are none if
 // the key can just be written again.
 fn positions(select: Select, key: Term) -> List<Int> {
+  claim result == positions_of(key, select)
+
   var found = List<Int>()
 
   // SQLite doesn't look in outer queries for the columns of a key.
@@ -154,13 +275,31 @@ fn positions(select: Select, key: Term) -> List<Int> {
 }
 
 fn Writer.group_keys(edit self, select: Select) {
+  proved require every key in select.group_keys { is_valid_term(key, sources_of(@scope)) }
+  claim if succeeds {
+    identical(@outline(), (old self).outline().with_group_keys(select.group_keys, select, @scope))
+  }
+
   for at, key in select.group_keys {
+    invariant @keeps(old self)
+    invariant identical(
+      @outline(),
+      (old self).outline().with_group_keys(select.group_keys[..at], select, @scope),
+    )
+
     @keyword(if at == 0 { :group_by } else { :comma })
 
     // To the database each selected copy is a different expression, so each has to be a key.
     copies = positions(select, key)
     if copies.is_empty() { @term(key) }
+    spec before = @outline()
     for index, position in copies {
+      invariant @keeps(old self)
+      invariant identical(
+        @outline(),
+        before.with_marks(copies[..index].map(each => Mark.position(each))),
+      )
+
       if index > 0 { @keyword(:comma) }
       @draft.add(:output_position(position))
     }
@@ -168,7 +307,18 @@ fn Writer.group_keys(edit self, select: Select) {
 }
 
 fn Writer.order(edit self, select: Select) {
+  proved require every key in select.order { is_valid_term(key.term, sources_of(@scope)) }
+  claim if succeeds {
+    identical(@outline(), (old self).outline().with_sort_keys(select.order, select, @scope))
+  }
+
   for at, key in select.order {
+    invariant @keeps(old self)
+    invariant identical(
+      @outline(),
+      (old self).outline().with_sort_keys(select.order[..at], select, @scope),
+    )
+
     // Rows that DISTINCT merges could disagree on such a key.
     if select.is_distinct and not select.selects(key.term) { fail Problem.sort_key_not_selected }
 
@@ -184,6 +334,10 @@ fn Writer.order(edit self, select: Select) {
 }
 
 fn Writer.page(edit self, limit: Int?, offset: Int?) {
+  claim if succeeds {
+    identical(@outline(), (old self).outline().with_page(limit, offset))
+  }
+
   match @dialect.paging {
     :limit_offset | :limit_required => {
       if limit is some(count) {
@@ -209,6 +363,10 @@ fn Writer.page(edit self, limit: Int?, offset: Int?) {
 }
 
 fn Writer.row_count(edit self, keyword: Keyword, count: Int) {
+  claim if succeeds {
+    identical(@outline(), (old self).outline().with_count(count))
+  }
+
   // SQLite would take a negative limit to mean every row.
   if count < 0 { fail Problem.negative_row_count(count) }
   @keyword(keyword)
@@ -216,6 +374,11 @@ fn Writer.row_count(edit self, keyword: Keyword, count: Int) {
 }
 
 fn Writer.term(edit self, term: Term) {
+  proved require is_valid_term(term, sources_of(@scope))
+  claim if succeeds {
+    identical(@outline(), (old self).outline().with_term(term, @scope))
+  }
+
   match term {
     :column(column) => @column(column)
     :value(supplied) => @draft.bind(supplied.value())
@@ -240,8 +403,16 @@ fn Writer.spelling(self, operator: Operator) -> Operator {
 }
 
 fn Writer.apply(edit self, operator: Operator, operands: [Term]) {
+  proved require every operand in operands { is_valid_term(operand, sources_of(@scope)) }
+  claim if succeeds {
+    identical(@outline(), (old self).outline().with_terms(operands, @scope))
+  }
+
   @draft.add(:before(operator))
   for at, operand in operands {
+    invariant @keeps(old self)
+    invariant identical(@outline(), (old self).outline().with_terms(operands[..at], @scope))
+
     if at > 0 { @draft.add(:between(operator)) }
     if operator.is_enclosed { @term(operand) } else { @operand(operand) }
   }
@@ -250,6 +421,11 @@ fn Writer.apply(edit self, operator: Operator, operands: [Term]) {
 }
 
 fn Writer.operand(edit self, term: Term) {
+  proved require is_valid_term(term, sources_of(@scope))
+  claim if succeeds {
+    identical(@outline(), (old self).outline().with_term(term, @scope))
+  }
+
   needs_parentheses = match term {
     :apply(operator, _) => not @spelling(operator).is_enclosed
     :exists(_) => true
@@ -261,4 +437,8 @@ fn Writer.operand(edit self, term: Term) {
   if needs_parentheses { @keyword(:close) }
 }
 
-fn Writer.keyword(edit self, keyword: Keyword) { @draft.add(:keyword(keyword)) }
+fn Writer.keyword(edit self, keyword: Keyword) {
+  claim identical(@outline(), (old self).outline())
+
+  @draft.add(:keyword(keyword))
+}
