@@ -22,6 +22,7 @@ import ./core/supplied { Supplied, value_of }
 import ./core/syntax {
   Column, Join, Output, Select, SortKey, Source, TableId, Term, connect, membership,
 }
+import ./core/value_rules
 import ./core/words { Operator }
 import ./core/writer { spells, write }
 
@@ -63,6 +64,13 @@ pub fn Query.render(self, target: Dialect) -> Statement fails Problem {
   // Apart from fixed words, it has just the query's own values, names, aliases and positions, in
   // order. So a value is only ever bound, and a column has the alias of the use that's in scope.
   claim if succeeds { spells(result, outline_of(@tree, target.paging), target) }
+
+  // Whatever that outline says, no supplied value is lost or changed, and no other is bound.
+  claim if succeeds {
+    every value: Value {
+      draft.has_value(result.values, value) == value_rules.is_in_query(value, @tree)
+    }
+  }
 
   check_query(@tree, [])
   write(@tree, target)

@@ -1,5 +1,8 @@
 // A statement that's being written. This is the only module that makes placeholders, and it keeps
 // them in step with their values.
+
+part proofs/draft
+
 import json { Json }
 import ./dialect { Dialect }
 import ./name { Name }
@@ -80,6 +83,20 @@ pub spec fn marks_of_word(word: Word) -> [Mark] {
   }
 }
 
+pub spec fn binds(marks: [Mark], value: Value) -> Bool {
+  any mark in marks { mark is :value(bound) and identical(bound, value) }
+}
+
+pub spec fn has_value(values: [Value], value: Value) -> Bool {
+  any each in values { identical(each, value) }
+}
+
+pub proof fn marks_have_the_values(draft: Draft, value: Value) {
+  claim binds(draft.marks(), value) == has_value(draft.values, value)
+
+  start_has_the_values(draft, draft.pieces.size, value)
+}
+
 pub fn Draft.new() -> Draft {
   claim result.pieces.is_empty() and result.values.is_empty()
 
@@ -107,19 +124,6 @@ pub fn Draft.bind(edit self, take value: Value) {
   proof later_value_is_ignored(@pieces, @values, value)
   @values.push(value)
   @pieces.push(:placeholder(@values.size))
-}
-
-proof fn later_value_is_ignored(pieces: [Piece], values: [Value], later: Value) {
-  require every piece in pieces {
-    if piece is :placeholder(number) { number <= values.size }
-  }
-
-  claim identical(marks_of(pieces, values + [later]), marks_of(pieces, values))
-
-  if pieces.last() is some(last) {
-    later_value_is_ignored(pieces[..pieces.size - 1], values, later)
-    prove identical(marks_of_piece(last, values + [later]), marks_of_piece(last, values))
-  }
 }
 
 pub fn Draft.finish(take self, dialect: Dialect) -> Statement {

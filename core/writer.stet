@@ -1,11 +1,12 @@
 // Writes a query that has passed its checks, and invents its aliases.
 import ./dialect { Dialect }
-import ./draft { Draft, Mark, Statement, spell }
+import ./draft { Draft, Mark, Statement, Value, has_value, marks_have_the_values, spell }
 import ./grouping { is_grouped, outside_columns }
 import ./outline { Outline, Use, outline_of, outputs_of, marks_of_column, positions_of, uses_of }
 import ./problem { Problem }
 import ./scope_rules { is_valid, is_valid_source, is_valid_term }
 import ./syntax { Column, Output, Select, Source, TableId, Term }
+import ./value_rules { is_in_query, outline_has_the_values }
 import ./words { Keyword, Operator, Word }
 
 // `aliases` has the tables of the query that's being written, after those of the queries around it.
@@ -18,12 +19,18 @@ type Writer {
   scope: ProofOnly<List<Use>> = proof_only([]),
 }
   claim every use in @scope { is_found(use, @aliases) }
+  // No table of this query or of one around it, visible or not, has another's alias. So whichever
+  // of them a database searches, it can't take a column for another use's.
+  claim are_different(@aliases, @table_count)
   claim every method {
     if succeeds { @keeps(old self) }
   }
 
 spec fn Writer.keeps(self, before: Writer) -> Bool {
-  @dialect == before.dialect and @aliases == before.aliases and @scope == before.scope
+  @dialect == before.dialect
+    and @aliases == before.aliases
+    and @scope == before.scope
+    and @table_count >= before.table_count
 }
 
 // Whether the last alias for this use's table is its own.
@@ -31,6 +38,13 @@ spec fn is_found(use: Use, aliases: [Alias]) -> Bool {
   aliases.find_last_where(alias => alias.table == use.source.table) is some(at)
     and aliases[at].number == use.number
     and aliases[at].outputs == outputs_of(use.source)
+}
+
+spec fn are_different(aliases: [Alias], table_count: Int) -> Bool {
+  every at, alias in aliases {
+    alias.number <= table_count
+      and every earlier in aliases[..at] { earlier.number != alias.number }
+  }
 }
 
 spec fn sources_of(scope: [Use]) -> [Source] { scope.map(use => use.source) }
@@ -61,9 +75,21 @@ pub fn write(select: Select, dialect: Dialect) -> Statement fails Problem {
   }
 
   claim if succeeds { spells(result, outline_of(select, dialect.paging), dialect) }
+  claim if succeeds {
+    every value: Value {
+      has_value(result.values, value) == is_in_query(value, select)
+    }
+  }
 
   var writer = Writer { dialect, draft: Draft() }
   writer.select(select, :result)
+  prove every value: Value {
+    has_value(writer.draft.values, value) == is_in_query(value, select)
+  } by {
+    marks_have_the_values(writer.draft, value)
+    outline_has_the_values(select, dialect.paging, value)
+  }
+
   writer.draft.finish(dialect)
 }
 
@@ -86,6 +112,7 @@ fn Writer.select(edit self, select: Select, role: Role) {
     invariant @table_count == old @table_count + at
     invariant @aliases.size == outer_count + at and @aliases[..outer_count] == old @aliases
     invariant every use in outer + own[..at] { is_found(use, @aliases) }
+    invariant are_different(@aliases, @table_count)
 
     @table_count += 1
     outputs: List<Output> = if source.query is some(query) { query.outputs } else { [] }
