@@ -25,6 +25,7 @@ import ./core/syntax {
 import ./core/value_rules
 import ./core/words { Operator }
 import ./core/writer { spells, write }
+import ./core/writing_rules
 
 // How a database's SQL is spelled. Start from one of the three below to describe another.
 pub type Dialect = dialect.Dialect
@@ -48,7 +49,9 @@ pub type Problem = problem.Problem
 
 // Checks the query, and returns its SQL text with the values to bind.
 pub fn Query.render(self, target: Dialect) -> Statement fails Problem {
-  claim if succeeds { scope_rules.is_valid(@tree, []) }
+  // A query is rendered if it keeps the rules, and otherwise it's refused.
+  claim succeeds
+    == (scope_rules.is_valid(@tree, []) and writing_rules.is_writable(@tree, :result, target))
 
   // Whatever those rules say, no column is selected from a table that the query doesn't read, or
   // from an arbitrary row of a group.

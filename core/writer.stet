@@ -8,6 +8,7 @@ import ./scope_rules { is_valid, is_valid_source, is_valid_term }
 import ./syntax { Column, Output, Select, Source, TableId, Term }
 import ./value_rules { is_in_query, outline_has_the_values }
 import ./words { Keyword, Operator, Word }
+import ./writing_rules { Role, can_sort_by, is_writable, is_writable_source, is_writable_term }
 
 // `aliases` has the tables of the query that's being written, after those of the queries around it.
 // `scope` has just those that are visible at this point.
@@ -22,9 +23,7 @@ type Writer {
   // No table of this query or of one around it, visible or not, has another's alias. So whichever
   // of them a database searches, it can't take a column for another use's.
   claim are_different(@aliases, @table_count)
-  claim every method {
-    if succeeds { @keeps(old self) }
-  }
+  claim every method { @dialect == old @dialect and (fails or @keeps(old self)) }
 
 spec fn Writer.keeps(self, before: Writer) -> Bool {
   @dialect == before.dialect
@@ -56,9 +55,6 @@ spec fn Writer.outline(self) -> Outline {
 // Only a derived table has outputs.
 type Alias { table: TableId, number: Int, outputs: List<Output> }
 
-// What the rows of a query are for.
-type Role = result | derived_table | value | existence
-
 // Whether the statement is the text and the values of a draft that has exactly these marks.
 pub spec fn spells(statement: Statement, marks: [Mark], dialect: Dialect) -> Bool {
   any draft: Draft {
@@ -70,6 +66,7 @@ pub spec fn spells(statement: Statement, marks: [Mark], dialect: Dialect) -> Boo
 
 pub fn write(select: Select, dialect: Dialect) -> Statement fails Problem {
   proved require is_valid(select, [])
+  claim succeeds == is_writable(select, :result, dialect)
   claim if succeeds {
     last Draft.finish returned finished and identical(finished, result)
   }
@@ -95,6 +92,7 @@ pub fn write(select: Select, dialect: Dialect) -> Statement fails Problem {
 
 fn Writer.select(edit self, select: Select, role: Role) {
   proved require is_valid(select, sources_of(@scope))
+  claim succeeds == is_writable(select, role, @dialect)
   claim if succeeds {
     identical(@outline(), (old self).outline().with_query(select, @scope, role == :derived_table))
   }
@@ -134,6 +132,7 @@ fn Writer.select(edit self, select: Select, role: Role) {
 
 fn Writer.subquery(edit self, select: Select, role: Role) {
   proved require is_valid(select, sources_of(@scope))
+  claim succeeds == is_writable(select, role, @dialect)
   claim if succeeds {
     identical(@outline(), (old self).outline().with_query(select, @scope, role == :derived_table))
   }
@@ -152,6 +151,7 @@ fn Writer.subquery(edit self, select: Select, role: Role) {
 
 fn Writer.outputs(edit self, select: Select, role: Role) {
   proved require every output in select.outputs { is_valid_term(output.term, sources_of(@scope)) }
+  claim succeeds == (every output in select.outputs { is_writable_term(output.term, @dialect) })
   claim if succeeds {
     identical(
       @outline(),
@@ -201,6 +201,7 @@ fn Writer.sources(
     is_valid_source(source, sources_of(outer), sources_of(outer) + sources[..at])
   }
 
+  claim succeeds == (every source in sources { is_writable_source(source, @dialect) })
   claim if succeeds {
     identical(@outline(), (old self).outline().with_sources(sources, outer, table_count))
   }
@@ -230,6 +231,13 @@ fn Writer.sources(
 
 fn Writer.table(edit self, source: Source) {
   proved require if source.query is some(query) { is_valid(query, sources_of(@scope)) }
+  claim succeeds
+    == (if source.table is :derived(_) and source.query is some(query) {
+      is_writable(query, :derived_table, @dialect)
+    } else {
+      true
+    })
+
   claim if succeeds {
     identical(@outline(), (old self).outline().with_table(source, @scope))
   }
@@ -274,6 +282,7 @@ fn Writer.column(edit self, column: Column) {
 
 fn Writer.condition(edit self, keyword: Keyword, condition: Term?) {
   proved require if condition is some(term) { is_valid_term(term, sources_of(@scope)) }
+  claim succeeds == if condition is some(term) { is_writable_term(term, @dialect) } else { true }
   claim if succeeds {
     identical(@outline(), (old self).outline().with_condition(condition, @scope))
   }
@@ -303,11 +312,14 @@ fn positions(select: Select, key: Term) -> List<Int> {
 
 fn Writer.group_keys(edit self, select: Select) {
   proved require every key in select.group_keys { is_valid_term(key, sources_of(@scope)) }
+  proved require every output in select.outputs { is_writable_term(output.term, @dialect) }
+  claim succeeds == (every key in select.group_keys { is_writable_term(key, @dialect) })
   claim if succeeds {
     identical(@outline(), (old self).outline().with_group_keys(select.group_keys, select, @scope))
   }
 
   for at, key in select.group_keys {
+    invariant every done in select.group_keys[..at] { is_writable_term(done, @dialect) }
     invariant @keeps(old self)
     invariant identical(
       @outline(),
@@ -318,6 +330,12 @@ fn Writer.group_keys(edit self, select: Select) {
 
     // To the database each selected copy is a different expression, so each has to be a key.
     copies = positions(select, key)
+
+    // A key that's named by its position was written as an output.
+    prove if copies.size > 0 {
+      select.outputs[copies[0] - 1].term == key and is_writable_term(key, @dialect)
+    }
+
     if copies.is_empty() { @term(key) }
     spec before = @outline()
     for index, position in copies {
@@ -335,6 +353,11 @@ fn Writer.group_keys(edit self, select: Select) {
 
 fn Writer.order(edit self, select: Select) {
   proved require every key in select.order { is_valid_term(key.term, sources_of(@scope)) }
+  proved require every output in select.outputs { is_writable_term(output.term, @dialect) }
+  claim succeeds == (every key in select.order {
+    is_writable_term(key.term, @dialect) and can_sort_by(key.term, select)
+  })
+
   claim if succeeds {
     identical(@outline(), (old self).outline().with_sort_keys(select.order, select, @scope))
   }
@@ -361,6 +384,7 @@ fn Writer.order(edit self, select: Select) {
 }
 
 fn Writer.page(edit self, limit: Int?, offset: Int?) {
+  claim succeeds == ((limit else 0) >= 0 and (offset else 0) >= 0)
   claim if succeeds {
     identical(@outline(), (old self).outline().with_page(limit, offset))
   }
@@ -390,6 +414,7 @@ fn Writer.page(edit self, limit: Int?, offset: Int?) {
 }
 
 fn Writer.row_count(edit self, keyword: Keyword, count: Int) {
+  claim succeeds == (count >= 0)
   claim if succeeds {
     identical(@outline(), (old self).outline().with_count(count))
   }
@@ -402,6 +427,7 @@ fn Writer.row_count(edit self, keyword: Keyword, count: Int) {
 
 fn Writer.term(edit self, term: Term) {
   proved require is_valid_term(term, sources_of(@scope))
+  claim succeeds == is_writable_term(term, @dialect)
   claim if succeeds {
     identical(@outline(), (old self).outline().with_term(term, @scope))
   }
@@ -431,6 +457,7 @@ fn Writer.spelling(self, operator: Operator) -> Operator {
 
 fn Writer.apply(edit self, operator: Operator, operands: [Term]) {
   proved require every operand in operands { is_valid_term(operand, sources_of(@scope)) }
+  claim succeeds == (every operand in operands { is_writable_term(operand, @dialect) })
   claim if succeeds {
     identical(@outline(), (old self).outline().with_terms(operands, @scope))
   }
@@ -449,6 +476,7 @@ fn Writer.apply(edit self, operator: Operator, operands: [Term]) {
 
 fn Writer.operand(edit self, term: Term) {
   proved require is_valid_term(term, sources_of(@scope))
+  claim succeeds == is_writable_term(term, @dialect)
   claim if succeeds {
     identical(@outline(), (old self).outline().with_term(term, @scope))
   }
