@@ -20,7 +20,8 @@ import ./core/problem
 import ./core/scope_rules
 import ./core/supplied { Supplied, value_of }
 import ./core/syntax {
-  Column, Join, Output, Select, SortKey, Source, TableId, Term, connect, membership,
+  Column, Join, Output, Select, SortKey, Source, TableId, Term, connect, is_always_false,
+  membership, parts_of,
 }
 import ./core/value_rules
 import ./core/words { Operator }

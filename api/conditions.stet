@@ -25,6 +25,8 @@ trait Truth {}
 pub Bool is Truth
 
 pub fn Expr.and<T: Truth>(take self, take other: Expr<Bool>) -> Expr<Bool> {
+  claim is_always_false(result.term) == (is_always_false(@term) or is_always_false(other.term))
+
   Expr { term: connect(:conjunction, @term, other.term) }
 }
 
@@ -54,6 +56,8 @@ fn connect_all(operator: Operator, conditions: [Expr<Bool>], if_empty: Operator)
 // True if this equals one of the items. With no items it's false, even for NULL, so its `not`
 // matches every row.
 pub fn Expr.is_in(self, items: [any Operand of T]) -> Expr<Bool> {
+  claim is_always_false(result.term) == items.is_empty()
+
   Expr { term: membership(@term, items.map(item => item.expr().term)) }
 }
 

@@ -47,6 +47,10 @@ pub fn Query.select<T>(take self, expr: Expr<T>, name: Literal? = none) -> Query
 
 // Keeps the rows that meet this condition, as well as any that were given before.
 pub fn Query.where(take self, take condition: Expr<Bool>) -> Query {
+  claim conditions_in(result.tree.filter)
+    == conditions_in(@tree.filter) + conditions_in(condition.term)
+  claim result.tree == Select { ..@tree, filter: result.tree.filter }
+
   var tree = @tree
   tree.filter = both(tree.filter.take(), condition.term)
   Query { tree }
@@ -62,6 +66,10 @@ pub fn Query.group_by<T>(take self, key: Expr<T>) -> Query {
 
 // Keeps the groups that meet this condition, as well as any that were given before.
 pub fn Query.having(take self, take condition: Expr<Bool>) -> Query {
+  claim conditions_in(result.tree.having)
+    == conditions_in(@tree.having) + conditions_in(condition.term)
+  claim result.tree == Select { ..@tree, having: result.tree.having }
+
   var tree = @tree
   tree.having = both(tree.having.take(), condition.term)
   Query { tree }
@@ -85,6 +93,11 @@ pub fn Query.limit(take self, count: Int) -> Query {
 // Skips this many rows before the limit applies. It replaces any earlier offset.
 pub fn Query.offset(take self, count: Int) -> Query {
   Query { tree: Select { ..@tree, offset: count } }
+}
+
+// What a row has to meet, to be kept by a clause.
+spec fn conditions_in(clause: Term?) -> [Term] {
+  if clause is some(term) { parts_of(:conjunction, term) } else { [] }
 }
 
 fn both(take earlier: Term?, take condition: Term) -> Term {

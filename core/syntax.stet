@@ -71,9 +71,24 @@ pub fn Term.is_repeatable(self) -> Bool {
 // Joins conditions by AND or OR. A condition that's joined the same way is merged in, so that
 // adding conditions one at a time doesn't make the tree deeper.
 pub fn connect(operator: Operator, take left: Term, take right: Term) -> Term {
+  claim result is :apply(joined_by, conditions)
+    and joined_by == operator
+    and conditions == parts_of(operator, left) + parts_of(operator, right)
+
   var conditions = operands_of(operator, left)
   conditions.append(operands_of(operator, right))
   :apply(operator, conditions)
+}
+
+// The conditions that a term joins by this operator, or else just the term.
+pub spec fn parts_of(operator: Operator, term: Term) -> [Term] {
+  if term is :apply(inner, operands) and inner == operator { operands } else { [term] }
+}
+
+// Whether a condition is an AND that has `1 = 0` in it, and so is false for every row, and not
+// NULL.
+pub spec fn is_always_false(condition: Term) -> Bool {
+  any part in parts_of(:conjunction, condition) { part is :apply(:falsehood, []) }
 }
 
 fn operands_of(operator: Operator, take term: Term) -> List<Term> {
