@@ -4,6 +4,7 @@ import typedsql { Query, any_of, postgres }
 import ./support/shop { customers }
 
 const size = 1_000_000
+const digits = ascii_set("0123456789")
 const ids = Query.from(customers.table).select(customers.id)
 
 fn main() {
@@ -22,6 +23,11 @@ fn verify(title: Str, query: Query) {
   statement = query.render(postgres)
   if statement.text.count("$") != size or not statement.text.ends_with("${size})") {
     panic("{title} has the wrong placeholders")
+  }
+
+  numbers = statement.text.split('$').list()[1..].map(rest => rest[..rest.skip(0, digits)].to_int())
+  if numbers != List.filled_by(size, n => some(n + 1)) {
+    panic("{title} has misnumbered placeholders")
   }
 
   if statement.values != List.filled_by(size, n => typedsql.Value.integer(n)) {

@@ -29,6 +29,29 @@ test "no supplied text changes the SQL" (name: Text) {
   expect query.render(postgres).values == [:text(name)]
 }
 
+test "no value of another type changes the SQL, and each is bound unchanged" (
+  number: Int,
+  float: F64,
+  truth: Bool,
+  bytes: List<u8>,
+  time: Moment,
+) {
+  table = customers.table
+  query = Query.from(table)
+    .select(table.column<Int>("a").equals(number))
+    .select(table.column<F64>("b").equals(float))
+    .select(table.column<Bool>("c").equals(truth))
+    .select(table.column<List<u8>>("d").equals(typedsql.blob(bytes)))
+    .select(table.column<Moment>("e").equals(time))
+
+  expect sql(query)
+    == "SELECT t1.a = $1, t1.b = $2, t1.c = $3, t1.d = $4, t1.e = $5 FROM customers AS t1"
+  values = query.render(postgres).values
+  expect values[1] is :float(bound) and bound.bits() == float.bits()
+  expect values[0] == :integer(number)
+    and values[2..] == [:boolean(truth), :bytes(bytes), :time(time)]
+}
+
 test "each comparison" {
   id = customers.id
   expect condition_sql(id.differs_from(customers.referrer_id)) == "t1.id <> t1.referrer_id"
