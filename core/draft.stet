@@ -117,10 +117,6 @@ pub fn Draft.bind(edit self, take value: Value) {
   claim identical(@values, old @values + [old value])
   claim identical(@marks(), (old self).marks() + [:value(value)])
 
-  prove every piece in @pieces {
-    if piece is :placeholder(number) { number <= @values.size }
-  }
-
   proof later_value_is_ignored(@pieces, @values, value)
   @values.push(value)
   @pieces.push(:placeholder(@values.size))

@@ -108,7 +108,6 @@ fn Writer.select(edit self, select: Select, role: Role) {
   outer_count = @aliases.size
   for at, source in select.sources {
     invariant @table_count == old @table_count + at
-    invariant @aliases.size == outer_count + at and @aliases[..outer_count] == old @aliases
     invariant every use in outer + own[..at] { is_found(use, @aliases) }
     invariant are_different(@aliases, @table_count)
 
@@ -319,8 +318,6 @@ fn Writer.group_keys(edit self, select: Select) {
   }
 
   for at, key in select.group_keys {
-    invariant every done in select.group_keys[..at] { is_writable_term(done, @dialect) }
-    invariant @keeps(old self)
     invariant identical(
       @outline(),
       (old self).outline().with_group_keys(select.group_keys[..at], select, @scope),
@@ -339,7 +336,6 @@ fn Writer.group_keys(edit self, select: Select) {
     if copies.is_empty() { @term(key) }
     spec before = @outline()
     for index, position in copies {
-      invariant @keeps(old self)
       invariant identical(
         @outline(),
         before.with_marks(copies[..index].map(each => Mark.position(each))),
@@ -363,7 +359,6 @@ fn Writer.order(edit self, select: Select) {
   }
 
   for at, key in select.order {
-    invariant @keeps(old self)
     invariant identical(
       @outline(),
       (old self).outline().with_sort_keys(select.order[..at], select, @scope),

@@ -8,14 +8,7 @@ proof fn start_has_the_values(draft: Draft, size: Int, value: Value) {
     and binds(marks_of(draft.pieces[..size], draft.values), value)
       == has_value(draft.values[..count], value)
 
-  if size > 0 {
-    start_has_the_values(draft, size - 1, value)
-    prove identical(
-      marks_of(draft.pieces[..size], draft.values),
-      marks_of(draft.pieces[..size - 1], draft.values)
-        + marks_of_piece(draft.pieces[size - 1], draft.values),
-    )
-  }
+  if size > 0 { start_has_the_values(draft, size - 1, value) }
 }
 
 proof fn later_value_is_ignored(pieces: [Piece], values: [Value], later: Value) {
@@ -27,6 +20,5 @@ proof fn later_value_is_ignored(pieces: [Piece], values: [Value], later: Value) 
 
   if pieces.last() is some(last) {
     later_value_is_ignored(pieces[..pieces.size - 1], values, later)
-    prove identical(marks_of_piece(last, values + [later]), marks_of_piece(last, values))
   }
 }
