@@ -58,18 +58,39 @@ Use `postgres`, `sqlite` or `mysql`, or describe your own:
 ```stet
 const standard = typedsql.Dialect { placeholders: :colon_number, quotes: :double_quotes, paging: :offset_fetch }
 ```
-A dialect only changes the spelling. Where NULL sorts, and whether LIKE ignores case, are up to the database. It may also have limits of its own: SQLite, for one, won't let a subquery group or sort by an outer column that it doesn't select.
+A dialect only changes the spelling. Where NULL sorts, whether LIKE ignores case and what dividing by 0 does are up to the database. It may also have limits of its own, and refuse a statement that `render` accepted:
+- SQLite won't let a subquery group or sort by an outer column that it doesn't select.
+- Postgres 15 has no `min` or `max` for a Bool or for bytes, and only does a `full_join` whose condition has an equality between its two sides.
+
+SQLite 3.40 returns wrong rows for three kinds of correct SQL that the package can write:
+- An inner join whose condition has a part that's always false, such as an empty list, followed by a right or full join.
+- An outer join to a derived table that selects a bare column of an outer query.
+- A DISTINCT query with a full join, and then an inner join to a derived table that has a left join.
 
 ## What's proved
-- A query is only rendered if every column, in every clause and subquery, belongs to a table that's visible there, and no table hides another.
-- A query is only rendered if, wherever it's grouped, it uses its own columns only as group keys or inside aggregates.
-- Those two checks refuse nothing but what breaks their rules, which are in core/scope_rules.stet and core/grouping_rules.stet.
-- A statement is written as a list of words and placeholders, with one placeholder for each value, numbered in the values' order. Its text is made from that list and the dialect alone. The types keep text from run time out of the words.
-- Membership in an empty list is built as an AND with the condition that's always false.
+These are about the query that your calls built, in any dialect.
 
-## What's only tested
-That the builder's calls make the right query, that each clause and value is written in its place, and how words, names and placeholders are spelled. Three thousand random queries are run on a real SQLite and compared with a plain model, their text is checked not to change with their values, and others with a planted mistake have to be refused. Queries with a million values are rendered too. Those tests need Python's sqlite3 module.
+- **Scope.** A query is only rendered if every column, in every clause and subquery, belongs to a table that's visible there, and no table hides another (core/scope_rules.stet).
+- **Grouping.** A query is only rendered if, wherever it's grouped, it uses its own columns only as group keys or inside aggregates (core/grouping_rules.stet).
+- **Nothing else is refused,** apart from what core/writing_rules.stet lists: selecting nothing, a subquery for a value that selects several, a negative limit or offset, sorting DISTINCT rows by what isn't selected, and a full join in a dialect that has none.
+- **Values are only ever bound.** A statement is made of fixed words, placeholders, names, aliases and positions in a select list. The last four are exactly those of the query, in order (core/outline.stet), so every number in the text is a fixed word's or comes from counting tables, outputs or placeholders. The types keep text from run time out of the names. The text can still show that two values are equal, since a key that's also selected is written as its position.
+- **Placeholders and values match.** There's one placeholder for each value, numbered in the values' order, and each stands where its value does among the query's names and other values. Every value in the query is bound unchanged, and no other is (core/value_rules.stet).
+- **A column has the alias of the use that you named,** which is the one use of its table that's visible there. No two tables of a query and the queries around it share an alias.
+- **`is_in` with an empty list** builds an AND with `1 = 0`, and with any other list it doesn't. That's proved for the types of item that the tests use. `and` keeps that part, and `where` and `having` keep every condition that they're given.
 
-Hand-written queries, including the example above, are run on both SQLite and Postgres. test/postgres.sh is skipped where Postgres isn't installed. The output for MySQL is only compared with expected text, and hasn't been run on that database.
+## Where the proofs stop
+These are only tested:
+- That the other calls build the right query, with the values that they were given.
+- Which keywords, operators and parentheses are written, and where. Swapping LIMIT and OFFSET, or leaving out the `1 = 0`, would break no claim.
+- How a word, a name or a placeholder is spelled, and how wildcards are escaped.
+- That a database accepts the statement, and returns the right rows.
+- That `render` doesn't panic. The claims are about calls that return or fail, and the depth of the stack is checked at run time.
 
-SQLite 3.40 returns wrong rows for two kinds of correct SQL that the package can write. One is an inner join whose condition has a part that's always false, such as an empty list, followed by a right or full join. The other is an outer join to a derived table that selects a bare column of an outer query.
+## The tests
+- Three thousand random queries are run on a real SQLite, and as many on a real Postgres, and compared with a plain model. They use every operator on Int, Text and Bool, in joins, groups, subqueries and sort keys. Their text mustn't change with their values, and others with a planted mistake have to be refused. They steer around each database's limits above, and around SQLite's first fault. Its other two take tens of thousands of queries to meet.
+- F64, Moment, bytes, `average` and `divided_by` are only in hand-written queries. Those run on both databases too, as does the example at the top.
+- Queries with a million values are rendered.
+
+`stet test --scripts` runs them all. It needs Python's sqlite3 module, and Postgres with its libpq. Where Postgres isn't installed, test/postgres.sh is skipped.
+
+The output for MySQL is only compared with expected text, and hasn't been run on that database.
