@@ -72,7 +72,7 @@ These are about the query that your calls built, in any dialect.
 
 - **Scope.** A query is only rendered if every column, in every clause and subquery, belongs to a table that's visible there, and no table hides another (core/scope_rules.stet).
 - **Grouping.** A query is only rendered if, wherever it's grouped, it uses its own columns only as group keys or inside aggregates (core/grouping_rules.stet).
-- **Nothing else is refused,** apart from what core/writing_rules.stet lists: selecting nothing, a subquery for a value that selects several, a negative limit or offset, sorting DISTINCT rows by what isn't selected, and a full join in a dialect that has none.
+- **A query that keeps the rules in those two files is rendered,** unless it does what core/writing_rules.stet rules out: selecting nothing, a subquery for a value that selects several, a negative limit or offset, sorting DISTINCT rows by what isn't selected, and a full join in a dialect that has none.
 - **Values are only ever bound.** A statement is made of fixed words, placeholders, names, aliases and positions in a select list. The last four are exactly those of the query, in order (core/outline.stet), so every number in the text is a fixed word's or comes from counting tables, outputs or placeholders. The types keep text from run time out of the names. The text can still show that two values are equal, since a key that's also selected is written as its position.
 - **Placeholders and values match.** There's one placeholder for each value, numbered in the values' order, and each stands where its value does among the query's names and other values. Every value in the query is bound unchanged, and no other is (core/value_rules.stet).
 - **A column has the alias of the use that you named,** which is the one use of its table that's visible there. No two tables of a query and the queries around it share an alias.
