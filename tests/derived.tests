@@ -39,6 +39,15 @@ test "two derived tables can't share a label, or each other's columns" {
   )
 }
 
+test "a column of a derived table that isn't read is refused, though its namesake is read" {
+  amounts = Query.from(orders.table).select(orders.cents)
+  large = amounts.where(orders.cents.at_least(200)).as_table("amounts")
+  small = amounts.where(orders.cents.less_than(200)).as_table("amounts")
+  expect sql(Query.from(large).select(small.column(orders.cents))) fails :out_of_scope(
+    "[amounts].cents"
+  )
+}
+
 test "a derived table sees the outer queries, but not its neighbors" {
   theirs = Query.from(orders.table)
     .where(orders.customer_id.equals(customers.id))
