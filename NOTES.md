@@ -26,4 +26,3 @@
 - A join's condition can't use a table that's joined later. Otherwise the order of the calls doesn't matter to scope.
 - A negative limit or offset is refused, and so is a query or a derived table that selects nothing.
 - Two floats in keys or in a derived table's columns are the same value if their bits are, so NaN matches itself and -0 differs from 0.
-- Two derived tables with the same label count as the same table, so they can't both be in scope.

@@ -50,6 +50,7 @@ Bind each value with its type. `render` fails with a `Problem` that says what's 
 An operand is another expression, or an Int, F64, Text, Bool or Moment. For bytes, write `blob(data)`. For a type of your own, such as an id, give it a line for `Operand`. There are no unions, WITH clauses, window functions or raw SQL.
 
 - **A table is known by its name and label.** To use one twice, in a self-join or in both a query and its subquery, give one use a label, as in `Table("customers", "referrer")`, and take its columns from that.
+- **A derived table is known by its query and label.** Take its columns from the table that you join. One made from any other query is another table, whatever its label.
 - **Names are string literals.** A name that's only known at run time doesn't compile. A label can be any text, since it's never written.
 - **A group key that holds a value or a subquery,** such as `cents.quotient(100)`, can be selected whole, and then sorted by. Any other use is refused, since a database can't tell that two placeholders are equal. To do more with it, select it in a derived table.
 
@@ -81,6 +82,7 @@ These are about the query that your calls built, in any dialect.
 ## Where the proofs stop
 These are only tested:
 - That the other calls build the right query, with the values that they were given.
+- That two derived tables with different queries are told apart. The proofs take a derived table to be its label and a SHA-256 hash of its query.
 - Which keywords, operators and parentheses are written, and where. Swapping LIMIT and OFFSET, or leaving out the `1 = 0`, would break no claim.
 - How a word, a name or a placeholder is spelled, and how wildcards are escaped.
 - That a database accepts the statement, and returns the right rows.

@@ -14,6 +14,7 @@ part api/subqueries
 import ./core/checker { check_query }
 import ./core/dialect
 import ./core/draft
+import ./core/fingerprint { fingerprint_of }
 import ./core/name { Name }
 import ./core/outline { outline_of }
 import ./core/problem

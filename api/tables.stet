@@ -17,14 +17,17 @@ pub fn Table.column<T>(self, name: Literal) -> Expr<T> {
 }
 
 // A query's rows, used as a table. It can't use the other tables of the query that it's joined to.
-pub type DerivedTable { label: Text, tree: Select }
+pub type DerivedTable { id: TableId, tree: Select }
 
-// The label tells this table from the query's other derived tables, and never appears in the SQL.
-pub fn Query.as_table(take self, label: Str) -> DerivedTable { DerivedTable { label, tree: @tree } }
+// A derived table is known by its query and its label, so take its columns from the very table that
+// you join. To use one query twice, give each use its own label. That never appears in the SQL.
+pub fn Query.as_table(take self, label: Str) -> DerivedTable {
+  DerivedTable { id: :derived(label, fingerprint_of(@tree)), tree: @tree }
+}
 
 // The column that holds `selected`, which has to be one of the things that the query selects.
 pub fn DerivedTable.column<T>(self, selected: Expr<T>) -> Expr<T> {
-  Expr { term: :column(Column { table: :derived(@label), field: :output(selected.term) }) }
+  Expr { term: :column(Column { table: @id, field: :output(selected.term) }) }
 }
 
 // What a query can read from or join: a Table or a DerivedTable.
@@ -37,7 +40,5 @@ pub Table is Rows {
 }
 
 pub DerivedTable is Rows {
-  fn relation(self) -> Relation {
-    Relation { source: Source { table: :derived(@label), query: @tree } }
-  }
+  fn relation(self) -> Relation { Relation { source: Source { table: @id, query: @tree } } }
 }

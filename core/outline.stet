@@ -73,7 +73,11 @@ pub spec fn Outline.with_table(self, source: Source, outer: [Use]) -> Outline {
   match source.table {
     :stored(some(schema), name, _) => @with_marks([:name(schema), :name(name)])
     :stored(none, name, _) => @with_marks([:name(name)])
-    :derived(_) => if source.query is some(query) { @with_query(query, outer, true) } else { self }
+    :derived(_, _) => if source.query is some(query) {
+      @with_query(query, outer, true)
+    } else {
+      self
+    }
   }
 }
 

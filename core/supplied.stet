@@ -1,5 +1,6 @@
 // A value as the tree holds it. Keys and a derived table's columns are found by comparing terms, so
 // a float is kept as its bits. By `==`, a NaN would differ from itself, and -0 would pass for 0.
+import bytes { Bytes }
 import ./draft { Value }
 
 pub type Supplied =
@@ -9,6 +10,8 @@ pub type Supplied =
   | boolean(Bool)
   | bytes(List<u8>)
   | time(Moment)
+
+pub Supplied is Bytes
 
 pub fn Supplied.new(take value: Value) -> Supplied {
   claim identical(value_of(result), value)

@@ -5,7 +5,12 @@ import ./supplied { Supplied }
 import ./words { Keyword, Operator }
 
 // One use of a table. The label tells two uses of the same table apart, and isn't part of the SQL.
-pub type TableId = stored(schema: Name?, name: Name, label: Text) | derived(label: Text)
+pub type TableId =
+  | stored(schema: Name?, name: Name, label: Text)
+  | derived(label: Text, query: Fingerprint)
+
+// A hash of a whole query, which does for a derived table what a name does for a stored one.
+pub type Fingerprint = [u8; 32]
 
 pub data Column { table: TableId, field: Field }
 
@@ -128,7 +133,7 @@ pub fn TableId.description(self) -> Text {
       full_name = if schema is some(prefix) { "{prefix}.{name}" } else { "{name}" }
       if label.is_empty() { full_name } else { "{full_name}[{label}]" }
     }
-    :derived(label) => "[{label}]"
+    :derived(label, _) => "[{label}]"
   }
 }
 

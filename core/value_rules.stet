@@ -21,7 +21,7 @@ pub spec fn is_in_query(value: Value, select: Select) -> Bool {
 }
 
 spec fn is_in_source(value: Value, source: Source) -> Bool {
-  (source.table is :derived(_) and source.query is some(query) and is_in_query(value, query))
+  (source.table is :derived(_, _) and source.query is some(query) and is_in_query(value, query))
     or (source.on is some(on) and is_in_term(value, on))
 }
 

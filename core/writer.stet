@@ -231,7 +231,7 @@ fn Writer.sources(
 fn Writer.table(edit self, source: Source) {
   proved require if source.query is some(query) { is_valid(query, sources_of(@scope)) }
   claim succeeds
-    == (if source.table is :derived(_) and source.query is some(query) {
+    == (if source.table is :derived(_, _) and source.query is some(query) {
       is_writable(query, :derived_table, @dialect)
     } else {
       true
@@ -250,7 +250,8 @@ fn Writer.table(edit self, source: Source) {
 
       @draft.add(:quoted(name))
     }
-    :derived(_) => @subquery(source.query else panic("a derived table has a query"), :derived_table)
+    :derived(_, _) =>
+      @subquery(source.query else panic("a derived table has a query"), :derived_table)
   }
 }
 

@@ -27,7 +27,7 @@ pub spec fn can_sort_by(key: Term, select: Select) -> Bool {
 
 pub spec fn is_writable_source(source: Source, dialect: Dialect) -> Bool {
   (source.join != :full or dialect.has_full_join)
-    and (if source.table is :derived(_) and source.query is some(query) {
+    and (if source.table is :derived(_, _) and source.query is some(query) {
       is_writable(query, :derived_table, dialect)
     } else {
       true

@@ -16,6 +16,7 @@ fn main() -> u8 {
   readme_example(edit trial)
   empty_lists(edit trial)
   listed_subquery(edit trial)
+  namesakes(edit trial)
   dialect_styles(edit trial)
   calculations(edit trial)
   other_types(edit trial)
@@ -51,6 +52,17 @@ fn listed_subquery(edit trial: Trial) {
   theirs = Query.from(orders.table).where(orders.customer_id.equals(customers.id))
   first_order = theirs.order_by(orders.id).limit(1).scalar(orders.id)
   trial.finds(ids.where(customers.id.is_in([first_order]).not()), ["2"])
+}
+
+// Two derived tables with one label each keep their own rows.
+fn namesakes(edit trial: Trial) {
+  amounts = Query.from(orders.table).select(orders.cents)
+  large = amounts.where(orders.cents.at_least(200)).as_table("amounts")
+  small = amounts.where(orders.cents.less_than(160)).as_table("amounts")
+  pairs = Query.from(large).cross_join(small)
+  trial.finds(pairs.select(small.column(orders.cents)).select(large.column(orders.cents)), [
+    "150,500",
+  ])
 }
 
 fn dialect_styles(edit trial: Trial) {

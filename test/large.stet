@@ -4,11 +4,14 @@ import typedsql { Query, any_of, postgres }
 import ./support/shop { customers }
 
 const size = 1_000_000
+const depth = 100_000
 const digits = ascii_set("0123456789")
 const ids = Query.from(customers.table).select(customers.id)
 
 fn main() {
-  verify("a long list", ids.where(customers.id.is_in(List.filled_by(size, n => n))))
+  listed = ids.where(customers.id.is_in(List.filled_by(size, n => n)))
+  verify("a long list", listed)
+  verify("a long list in a derived table", from_derived(listed), ending: ") AS t1")
 
   var narrowed = ids
   for n in 0..size { narrowed = narrowed.where(customers.id.differs_from(n)) }
@@ -17,11 +20,22 @@ fn main() {
   var either = any_of([])
   for n in 0..size { either = either.or(customers.id.equals(n)) }
   verify("many calls of or", ids.where(either))
+
+  var negated = any_of([])
+  for _ in 0..depth { negated = negated.not() }
+  if from_derived(ids.where(negated)).render(postgres).text.count("NOT ") != depth {
+    panic("a deep condition has the wrong text")
+  }
 }
 
-fn verify(title: Str, query: Query) {
+fn from_derived(take query: Query) -> Query {
+  table = query.as_table("large")
+  Query.from(table).select(table.column(customers.id))
+}
+
+fn verify(title: Str, query: Query, ending: Str = "") {
   statement = query.render(postgres)
-  if statement.text.count("$") != size or not statement.text.ends_with("${size})") {
+  if statement.text.count("$") != size or not statement.text.ends_with("${size}){ending}") {
     panic("{title} has the wrong placeholders")
   }
 

@@ -30,11 +30,11 @@ test "only what a derived table selects is visible" {
   expect sql(query.select(totals.column(orders.id))) fails :not_selected("[totals].id")
 }
 
-test "two derived tables can't share a label, or each other's columns" {
+test "one query can't be joined twice under one label, or lend its columns to another" {
   namesake = by_customer.select(count_rows()).as_table("totals")
   query = Query.from(totals).select(totals.column(spent))
-  expect sql(query.cross_join(namesake)) fails :table_used_twice("[totals]")
-  expect sql(query.select(namesake.column(count_rows()))) fails :not_selected(
+  expect sql(query.cross_join(totals)) fails :table_used_twice("[totals]")
+  expect sql(query.select(namesake.column(count_rows()))) fails :out_of_scope(
     "a column of [totals]"
   )
 }
