@@ -27,7 +27,21 @@ pub fn Query.as_table(take self, label: Str) -> DerivedTable {
 
 // The column that holds `selected`, which has to be one of the things that the query selects.
 pub fn DerivedTable.column<T>(self, selected: Expr<T>) -> Expr<T> {
-  Expr { term: :column(Column { table: @id, field: :output(selected.term) }) }
+  claim result.term is :column(Column { table, field: :output(index, _) })
+    and table == @id
+    and if index is some(at) {
+      @tree.outputs.get(at) is some(output) and output.term == selected.term
+    } else {
+      every output in @tree.outputs { output.term != selected.term }
+    }
+
+  found = @tree.outputs.find_where(output => output.term == selected.term)
+  Expr { term: :column(Column { table: @id, field: :output(found, stored_name(selected.term)) }) }
+}
+
+fn stored_name(term: Term) -> Name? {
+  :column(Column { field: :named(name), .. }) = term else return none
+  name
 }
 
 // What a query can read from or join: a Table or a DerivedTable.

@@ -70,6 +70,6 @@ fn check_column(column: Column, visible: [Source]) fails Problem {
 
 fn has_column(source: Source, column: Column) -> Bool {
   if source.table != column.table { return false }
-  :output(term) = column.field else return true
-  source.query is some(query) and query.selects(term)
+  :output(index, _) = column.field else return true
+  index is some(at) and source.query is some(query) and 0 <= at < query.outputs.size
 }

@@ -43,8 +43,8 @@ fn Hasher.select(edit self, select: Select) {
   @condition(filter)
   @terms(group_keys)
   @condition(having)
-  @count(limit)
-  @count(offset)
+  @maybe_number(limit)
+  @maybe_number(offset)
 }
 
 fn Hasher.term(edit self, term: Term) {
@@ -94,7 +94,7 @@ fn Hasher.field(edit self, field: Field) {
   @flag(field is :named(_))
   match field {
     :named(name) => @name(name)
-    :output(term) => @term(term)
+    :output(index, _) => @maybe_number(index)
   }
 }
 
@@ -108,9 +108,9 @@ fn Hasher.name(edit self, name: Name?) {
   if name is some(given) { @bytes(given.spelling) }
 }
 
-fn Hasher.count(edit self, count: Int?) {
-  @flag(count is not none)
-  if count is some(number) { @number(number) }
+fn Hasher.maybe_number(edit self, number: Int?) {
+  @flag(number is not none)
+  if number is some(given) { @number(given) }
 }
 
 fn Hasher.bytes(edit self, content: [u8]) {

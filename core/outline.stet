@@ -137,13 +137,7 @@ pub spec fn marks_of_column(column: Column, scope: [Use]) -> [Mark] {
   use = scope[at]
   match column.field {
     :named(name) => [:table_alias(use.number), :name(name)]
-    :output(term) => {
-      index = outputs_of(use.source).find_where(output => output.term == term) else return []
-      [:table_alias(use.number), :column_alias(index + 1)]
-    }
+    :output(some(index), _) => [:table_alias(use.number), :column_alias(index + 1)]
+    :output(none, _) => []
   }
-}
-
-pub spec fn outputs_of(source: Source) -> [Output] {
-  if source.query is some(query) { query.outputs } else { [] }
 }

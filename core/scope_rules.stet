@@ -38,7 +38,7 @@ pub spec fn is_valid_term(term: Term, visible: [Source]) -> Bool {
 pub spec fn provides(source: Source, column: Column) -> Bool {
   source.table == column.table and match column.field {
     :named(_) => true
-    :output(term) => source.query is some(query)
-      and any output in query.outputs { output.term == term }
+    :output(none, _) => false
+    :output(some(index), _) => source.query is some(query) and query.outputs.get(index) is not none
   }
 }

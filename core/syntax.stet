@@ -14,8 +14,10 @@ pub type Fingerprint = [u8; 32]
 
 pub data Column { table: TableId, field: Field }
 
-// A derived table's column is known by the term that its query selects.
-pub type Field = named(Name) | output(Term)
+// A derived table's column is known by its index among the outputs, and has none if it isn't
+// selected. It holds no term, so its size doesn't depend on the layers below it. The name is only
+// for a refusal's message.
+pub type Field = named(Name) | output(index: Int?, name: Name?)
 
 pub type Term =
   | column(Column)
@@ -139,8 +141,7 @@ pub fn TableId.description(self) -> Text {
 
 pub fn Column.description(self) -> Text {
   match @field {
-    :named(name) => "{@table.description()}.{name}"
-    :output(:column(Column { field: :named(name), .. })) => "{@table.description()}.{name}"
-    :output(_) => "a column of {@table.description()}"
+    :named(name) | :output(_, some(name)) => "{@table.description()}.{name}"
+    :output(_, none) => "a column of {@table.description()}"
   }
 }

@@ -2,10 +2,10 @@
 import ./dialect { Dialect }
 import ./draft { Draft, Mark, Statement, Value, has_value, marks_have_the_values, spell }
 import ./grouping { is_grouped, outside_columns }
-import ./outline { Outline, Use, outline_of, outputs_of, marks_of_column, positions_of, uses_of }
+import ./outline { Outline, Use, outline_of, marks_of_column, positions_of, uses_of }
 import ./problem { Problem }
 import ./scope_rules { is_valid, is_valid_source, is_valid_term }
-import ./syntax { Column, Output, Select, Source, TableId, Term }
+import ./syntax { Column, Select, Source, TableId, Term }
 import ./value_rules { is_in_query, outline_has_the_values }
 import ./words { Keyword, Operator, Word }
 import ./writing_rules { Role, can_sort_by, is_writable, is_writable_source, is_writable_term }
@@ -36,7 +36,6 @@ spec fn Writer.keeps(self, before: Writer) -> Bool {
 spec fn is_found(use: Use, aliases: [Alias]) -> Bool {
   aliases.find_last_where(alias => alias.table == use.source.table) is some(at)
     and aliases[at].number == use.number
-    and aliases[at].outputs == outputs_of(use.source)
 }
 
 spec fn are_different(aliases: [Alias], table_count: Int) -> Bool {
@@ -52,8 +51,7 @@ spec fn Writer.outline(self) -> Outline {
   Outline { marks: @draft.marks(), table_count: @table_count, paging: @dialect.paging }
 }
 
-// Only a derived table has outputs.
-type Alias { table: TableId, number: Int, outputs: List<Output> }
+type Alias { table: TableId, number: Int }
 
 // Whether the statement is the text and the values of a draft that has exactly these marks.
 pub spec fn spells(statement: Statement, marks: [Mark], dialect: Dialect) -> Bool {
@@ -112,8 +110,7 @@ fn Writer.select(edit self, select: Select, role: Role) {
     invariant are_different(@aliases, @table_count)
 
     @table_count += 1
-    outputs: List<Output> = if source.query is some(query) { query.outputs } else { [] }
-    @aliases.push(Alias { table: source.table, number: @table_count, outputs })
+    @aliases.push(Alias { table: source.table, number: @table_count })
   }
 
   @scope = proof_only(outer + own)
@@ -264,15 +261,10 @@ fn Writer.column(edit self, column: Column) {
   proved require is_valid_term(:column(column), sources_of(@scope))
   claim identical(@outline(), (old self).outline().with_marks(marks_of_column(column, @scope)))
 
-  alias = @alias(column.table)
-  table: Word = :table_alias(alias.number)
+  table: Word = :table_alias(@alias(column.table).number)
   name: Word = match column.field {
     :named(name) => :quoted(name)
-    :output(term) => {
-      at = alias.outputs.find_where(output => output.term == term)
-        else panic("the scope was checked")
-      :column_alias(at + 1)
-    }
+    :output(index, _) => :column_alias((index else panic("the scope was checked")) + 1)
   }
 
   @draft.add(table)
