@@ -1,5 +1,5 @@
 // Runs rendered statements on a real database, and looks at the rows that come back.
-import typedsql { Dialect, Query, Table, blob, choose, count_rows }
+import typedsql { Dialect, Query, Table, blob, choose, count_rows, parameter }
 import ./support/database { Database, Trial }
 import ./support/shop { customers, orders }
 
@@ -17,6 +17,7 @@ fn main() -> u8 {
   empty_lists(edit trial)
   listed_subquery(edit trial)
   namesakes(edit trial)
+  one_group(edit trial)
   dialect_styles(edit trial)
   calculations(edit trial)
   other_types(edit trial)
@@ -43,8 +44,8 @@ fn empty_lists(edit trial: Trial) {
   trial.finds(ids.where(nowhere), [])
   trial.finds(ids.where(nowhere.not()), ["1", "2", "3"])
 
-  one_group = Query.from(customers.table).select(count_rows().is_in(List<Int>()))
-  trial.finds(one_group, ["0"])
+  counted = Query.from(customers.table).select(count_rows().is_in(List<Int>()))
+  trial.finds(counted, ["0"])
 }
 
 // Cy has no orders, so his list holds a NULL, and it's unknown whether he's in it.
@@ -63,6 +64,19 @@ fn namesakes(edit trial: Trial) {
   trial.finds(pairs.select(small.column(orders.cents)).select(large.column(orders.cents)), [
     "150,500",
   ])
+}
+
+// All the rows are one group, though no aggregate is selected. Only Ann has two orders.
+fn one_group(edit trial: Trial) {
+  all_orders = Query.from(orders.table)
+  yes = parameter<Text>(:text("yes"))
+  trial.finds(all_orders.having(count_rows().at_least(3)).select(yes), ["yes"])
+  trial.finds(all_orders.having(count_rows().at_least(4)).select(yes), [])
+  trial.finds(all_orders.order_by(count_rows()).select(yes), ["yes"])
+
+  theirs = all_orders.where(orders.customer_id.equals(customers.id))
+  regulars_name = theirs.having(count_rows().at_least(2)).scalar(customers.name)
+  trial.finds(ids.select(regulars_name), ["1,Ann", "2,null", "3,null"])
 }
 
 fn dialect_styles(edit trial: Trial) {
