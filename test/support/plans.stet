@@ -67,7 +67,7 @@ fn Maker.plan(edit self, outer: Place, depth: Int, kinds: [Kind], is_scalar: Boo
 
   if @rng.chance(0.6) { plan.filter = @condition(place, depth) }
 
-  var extras = List<Formula>()
+  var extras = List<Formula>(), extra_keys = List<Formula>()
   if @rng.chance(0.4) {
     plan.is_grouped = true
     keys = @rng.sample(own, @rng.below(3))
@@ -86,9 +86,13 @@ fn Maker.plan(edit self, outer: Place, depth: Int, kinds: [Kind], is_scalar: Boo
 
     if @rng.chance(0.4) { plan.having = @condition(place, depth - 1) }
 
-    // With no keys, it takes an aggregate to make the query a grouped one.
-    if plan.keys.is_empty() {
-      extras.push(:calculated(:count_rows, :minus, @formula(:number, place, depth - 1)))
+    // With no keys, it takes a HAVING or an aggregate to make the query a grouped one.
+    if plan.keys.is_empty() and (plan.having is none or @rng.chance(0.5)) {
+      if @rng.chance(0.3) {
+        extra_keys.push(:count_rows)
+      } else {
+        extras.push(:calculated(:count_rows, :minus, @formula(:number, place, depth - 1)))
+      }
     }
   }
 
@@ -103,11 +107,11 @@ fn Maker.plan(edit self, outer: Place, depth: Int, kinds: [Kind], is_scalar: Boo
   }
 
   plan.outputs.append(extras)
-  plan.is_distinct = @rng.chance(0.2)
-  if is_scalar or @rng.chance(0.3) {
+  plan.is_distinct = extra_keys.is_empty() and @rng.chance(0.2)
+  if is_scalar or not extra_keys.is_empty() or @rng.chance(0.3) {
     // SQLite won't sort by an outer column that isn't selected.
     if @is_correct and @database == :sqlite { place.usable.retain(cell => own.has(cell)) }
-    keys = @sort_keys(plan, place, depth - 1)
+    keys = @sort_keys(plan, extra_keys, place, depth - 1)
     plan.page = Page {
       keys,
       is_null_least: @database == :sqlite,
@@ -141,10 +145,16 @@ fn Maker.combined(edit self, a: Formula, b: Formula) -> Formula {
 }
 
 // Some keys that needn't be selected, and then the outputs in any order.
-fn Maker.sort_keys(edit self, plan: Plan, place: Place, depth: Int) -> List<SortKey> {
+fn Maker.sort_keys(
+  edit self,
+  plan: Plan,
+  extras: [Formula],
+  place: Place,
+  depth: Int,
+) -> List<SortKey> {
   other_count = if plan.is_distinct { 0 } else { @rng.below(3) }
   others = @kinds(other_count).map(kind => @formula(kind, place, depth))
-  formulas = others + @rng.sample(plan.outputs, plan.outputs.size)
+  formulas = extras + others + @rng.sample(plan.outputs, plan.outputs.size)
   formulas.map(formula => SortKey { formula, is_descending: @rng.chance(0.5) })
 }
 
