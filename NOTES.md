@@ -22,6 +22,7 @@
 - A group key that's an AND isn't recognized as part of a longer AND, and the same goes for OR.
 - Membership in a list whose only item is a subquery is written with `=`.
 - For SQLite, a subquery with both DISTINCT and an offset is wrapped in `SELECT * FROM (…)`.
+- For SQLite, a grouped query with no key and no selected aggregate has its first output wrapped in `CASE WHEN COUNT(*) >= 0 THEN … END`.
 - There's no limit on a query's size. Conditions joined by `where`, `and` or `or` don't nest, but an expression that's nested too deeply for the stack is a panic. A native program holds 100,000 levels of `not`.
 - A join's condition can't use a table that's joined later. Otherwise the order of the calls doesn't matter to scope.
 - A negative limit or offset is refused, and so is a query or a derived table that selects nothing.

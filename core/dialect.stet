@@ -29,6 +29,8 @@ pub data Dialect {
   has_full_join: Bool = true,
   // SQLite miscounts the OFFSET of a DISTINCT subquery, unless that's wrapped in another SELECT.
   wraps_distinct_offset: Bool = false,
+  // Whether a query with no keys is only taken as one group if it selects an aggregate.
+  needs_selected_aggregate: Bool = false,
 }
 
 pub const postgres = Dialect {
@@ -42,6 +44,7 @@ pub const sqlite = Dialect {
   quotes: :double_quotes,
   paging: :limit_required,
   wraps_distinct_offset: true,
+  needs_selected_aggregate: true,
 }
 
 pub const mysql = Dialect {

@@ -30,6 +30,13 @@ pub fn is_grouped(select: Select) -> Bool {
     or select.order.any(key => has_aggregate(key.term))
 }
 
+// Whether all the rows are one group, though nothing in the select list shows it.
+pub fn is_implicitly_one_group(select: Select) -> Bool {
+  is_grouped(select)
+    and select.group_keys.is_empty()
+    and not select.outputs.any(output => has_aggregate(output.term))
+}
+
 // An aggregate in a subquery belongs to that subquery, so it doesn't count.
 fn has_aggregate(term: Term) -> Bool {
   claim result == rules.aggregates(term)

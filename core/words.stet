@@ -42,6 +42,8 @@ pub table Keyword | sql: Str {
   exists          | "EXISTS "
   one             | "1"
   select_all_from | "SELECT * FROM "
+  for_the_group   | "CASE WHEN COUNT(*) >= 0 THEN "
+  end             | " END"
 }
 
 // An operator is written as `before`, its operands with `between` between them, and `after`. Where

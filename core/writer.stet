@@ -1,7 +1,7 @@
 // Writes a query that has passed its checks, and invents its aliases.
 import ./dialect { Dialect }
 import ./draft { Draft, Mark, Statement, Value, has_value, marks_have_the_values, spell }
-import ./grouping { is_grouped, outside_columns }
+import ./grouping { is_implicitly_one_group, outside_columns }
 import ./outline { Outline, Use, outline_of, marks_of_column, positions_of, uses_of }
 import ./problem { Problem }
 import ./scope_rules { is_valid, is_valid_source, is_valid_term }
@@ -158,13 +158,12 @@ fn Writer.outputs(edit self, select: Select, role: Role) {
   @keyword(:select)
   if select.is_distinct { @keyword(:distinct) }
 
-  // Only EXISTS allows this. SQLite won't group without a key unless an aggregate is selected.
+  // SQLite won't group without a key unless an aggregate is selected, so one is added.
+  lacks_aggregate = is_implicitly_one_group(select)
+
+  // Only EXISTS allows this.
   if select.outputs.is_empty() {
-    if select.group_keys.is_empty() and is_grouped(select) {
-      @draft.add(:before(:count_rows))
-    } else {
-      @keyword(:one)
-    }
+    if lacks_aggregate { @draft.add(:before(:count_rows)) } else { @keyword(:one) }
   }
 
   for at, output in select.outputs {
@@ -175,7 +174,10 @@ fn Writer.outputs(edit self, select: Select, role: Role) {
     )
 
     if at > 0 { @keyword(:comma) }
+    is_wrapped = at == 0 and lacks_aggregate and @dialect.needs_selected_aggregate
+    if is_wrapped { @keyword(:for_the_group) }
     @term(output.term)
+    if is_wrapped { @keyword(:end) }
     if role == :derived_table {
       @keyword(:named)
       @draft.add(:column_alias(at + 1))
