@@ -182,4 +182,7 @@ fn awkward_text(edit trial: Trial) {
   }
 
   trial.finds(ids.where(name.like("_o")), ["2"])
+
+  // Postgres can't be sent a NUL.
+  if trial.database == :sqlite { trial.finds(ids.where(name.ends_with("\u{0}@staff")), []) }
 }
