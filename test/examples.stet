@@ -24,6 +24,7 @@ fn main() -> u8 {
   distinct_offsets(edit trial)
   awkward_names(edit trial)
   awkward_text(edit trial)
+  every_character(edit trial)
   trial.run()
 }
 
@@ -185,4 +186,35 @@ fn awkward_text(edit trial: Trial) {
 
   // Postgres can't be sent a NUL.
   if trial.database == :sqlite { trial.finds(ids.where(name.ends_with("\u{0}@staff")), []) }
+}
+
+// Wherever it is in a search text, each character stands for itself.
+fn every_character(edit trial: Trial) {
+  is_sqlite = trial.database == :sqlite
+  if is_sqlite { trial.execute("pragma case_sensitive_like = on") }
+
+  // Neither database can search text that has a NUL, and Postgres can't even be sent one.
+  characters = List.filled_by(127, at => "{Char(u8(at + 1))}") + ["é", "€", "😀"]
+  typed = if is_sqlite { characters + ["\u{0}"] } else { characters }
+
+  stored = characters.map(character => "<{character}>")
+  trial.execute("create table notes (body text)")
+  for text in stored {
+    trial.execute("insert into notes values ($1)", [:text(text)])
+  }
+
+  notes = Table("notes")
+  body = notes.column<Text>("body")
+  for character in typed {
+    for text in [character, "<{character}", "{character}>", "<a>{character}", "{character}<a>"] {
+      for (search, expected) in [
+        (body.contains(text), stored.filter(each => each.contains(text))),
+        (body.starts_with(text), stored.filter(each => each.starts_with(text))),
+        (body.ends_with(text), stored.filter(each => each.ends_with(text))),
+      ] {
+        statement = Query.from(notes).select(body).where(search).render(trial.database.dialect())
+        trial.returns(statement, expected, is_ordered: false)
+      }
+    }
+  }
 }
