@@ -21,6 +21,7 @@
 - A subquery in a grouped query's select list, `having` or order can use that query's keys only if they're plain columns.
 - A group key that's an AND isn't recognized as part of a longer AND, and the same goes for OR.
 - Membership in a list whose only item is a subquery is written with `=`.
+- On SQLite, `contains`, `starts_with` and `ends_with` match nothing if their text has a NUL.
 - For SQLite, a subquery with both DISTINCT and an offset is wrapped in `SELECT * FROM (…)`.
 - For SQLite, a grouped query with no key and no selected aggregate has its first output wrapped in `CASE WHEN COUNT(*) >= 0 THEN … END`.
 - There's no limit on a query's size. Conditions joined by `where`, `and` or `or` don't nest, but an expression that's nested too deeply for the stack is a panic. A native program holds 100,000 levels of `not`.

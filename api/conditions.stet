@@ -89,6 +89,8 @@ fn matches(take term: Term, take pattern: Text) -> Expr<Bool> {
 }
 
 // The escape is ! and not a backslash, since databases differ on what that means in a string.
+// SQLite ends a pattern at a NUL. With an escape just before that end it matches nothing, and not
+// all that the start of the pattern would.
 fn escaped(text: Str) -> Text {
-  text.replace("!", "!!").replace("%", "!%").replace("_", "!_")
+  text.replace("!", "!!").replace("%", "!%").replace("_", "!_").replace("\u{0}", "!\u{0}")
 }
