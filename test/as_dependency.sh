@@ -44,6 +44,8 @@ refuses 'customers.name.equals(typed)' 'customers.id.equals(typed)'
 refuses 'customers.id.equals(orders.id)' 'customers.name.equals(orders.id)'
 refuses 'customers.id.is_in([1])' 'customers.name.is_in([1])'
 refuses 'customers.id.sum()' 'customers.name.sum()'
+refuses 'customers.id.quotient(2)' 'customers.id.divided_by(2)'
+refuses 'customers.id.average().divided_by(2.0)' 'customers.id.average().quotient(2.0)'
 refuses 'customers.name.contains(typed)' 'customers.id.contains(typed)'
 refuses 'customers.id.is_null().not()' 'customers.id.not()'
 refuses 'Query.from(orders.table).where(orders.id.is_null())' 'Query.from(orders.table).where(orders.id)'

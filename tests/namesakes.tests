@@ -91,7 +91,7 @@ fn conditions() -> List<Expr<Bool>> {
     key.equals(parameter<Int>(:text("1"))),
     key.is_in([1, 23]),
     key.is_in([12, 3]),
-    key.is_null().and(key.is_null().or(key.is_null())).or(key.is_null()),
+    key.is_null().and(key.is_null().or(key.is_null())).and(key.is_null()),
     key.is_null().and(key.is_null().or(key.is_null()).or(key.is_null())),
     pairs.select(a.id.is_null()).exists(),
     pairs.scalar(a.id.is_null()),

@@ -31,7 +31,7 @@ test "a selected sort key that has a value is named by its position" {
 }
 
 test "a page in each style" {
-  page = cities.offset(40).limit(5).limit(20)
+  page = cities.offset(7).offset(40).limit(5).limit(20)
   expect ending(page, postgres) == "LIMIT $1 OFFSET $2"
   expect page.render(postgres).values == [:integer(20), :integer(40)]
 

@@ -27,6 +27,10 @@ test "no supplied text changes the SQL" (name: Text) {
   query = Query.from(customers.table).select(customers.id).where(customers.name.equals(name))
   expect sql(query) == "SELECT t1.id FROM customers AS t1 WHERE t1.name = $1"
   expect query.render(postgres).values == [:text(name)]
+
+  borrowed: Str = name[..]
+  expect query.where(customers.city.equals(borrowed)).render(postgres).values
+    == [:text(name), :text(name)]
 }
 
 test "no value of another type changes the SQL, and each is bound unchanged" (
