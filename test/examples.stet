@@ -195,7 +195,8 @@ fn every_character(edit trial: Trial) {
 
   // Neither database can search text that has a NUL, and Postgres can't even be sent one.
   characters = List.filled_by(127, at => "{Char(u8(at + 1))}") + ["é", "€", "😀"]
-  typed = if is_sqlite { characters + ["\u{0}"] } else { characters }
+  var typed = copy characters
+  if is_sqlite { typed.push("\u{0}") }
 
   stored = characters.map(character => "<{character}>")
   trial.execute("create table notes (body text)")
