@@ -38,18 +38,34 @@ pub fn Expr.not<T: Truth>(take self) -> Expr<Bool> { apply(:negation, [@term]) }
 
 // True if every condition is, and so true if there are none.
 pub fn all_of(conditions: [Expr<Bool>]) -> Expr<Bool> {
+  claim conditions.is_empty() or joins_all(result.term, :conjunction, conditions)
+
   connect_all(:conjunction, conditions, :truth)
 }
 
 // True if some condition is, and so false if there are none.
 pub fn any_of(conditions: [Expr<Bool>]) -> Expr<Bool> {
+  claim conditions.is_empty() or joins_all(result.term, :disjunction, conditions)
+
   connect_all(:disjunction, conditions, :falsehood)
 }
 
+// Whether a term joins just these conditions by this operator, with none left out.
+spec fn joins_all(term: Term, operator: Operator, conditions: [Expr<Bool>]) -> Bool {
+  parts_of(operator, term) == conditions.flat_map(condition => parts_of(operator, condition.term))
+}
+
 fn connect_all(operator: Operator, conditions: [Expr<Bool>], if_empty: Operator) -> Expr<Bool> {
+  claim conditions.is_empty() or joins_all(result.term, operator, conditions)
+
   [first, ..] = conditions else return apply(if_empty, [])
   var term = first.term
-  for condition in conditions[1..] { term = connect(operator, term, condition.term) }
+  for at in 1..conditions.size {
+    invariant joins_all(term, operator, conditions[..at])
+
+    term = connect(operator, term, conditions[at].term)
+  }
+
   Expr { term }
 }
 
