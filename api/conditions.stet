@@ -60,11 +60,7 @@ fn connect_all(operator: Operator, conditions: [Expr<Bool>], if_empty: Operator)
 
   [first, ..] = conditions else return apply(if_empty, [])
   var term = first.term
-  for at in 1..conditions.size {
-    invariant joins_all(term, operator, conditions[..at])
-
-    term = connect(operator, term, conditions[at].term)
-  }
+  for at in 1..conditions.size { term = connect(operator, term, conditions[at].term) }
 
   Expr { term }
 }

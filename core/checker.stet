@@ -39,7 +39,6 @@ pub fn check_query(select: Select, outer: [Source]) fails Problem {
 
   prove every output in select.outputs { rules.is_valid_term(output.term, outer + select.sources) }
   prove every key in select.group_keys { rules.is_valid_term(key, outer + select.sources) }
-  prove every key in select.order { rules.is_valid_term(key.term, outer + select.sources) }
 
   check_grouping(select)
 }

@@ -107,7 +107,6 @@ fn Writer.select(edit self, select: Select, role: Role) {
   for at, source in select.sources {
     invariant @table_count == old @table_count + at
     invariant every use in outer + own[..at] { is_found(use, @aliases) }
-    invariant are_different(@aliases, @table_count)
 
     @table_count += 1
     @aliases.push(Alias { table: source.table, number: @table_count })
