@@ -3,6 +3,9 @@
 ## Open questions
 - **May a subquery use a table that a query around it uses too?** SQL lets the inner one hide the outer one, which silently turns `employees.manager_id = employees.id` into a comparison of a row with itself. The spec doesn't say, so this is refused until one of the two has a label.
 - **Should `min` and `max` compile for a Bool or for bytes?** SQLite has them, but Postgres 15 refuses such a statement, which falls short of rule 6. The builder can't tell an expression's type unless every type that's used with them needs a trait, which would break callers. So they still compile, and README.md warns of it.
+- **Should `render` refuse, for SQLite, the queries that SQLite 3.40 gets wrong?** README.md lists four kinds that return wrong rows, and one that SQLite refuses. The likeliest is an inner join on an empty list that's followed by a right or full join, which loses rows. They fall short of rule 6, but the SQL is correct, and refusing it would also stop it on a version that runs it properly. So they're rendered.
+- **Should a backslash in a `like` pattern mean the same in every database?** It's an escape in Postgres and an ordinary character in SQLite. Making it one or the other would change the rows of patterns that callers have now, so the pattern is sent as it is.
+- **Should a group key that's an AND be recognized inside a longer AND, or an OR inside an OR?** `having(other).having(key)` is correct, but it's refused as ungrouped, which falls short of rule 6. Accepting it means keeping the key's own parentheses when conditions are merged. Until then, select the key in a derived table.
 
 ## Rules that must always hold
 1. A value that I supply never appears in the SQL text, whatever it contains.
@@ -19,9 +22,8 @@
 - An aggregate is refused in a join's condition, a `where`, a group key or another aggregate.
 - An aggregate in a subquery is refused if all its columns come from outer queries.
 - A subquery in a grouped query's select list, `having` or order can use that query's keys only if they're plain columns.
-- A group key that's an AND isn't recognized as part of a longer AND, and the same goes for OR.
 - Membership in a list whose only item is a subquery is written with `=`.
-- On SQLite, `contains`, `starts_with` and `ends_with` match nothing if their text has a NUL.
+- On SQLite, `contains`, `starts_with` and `ends_with` match nothing if their text has a NUL. A `like` pattern just ends there.
 - For SQLite, a subquery with both DISTINCT and an offset is wrapped in `SELECT * FROM (…)`.
 - For SQLite, a grouped query with no key and no selected aggregate has its first output wrapped in `CASE WHEN COUNT(*) >= 0 THEN … END`.
 - There's no limit on a query's size. Conditions joined by `where`, `and` or `or` don't nest, but an expression that's nested too deeply for the stack is a panic. A native program holds 100,000 levels of `not`.

@@ -59,14 +59,15 @@ Use `postgres`, `sqlite` or `mysql`, or describe your own:
 ```stet
 const standard = typedsql.Dialect { placeholders: :colon_number, quotes: :double_quotes, paging: :offset_fetch }
 ```
-A dialect only changes the spelling. Where NULL sorts, whether LIKE ignores case and what dividing by 0 does are up to the database. It may also have limits of its own, and refuse a statement that `render` accepted:
+A dialect only changes the spelling. Where NULL sorts, whether LIKE ignores case, what a backslash means to `like` and what dividing by 0 does are up to the database. So is a result's exact type: Postgres gives a `numeric` for a `quotient`, and for an `average` of integers. It may also have limits of its own, and refuse a statement that `render` accepted:
 - SQLite won't let a subquery group or sort by an outer column that it doesn't select.
-- Postgres 15 has no `min` or `max` for a Bool or for bytes, and only does a `full_join` whose condition has an equality between its two sides.
+- Postgres 15 has no `min` or `max` for a Bool or for bytes, and only does a `full_join` whose condition has an equality between its two sides. It takes at most 65,535 values.
 
-SQLite 3.40 returns wrong rows for three kinds of correct SQL that the package can write:
+SQLite 3.40 returns wrong rows for four kinds of correct SQL that the package can write:
 - An inner join whose condition has a part that's always false, such as an empty list, followed by a right or full join.
 - An outer join to a derived table that selects a bare column of an outer query.
 - A DISTINCT query with a full join, and then an inner join to a derived table that has a left join.
+- An aggregate in a subquery that has an outer query's column, and only uses its own columns to test a NOT NULL one with `is_null` or an empty list.
 
 ## What's proved
 These are about the query that your calls built, in any dialect.
@@ -76,8 +77,8 @@ These are about the query that your calls built, in any dialect.
 - **A query that keeps the rules in those two files is rendered,** unless it does what core/writing_rules.stet rules out: selecting nothing, a subquery for a value that selects several, a negative limit or offset, sorting DISTINCT rows by what isn't selected, and a full join in a dialect that has none.
 - **Values are only ever bound.** A statement is made of fixed words, placeholders, names, aliases and positions in a select list. The last four are exactly those of the query, in order (core/outline.stet), so every number in the text is a fixed word's or comes from counting tables, outputs or placeholders. The types keep text from run time out of the names. The text can still show that two values are equal, since a key that's also selected is written as its position.
 - **Placeholders and values match.** There's one placeholder for each value, numbered in the values' order, and each stands where its value does among the query's names and other values. Every value in the query is bound unchanged, and no other is (core/value_rules.stet).
-- **A column has the alias of the use that you named,** which is the one use of its table that's visible there. No two tables of a query and the queries around it share an alias.
-- **`is_in` with an empty list** builds an AND with `1 = 0`, and with any other list it doesn't. That's proved for the types of item that the tests use. `and` keeps that part, and `where` and `having` keep every condition that they're given.
+- **A column has the alias of the use that you named,** which is the one use of its table that's visible there. No two tables of a query and the queries around it share an alias. A derived table's column is one where its query selects what you asked for, or else it's refused.
+- **`is_in` with an empty list** builds an AND with `1 = 0`, and with any other list it doesn't. That's proved for the types of item that the tests use. `and` keeps that part, and `where`, `having`, `all_of` and `any_of` keep every condition that they're given.
 
 ## Where the proofs stop
 These are only tested:
@@ -89,9 +90,10 @@ These are only tested:
 - That `render` doesn't panic. The claims are about calls that return or fail, and the depth of the stack is checked at run time.
 
 ## The tests
-- Three thousand random queries are run on a real SQLite, and as many on a real Postgres, and compared with a plain model. They use every operator on Int, Text and Bool, in joins, groups, subqueries and sort keys. Their text mustn't change with their values, and others with a planted mistake have to be refused. They steer around each database's limits above, and around SQLite's first fault. Its other two take tens of thousands of queries to meet.
+- Three thousand random queries are run on a real SQLite, and as many on a real Postgres, and compared with a plain model. They use every operator on Int, Text and Bool, in joins, groups, subqueries and sort keys. Their text mustn't change with their values, and others with a planted mistake have to be refused. They steer around each database's limits above, and around SQLite's first fault. The next two take tens of thousands of queries to meet, and their tables have no NOT NULL column for the last.
 - F64, Moment, bytes, `average` and `divided_by` are only in hand-written queries. Those run on both databases too, as does the example at the top.
-- Queries with a million values are rendered.
+- Searches for each ASCII character run on both databases.
+- Queries with a million values are rendered, and so are forty layers of derived tables in 16 MB.
 
 `stet test --scripts` runs them all. It needs Python's sqlite3 module, and Postgres with its libpq. Where Postgres isn't installed, test/postgres.sh is skipped.
 
