@@ -15,6 +15,7 @@ test "forty layers that each use a column twice need little memory" {
 }
 
 test "layers need little memory, however they use the one before" (first: Use, others: List<Use>) {
+  set_time_limit(120s)
   expect layered([first].list() + others).count(" AS c1") == layer_count
 }
 

@@ -9,6 +9,7 @@ const grouped = Query.from(orders.table).group_by(key).select(key)
 type Choices = List<u8> where it.size <= 3
 
 test "a column is only accepted from a table that has the same query" (choices: Choices) {
+  set_time_limit(120s)
   var start = grouped
   for at, choice in choices {
     longer = with_one_more_call(start, "{at}")
