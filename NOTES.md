@@ -1,11 +1,7 @@
 # Notes
 
 ## Open questions
-- **May a subquery use a table that a query around it uses too?** SQL lets the inner one hide the outer one, which silently turns `employees.manager_id = employees.id` into a comparison of a row with itself. The spec doesn't say, so this is refused until one of the two has a label.
 - **Should `min` and `max` compile for a Bool or for bytes?** SQLite has them, but Postgres 15 refuses such a statement, which falls short of rule 6. The builder can't tell an expression's type unless every type that's used with them needs a trait, which would break callers. So they still compile, and README.md warns of it.
-- **Should `render` refuse, for SQLite, the queries that SQLite 3.40 gets wrong?** README.md lists four kinds that return wrong rows, and one that SQLite refuses. The likeliest is an inner join on an empty list that's followed by a right or full join, which loses rows. They fall short of rule 6, but the SQL is correct, and refusing it would also stop it on a version that runs it properly. So they're rendered.
-- **Should a backslash in a `like` pattern mean the same in every database?** It's an escape in Postgres and an ordinary character in SQLite. Making it one or the other would change the rows of patterns that callers have now, so the pattern is sent as it is.
-- **Should a group key that's an AND be recognized inside a longer AND, or an OR inside an OR?** `having(other).having(key)` is correct, but it's refused as ungrouped, which falls short of rule 6. Accepting it means keeping the key's own parentheses when conditions are merged. Until then, select the key in a derived table.
 
 ## Rules that must always hold
 1. A value that I supply never appears in the SQL text, whatever it contains.
@@ -13,9 +9,13 @@
 3. A query that uses a column outside its scope is refused, and a column never refers to a different use of its table than the one I named.
 4. A grouped query that uses a column which is neither grouped nor aggregated is refused.
 5. Membership in an empty list matches nothing.
-6. A query that I built correctly is accepted, and the database returns the rows that my calls describe.
+6. A query that I built correctly is accepted, and the database returns the rows that my calls describe. The only exceptions are the limits and the databases' faults that README.md lists.
 
 ## Other rules
+- A subquery that uses a table of a query around it is refused until one of the two has a label.
+- A `like` pattern is sent as it is, so a backslash means what the database says.
+- A group key that's an AND is refused as ungrouped inside a longer AND, and so is an OR inside an OR.
+- A query that SQLite gets wrong or refuses, of a kind that README.md lists, is rendered all the same.
 - A selected sort key or group key that holds a supplied value, a subquery or an outer query's column is written as its position, as in `ORDER BY 2`.
 - A query is grouped if it has a group key, a `having`, or an aggregate in what it selects or sorts by.
 - Grouping by a primary key doesn't let a query use the table's other columns, since keys aren't declared.
@@ -25,7 +25,7 @@
 - Membership in a list whose only item is a subquery is written with `=`.
 - On SQLite, `contains`, `starts_with` and `ends_with` match nothing if their text has a NUL. A `like` pattern just ends there.
 - For SQLite, a subquery with both DISTINCT and an offset is wrapped in `SELECT * FROM (…)`.
-- For SQLite, a grouped query with no key and no selected aggregate has its first output wrapped in `CASE WHEN COUNT(*) >= 0 THEN … END`.
+- For SQLite and MySQL, a grouped query with no key and no selected aggregate has its first output wrapped in `CASE WHEN COUNT(*) >= 0 THEN … END`.
 - There's no limit on a query's size. Conditions joined by `where`, `and` or `or` don't nest, but an expression that's nested too deeply for the stack is a panic. A native program holds 100,000 levels of `not`.
 - A join's condition can't use a table that's joined later. Otherwise the order of the calls doesn't matter to scope.
 - A negative limit or offset is refused, and so is a query or a derived table that selects nothing.
