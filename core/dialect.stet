@@ -53,6 +53,7 @@ pub const mysql = Dialect {
   paging: :limit_required,
   quotients: :div_operator,
   has_full_join: false,
+  needs_selected_aggregate: true,
 }
 
 // The placeholder for the value at this position, counting from 1.

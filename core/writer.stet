@@ -157,7 +157,7 @@ fn Writer.outputs(edit self, select: Select, role: Role) {
   @keyword(:select)
   if select.is_distinct { @keyword(:distinct) }
 
-  // SQLite won't group without a key unless an aggregate is selected, so one is added.
+  // Some databases won't group without a key unless an aggregate is selected, so one is added.
   lacks_aggregate = is_implicitly_one_group(select)
 
   // Only EXISTS allows this.

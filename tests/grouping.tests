@@ -1,4 +1,4 @@
-import typedsql { Query, count_rows }
+import typedsql { Query, count_rows, mysql, parameter, sqlite }
 import ./helpers { sql }
 import /test/support/shop { Orders, customers, orders }
 
@@ -44,6 +44,13 @@ test "an aggregate or a HAVING groups a query that has no keys" {
   )
 
   expect sql(query) fails :ungrouped("orders.id")
+}
+
+test "for MySQL, as for SQLite, a query that's one group selects an aggregate" {
+  query = all_orders.select(parameter<Int>(:integer(1))).order_by(count_rows())
+  expect query.render(sqlite).text
+    == `SELECT CASE WHEN COUNT(*) >= 0 THEN ? END FROM "orders" AS t1 ORDER BY COUNT(*)`
+  expect query.render(mysql).text == query.render(sqlite).text.replace(`"`, "`")
 }
 
 test "grouping one use of a table doesn't group another" {
