@@ -53,6 +53,7 @@ An operand is another expression, or an Int, F64, Text, Bool or Moment. For byte
 - **A derived table is known by its query and label.** Take its columns from the table that you join. One made from any other query is another table, whatever its label.
 - **Names are string literals.** A name that's only known at run time doesn't compile. A label can be any text, since it's never written.
 - **A group key that holds a value or a subquery,** such as `cents.quotient(100)`, can be selected whole, and then sorted by. Any other use is refused, since a database can't tell that two placeholders are equal. To do more with it, select it in a derived table.
+- **A group key that's an AND can't be used inside a longer AND,** nor an OR inside an OR. So `having(key).having(other)` is refused as ungrouped. Postgres itself rejects that when the key comes first, even in parentheses. To get around it, select the key in a derived table, and group by that table's column.
 
 ## Dialects
 Use `postgres`, `sqlite` or `mysql`, or describe your own:

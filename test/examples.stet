@@ -18,6 +18,7 @@ fn main() -> u8 {
   listed_subquery(edit trial)
   namesakes(edit trial)
   one_group(edit trial)
+  compound_key(edit trial)
   dialect_styles(edit trial)
   calculations(edit trial)
   other_types(edit trial)
@@ -78,6 +79,16 @@ fn one_group(edit trial: Trial) {
   theirs = all_orders.where(orders.customer_id.equals(customers.id))
   regulars_name = theirs.having(count_rows().at_least(2)).scalar(customers.name)
   trial.finds(ids.select(regulars_name), ["1,Ann", "2,null", "3,null"])
+}
+
+// README.md's way to use a key that's an AND inside a longer AND. Only Ann's first order has the
+// key.
+fn compound_key(edit trial: Trial) {
+  key = orders.id.equals(orders.customer_id).and(orders.cents.is_not_null())
+  keyed = Query.from(orders.table).select(key).as_table("keyed")
+  column = keyed.column(key)
+  groups = Query.from(keyed).group_by(column).select(count_rows())
+  trial.finds(groups.having(column.and(count_rows().at_least(1))), ["1"])
 }
 
 fn dialect_styles(edit trial: Trial) {

@@ -86,6 +86,22 @@ test "grouping by an expression doesn't group its columns" {
   expect sql(grouped.select(orders.cents)) fails :ungrouped("orders.cents")
 }
 
+test "a key that's an AND is refused inside a longer AND, and an OR inside an OR" {
+  (a, b, other) = (orders.cents.is_null(), orders.id.is_null(), count_rows().at_least(2))
+  by_both = all_orders.group_by(a.and(b)).select(count_rows())
+  by_either = all_orders.group_by(a.or(b)).select(count_rows())
+  expect sql(each(by_both.having(a.and(b)), by_both.having(a.and(b).or(other)))) succeeds
+
+  query = each(
+    by_both.having(a.and(b)).having(other),
+    by_both.having(other.and(a.and(b))),
+    by_either.having(a.or(b).or(other)),
+    by_either.having(other.or(a.or(b))),
+  )
+
+  expect sql(query) fails :ungrouped("orders.cents")
+}
+
 test "a key that has a value is written once, and then named by its position" {
   bonus = orders.cents.plus(100)
   grouped = all_orders.group_by(bonus).select(count_rows())
