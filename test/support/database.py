@@ -18,10 +18,14 @@ class Refused(Exception):
 
 
 class Sqlite:
-    """A new database in memory."""
+    """A new database in memory. It refuses a statement that takes too many steps, which shows that
+    an index wasn't used, however fast the machine is."""
+
+    MAX_STEPS = 20_000_000
 
     def __init__(self):
-        self.connection = sqlite3.connect(":memory:")
+        self.connection = sqlite3.connect(":memory:", cached_statements=0)
+        self.connection.set_progress_handler(lambda: True, self.MAX_STEPS)
 
     def rows(self, text, values):
         contents = [base64.b64decode(it) if kind == "bytes" else it for kind, it in values]

@@ -20,7 +20,13 @@ pub fn Customers.new(label: Str = "") -> Customers {
   }
 }
 
-pub data Orders { table: Table, id: Expr<Int>, customer_id: Expr<Int>, cents: Expr<Int> }
+pub data Orders {
+  table: Table,
+  id: Expr<Int>,
+  customer_id: Expr<Int>,
+  product_id: Expr<Int>,
+  cents: Expr<Int>,
+}
 
 pub fn Orders.new(label: Str = "") -> Orders {
   table = Table("orders", label)
@@ -28,6 +34,7 @@ pub fn Orders.new(label: Str = "") -> Orders {
     table,
     id: table.column("id"),
     customer_id: table.column("customer_id"),
+    product_id: table.column("product_id"),
     cents: table.column("cents"),
   }
 }
