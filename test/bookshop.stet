@@ -1,5 +1,5 @@
 // Runs the queries of a small shop's screens on a real database.
-import typedsql { Expr, Query, Table, any_of, parameter }
+import typedsql { Expr, Query, Table, any_of, count_rows, parameter }
 import ./support/database { Database, Trial }
 import ./support/shop { customers, orders }
 
@@ -22,6 +22,7 @@ fn main() -> u8 {
   trial.execute("insert into orders values (2, 1, 300, false), (3, 1, 200, null)")
 
   ticked_kinds(edit trial)
+  outer_columns(edit trial)
   many_products(edit trial)
   trial.run()
 }
@@ -35,6 +36,19 @@ fn ticked_kinds(edit trial: Trial) {
 
   for wanted in [kind.is_in(["book"]), none_ticked.not(), parameter<Bool>(:boolean(true))] {
     lists_customers(edit trial, wanted, ["Ann,500", "Ann,700", "Ann,100", "Bo,300", "Cy,200"])
+  }
+}
+
+// An outer query's column is a constant to its subquery, even by way of derived tables.
+fn outer_columns(edit trial: Trial) {
+  inner = Query.from(products).select(orders.cents).as_table("inner")
+  outer = Query.from(inner).select(inner.column(orders.cents)).as_table("outer")
+  cents = outer.column(inner.column(orders.cents))
+  for tested in [orders.cents, cents] {
+    listed = Query.from(products)
+      .join(outer, tested.is_in(List<Int>()))
+      .right_join(customers.table, customers.id.equals(product_id))
+    trial.finds(Query.from(orders.table).select(listed.scalar(count_rows())).distinct(), ["3"])
   }
 }
 

@@ -3,7 +3,7 @@
 import ./support/calls { build, table_names }
 import ./support/database { Database, Trial }
 import ./support/model { Datum, Row, rows_of, stored_tables }
-import ./support/plans { sample }
+import ./support/plans { join_chain, sample }
 
 // With tens of thousands of seeds, a few queries meet the faults in SQLite 3.40 that README.md
 // lists.
@@ -52,6 +52,16 @@ fn main() -> u8 {
 
       trial.returns(statement, rows_of(made.plan).map(show), made.plan.page is not none)
     }
+  }
+
+  for seed in 0..seed_count {
+    plan = join_chain(seed, database)
+    statement = build(plan).render(database.dialect())
+    if build(plan, shifts[seed % shifts.size]).render(database.dialect()).text != statement.text {
+      panic("the joins of seed {seed} have a text that depends on their values")
+    }
+
+    trial.returns(statement, rows_of(plan).map(show), is_ordered: false)
   }
 
   if refusals < seed_count / 4 { panic("only {refusals} queries had a mistake") }

@@ -21,6 +21,18 @@ pub fn sample(seed: Int, database: Database, wants_mistake: Bool) -> Sample {
   Sample { plan, has_mistake: wants_mistake and not maker.wants_mistake }
 }
 
+// The rows of a long chain of joins, or their count for each row of an outer query.
+pub fn join_chain(seed: Int, database: Database) -> Plan {
+  var maker = Maker { rng: random.new(seed), database, is_correct: true, wants_mistake: false }
+  top = Place { usable: [], table_count: 0 }
+  if maker.rng.chance(0.5) { return maker.chain(top) }
+
+  outer = maker.input(top, 0, 0)
+  chain = maker.chain(Place { usable: cells_of(outer), table_count: 1 })
+  counted = Plan { ..chain, is_grouped: true, outputs: [:count_rows] }
+  Plan { inputs: [outer], outputs: [:scalar(counted)] }
+}
+
 type Maker {
   rng: random.Rng,
   database: Database,
@@ -58,11 +70,6 @@ fn Maker.plan(edit self, outer: Place, depth: Int, kinds: [Kind], is_scalar: Boo
     if input.join == :full and @database == :postgres {
       input.on = :all([equality(own[0], cells_of(input)[0]), input.on])
     }
-  }
-
-  if @database == :sqlite
-      and plan.inputs is [_, Input { join: :inner, .. }, Input { join: :right | :full, .. }] {
-    plan.inputs[1].on = not_constant(plan.inputs[1].on, own[0])
   }
 
   if @rng.chance(0.6) { plan.filter = @condition(place, depth) }
@@ -123,10 +130,34 @@ fn Maker.plan(edit self, outer: Place, depth: Int, kinds: [Kind], is_scalar: Boo
   plan
 }
 
-// The same condition, in a form that mentions a column. SQLite 3.40 wrongly returns no rows for
-// `a JOIN b ON 1 = 0 RIGHT JOIN c`, since it moves a constant condition to the WHERE clause.
-fn not_constant(condition: Formula, cell: Cell) -> Formula {
-  :choice(condition, :constant(:truth(true)), :compared(:cell(cell), :less, :cell(cell)))
+// Three to five tables, joined in any way. Some parts of the conditions use none of those tables.
+fn Maker.chain(edit self, outer: Place) -> Plan {
+  var plan = Plan { inputs: [] }, place = copy outer
+  for at in 0..@rng.between(3, 5) {
+    // SQLite can get an outer join wrong if its derived table has an outer query's column.
+    var input = @input(Place { usable: [], table_count: outer.table_count }, at, 1)
+    cell = cells_of(input)[0]
+    place.usable.append(cells_of(input))
+    place.table_count += 1
+    if at > 0 { input.join = @pick(Join.all) }
+    if input.join != :cross {
+      var parts = List.filled_by(@rng.below(3), _ => {
+        usable = if @rng.chance(0.5) { outer.usable } else { place.usable }
+        @condition(Place { usable, table_count: place.table_count }, @rng.below(2))
+      })
+
+      if @rng.chance(0.8) or (input.join == :full and @database == :postgres) {
+        parts.push(equality(cells_of(@pick(plan.inputs))[0], cell))
+      }
+
+      input.on = :all(@rng.sample(parts, parts.size))
+    }
+
+    plan.inputs.push(input)
+    plan.outputs.push(:cell(cell))
+  }
+
+  plan
 }
 
 fn equality(a: Cell, b: Cell) -> Formula {
