@@ -10,6 +10,7 @@
 4. A grouped query that uses a column which is neither grouped nor aggregated is refused.
 5. Membership in an empty list matches nothing.
 6. A query that I built correctly is accepted, and the database returns the rows that my calls describe. The only exceptions are the limits and the databases' faults that README.md lists.
+7. After a join that matches nothing, a right or full join keeps every row of its table.
 
 ## Other rules
 - A subquery that uses a table of a query around it is refused until one of the two has a label.
@@ -25,6 +26,7 @@
 - Membership in a list whose only item is a subquery is written with `=`.
 - On SQLite, `contains`, `starts_with` and `ends_with` match nothing if their text has a NUL. A `like` pattern just ends there.
 - For SQLite, a subquery with both DISTINCT and an offset is wrapped in `SELECT * FROM (…)`.
+- For SQLite, a left join's constant parts get the same `COALESCE(…, 0, RANDOM())` as an inner join's, if an inner join and then a right or full join follow.
 - For SQLite and MySQL, a grouped query with no key and no selected aggregate has its first output wrapped in `CASE WHEN COUNT(*) >= 0 THEN … END`.
 - There's no limit on a query's size. Conditions joined by `where`, `and` or `or` don't nest, but an expression that's nested too deeply for the stack is a panic. A native program holds 100,000 levels of `not`.
 - A join's condition can't use a table that's joined later. Otherwise the order of the calls doesn't matter to scope.

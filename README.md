@@ -64,11 +64,12 @@ A dialect only changes the spelling. Where NULL sorts, whether LIKE ignores case
 - SQLite won't let a subquery group or sort by an outer column that it doesn't select.
 - Postgres 15 has no `min` or `max` for a Bool or for bytes, and only does a `full_join` whose condition has an equality between its two sides. It takes at most 65,535 values.
 
-SQLite 3.40 returns wrong rows for four kinds of correct SQL that the package can write:
-- An inner join whose condition has a part that's always false, such as an empty list, followed by a right or full join.
+SQLite 3.40 returns wrong rows for three kinds of correct SQL that the package can write:
 - An outer join to a derived table that selects a bare column of an outer query.
 - A DISTINCT query with a full join, and then an inner join to a derived table that has a left join.
 - An aggregate in a subquery that has an outer query's column, and only uses its own columns to test a NOT NULL one with `is_null` or an empty list.
+
+It would also lose a right or full join's rows after an inner join whose condition has a part that's always false, such as an empty list. So for `sqlite`, each part of such a condition that uses none of the query's tables is written as `COALESCE(part, 0, RANDOM())`. `RANDOM()` is never reached, and only stops SQLite from moving the part. The other parts can still use an index. If there are none, SQLite tries every pair of rows.
 
 ## What's proved
 These are about the query that your calls built, in any dialect.
@@ -91,7 +92,8 @@ These are only tested:
 - That `render` doesn't panic. The claims are about calls that return or fail, and the depth of the stack is checked at run time.
 
 ## The tests
-- Three thousand random queries are run on a real SQLite, and as many on a real Postgres, and compared with a plain model. They use every operator on Int, Text and Bool, in joins, groups, subqueries and sort keys. Their text mustn't change with their values, and others with a planted mistake have to be refused. They steer around each database's limits above, and around SQLite's first fault. The next two take tens of thousands of queries to meet, and their tables have no NOT NULL column for the last.
+- Three thousand random queries are run on a real SQLite, and as many on a real Postgres, and compared with a plain model. They use every operator on Int, Text and Bool, in joins, groups, subqueries and sort keys. Their text mustn't change with their values, and others with a planted mistake have to be refused. They steer around each database's limits above. SQLite's first two faults take tens of thousands of queries to meet, and their tables have no NOT NULL column for the last.
+- So are three thousand chains of up to five tables, with every kind of join, and with constant parts in their conditions. A join of 20,000 rows with such a part has to use its index on SQLite.
 - F64, Moment, bytes, `average` and `divided_by` are only in hand-written queries. Those run on both databases too, as does the example at the top.
 - Searches for each ASCII character run on both databases.
 - Queries with a million values are rendered, and so are forty layers of derived tables in 16 MB.

@@ -31,6 +31,8 @@ pub data Dialect {
   wraps_distinct_offset: Bool = false,
   // Whether a query with no keys is only taken as one group if it selects an aggregate.
   needs_selected_aggregate: Bool = false,
+  // SQLite loses a right or full join's rows if an earlier join's condition has a false constant.
+  pins_join_constants: Bool = false,
 }
 
 pub const postgres = Dialect {
@@ -45,6 +47,7 @@ pub const sqlite = Dialect {
   paging: :limit_required,
   wraps_distinct_offset: true,
   needs_selected_aggregate: true,
+  pins_join_constants: true,
 }
 
 pub const mysql = Dialect {

@@ -44,6 +44,8 @@ pub table Keyword | sql: Str {
   select_all_from | "SELECT * FROM "
   for_the_group   | "CASE WHEN COUNT(*) >= 0 THEN "
   end             | " END"
+  pin             | "COALESCE("
+  end_pin         | ", 0, RANDOM())"
 }
 
 // An operator is written as `before`, its operands with `between` between them, and `after`. Where

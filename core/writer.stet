@@ -3,6 +3,7 @@ import ./dialect { Dialect }
 import ./draft { Draft, Mark, Statement, Value, has_value, marks_have_the_values, spell }
 import ./grouping { is_implicitly_one_group, outside_columns }
 import ./outline { Outline, Use, outline_of, marks_of_column, positions_of, uses_of }
+import ./pinning { is_constant, last_join_at_risk }
 import ./problem { Problem }
 import ./scope_rules { is_valid, is_valid_source, is_valid_term }
 import ./syntax { Column, Select, Source, TableId, Term }
@@ -203,6 +204,7 @@ fn Writer.sources(
     identical(@outline(), (old self).outline().with_sources(sources, outer, table_count))
   }
 
+  last_pinned = if @dialect.pins_join_constants { last_join_at_risk(sources) } else { none }
   for at, source in sources {
     invariant @keeps(old self)
     invariant identical(
@@ -221,7 +223,15 @@ fn Writer.sources(
     @keyword(:named)
     number = @alias(source.table).number
     @draft.add(:table_alias(number))
-    @condition(:on, source.on)
+
+    // SQLite makes a left join an inner one, if a later inner join would drop its unmatched rows.
+    needs_pins = source.join is :inner | :left and last_pinned is some(last) and at <= last
+    if needs_pins and source.on is some(on) {
+      @pinned_condition(on, sources)
+    } else {
+      @condition(:on, source.on)
+    }
+
     @scope = proof_only(old @scope)
   }
 }
@@ -283,6 +293,41 @@ fn Writer.condition(edit self, keyword: Keyword, condition: Term?) {
   term = condition else return
   @keyword(keyword)
   @term(term)
+}
+
+// Writes a join's condition, and pins each part that uses none of these tables. See pinning.stet.
+fn Writer.pinned_condition(edit self, term: Term, sources: [Source]) {
+  proved require is_valid_term(term, sources_of(@scope))
+  claim succeeds == is_writable_term(term, @dialect)
+  claim if succeeds {
+    identical(@outline(), (old self).outline().with_term(term, @scope))
+  }
+
+  @keyword(:on)
+  :apply(:conjunction, parts) = term else {
+    if is_constant(term, sources) { @pinned(term) } else { @term(term) }
+    return
+  }
+
+  for at, part in parts {
+    invariant @keeps(old self)
+    invariant identical(@outline(), (old self).outline().with_terms(parts[..at], @scope))
+
+    if at > 0 { @draft.add(:between(:conjunction)) }
+    if is_constant(part, sources) { @pinned(part) } else { @operand(part) }
+  }
+}
+
+fn Writer.pinned(edit self, term: Term) {
+  proved require is_valid_term(term, sources_of(@scope))
+  claim succeeds == is_writable_term(term, @dialect)
+  claim if succeeds {
+    identical(@outline(), (old self).outline().with_term(term, @scope))
+  }
+
+  @keyword(:pin)
+  @term(term)
+  @keyword(:end_pin)
 }
 
 // The positions in the select list to write in place of a key, counting from 1. There are none if

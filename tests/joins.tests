@@ -1,4 +1,4 @@
-import typedsql { Query, Table, mysql, sqlite }
+import typedsql { Query, Table, any_of, mysql, parameter, postgres, sqlite }
 import ./helpers { sql }
 import /test/support/shop { Customers, customers, orders }
 
@@ -48,4 +48,29 @@ test "a join's condition can't use a table that's joined later" {
 test "a condition may be given before the join that it needs" {
   query = names.where(orders.cents.equals(1)).join(orders.table, orders.id.equals(2))
   expect query.render(sqlite).values == [:integer(2), :integer(1)]
+}
+
+const referred = referrers.id.equals(customers.referrer_id)
+
+test "for SQLite alone, a constant part of a join's condition is pinned before a right join" {
+  wanted = parameter<Bool>(:boolean(each(false, true)))
+  query = names.join(orders.table, placed.and(wanted)).right_join(referrers.table, referred)
+  start =
+    `SELECT t1."name" FROM "customers" AS t1 JOIN "orders" AS t2 ON (t2."customer_id" = t1."id")`
+  rest = `RIGHT JOIN "customers" AS t3 ON t3."id" = t1."referrer_id"`
+  expect query.render(sqlite).text == "{start} AND COALESCE(?, 0, RANDOM()) {rest}"
+  expect query.render(postgres).text == "{start} AND $1 {rest}"
+  expect query.render(mysql).text == "{start} AND ? {rest}".replace(`"`, "`")
+}
+
+test "nothing is pinned unless a right or full join follows an inner one" {
+  nothing = any_of([])
+  query = each(
+    names.join(orders.table, nothing),
+    names.join(orders.table, nothing).left_join(referrers.table, referred),
+    names.left_join(orders.table, nothing).right_join(referrers.table, referred),
+    names.full_join(referrers.table, nothing).join(orders.table, nothing),
+  )
+
+  expect query.render(sqlite).text == query.render(postgres).text
 }
