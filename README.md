@@ -64,8 +64,9 @@ A dialect only changes the spelling. Where NULL sorts, whether LIKE ignores case
 - SQLite won't let a subquery group or sort by an outer column that it doesn't select.
 - Postgres 15 has no `min` or `max` for a Bool or for bytes, and only does a `full_join` whose condition has an equality between its two sides. It takes at most 65,535 values.
 
-SQLite 3.40 returns wrong rows for three kinds of correct SQL that the package can write:
+SQLite 3.40 returns wrong rows for four kinds of correct SQL that the package can write:
 - An outer join to a derived table that selects a bare column of an outer query.
+- An outer join to a derived table that selects a subquery with no outer columns. After a row that matches nothing, that column can stay NULL.
 - A DISTINCT query with a full join, and then an inner join to a derived table that has a left join.
 - An aggregate in a subquery that has an outer query's column, and only uses its own columns to test a NOT NULL one with `is_null` or an empty list.
 
@@ -92,7 +93,7 @@ These are only tested:
 - That `render` doesn't panic. The claims are about calls that return or fail, and the depth of the stack is checked at run time.
 
 ## The tests
-- Three thousand random queries are run on a real SQLite, and as many on a real Postgres, and compared with a plain model. They use every operator on Int, Text and Bool, in joins, groups, subqueries and sort keys. Their text mustn't change with their values, and others with a planted mistake have to be refused. They steer around each database's limits above. SQLite's first two faults take tens of thousands of queries to meet, and their tables have no NOT NULL column for the last.
+- Three thousand random queries are run on a real SQLite, and as many on a real Postgres, and compared with a plain model. They use every operator on Int, Text and Bool, in joins, groups, subqueries and sort keys. Their text mustn't change with their values, and others with a planted mistake have to be refused. They steer around each database's limits above. SQLite's first three faults take tens of thousands of queries to meet, and their tables have no NOT NULL column for the last.
 - So are three thousand chains of up to five tables, with every kind of join, and with constant parts in their conditions. A join of 20,000 rows with such a part has to use its index on SQLite.
 - F64, Moment, bytes, `average` and `divided_by` are only in hand-written queries. Those run on both databases too, as does the example at the top.
 - Searches for each ASCII character run on both databases.
