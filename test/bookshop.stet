@@ -23,6 +23,7 @@ fn main() -> u8 {
 
   ticked_kinds(edit trial)
   outer_columns(edit trial)
+  paid_orders(edit trial)
   many_products(edit trial)
   trial.run()
 }
@@ -50,6 +51,19 @@ fn outer_columns(edit trial: Trial) {
       .right_join(customers.table, customers.id.equals(product_id))
     trial.finds(Query.from(orders.table).select(listed.scalar(count_rows())).distinct(), ["3"])
   }
+}
+
+// False comes before true, and NULLs are skipped.
+fn paid_orders(edit trial: Trial) {
+  by_customer = Query.from(orders.table)
+    .group_by(orders.customer_id)
+    .order_by(orders.customer_id)
+    .select(orders.customer_id)
+    .select(orders.paid.min())
+    .select(orders.paid.max())
+    .select(orders.cents.at_least(500).max())
+  trial.finds(by_customer, ["1,0,1,1", "2,0,0,0", "3,null,null,0"])
+  trial.finds(by_customer.having(orders.paid.max()), ["1,0,1,1"])
 }
 
 // Without an index, SQLite would take far more steps than support/database.py allows. This replaces

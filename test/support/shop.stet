@@ -26,6 +26,7 @@ pub data Orders {
   customer_id: Expr<Int>,
   product_id: Expr<Int>,
   cents: Expr<Int>,
+  paid: Expr<Bool>,
 }
 
 pub fn Orders.new(label: Str = "") -> Orders {
@@ -36,6 +37,7 @@ pub fn Orders.new(label: Str = "") -> Orders {
     customer_id: table.column("customer_id"),
     product_id: table.column("product_id"),
     cents: table.column("cents"),
+    paid: table.column("paid"),
   }
 }
 
