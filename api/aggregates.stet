@@ -14,10 +14,33 @@ pub fn Expr.sum<T: Number>(self) -> Expr<T> { aggregate(:sum, [@term]) }
 
 pub fn Expr.average<T: Number>(self) -> Expr<F64> { aggregate(:average, [@term]) }
 
-pub fn Expr.min(self) -> Expr<T> { aggregate(:minimum, [@term]) }
+pub fn Expr.min<T: MinMax>(self) -> Expr<T> { aggregate(:minimum, [@term]) }
 
-pub fn Expr.max(self) -> Expr<T> { aggregate(:maximum, [@term]) }
+pub fn Expr.max<T: MinMax>(self) -> Expr<T> { aggregate(:maximum, [@term]) }
 
 fn aggregate<T>(function: Operator, take operands: List<Term>) -> Expr<T> {
   Expr { term: :aggregate(function, operands) }
 }
+
+// A type that has `min` and `max`. Bytes don't, since Postgres has neither for them. A type of your
+// own needs a line such as `CustomerId is MinMax`.
+pub trait MinMax {}
+
+pub Int is MinMax
+pub F64 is MinMax
+pub Text is MinMax
+pub Moment is MinMax
+pub Bool is MinMax
+
+// A column can be declared as one of these too, and a caller can't give them a line.
+pub i8 is MinMax
+pub i16 is MinMax
+pub i32 is MinMax
+pub i128 is MinMax
+pub u8 is MinMax
+pub u16 is MinMax
+pub u32 is MinMax
+pub u64 is MinMax
+pub F32 is MinMax
+pub Char is MinMax
+pub Duration is MinMax

@@ -23,8 +23,13 @@ grep -F 'refused: customers.name is neither grouped nor aggregated' printed
 
 builds() {
   cat > src/main.stet <<END
-import acme/typedsql { Query, Table }
+import acme/typedsql { Query, Table, blob }
 import ./shop { customers, orders }
+
+type CustomerId = distinct Int
+CustomerId is typedsql.MinMax
+
+type Photo = distinct List<u8>
 
 fn main() {
   typed: Text = "from a user"
@@ -44,6 +49,10 @@ refuses 'customers.name.equals(typed)' 'customers.id.equals(typed)'
 refuses 'customers.id.equals(orders.id)' 'customers.name.equals(orders.id)'
 refuses 'customers.id.is_in([1])' 'customers.name.is_in([1])'
 refuses 'customers.id.sum()' 'customers.name.sum()'
+refuses 'orders.table.column<Bool>("a").min()' 'orders.table.column<List<u8>>("a").min()'
+refuses 'orders.table.column<i32>("a").max()' 'orders.table.column<List<u8>>("a").max()'
+refuses 'orders.table.column<CustomerId>("a").max()' 'orders.table.column<Photo>("a").max()'
+refuses 'blob([1]).count()' 'blob([1]).max()'
 refuses 'customers.id.quotient(2)' 'customers.id.divided_by(2)'
 refuses 'customers.id.average().divided_by(2.0)' 'customers.id.average().quotient(2.0)'
 refuses 'customers.name.contains(typed)' 'customers.id.contains(typed)'

@@ -1,5 +1,7 @@
 // Runs rendered statements on a real database, and looks at the rows that come back.
-import typedsql { Dialect, Query, Table, blob, choose, count_rows, parameter }
+import typedsql {
+  Dialect, Expr, MinMax, Operand, Query, Table, blob, choose, count_rows, parameter,
+}
 import ./support/database { Database, Trial }
 import ./support/shop { customers, orders }
 
@@ -118,7 +120,8 @@ fn calculations(edit trial: Trial) {
   trial.finds(bands.order_by(dollars, :descending), ["5,1", "1,2"])
 }
 
-// A Bool, an F64, bytes and a Moment each find the row that they were stored in.
+// A Bool, an F64, bytes and a Moment each find the row that they were stored in. Every type
+// but bytes has a least and a greatest value.
 fn other_types(edit trial: Trial) {
   trial.execute(
     "create table events (id integer, is_open boolean, score float8, photo bytea, at timestamptz)"
@@ -143,6 +146,23 @@ fn other_types(edit trial: Trial) {
   ] {
     trial.finds(Query.from(events).select(events.column<Int>("id")).where(search), ["2"])
   }
+
+  spans(edit trial, events, events.column<Int>("id"), 1, 2)
+  spans(edit trial, events, events.column<Bool>("is_open"), false, true)
+  spans(edit trial, events, events.column<F64>("score"), 0.1, 0.25)
+  spans(edit trial, events, events.column<Moment>("at"), Moment.epoch(), later)
+  spans(edit trial, customers.table, customers.name, "Ann", "Cy")
+}
+
+fn spans<T: MinMax, V: Operand of T>(
+  edit trial: Trial,
+  table: Table,
+  column: Expr<T>,
+  least: V,
+  greatest: V,
+) {
+  query = Query.from(table).select(column.min().equals(least)).select(column.max().equals(greatest))
+  trial.finds(query, ["1,1"])
 }
 
 // Only Ann has two orders, and both have the same customer, so nobody has a second distinct one.

@@ -1,6 +1,6 @@
 // Turns a plan into the package's calls.
 import typedsql {
-  Direction, Expr, Query, Rows, Table, Value, all_of, any_of, choose, count_rows, parameter,
+  Direction, Expr, MinMax, Query, Rows, Table, Value, all_of, any_of, choose, count_rows, parameter,
 }
 import ./model { Aggregate, Cell, Datum, Formula, Input, Plan }
 
@@ -129,7 +129,7 @@ fn Builder.expr<T: Built>(edit self, formula: Formula) -> Expr<T> {
 }
 
 // Makes the calls that give only this type.
-trait Built { build(edit builder: Builder, formula: Formula) -> Expr<Self> }
+trait Built: MinMax { build(edit builder: Builder, formula: Formula) -> Expr<Self> }
 
 Int is Built {
   fn build(edit builder: Builder, formula: Formula) -> Expr<Int> {

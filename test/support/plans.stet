@@ -271,9 +271,6 @@ fn Maker.leaf(edit self, kind: Kind, cells: [Cell]) -> Formula {
 }
 
 fn Maker.aggregate(edit self, kind: Kind, place: Place, depth: Int) -> Formula {
-  // Postgres has no MIN or MAX for a Bool.
-  if kind == :truth and @database == :postgres { return :missing(@aggregate(:text, place, depth)) }
-
   if kind == :number and @rng.chance(0.2) { return :count_rows }
   function = if kind == :number { @pick(Aggregate.all) } else { @pick([Aggregate.min, :max]) }
   operand_kind = if function is :count | :count_distinct { @kind() } else { kind }
