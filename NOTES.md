@@ -1,8 +1,5 @@
 # Notes
 
-## Open questions
-- **Should `min` and `max` compile for a Bool or for bytes?** SQLite has them, but Postgres 15 refuses such a statement, which falls short of rule 6. The builder can't tell an expression's type unless every type that's used with them needs a trait, which would break callers. So they still compile, and README.md warns of it.
-
 ## Rules that must always hold
 1. A value that I supply never appears in the SQL text, whatever it contains.
 2. Every placeholder has its value, and every value has its placeholder, in the same order.
@@ -11,6 +8,7 @@
 5. Membership in an empty list matches nothing.
 6. A query that I built correctly is accepted, and the database returns the rows that my calls describe. The only exceptions are the limits and the databases' faults that README.md lists.
 7. After a join that matches nothing, a right or full join keeps every row of its table.
+8. If `min` or `max` compiles for one of the package's own types, it runs on SQLite and on Postgres, with the same answer for a Bool.
 
 ## Other rules
 - A subquery that uses a table of a query around it is refused until one of the two has a label.

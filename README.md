@@ -49,6 +49,13 @@ Bind each value with its type. `render` fails with a `Problem` that says what's 
 
 An operand is another expression, or an Int, F64, Text, Bool or Moment. For bytes, write `blob(data)`. For a type of your own, such as an id, give it a line for `Operand`. There are no unions, WITH clauses, window functions or raw SQL.
 
+`min` and `max` take a number, a Text, a Moment or a Bool, and don't compile for bytes. They skip NULLs, and are NULL if that leaves nothing. False comes before true, so `having(paid.max())` keeps the groups that have a paid row. A type of your own needs a line to have them:
+```stet
+type CustomerId = distinct Int
+CustomerId is typedsql.MinMax
+```
+If the database holds it as a Bool, end that line with `{ is_bool = true }`. Another package's type, such as a date, can't be given a line, so declare its column with a distinct type.
+
 - **A table is known by its name and label.** To use one twice, in a self-join or in both a query and its subquery, give one use a label, as in `Table("customers", "referrer")`, and take its columns from that.
 - **A derived table is known by its query and label.** Take its columns from the table that you join. One made from any other query is another table, whatever its label.
 - **Names are string literals.** A name that's only known at run time doesn't compile. A label can be any text, since it's never written.
@@ -60,9 +67,9 @@ Use `postgres`, `sqlite` or `mysql`, or describe your own:
 ```stet
 const standard = typedsql.Dialect { placeholders: :colon_number, quotes: :double_quotes, paging: :offset_fetch }
 ```
-A dialect only changes the spelling. Where NULL sorts, whether LIKE ignores case, what a backslash means to `like` and what dividing by 0 does are up to the database. So is a result's exact type: Postgres gives a `numeric` for a `quotient`, and for an `average` of integers. It may also have limits of its own, and refuse a statement that `render` accepted:
+For a variant of one of the three, start from it, as in `Dialect { ..sqlite, quotes: :backticks }`, so that you keep what that database needs. A dialect only changes the spelling. Where NULL sorts, whether LIKE ignores case, what a backslash means to `like` and what dividing by 0 does are up to the database. So is a result's exact type: Postgres gives a `numeric` for a `quotient`, and for an `average` of integers. It may also have limits of its own, and refuse a statement that `render` accepted:
 - SQLite won't let a subquery group or sort by an outer column that it doesn't select.
-- Postgres 15 has no `min` or `max` for a Bool or for bytes, and only does a `full_join` whose condition has an equality between its two sides. It takes at most 65,535 values.
+- Postgres 15 only does a `full_join` whose condition has an equality between its two sides. It takes at most 65,535 values.
 
 SQLite 3.40 returns wrong rows for four kinds of correct SQL that the package can write:
 - An outer join to a derived table that selects a bare column of an outer query.
@@ -95,7 +102,7 @@ These are only tested:
 ## The tests
 - Three thousand random queries are run on a real SQLite, and as many on a real Postgres, and compared with a plain model. They use every operator on Int, Text and Bool, in joins, groups, subqueries and sort keys. Their text mustn't change with their values, and others with a planted mistake have to be refused. They steer around each database's limits above. SQLite's first three faults take tens of thousands of queries to meet, and their tables have no NOT NULL column for the last.
 - So are three thousand chains of up to five tables, with every kind of join, and with constant parts in their conditions. A join of 20,000 rows with such a part has to use its index on SQLite.
-- F64, Moment, bytes, `average` and `divided_by` are only in hand-written queries. Those run on both databases too, as does the example at the top.
+- F64, Moment, bytes, `average` and `divided_by` are only in hand-written queries. Those run on both databases too, as do the example at the top, and `min` and `max` of Int, F64, Text, Bool and Moment.
 - Searches for each ASCII character run on both databases.
 - Queries with a million values are rendered, and so are forty layers of derived tables in 16 MB.
 

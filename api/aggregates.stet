@@ -14,9 +14,14 @@ pub fn Expr.sum<T: Number>(self) -> Expr<T> { aggregate(:sum, [@term]) }
 
 pub fn Expr.average<T: Number>(self) -> Expr<F64> { aggregate(:average, [@term]) }
 
-pub fn Expr.min<T: MinMax>(self) -> Expr<T> { aggregate(:minimum, [@term]) }
+// For a Bool, false comes before true.
+pub fn Expr.min<T: MinMax>(self) -> Expr<T> {
+  aggregate(if T.is_bool { :all_true } else { :minimum }, [@term])
+}
 
-pub fn Expr.max<T: MinMax>(self) -> Expr<T> { aggregate(:maximum, [@term]) }
+pub fn Expr.max<T: MinMax>(self) -> Expr<T> {
+  aggregate(if T.is_bool { :any_true } else { :maximum }, [@term])
+}
 
 fn aggregate<T>(function: Operator, take operands: List<Term>) -> Expr<T> {
   Expr { term: :aggregate(function, operands) }
@@ -24,13 +29,16 @@ fn aggregate<T>(function: Operator, take operands: List<Term>) -> Expr<T> {
 
 // A type that has `min` and `max`. Bytes don't, since Postgres has neither for them. A type of your
 // own needs a line such as `CustomerId is MinMax`.
-pub trait MinMax {}
+pub trait MinMax {
+  // Whether the database holds it as a Bool.
+  const is_bool: Bool = false
+}
 
 pub Int is MinMax
 pub F64 is MinMax
 pub Text is MinMax
 pub Moment is MinMax
-pub Bool is MinMax
+pub Bool is MinMax { is_bool = true }
 
 // A column can be declared as one of these too, and a caller can't give them a line.
 pub i8 is MinMax
@@ -42,5 +50,6 @@ pub u16 is MinMax
 pub u32 is MinMax
 pub u64 is MinMax
 pub F32 is MinMax
+pub Str is MinMax
 pub Char is MinMax
 pub Duration is MinMax

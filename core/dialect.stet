@@ -27,6 +27,8 @@ pub data Dialect {
   paging: Paging = :limit_offset,
   quotients: Quotients = :slash,
   has_full_join: Bool = true,
+  // Whether MIN and MAX take a Bool. Postgres has BOOL_AND and BOOL_OR instead.
+  has_bool_min_max: Bool = true,
   // SQLite miscounts the OFFSET of a DISTINCT subquery, unless that's wrapped in another SELECT.
   wraps_distinct_offset: Bool = false,
   // Whether a query with no keys is only taken as one group if it selects an aggregate.
@@ -39,6 +41,7 @@ pub const postgres = Dialect {
   placeholders: :dollar_number,
   quotes: :double_quotes,
   quotients: :div_function,
+  has_bool_min_max: false,
 }
 
 pub const sqlite = Dialect {

@@ -87,6 +87,8 @@ pub table Operator | before: Str       | between: Str | after: Str     | is_encl
   average          | "AVG("            | ""           | ")"            | true
   minimum          | "MIN("            | ""           | ")"            | true
   maximum          | "MAX("            | ""           | ")"            | true
+  all_true         | "BOOL_AND("       | ""           | ")"            | true
+  any_true         | "BOOL_OR("        | ""           | ")"            | true
 }
 
 pub fn Word.sql(self, dialect: Dialect) -> Text {

@@ -470,7 +470,7 @@ fn Writer.term(edit self, term: Term) {
     :column(column) => @column(column)
     :value(supplied) => @draft.bind(supplied.value())
     :apply(operator, operands) => @apply(@spelling(operator), operands)
-    :aggregate(function, operands) => @apply(function, operands)
+    :aggregate(function, operands) => @apply(@spelling(function), operands)
     :subquery(select) => @subquery(select, :value)
     :exists(select) => {
       @keyword(:exists)
@@ -480,12 +480,15 @@ fn Writer.term(edit self, term: Term) {
 }
 
 fn Writer.spelling(self, operator: Operator) -> Operator {
-  if operator != :quotient { return operator }
-
-  match @dialect.quotients {
-    :slash => :divide
-    :div_operator => :quotient
-    :div_function => :quotient_call
+  match operator {
+    :quotient => match @dialect.quotients {
+      :slash => :divide
+      :div_operator => :quotient
+      :div_function => :quotient_call
+    }
+    :all_true if @dialect.has_bool_min_max => :minimum
+    :any_true if @dialect.has_bool_min_max => :maximum
+    else => operator
   }
 }
 

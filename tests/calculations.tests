@@ -1,4 +1,4 @@
-import typedsql { Dialect, Expr, Query, choose, mysql, postgres, sqlite }
+import typedsql { Dialect, Expr, MinMax, Query, choose, mysql, postgres, sqlite }
 import ./helpers { condition_sql }
 import /test/support/shop { customers }
 
@@ -30,4 +30,34 @@ test "functions of text and of NULL" {
 test "a choice between two values" {
   expect written(choose(customers.city.is_null(), "unknown", customers.name))
     == "CASE WHEN t1.city IS NULL THEN $1 ELSE t1.name END"
+}
+
+type CustomerId = distinct Int
+CustomerId is MinMax
+
+type Consent = distinct Bool
+Consent is MinMax { is_bool = true }
+
+fn min_and_max<T: MinMax>(dialect: Dialect) -> Text {
+  column = customers.table.column<T>("a")
+  "{written(column.min(), dialect)} {written(column.max(), dialect)}"
+}
+
+test "min and max are spelled alike in every dialect" {
+  dialect = each(postgres, sqlite, mysql)
+  text = each(
+    min_and_max<Int>(dialect),
+    min_and_max<F64>(dialect),
+    min_and_max<Text>(dialect),
+    min_and_max<Moment>(dialect),
+    min_and_max<CustomerId>(dialect),
+  )
+
+  expect text == "MIN(t1.a) MAX(t1.a)"
+}
+
+test "Postgres has its own words for the min and max of a Bool" {
+  expect min_and_max<Bool>(postgres) == "BOOL_AND(t1.a) BOOL_OR(t1.a)"
+  expect min_and_max<Consent>(postgres) == "BOOL_AND(t1.a) BOOL_OR(t1.a)"
+  expect min_and_max<Bool>(each(sqlite, mysql)) == "MIN(t1.a) MAX(t1.a)"
 }
