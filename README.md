@@ -89,6 +89,7 @@ These are about the query that your calls built, in any dialect.
 - **Placeholders and values match.** There's one placeholder for each value, numbered in the values' order, and each stands where its value does among the query's names and other values. Every value in the query is bound unchanged, and no other is (core/value_rules.stet).
 - **A column has the alias of the use that you named,** which is the one use of its table that's visible there. No two tables of a query and the queries around it share an alias. A derived table's column is one where its query selects what you asked for, or else it's refused.
 - **`is_in` with an empty list** builds an AND with `1 = 0`, and with any other list it doesn't. That's proved for the types of item that the tests use. `and` keeps that part, and `where`, `having`, `all_of` and `any_of` keep every condition that they're given.
+- **A join, `select`, `group_by` or `order_by` loses nothing.** Each adds just what it was given to the end of its clause, with its kind and condition, its name or its direction, and leaves the rest of the query as it was.
 
 ## Where the proofs stop
 These are only tested:
@@ -96,7 +97,7 @@ These are only tested:
 - That two derived tables with different queries are told apart. The proofs take a derived table to be its label and a SHA-256 hash of its query.
 - Which keywords, operators and parentheses are written, and where. Swapping LIMIT and OFFSET, or leaving out the `1 = 0`, would break no claim.
 - How a word, a name or a placeholder is spelled, and how wildcards are escaped.
-- That a database accepts the statement, and returns the right rows.
+- That a database accepts the statement, and returns the right rows. That includes which parts of a join's condition are wrapped for SQLite, and the `min` and `max` of a Bool.
 - That `render` doesn't panic. The claims are about calls that return or fail, and the depth of the stack is checked at run time.
 
 ## The tests
@@ -104,6 +105,7 @@ These are only tested:
 - So are three thousand chains of up to five tables, with every kind of join, and with constant parts in their conditions. A join of 20,000 rows with such a part has to use its index on SQLite.
 - F64, Moment, bytes, `average` and `divided_by` are only in hand-written queries. Those run on both databases too, as do the example at the top, and `min` and `max` of Int, F64, Text, Bool and Moment.
 - Searches for each ASCII character run on both databases.
+- Queries with a hundred joins, outputs, group keys and sort keys are compared with their expected text.
 - Queries with a million values are rendered, and so are forty layers of derived tables in 16 MB.
 
 `stet test --scripts` runs them all. It needs Python's sqlite3 module, and Postgres with its libpq. Where Postgres isn't installed, test/postgres.sh is skipped.

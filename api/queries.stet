@@ -11,26 +11,44 @@ pub fn Query.from(table: any Rows) -> Query {
 // Pairs each row so far with the table's rows that meet the condition. That can use this table and
 // those before it.
 pub fn Query.join(take self, table: any Rows, take on: Expr<Bool>) -> Query {
+  claim adds_source(@tree, result.tree, table.relation(), :inner, on.term)
+
   @with_source(:inner, table, on.term)
 }
 
 // A join that also keeps the rows so far that match nothing, with NULL in the table's columns.
 pub fn Query.left_join(take self, table: any Rows, take on: Expr<Bool>) -> Query {
+  claim adds_source(@tree, result.tree, table.relation(), :left, on.term)
+
   @with_source(:left, table, on.term)
 }
 
 // A join that also keeps the table's rows that match nothing.
 pub fn Query.right_join(take self, table: any Rows, take on: Expr<Bool>) -> Query {
+  claim adds_source(@tree, result.tree, table.relation(), :right, on.term)
+
   @with_source(:right, table, on.term)
 }
 
 // A join that also keeps the rows of both sides that match nothing.
 pub fn Query.full_join(take self, table: any Rows, take on: Expr<Bool>) -> Query {
+  claim adds_source(@tree, result.tree, table.relation(), :full, on.term)
+
   @with_source(:full, table, on.term)
 }
 
 // Pairs each row so far with every row of the table.
-pub fn Query.cross_join(take self, table: any Rows) -> Query { @with_source(:cross, table, none) }
+pub fn Query.cross_join(take self, table: any Rows) -> Query {
+  claim adds_source(@tree, result.tree, table.relation(), :cross, none)
+
+  @with_source(:cross, table, none)
+}
+
+// Whether `after` is `before` with this table joined at the end, and no other change.
+spec fn adds_source(before: Select, after: Select, table: Relation, join: Join, on: Term?) -> Bool {
+  after.sources == before.sources + [Source { ..table.source, join, on }]
+    and after == Select { ..before, sources: after.sources }
+}
 
 fn Query.with_source(take self, join: Join, table: any Rows, take on: Term?) -> Query {
   var tree = @tree
@@ -40,6 +58,10 @@ fn Query.with_source(take self, join: Join, table: any Rows, take on: Term?) -> 
 
 // Adds a column to the result. Give it a name if your driver reads rows by name.
 pub fn Query.select<T>(take self, expr: Expr<T>, name: Literal? = none) -> Query {
+  claim result.tree.outputs
+    == @tree.outputs + [Output { term: expr.term, name: optional_name(name) }]
+  claim result.tree == Select { ..@tree, outputs: result.tree.outputs }
+
   var tree = @tree
   tree.outputs.push(Output { term: expr.term, name: optional_name(name) })
   Query { tree }
@@ -59,6 +81,9 @@ pub fn Query.where(take self, take condition: Expr<Bool>) -> Query {
 // Makes one row of the rows that agree on this key and on any others. What's selected, sorted by or
 // tested by `having` can then only use the keys and aggregates.
 pub fn Query.group_by<T>(take self, key: Expr<T>) -> Query {
+  claim result.tree.group_keys == @tree.group_keys + [key.term]
+  claim result.tree == Select { ..@tree, group_keys: result.tree.group_keys }
+
   var tree = @tree
   tree.group_keys.push(key.term)
   Query { tree }
@@ -80,6 +105,9 @@ pub fn Query.distinct(take self) -> Query { Query { tree: Select { ..@tree, is_d
 
 // Sorts by this key, among the rows that tie on the keys that were given before.
 pub fn Query.order_by<T>(take self, key: Expr<T>, direction: Direction = :ascending) -> Query {
+  claim result.tree.order == @tree.order + [SortKey { term: key.term, direction }]
+  claim result.tree == Select { ..@tree, order: result.tree.order }
+
   var tree = @tree
   tree.order.push(SortKey { term: key.term, direction })
   Query { tree }

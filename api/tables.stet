@@ -9,7 +9,15 @@ pub fn Table.new(name: Literal, label: Str = "", schema: Literal? = none) -> Tab
   Table { id: :stored(optional_name(schema), Name(name), label) }
 }
 
-fn optional_name(written: Literal?) -> Name? { Name(try written) }
+fn optional_name(written: Literal?) -> Name? {
+  claim if written is some(given) {
+    result is some(name) and name.spelling == "{given}"
+  } else {
+    result is none
+  }
+
+  Name(try written)
+}
 
 // Declares a column that holds values of type T, and maybe NULL.
 pub fn Table.column<T>(self, name: Literal) -> Expr<T> {
@@ -50,9 +58,17 @@ pub trait Rows { relation(self) -> Relation }
 pub type Relation { source: Source }
 
 pub Table is Rows {
-  fn relation(self) -> Relation { Relation { source: Source { table: @id } } }
+  fn relation(self) -> Relation {
+    claim result.source.table == @id
+
+    Relation { source: Source { table: @id } }
+  }
 }
 
 pub DerivedTable is Rows {
-  fn relation(self) -> Relation { Relation { source: Source { table: @id, query: @tree } } }
+  fn relation(self) -> Relation {
+    claim result.source.table == @id and result.source.query == @tree
+
+    Relation { source: Source { table: @id, query: @tree } }
+  }
 }

@@ -21,6 +21,7 @@ fn main() -> u8 {
   namesakes(edit trial)
   one_group(edit trial)
   compound_key(edit trial)
+  many_keys(edit trial)
   dialect_styles(edit trial)
   calculations(edit trial)
   other_types(edit trial)
@@ -91,6 +92,25 @@ fn compound_key(edit trial: Trial) {
   column = keyed.column(key)
   groups = Query.from(keyed).group_by(column).select(count_rows())
   trial.finds(groups.having(column.and(count_rows().at_least(1))), ["1"])
+}
+
+// Only the last of eleven keys tells the two rows apart.
+fn many_keys(edit trial: Trial) {
+  names: List<Literal> = ["a", "b", "c", "d", "e", "f", "g", "h", "i", "j", "k"]
+  trial.execute("create table wide ({names.map(name => "{name} integer").join(", ")})")
+  zeros = "0, ".repeat(10)
+  trial.execute("insert into wide values ({zeros}2), ({zeros}1)")
+
+  wide = Table("wide")
+  var sorted = Query.from(wide).select(wide.column<Int>("k"))
+  var grouped = Query.from(wide).select(count_rows())
+  for name in names {
+    sorted = sorted.order_by(wide.column<Int>(name))
+    grouped = grouped.group_by(wide.column<Int>(name))
+  }
+
+  trial.finds(sorted, ["1", "2"])
+  trial.finds(grouped, ["1", "1"])
 }
 
 fn dialect_styles(edit trial: Trial) {
