@@ -1,7 +1,7 @@
 // Builds very large queries call by call. Work that grew with the square of their size, or a tree
 // that grew deeper with each condition, wouldn't get through these.
-import typedsql { Query, any_of, postgres }
-import ./support/shop { customers }
+import typedsql { Query, all_of, any_of, parameter, postgres, sqlite }
+import ./support/shop { Orders, customers, orders }
 
 const size = 1_000_000
 const depth = 100_000
@@ -20,6 +20,12 @@ fn main() {
   var either = any_of([])
   for n in 0..size { either = either.or(customers.id.equals(n)) }
   verify("many calls of or", ids.where(either))
+
+  constants = all_of(List.filled(size, parameter<Bool>(:boolean(false))))
+  joined = ids.join(orders.table, constants).right_join(Orders("other").table, all_of([]))
+  if joined.render(sqlite).text.count("COALESCE(?, 0, RANDOM())") != size {
+    panic("a long join condition has the wrong text")
+  }
 
   var negated = any_of([])
   for _ in 0..depth { negated = negated.not() }
