@@ -1,5 +1,8 @@
 # Notes
 
+## Open questions
+- Is it enough to start at the first row that ties with the position on the leading keys? One range of an index only covers keys that run the same way and have no NULLs ahead of the position. At any other key, the database reads through the ties. Starting exactly there would take a UNION of one query for each key, so for now it doesn't.
+
 ## Rules that must always hold
 1. A value that I supply never appears in the SQL text, whatever it contains.
 2. Every placeholder has its value, and every value has its placeholder, in the same order.
@@ -9,6 +12,10 @@
 6. A query that I built correctly is accepted, and the database returns the rows that my calls describe. The only exceptions are the limits and the databases' faults that README.md lists.
 7. After a join that matches nothing, a right or full join keeps every row of its table.
 8. If `min` or `max` compiles for one of the package's own types, it runs on SQLite and on Postgres, with the same answer for a Bool.
+9. If the sort keys tell all rows apart, going page by page, forward or back, gives every row exactly once, in the query's order, whatever NULLs they hold.
+10. A query's total is the number of rows on all those pages. If the query is refused, so is its total.
+11. A position only chooses among the finished rows, so it never changes a group's sum. Its values are supplied values, so rules 1 and 2 cover them.
+12. NULLs first and NULLs last mean the same in either direction, and in every dialect.
 
 ## Other rules
 - A subquery that uses a table of a query around it is refused until one of the two has a label.
@@ -30,3 +37,9 @@
 - A join's condition can't use a table that's joined later. Otherwise the order of the calls doesn't matter to scope.
 - A negative limit or offset is refused, and so is a query or a derived table that selects nothing.
 - Two floats in keys or in a derived table's columns are the same value if their bits are, so NaN matches itself and -0 differs from 0.
+- A sort key that's never NULL has the same text as one that says nothing about NULL.
+- A position's values are matched to the sort keys by their expressions, in any order. A key that's sorted by twice needs only one value, and two different values for one key are refused.
+- A position is refused if it has a column or a calculation in place of a value.
+- The text after a position shows which of its values are NULL, since those are written with IS NULL and aren't bound.
+- Where a query has to be wrapped in another SELECT, the inner one has the alias `t0`, and a calculation that I didn't name comes back as `c1`, `c2` and so on.
+- A total doesn't bind its query's position, limit or offset, but it's refused if one of those is wrong, or if the query selects nothing.
