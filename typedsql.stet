@@ -45,6 +45,7 @@ pub type Statement = draft.Statement
 pub type Value = draft.Value
 
 pub type Direction = syntax.Direction
+pub type Nulls = syntax.Nulls
 
 // Why `render` refused a query.
 pub type Problem = problem.Problem

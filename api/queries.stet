@@ -103,13 +103,19 @@ pub fn Query.having(take self, take condition: Expr<Bool>) -> Query {
 // Leaves out repeated rows. The query can then only be sorted by what it selects.
 pub fn Query.distinct(take self) -> Query { Query { tree: Select { ..@tree, is_distinct: true } } }
 
-// Sorts by this key, among the rows that tie on the keys that were given before.
-pub fn Query.order_by<T>(take self, key: Expr<T>, direction: Direction = :ascending) -> Query {
-  claim result.tree.order == @tree.order + [SortKey { term: key.term, direction }]
+// Sorts by this key, among the rows that tie on the keys that were given before. Without
+// `nulls`, the database chooses where NULLs go. `:never_null` is your promise, and isn't checked.
+pub fn Query.order_by<T>(
+  take self,
+  key: Expr<T>,
+  direction: Direction = :ascending,
+  nulls: Nulls? = none,
+) -> Query {
+  claim result.tree.order == @tree.order + [SortKey { term: key.term, direction, nulls }]
   claim result.tree == Select { ..@tree, order: result.tree.order }
 
   var tree = @tree
-  tree.order.push(SortKey { term: key.term, direction })
+  tree.order.push(SortKey { term: key.term, direction, nulls })
   Query { tree }
 }
 

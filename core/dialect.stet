@@ -35,6 +35,8 @@ pub data Dialect {
   needs_selected_aggregate: Bool = false,
   // SQLite loses a right or full join's rows if an earlier join's condition has a false constant.
   pins_join_constants: Bool = false,
+  // Whether it has NULLS FIRST and NULLS LAST. If not, rows are sorted by whether the key is NULL.
+  has_nulls_order: Bool = false,
 }
 
 pub const postgres = Dialect {
@@ -42,6 +44,7 @@ pub const postgres = Dialect {
   quotes: :double_quotes,
   quotients: :div_function,
   has_bool_min_max: false,
+  has_nulls_order: true,
 }
 
 pub const sqlite = Dialect {
@@ -51,6 +54,7 @@ pub const sqlite = Dialect {
   wraps_distinct_offset: true,
   needs_selected_aggregate: true,
   pins_join_constants: true,
+  has_nulls_order: true,
 }
 
 pub const mysql = Dialect {

@@ -37,6 +37,7 @@ fn Hasher.select(edit self, select: Select) {
   for key in order {
     @term(key.term)
     @bytes(key.direction.name)
+    @bytes(key.nulls?.name else "")
   }
 
   @flag(is_distinct)

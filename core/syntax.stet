@@ -44,7 +44,11 @@ pub data Source { table: TableId, query: Select? = none, join: Join = :first, on
 
 pub type Direction = ascending | descending
 
-pub data SortKey { term: Term, direction: Direction }
+// Where a sort key's NULLs go, in either direction, or the caller's promise that it has none.
+pub type Nulls = nulls_first | nulls_last | never_null
+
+// If it says nothing about NULLs, the database chooses where they go.
+pub data SortKey { term: Term, direction: Direction, nulls: Nulls? = none }
 
 pub data Select {
   sources: List<Source>,

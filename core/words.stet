@@ -31,6 +31,11 @@ pub table Keyword | sql: Str {
   distinct        | "DISTINCT "
   order_by        | " ORDER BY "
   descending      | " DESC"
+  nulls_first     | " NULLS FIRST"
+  nulls_last      | " NULLS LAST"
+  if_null         | "CASE WHEN "
+  then_first      | " IS NULL THEN 0 ELSE 1 END, "
+  then_last       | " IS NULL THEN 1 ELSE 0 END, "
   limit           | " LIMIT "
   limit_to_all    | " LIMIT 9223372036854775807"
   offset          | " OFFSET "
@@ -46,6 +51,9 @@ pub table Keyword | sql: Str {
   end             | " END"
   pin             | "COALESCE("
   end_pin         | ", 0, RANDOM())"
+  from_layer      | " FROM ("
+  end_layer       | ") AS t0"
+  in_layer        | "t0."
 }
 
 // An operator is written as `before`, its operands with `between` between them, and `after`. Where

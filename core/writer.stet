@@ -2,11 +2,12 @@
 import ./dialect { Dialect }
 import ./draft { Draft, Mark, Statement, Value, has_value, marks_have_the_values, spell }
 import ./grouping { is_implicitly_one_group, outside_columns }
+import ./layers { layer_column, needs_layer, sorts_by_null_test }
 import ./outline { Outline, Use, outline_of, marks_of_column, positions_of, uses_of }
 import ./pinning { is_constant, last_join_at_risk }
 import ./problem { Problem }
 import ./scope_rules { is_valid, is_valid_source, is_valid_term }
-import ./syntax { Column, Select, Source, TableId, Term }
+import ./syntax { Column, Output, Select, Source, TableId, Term }
 import ./value_rules { is_in_query, outline_has_the_values }
 import ./words { Keyword, Operator, Word }
 import ./writing_rules { Role, can_sort_by, is_writable, is_writable_source, is_writable_term }
@@ -102,6 +103,9 @@ fn Writer.select(edit self, select: Select, role: Role) {
   if select.outputs.is_empty() and role != :existence { fail Problem.nothing_selected }
   if select.outputs.size > 1 and role == :value { fail Problem.subquery_too_wide }
 
+  is_layered = needs_layer(select, @dialect)
+  if is_layered { @open_layer(select.outputs, role) }
+
   spec outer = @scope
   spec own = uses_of(select.sources, @table_count)
   outer_count = @aliases.size
@@ -115,12 +119,20 @@ fn Writer.select(edit self, select: Select, role: Role) {
 
   @scope = proof_only(outer + own)
   prove sources_of(@scope) == sources_of(outer) + select.sources
-  @outputs(select, role)
+  @outputs(select, if is_layered { :derived_table } else { role })
+  if is_layered { @unselected_keys(select) }
   @sources(select.sources, proof_only(outer), proof_only(old @table_count))
   @condition(:where, select.filter)
   @group_keys(select)
   @condition(:having, select.having)
-  @order(select)
+
+  // Rows that DISTINCT merges could disagree on such a key.
+  if select.is_distinct and not select.order.all(key => select.selects(key.term)) {
+    fail Problem.sort_key_not_selected
+  }
+
+  if is_layered { @keyword(:end_layer) }
+  @order(select, is_layered)
   @page(select.limit, select.offset)
   @aliases.truncate(outer_count)
   @scope = proof_only(outer)
@@ -185,6 +197,46 @@ fn Writer.outputs(edit self, select: Select, role: Role) {
       @keyword(:named)
       @draft.add(:quoted(name))
     }
+  }
+}
+
+// Starts the SELECT around a layer, which passes on just what the query selects. See layers.stet.
+fn Writer.open_layer(edit self, outputs: [Output], role: Role) {
+  @keyword(:select)
+  if outputs.is_empty() { @keyword(:one) }
+  for at, output in outputs {
+    if at > 0 { @keyword(:comma) }
+    @keyword(:in_layer)
+    @draft.add(:column_alias(at + 1))
+
+    // A derived table's columns already have the names that they need.
+    if role != :derived_table and result_name(output) is some(name) {
+      @keyword(:named)
+      @draft.add(name)
+    }
+  }
+
+  @keyword(:from_layer)
+}
+
+// What the output's column is called without a layer, unless the database would invent a name.
+fn result_name(output: Output) -> Word? {
+  if output.name is some(name) { return :quoted(name) }
+  :column(column) = output.term else return none
+  match column.field {
+    :named(name) => :quoted(name)
+    :output(index, _) => :column_alias((try index) + 1)
+  }
+}
+
+// Adds the sort keys that a layer lacks to its select list.
+fn Writer.unselected_keys(edit self, select: Select) {
+  for at, key in select.order {
+    if select.selects(key.term) { continue }
+    @keyword(:comma)
+    @term(key.term)
+    @keyword(:named)
+    @draft.add(:column_alias(layer_column(select, at)))
   }
 }
 
@@ -386,7 +438,7 @@ fn Writer.group_keys(edit self, select: Select) {
   }
 }
 
-fn Writer.order(edit self, select: Select) {
+fn Writer.order(edit self, select: Select, is_layered: Bool) {
   proved require every key in select.order { is_valid_term(key.term, sources_of(@scope)) }
   proved require every output in select.outputs { is_writable_term(output.term, @dialect) }
   claim succeeds == (every key in select.order {
@@ -403,17 +455,37 @@ fn Writer.order(edit self, select: Select) {
       (old self).outline().with_sort_keys(select.order[..at], select, @scope),
     )
 
-    // Rows that DISTINCT merges could disagree on such a key.
-    if select.is_distinct and not select.selects(key.term) { fail Problem.sort_key_not_selected }
-
     @keyword(if at == 0 { :order_by } else { :comma })
-    if positions(select, key.term) is [first, ..] {
+    if sorts_by_null_test(key, @dialect) {
+      @keyword(:if_null)
+      @key(select, at, is_layered)
+      @keyword(if key.nulls == :nulls_first { :then_first } else { :then_last })
+    }
+
+    if not is_layered and positions(select, key.term) is [first, ..] {
       @draft.add(:output_position(first))
     } else {
-      @term(key.term)
+      @key(select, at, is_layered)
     }
 
     if key.direction == :descending { @keyword(:descending) }
+    if @dialect.has_nulls_order {
+      match key.nulls {
+        some(:nulls_first) => @keyword(:nulls_first)
+        some(:nulls_last) => @keyword(:nulls_last)
+        some(:never_null) | none => {}
+      }
+    }
+  }
+}
+
+// Writes a sort key, or the layer's column that holds it.
+fn Writer.key(edit self, select: Select, at: Int, is_layered: Bool) {
+  if is_layered {
+    @keyword(:in_layer)
+    @draft.add(:column_alias(layer_column(select, at)))
+  } else {
+    @term(select.order[at].term)
   }
 }
 

@@ -57,6 +57,8 @@ fn with_one_more_call(query: Query, label: Str) -> List<Query> {
     query.group_by(orders.cents),
     query.order_by(key),
     query.order_by(key, :descending),
+    query.order_by(key, nulls: :nulls_first),
+    query.order_by(key, nulls: :nulls_last),
     query.select(count_rows()).order_by(count_rows()),
     query.select(count_rows()).order_by(key),
     query.having(key.is_null()),

@@ -50,3 +50,33 @@ test "a negative limit or offset is refused" {
   expect sql(cities.offset(-20)) fails :negative_row_count(-20)
   expect ending(cities.limit(0), sqlite) == "LIMIT ?"
 }
+
+test "NULLs come first or last, and a key that's never NULL is written as before" {
+  query = cities
+    .order_by(customers.city, :descending, :nulls_last)
+    .order_by(customers.name, nulls: :nulls_first)
+    .order_by(customers.id, nulls: :never_null)
+  expect ending(query, each(postgres, sqlite))
+    == `ORDER BY t1."city" DESC NULLS LAST, t1."name" NULLS FIRST, t1."id"`
+  expect ending(query, mysql).replace("`", "")
+    == "ORDER BY CASE WHEN t1.city IS NULL THEN 1 ELSE 0 END, t1.city DESC,"
+      + " CASE WHEN t1.name IS NULL THEN 0 ELSE 1 END, t1.name, t1.id"
+
+  (key, dialect) = (customers.id.plus(1), each(postgres, sqlite, mysql))
+  expect cities.order_by(key, nulls: :never_null).render(dialect)
+    == cities.order_by(key).render(dialect)
+}
+
+test "for MySQL, DISTINCT rows are finished before they're tested for NULL" {
+  query = cities.distinct().order_by(customers.city, nulls: :nulls_last).limit(3)
+  expect query.render(mysql).text.replace("`", "")
+    == "SELECT t0.c1 AS city FROM (SELECT DISTINCT t1.city AS c1 FROM customers AS t1) AS t0"
+      + " ORDER BY CASE WHEN t0.c1 IS NULL THEN 1 ELSE 0 END, t0.c1 LIMIT ?"
+}
+
+test "for MySQL, a calculated key is written once, and isn't in the result" {
+  query = cities.select(customers.id, "n").order_by(customers.id.plus(1), nulls: :nulls_first)
+  expect query.render(mysql).text.replace("`", "")
+    == "SELECT t0.c1 AS city, t0.c2 AS n FROM (SELECT t1.city AS c1, t1.id AS c2, t1.id + ? AS c3"
+      + " FROM customers AS t1) AS t0 ORDER BY CASE WHEN t0.c3 IS NULL THEN 0 ELSE 1 END, t0.c3"
+}

@@ -1,0 +1,62 @@
+// Pages through a few customers and their orders on a real database.
+import typedsql { Dialect, Direction, Nulls, Query, count_rows, mysql }
+import ./support/database { Database, Trial }
+import ./support/shop { customers, orders }
+
+const ids = Query.from(customers.table).select(customers.id, "n")
+
+const cities = Query.from(customers.table)
+  .select(customers.city)
+  .distinct()
+  .order_by(customers.city, nulls: :nulls_last)
+
+// Orders are grouped by a key that holds a value.
+const dollars = orders.cents.quotient(100)
+
+const bands = Query.from(orders.table)
+  .group_by(dollars)
+  .select(dollars)
+  .select(count_rows())
+  .order_by(count_rows(), :descending, :never_null)
+  .order_by(dollars, nulls: :nulls_first)
+
+fn by_city(direction: Direction, nulls: Nulls?) -> Query {
+  ids.order_by(customers.city, direction, nulls).order_by(customers.id, nulls: :never_null)
+}
+
+fn main() -> u8 {
+  var trial = Trial(Database.chosen())
+  trial.execute("create table customers (id integer, city text)")
+  trial.execute("insert into customers values (1, 'Oslo'), (2, null), (3, 'Rome'), (4, 'Oslo')")
+  trial.execute("insert into customers values (5, null), (6, 'Bern')")
+  trial.execute("create table orders (customer_id integer, cents integer)")
+  trial.execute(
+    "insert into orders values (1, 500), (1, 150), (3, 650), (4, 120), (4, 180), (6, null)"
+  )
+
+  null_order(edit trial)
+  trial.run()
+}
+
+// The rows have to be the same with the words for NULLs, and without them.
+fn finds(edit trial: Trial, query: Query, expected: List<Text>) {
+  trial.finds(query, expected)
+  plain = if trial.database == :sqlite {
+    Dialect { ..mysql, quotients: :slash }
+  } else {
+    Dialect { ..typedsql.postgres, has_nulls_order: false }
+  }
+
+  statement = query.render(plain)
+  if statement.text.contains("NULLS") { panic("{statement.text} has words that MySQL lacks") }
+  trial.returns(statement, expected)
+}
+
+fn null_order(edit trial: Trial) {
+  finds(edit trial, by_city(:ascending, :nulls_last), ["6", "1", "4", "3", "2", "5"])
+  finds(edit trial, by_city(:ascending, :nulls_first), ["2", "5", "6", "1", "4", "3"])
+  finds(edit trial, by_city(:descending, :nulls_last), ["3", "1", "4", "6", "2", "5"])
+  finds(edit trial, by_city(:descending, :nulls_first), ["2", "5", "3", "1", "4", "6"])
+  finds(edit trial, cities, ["Bern", "Oslo", "Rome", "null"])
+  finds(edit trial, bands, ["1,3", "null,1", "5,1", "6,1"])
+}
