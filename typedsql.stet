@@ -10,6 +10,7 @@ part api/calculations
 part api/aggregates
 part api/queries
 part api/subqueries
+part api/pages
 
 import ./core/checker { check_query }
 import ./core/dialect
@@ -21,8 +22,8 @@ import ./core/problem
 import ./core/scope_rules
 import ./core/supplied { Supplied, value_of }
 import ./core/syntax {
-  Column, Join, Output, Select, SortKey, Source, TableId, Term, connect, is_always_false,
-  membership, parts_of,
+  Column, Entry, Join, Output, Position, Select, SortKey, Source, TableId, Term, connect,
+  is_always_false, membership, parts_of,
 }
 import ./core/value_rules
 import ./core/words { Operator }

@@ -3,7 +3,7 @@
 import bytes
 import sha256 { Sha256 }
 import ./name { Name }
-import ./syntax { Field, Fingerprint, Select, TableId, Term }
+import ./syntax { Field, Fingerprint, Position, Select, TableId, Term }
 
 // Each case is hashed with its name, and each list and text with its size, so no two queries give
 // the hash the same bytes. `bytes.encode` would do, but it only goes 256 levels deep.
@@ -16,8 +16,18 @@ pub fn fingerprint_of(select: Select) -> Fingerprint {
 type Hasher { hash: Sha256 }
 
 fn Hasher.select(edit self, select: Select) {
-  Select { sources, outputs, is_distinct, filter, group_keys, having, order, limit, offset } =
-    select
+  Select {
+    sources,
+    outputs,
+    is_distinct,
+    filter,
+    group_keys,
+    having,
+    order,
+    position,
+    limit,
+    offset,
+  } = select
 
   @number(sources.size)
   for source in sources {
@@ -40,12 +50,23 @@ fn Hasher.select(edit self, select: Select) {
     @bytes(key.nulls?.name else "")
   }
 
+  @position(position)
   @flag(is_distinct)
   @condition(filter)
   @terms(group_keys)
   @condition(having)
   @maybe_number(limit)
   @maybe_number(offset)
+}
+
+fn Hasher.position(edit self, position: Position?) {
+  @flag(position is not none)
+  given = position else return
+  @number(given.entries.size)
+  for entry in given.entries {
+    @term(entry.key)
+    @condition(entry.value)
+  }
 }
 
 fn Hasher.term(edit self, term: Term) {

@@ -3,13 +3,21 @@
 // *layer*: a derived table that also selects its sort keys, which a SELECT around it reads as plain
 // columns. That SELECT names nothing else, so every layer can have the same alias.
 import ./dialect { Dialect }
+import ./grouping { is_grouped }
 import ./syntax { Select, SortKey, Term }
 
-// Whether the rows have to be finished in a layer before they're sorted.
+// Whether the rows have to be finished in a layer before they're tested or sorted.
 pub fn needs_layer(select: Select, dialect: Dialect) -> Bool {
   select.order.any(
-    key => sorts_by_null_test(key, dialect) and not can_sort_by_test(key.term, select)
+    key => (select.position is not none and not can_filter_by(key.term, select))
+      or (sorts_by_null_test(key, dialect) and not can_sort_by_test(key.term, select))
   )
+}
+
+// Whether a test of this key can be in the query's own WHERE, which lets an index serve its order
+// and its limit too. A test of a group key keeps or drops each group whole.
+fn can_filter_by(key: Term, select: Select) -> Bool {
+  key.is_repeatable() and (select.group_keys.has(key) or not is_grouped(select))
 }
 
 pub fn sorts_by_null_test(key: SortKey, dialect: Dialect) -> Bool {

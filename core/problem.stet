@@ -1,4 +1,4 @@
-// Why a query is refused.
+// Why a query is refused. Sort keys, and the values in a position, are numbered from 1.
 
 pub type Problem =
   | nothing_selected
@@ -13,6 +13,12 @@ pub type Problem =
   | sort_key_not_selected
   | negative_row_count(Int)
   | no_full_join
+  | position_without_order
+  | missing_key_value(key: Int)
+  | stray_key_value(value: Int)
+  | calculated_key_value(key: Int)
+  | unstated_nulls(key: Int)
+  | null_for_never_null(key: Int)
 
 Problem is Shown {
   fn text(self) -> Text {
@@ -34,6 +40,19 @@ Problem is Shown {
       :sort_key_not_selected => "a DISTINCT query can only be sorted by what it selects"
       :negative_row_count(count) => "a limit or an offset can't be {count}"
       :no_full_join => "this dialect has no FULL JOIN"
+      :position_without_order => "a position needs a sort key, so give the query an order_by"
+      :missing_key_value(key) =>
+        "the position lacks sort key {key}, so give it a value or NULL for that key"
+      :stray_key_value(value) =>
+        "value {value} of the position belongs to no sort key, or to one that already has another, "
+          + "so leave it out or sort by its key"
+      :calculated_key_value(key) =>
+        "the position has a column or a calculation for sort key {key}, so give it a plain value"
+      :unstated_nulls(key) => "a position needs to know where NULL sorts, "
+        + "so give sort key {key} :nulls_first, :nulls_last or :never_null"
+      :null_for_never_null(key) =>
+        "the position has NULL for sort key {key}, which is :never_null, "
+          + "so give it a value, or give the key :nulls_first or :nulls_last"
     }
   }
 }

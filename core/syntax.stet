@@ -50,6 +50,16 @@ pub type Nulls = nulls_first | nulls_last | never_null
 // If it says nothing about NULLs, the database chooses where they go.
 pub data SortKey { term: Term, direction: Direction, nulls: Nulls? = none }
 
+// What a position has for one sort key. Anything but a value or NULL is refused.
+pub data Entry { key: Term, value: Term? }
+
+pub data Position { entries: List<Entry> }
+
+// The position's first entry for this key.
+pub fn Position.entry(self, key: Term) -> read Entry? {
+  @entries.first_where(entry => entry.key == key)
+}
+
 pub data Select {
   sources: List<Source>,
   outputs: List<Output> = [],
@@ -58,6 +68,7 @@ pub data Select {
   group_keys: List<Term> = [],
   having: Term? = none,
   order: List<SortKey> = [],
+  position: Position? = none,
   limit: Int? = none,
   offset: Int? = none,
 }

@@ -5,6 +5,7 @@ import ./grouping { is_implicitly_one_group, outside_columns }
 import ./layers { layer_column, needs_layer, sorts_by_null_test }
 import ./outline { Outline, Use, outline_of, marks_of_column, positions_of, uses_of }
 import ./pinning { is_constant, last_join_at_risk }
+import ./positions { Bound, Test, bounds_of, test_of }
 import ./problem { Problem }
 import ./scope_rules { is_valid, is_valid_source, is_valid_term }
 import ./syntax { Column, Output, Select, Source, TableId, Term }
@@ -103,6 +104,12 @@ fn Writer.select(edit self, select: Select, role: Role) {
   if select.outputs.is_empty() and role != :existence { fail Problem.nothing_selected }
   if select.outputs.size > 1 and role == :value { fail Problem.subquery_too_wide }
 
+  bounds: List<Bound> = if select.position is some(position) {
+    bounds_of(position, select.order)
+  } else {
+    []
+  }
+
   is_layered = needs_layer(select, @dialect)
   if is_layered { @open_layer(select.outputs, role) }
 
@@ -122,7 +129,7 @@ fn Writer.select(edit self, select: Select, role: Role) {
   @outputs(select, if is_layered { :derived_table } else { role })
   if is_layered { @unselected_keys(select) }
   @sources(select.sources, proof_only(outer), proof_only(old @table_count))
-  @condition(:where, select.filter)
+  @filter(select, if is_layered { [] } else { bounds })
   @group_keys(select)
   @condition(:having, select.having)
 
@@ -131,7 +138,14 @@ fn Writer.select(edit self, select: Select, role: Role) {
     fail Problem.sort_key_not_selected
   }
 
-  if is_layered { @keyword(:end_layer) }
+  if is_layered {
+    @keyword(:end_layer)
+    if not bounds.is_empty() {
+      @keyword(:where)
+      @test(test_of(bounds), select, bounds, true)
+    }
+  }
+
   @order(select, is_layered)
   @page(select.limit, select.offset)
   @aliases.truncate(outer_count)
@@ -347,6 +361,44 @@ fn Writer.condition(edit self, keyword: Keyword, condition: Term?) {
   @term(term)
 }
 
+// Writes the query's WHERE, with the test for these bounds if there are any.
+fn Writer.filter(edit self, select: Select, bounds: [Bound]) {
+  if bounds.is_empty() { return @condition(:where, select.filter) }
+
+  @keyword(:where)
+  test = test_of(bounds)
+  filter = select.filter else return @test(test, select, bounds, false)
+  @operand(filter)
+  @draft.add(:between(:conjunction))
+  @inner_test(test, select, bounds, false)
+}
+
+fn Writer.test(edit self, test: Test, select: Select, bounds: [Bound], is_layered: Bool) {
+  match test {
+    :compare(operator, key) => {
+      @key_operand(select, key, is_layered)
+      @draft.add(:between(operator))
+      @draft.bind((bounds[key].value else panic("nothing is compared with NULL")).value())
+    }
+    :is_null(key) | :is_not_null(key) => {
+      @key_operand(select, key, is_layered)
+      @draft.add(:after(if test is :is_null(_) { :is_null } else { :is_not_null }))
+    }
+    :impossible => @draft.add(:before(:falsehood))
+    :both(left, right) | :either(left, right) => {
+      @inner_test(left, select, bounds, is_layered)
+      @draft.add(:between(if test is :both(_, _) { :conjunction } else { :disjunction }))
+      @inner_test(right, select, bounds, is_layered)
+    }
+  }
+}
+
+fn Writer.inner_test(edit self, test: Test, select: Select, bounds: [Bound], is_layered: Bool) {
+  @keyword(:open)
+  @test(test, select, bounds, is_layered)
+  @keyword(:close)
+}
+
 // Writes a join's condition, and pins each part that uses none of these tables. See pinning.stet.
 fn Writer.pinned_condition(edit self, term: Term, sources: [Source]) {
   proved require is_valid_term(term, sources_of(@scope))
@@ -487,6 +539,10 @@ fn Writer.key(edit self, select: Select, at: Int, is_layered: Bool) {
   } else {
     @term(select.order[at].term)
   }
+}
+
+fn Writer.key_operand(edit self, select: Select, at: Int, is_layered: Bool) {
+  if is_layered { @key(select, at, true) } else { @operand(select.order[at].term) }
 }
 
 fn Writer.page(edit self, limit: Int?, offset: Int?) {

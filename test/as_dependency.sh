@@ -48,6 +48,8 @@ refuses() {
 refuses 'customers.name.equals(typed)' 'customers.id.equals(typed)'
 refuses 'customers.id.equals(orders.id)' 'customers.name.equals(orders.id)'
 refuses 'customers.id.is_in([1])' 'customers.name.is_in([1])'
+refuses 'customers.city.at(typed)' 'customers.city.at(1)'
+refuses 'customers.city.at(typed.strip_prefix("a"))' 'customers.city.at(typed.to_int())'
 refuses 'customers.id.sum()' 'customers.name.sum()'
 refuses 'orders.table.column<Bool>("a").min()' 'orders.table.column<List<u8>>("a").min()'
 refuses 'orders.table.column<i32>("a").max()' 'orders.table.column<List<u8>>("a").max()'

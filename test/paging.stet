@@ -1,5 +1,5 @@
 // Pages through a few customers and their orders on a real database.
-import typedsql { Dialect, Direction, Nulls, Query, count_rows, mysql }
+import typedsql { Dialect, Direction, KeyValue, Nulls, Query, count_rows, mysql }
 import ./support/database { Database, Trial }
 import ./support/shop { customers, orders }
 
@@ -20,6 +20,19 @@ const bands = Query.from(orders.table)
   .order_by(count_rows(), :descending, :never_null)
   .order_by(dollars, nulls: :nulls_first)
 
+const spent = orders.cents.sum()
+
+const spenders = Query.from(orders.table)
+  .group_by(orders.customer_id)
+  .select(orders.customer_id)
+  .select(spent)
+  .order_by(spent, :descending, :nulls_last)
+  .order_by(orders.customer_id, nulls: :never_null)
+
+const page = by_city(:descending, :nulls_last).limit(2)
+
+fn at(city: Text?, id: Int) -> List<KeyValue> { [customers.city.at(city), customers.id.at(id)] }
+
 fn by_city(direction: Direction, nulls: Nulls?) -> Query {
   ids.order_by(customers.city, direction, nulls).order_by(customers.id, nulls: :never_null)
 }
@@ -35,6 +48,7 @@ fn main() -> u8 {
   )
 
   null_order(edit trial)
+  next_pages(edit trial)
   trial.run()
 }
 
@@ -59,4 +73,20 @@ fn null_order(edit trial: Trial) {
   finds(edit trial, by_city(:descending, :nulls_first), ["2", "5", "3", "1", "4", "6"])
   finds(edit trial, cities, ["Bern", "Oslo", "Rome", "null"])
   finds(edit trial, bands, ["1,3", "null,1", "5,1", "6,1"])
+}
+
+fn next_pages(edit trial: Trial) {
+  finds(edit trial, page, ["3", "1"])
+  finds(edit trial, page.after(at("Oslo", 1)), ["4", "6"])
+  finds(edit trial, page.after(at("Bern", 6)), ["2", "5"])
+  finds(edit trial, page.after(at(none, 2)), ["5"])
+  finds(edit trial, page.after(at(none, 5)), [])
+  finds(edit trial, page.after(at("Paris", 0)), ["1", "4"])
+  finds(edit trial, page.after(at("Rome", 3)).offset(1), ["4", "6"])
+
+  finds(edit trial, cities.after([customers.city.at("Oslo")]), ["Rome", "null"])
+  finds(edit trial, spenders.after([spent.at(650), orders.customer_id.at(1)]), [
+    "3,650", "4,300", "6,null",
+  ])
+  finds(edit trial, bands.after([count_rows().at(1), dollars.at_null()]), ["5,1", "6,1"])
 }

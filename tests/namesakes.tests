@@ -40,6 +40,24 @@ test "one value is enough to tell two derived tables apart" (values: List<Value>
   }
 }
 
+test "a position is enough to tell two derived tables apart" {
+  sorted = grouped.order_by(key, nulls: :nulls_last)
+  pages = [
+    sorted,
+    sorted.after([key.at(1)]),
+    sorted.after([key.at(2)]),
+    sorted.after([key.at_null()]),
+  ]
+  (joined, named) = (each(0..pages.size), each(0..pages.size))
+  query =
+    Query.from(pages[joined].as_table("same")).select(pages[named].as_table("same").column(key))
+  if joined == named {
+    expect sql(query) succeeds
+  } else {
+    expect sql(query) fails :out_of_scope(_)
+  }
+}
+
 // Some of these differ only in one part of one clause. The label is for a table that they join.
 fn with_one_more_call(query: Query, label: Str) -> List<Query> {
   other = Customers(label)

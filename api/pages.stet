@@ -1,0 +1,22 @@
+part of typedsql
+
+// One sort key's value in a position. A position has one for each of the query's keys, in any
+// order.
+pub type KeyValue { entry: Entry }
+
+// This sort key with a value, or with NULL for none. The value can come from `blob` or `parameter`,
+// but a column or a calculation is refused.
+pub fn Expr.at<T, V: Operand of T>(self, value: V?) -> KeyValue {
+  KeyValue { entry: Entry { key: @term, value: value.map(given => given.expr().term) } }
+}
+
+pub fn Expr.at_null(self) -> KeyValue { KeyValue { entry: Entry { key: @term, value: none } } }
+
+// Keeps the finished rows that sort strictly after this position, and counts the offset and the
+// limit from there. It replaces any earlier position. Every sort key has to say where its NULLs go,
+// and the last should be unique, since a row that ties with the position is left out.
+pub fn Query.after(take self, position: [KeyValue]) -> Query {
+  Query {
+    tree: Select { ..@tree, position: Position { entries: position.map(each => each.entry) } },
+  }
+}
