@@ -22,7 +22,7 @@ import ./core/problem
 import ./core/scope_rules
 import ./core/supplied { Supplied, value_of }
 import ./core/syntax {
-  Column, Entry, Join, Output, Position, Select, SortKey, Source, TableId, Term, connect,
+  Column, Entry, Join, Output, Position, Select, Side, SortKey, Source, TableId, Term, connect,
   is_always_false, membership, parts_of,
 }
 import ./core/value_rules

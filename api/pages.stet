@@ -15,8 +15,14 @@ pub fn Expr.at_null(self) -> KeyValue { KeyValue { entry: Entry { key: @term, va
 // Keeps the finished rows that sort strictly after this position, and counts the offset and the
 // limit from there. It replaces any earlier position. Every sort key has to say where its NULLs go,
 // and the last should be unique, since a row that ties with the position is left out.
-pub fn Query.after(take self, position: [KeyValue]) -> Query {
-  Query {
-    tree: Select { ..@tree, position: Position { entries: position.map(each => each.entry) } },
-  }
+pub fn Query.after(take self, position: [KeyValue]) -> Query { @with_position(:after, position) }
+
+// Like `after`, for the rows that sort strictly before the position. The offset and the limit count
+// backward from there, and the rows still come in the query's own order.
+pub fn Query.before(take self, position: [KeyValue]) -> Query { @with_position(:before, position) }
+
+fn Query.with_position(take self, side: Side, position: [KeyValue]) -> Query {
+  var tree = @tree
+  tree.position = Position { side, entries: position.map(each => each.entry) }
+  Query { tree }
 }

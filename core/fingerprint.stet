@@ -62,6 +62,7 @@ fn Hasher.select(edit self, select: Select) {
 fn Hasher.position(edit self, position: Position?) {
   @flag(position is not none)
   given = position else return
+  @bytes(given.side.name)
   @number(given.entries.size)
   for entry in given.entries {
     @term(entry.key)

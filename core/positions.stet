@@ -4,7 +4,7 @@ import ./supplied { Supplied }
 import ./syntax { Direction, Nulls, Position, SortKey }
 import ./words { Operator }
 
-// A sort key's order, with the position's value for it. None is NULL.
+// A sort key's order, going outward from the position, with the position's value. None is NULL.
 pub data Bound { direction: Direction, nulls: Nulls, value: Supplied? }
 
 // A condition on the sort keys, which are known by their indexes. A key is only ever compared with
@@ -43,7 +43,10 @@ fn bound_of(position: Position, key: SortKey, number: Int) -> Bound fails Proble
     none => none
   }
 
-  Bound { direction: key.direction, nulls, value }
+  match position.side {
+    :after => Bound { direction: key.direction, nulls, value }
+    :before => Bound { direction: key.direction.reversed(), nulls: nulls.reversed(), value }
+  }
 }
 
 // True for the rows that sort strictly after the bounds.

@@ -50,10 +50,24 @@ pub type Nulls = nulls_first | nulls_last | never_null
 // If it says nothing about NULLs, the database chooses where they go.
 pub data SortKey { term: Term, direction: Direction, nulls: Nulls? = none }
 
+pub table Direction.reversed(self) -> Direction {
+  :ascending  => :descending
+  :descending => :ascending
+}
+
+pub table Nulls.reversed(self) -> Nulls {
+  :nulls_first => :nulls_last
+  :nulls_last  => :nulls_first
+  :never_null  => :never_null
+}
+
 // What a position has for one sort key. Anything but a value or NULL is refused.
 pub data Entry { key: Term, value: Term? }
 
-pub data Position { entries: List<Entry> }
+pub type Side = after | before
+
+// A place in a query's order, and which side of it the rows are wanted from.
+pub data Position { side: Side, entries: List<Entry> }
 
 // The position's first entry for this key.
 pub fn Position.entry(self, key: Term) -> read Entry? {

@@ -111,7 +111,16 @@ fn Writer.select(edit self, select: Select, role: Role) {
   }
 
   is_layered = needs_layer(select, @dialect)
-  if is_layered { @open_layer(select.outputs, role) }
+
+  // The rows before a position are found in reverse, in a layer of their own, and then sorted
+  // again.
+  is_reversed = select.position?.side == :before
+  has_layer = is_layered or is_reversed
+  if has_layer { @open_layer(select.outputs, role) }
+  if is_layered and is_reversed {
+    @keyword(:select_all_from)
+    @keyword(:open)
+  }
 
   spec outer = @scope
   spec own = uses_of(select.sources, @table_count)
@@ -126,8 +135,8 @@ fn Writer.select(edit self, select: Select, role: Role) {
 
   @scope = proof_only(outer + own)
   prove sources_of(@scope) == sources_of(outer) + select.sources
-  @outputs(select, if is_layered { :derived_table } else { role })
-  if is_layered { @unselected_keys(select) }
+  @outputs(select, if has_layer { :derived_table } else { role })
+  if has_layer { @unselected_keys(select) }
   @sources(select.sources, proof_only(outer), proof_only(old @table_count))
   @filter(select, if is_layered { [] } else { bounds })
   @group_keys(select)
@@ -146,8 +155,13 @@ fn Writer.select(edit self, select: Select, role: Role) {
     }
   }
 
-  @order(select, is_layered)
+  @order(select, is_layered, is_reversed)
   @page(select.limit, select.offset)
+  if is_reversed {
+    @keyword(:end_layer)
+    @order(select, true, false)
+  }
+
   @aliases.truncate(outer_count)
   @scope = proof_only(outer)
 }
@@ -490,7 +504,7 @@ fn Writer.group_keys(edit self, select: Select) {
   }
 }
 
-fn Writer.order(edit self, select: Select, is_layered: Bool) {
+fn Writer.order(edit self, select: Select, is_layered: Bool, is_reversed: Bool) {
   proved require every key in select.order { is_valid_term(key.term, sources_of(@scope)) }
   proved require every output in select.outputs { is_writable_term(output.term, @dialect) }
   claim succeeds == (every key in select.order {
@@ -507,11 +521,13 @@ fn Writer.order(edit self, select: Select, is_layered: Bool) {
       (old self).outline().with_sort_keys(select.order[..at], select, @scope),
     )
 
+    direction = if is_reversed { key.direction.reversed() } else { key.direction }
+    nulls = if is_reversed { key.nulls?.reversed() } else { key.nulls }
     @keyword(if at == 0 { :order_by } else { :comma })
     if sorts_by_null_test(key, @dialect) {
       @keyword(:if_null)
       @key(select, at, is_layered)
-      @keyword(if key.nulls == :nulls_first { :then_first } else { :then_last })
+      @keyword(if nulls == :nulls_first { :then_first } else { :then_last })
     }
 
     if not is_layered and positions(select, key.term) is [first, ..] {
@@ -520,9 +536,9 @@ fn Writer.order(edit self, select: Select, is_layered: Bool) {
       @key(select, at, is_layered)
     }
 
-    if key.direction == :descending { @keyword(:descending) }
+    if direction == :descending { @keyword(:descending) }
     if @dialect.has_nulls_order {
-      match key.nulls {
+      match nulls {
         some(:nulls_first) => @keyword(:nulls_first)
         some(:nulls_last) => @keyword(:nulls_last)
         some(:never_null) | none => {}

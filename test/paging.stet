@@ -1,5 +1,5 @@
 // Pages through a few customers and their orders on a real database.
-import typedsql { Dialect, Direction, KeyValue, Nulls, Query, count_rows, mysql }
+import typedsql { Dialect, Direction, KeyValue, Nulls, Query, Statement, count_rows, mysql }
 import ./support/database { Database, Trial }
 import ./support/shop { customers, orders }
 
@@ -49,6 +49,8 @@ fn main() -> u8 {
 
   null_order(edit trial)
   next_pages(edit trial)
+  previous_pages(edit trial)
+  nested_pages(edit trial)
   trial.run()
 }
 
@@ -89,4 +91,44 @@ fn next_pages(edit trial: Trial) {
     "3,650", "4,300", "6,null",
   ])
   finds(edit trial, bands.after([count_rows().at(1), dollars.at_null()]), ["5,1", "6,1"])
+}
+
+fn previous_pages(edit trial: Trial) {
+  finds(edit trial, page.before(at(none, 5)), ["6", "2"])
+  finds(edit trial, page.before(at(none, 5)).offset(1), ["4", "6"])
+  finds(edit trial, page.before(at("Oslo", 1)), ["3"])
+  finds(edit trial, page.before(at("Rome", 3)), [])
+
+  finds(edit trial, cities.before([customers.city.at_null()]).limit(2), ["Oslo", "Rome"])
+  finds(edit trial, spenders.before([spent.at(300), orders.customer_id.at(4)]), ["1,650", "3,650"])
+  finds(edit trial, bands.before([count_rows().at(1), dollars.at(6)]).limit(2), ["null,1", "5,1"])
+
+  // The database itself finds the column by its name.
+  named = page.before(at(none, 5)).render(trial.database.dialect())
+  trial.returns(Statement { ..named, text: "select n from ({named.text}) as page" }, ["6", "2"])
+}
+
+fn nested_pages(edit trial: Trial) {
+  table = page.before(at(none, 2)).as_table("page")
+  id = table.column(customers.id)
+  joined = Query.from(table)
+    .join(orders.table, orders.customer_id.equals(id))
+    .select(id)
+    .select(orders.cents)
+  trial.returns(
+    joined.render(trial.database.dialect()),
+    ["4,120", "4,180", "6,null"],
+    is_ordered: false,
+  )
+
+  // Each customer's dearest order below 500 cents.
+  cheaper = Query.from(orders.table)
+    .where(orders.customer_id.equals(customers.id))
+    .order_by(orders.cents, nulls: :nulls_last)
+    .before([orders.cents.at(500)])
+    .limit(1)
+  by_id = ids.order_by(customers.id)
+  finds(edit trial, by_id.where(cheaper.exists()).select(cheaper.scalar(orders.cents)), [
+    "1,150", "4,180",
+  ])
 }

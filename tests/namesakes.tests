@@ -46,6 +46,7 @@ test "a position is enough to tell two derived tables apart" {
     sorted,
     sorted.after([key.at(1)]),
     sorted.after([key.at(2)]),
+    sorted.before([key.at(2)]),
     sorted.after([key.at_null()]),
   ]
   (joined, named) = (each(0..pages.size), each(0..pages.size))

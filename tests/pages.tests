@@ -26,6 +26,8 @@ test "a position's values aren't in the text" (name: Text, number: Int) {
   text = by_city.after(oslo).render(dialect).text
   expect by_city.after([city.at("'; --"), id.at(77)]).render(dialect).text == text
   expect by_city.after([city.at(name), id.at(number)]).render(dialect).text == text
+  expect by_city.before([city.at(name), id.at(number)]).render(dialect).text
+    == by_city.before(oslo).render(dialect).text
 }
 
 test "a value that's none is NULL" {
@@ -44,6 +46,7 @@ test "the order of the calls and of the values doesn't matter, and a later posit
       .order_by(id, nulls: :never_null),
     by_city.after(oslo.reversed()),
     by_city.after([orders.id.at(3)]).after(oslo),
+    by_city.before(oslo).after(oslo),
   )
   expect query.render(postgres) == by_city.after(oslo).render(postgres)
 }
@@ -59,6 +62,23 @@ test "groups are finished before an aggregate is tested" {
       + " GROUP BY t1.city) AS t0 WHERE t0.c2 > $1 ORDER BY t0.c2"
 }
 
+test "the rows before a position are found in reverse, and then sorted again" {
+  expect sql(by_city.after(oslo).before([city.at_null(), id.at(5)]))
+    == "SELECT t0.c1 AS n FROM (SELECT t1.id AS c1, t1.city AS c2 FROM customers AS t1"
+      + " WHERE (t1.city IS NOT NULL) OR ((t1.city IS NULL) AND (t1.id < $1))"
+      + " ORDER BY t1.city NULLS FIRST, t1.id DESC LIMIT $2) AS t0"
+      + " ORDER BY t0.c2 DESC NULLS LAST, t0.c1"
+}
+
+test "a column keeps its name, even if it wasn't given one" {
+  table = Query.from(customers.table).select(city).select(id).as_table("all")
+  key = table.column(id)
+  derived = Query.from(table).select(key).order_by(key, nulls: :never_null)
+  expect sql(derived.before([key.at(1)])).starts_with("SELECT t0.c1 AS c2 FROM (")
+  expect sql(by_city.select(city).before(oslo))
+    .starts_with("SELECT t0.c1 AS n, t0.c2 AS city FROM (")
+}
+
 test "a position has to fit the sort keys" {
   expect sql(ids.after(each(oslo, []))) fails :position_without_order
   expect sql(by_city.after([])) fails :missing_key_value(1)
@@ -68,7 +88,7 @@ test "a position has to fit the sort keys" {
   expect sql(by_city.after([city.at("Oslo"), id.at_null()])) fails :null_for_never_null(2)
 
   unstated = ids.order_by(city, :descending).order_by(id, nulls: :never_null)
-  expect sql(unstated.after(oslo)) fails :unstated_nulls(1)
+  expect sql(each(unstated.after(oslo), unstated.before(oslo))) fails :unstated_nulls(1)
 }
 
 test "a position is checked in a subquery and a derived table too" {
