@@ -37,6 +37,8 @@ pub data Dialect {
   pins_join_constants: Bool = false,
   // Whether it has NULLS FIRST and NULLS LAST. If not, rows are sorted by whether the key is NULL.
   has_nulls_order: Bool = false,
+  // Whether an index can be searched by a test such as `(a, b) > (?, ?)`.
+  has_row_comparisons: Bool = false,
 }
 
 pub const postgres = Dialect {
@@ -45,6 +47,7 @@ pub const postgres = Dialect {
   quotients: :div_function,
   has_bool_min_max: false,
   has_nulls_order: true,
+  has_row_comparisons: true,
 }
 
 pub const sqlite = Dialect {
@@ -55,6 +58,7 @@ pub const sqlite = Dialect {
   needs_selected_aggregate: true,
   pins_join_constants: true,
   has_nulls_order: true,
+  has_row_comparisons: true,
 }
 
 pub const mysql = Dialect {

@@ -8,9 +8,9 @@ import ./words { Operator }
 pub data Bound { direction: Direction, nulls: Nulls, value: Supplied? }
 
 // A condition on the sort keys, which are known by their indexes. A key is only ever compared with
-// its own value in the position.
+// its own value in the position. Several keys are compared as a row, from left to right.
 pub type Test =
-  | compare(Operator, key: Int)
+  | compare(Operator, from: Int, to: Int)
   | is_null(key: Int)
   | is_not_null(key: Int)
   | impossible
@@ -50,7 +50,27 @@ fn bound_of(position: Position, key: SortKey, number: Int) -> Bound fails Proble
 }
 
 // True for the rows that sort strictly after the bounds.
-pub fn test_of(bounds: [Bound]) -> Test { follows(bounds, 0, bounds.size) }
+pub fn test_of(bounds: [Bound], has_row_comparisons: Bool) -> Test {
+  // A database can't search an index by an OR, so the leading keys get a comparison of their own.
+  longest = if has_row_comparisons { bounds.size } else { 1 }
+  direction = bounds[0].direction
+  leading = bounds[..longest].find_where(bound => not is_range(bound, direction)) else longest
+  if leading == 0 { return follows(bounds, 0, bounds.size) }
+
+  past: Test = :compare(past_operator(direction), 0, leading)
+  if leading == bounds.size { return past }
+  reached: Test = :compare(if direction == :ascending { :at_least } else { :at_most }, 0, leading)
+  :both(reached, :either(past, follows(bounds, leading, bounds.size)))
+}
+
+// Whether a comparison in this direction finds all that follows the bound. It can't find a NULL.
+fn is_range(bound: Bound, direction: Direction) -> Bool {
+  bound.direction == direction and bound.value is not none and bound.nulls != :nulls_last
+}
+
+fn past_operator(direction: Direction) -> Operator {
+  if direction == :ascending { :greater } else { :less }
+}
 
 // True if these keys sort a row strictly after their bounds. They're split in half, since SQLite
 // can't parse a test that nests once for each key, and a flat one grows with their square.
@@ -65,7 +85,11 @@ fn follows(bounds: [Bound], from: Int, to: Int) -> Test {
 
 fn ties(bounds: [Bound], from: Int, to: Int) -> Test {
   if to - from <= 1 {
-    return if bounds[from].value is none { :is_null(from) } else { :compare(:equal, from) }
+    return if bounds[from].value is none {
+      :is_null(from)
+    } else {
+      :compare(:equal, from, from + 1)
+    }
   }
 
   middle = from + (to - from) / 2
@@ -77,6 +101,6 @@ fn key_follows(bound: Bound, key: Int) -> Test {
     return if bound.nulls == :nulls_last { :impossible } else { :is_not_null(key) }
   }
 
-  compared: Test = :compare(if bound.direction == :ascending { :greater } else { :less }, key)
+  compared: Test = :compare(past_operator(bound.direction), key, key + 1)
   if bound.nulls == :nulls_last { :either(compared, :is_null(key)) } else { compared }
 }

@@ -151,7 +151,7 @@ fn Writer.select(edit self, select: Select, role: Role) {
     @keyword(:end_layer)
     if not bounds.is_empty() {
       @keyword(:where)
-      @test(test_of(bounds), select, bounds, true)
+      @test(test_of(bounds, @dialect.has_row_comparisons), select, bounds, true)
     }
   }
 
@@ -380,7 +380,7 @@ fn Writer.filter(edit self, select: Select, bounds: [Bound]) {
   if bounds.is_empty() { return @condition(:where, select.filter) }
 
   @keyword(:where)
-  test = test_of(bounds)
+  test = test_of(bounds, @dialect.has_row_comparisons)
   filter = select.filter else return @test(test, select, bounds, false)
   @operand(filter)
   @draft.add(:between(:conjunction))
@@ -389,10 +389,10 @@ fn Writer.filter(edit self, select: Select, bounds: [Bound]) {
 
 fn Writer.test(edit self, test: Test, select: Select, bounds: [Bound], is_layered: Bool) {
   match test {
-    :compare(operator, key) => {
-      @key_operand(select, key, is_layered)
+    :compare(operator, from, to) => {
+      @key_row(select, from, to, is_layered)
       @draft.add(:between(operator))
-      @draft.bind((bounds[key].value else panic("nothing is compared with NULL")).value())
+      @value_row(bounds[from..to])
     }
     :is_null(key) | :is_not_null(key) => {
       @key_operand(select, key, is_layered)
@@ -405,6 +405,26 @@ fn Writer.test(edit self, test: Test, select: Select, bounds: [Bound], is_layere
       @inner_test(right, select, bounds, is_layered)
     }
   }
+}
+
+fn Writer.key_row(edit self, select: Select, from: Int, to: Int, is_layered: Bool) {
+  if to - from > 1 { @keyword(:open) }
+  for at in from..to {
+    if at > from { @keyword(:comma) }
+    @key_operand(select, at, is_layered)
+  }
+
+  if to - from > 1 { @keyword(:close) }
+}
+
+fn Writer.value_row(edit self, bounds: [Bound]) {
+  if bounds.size > 1 { @keyword(:open) }
+  for at, bound in bounds {
+    if at > 0 { @keyword(:comma) }
+    @draft.bind((bound.value else panic("nothing is compared with NULL")).value())
+  }
+
+  if bounds.size > 1 { @keyword(:close) }
 }
 
 fn Writer.inner_test(edit self, test: Test, select: Select, bounds: [Bound], is_layered: Bool) {

@@ -1,5 +1,5 @@
 // Pages through a few customers and their orders on a real database.
-import typedsql { Dialect, Direction, KeyValue, Nulls, Query, Statement, count_rows, mysql }
+import typedsql { Dialect, Direction, KeyValue, Nulls, Query, Statement, Table, count_rows, mysql }
 import ./support/database { Database, Trial }
 import ./support/shop { customers, orders }
 
@@ -51,6 +51,7 @@ fn main() -> u8 {
   next_pages(edit trial)
   previous_pages(edit trial)
   nested_pages(edit trial)
+  deep_pages(edit trial)
   trial.run()
 }
 
@@ -132,3 +133,46 @@ fn nested_pages(edit trial: Trial) {
     "1,150", "4,180",
   ])
 }
+
+// Ten rows share each score, and 50,000 share each tier.
+fn deep_pages(edit trial: Trial) {
+  numbers = "with recursive n (id) as (select 1 union all select id + 1 from n where id < 200000)"
+  trial.execute("create table scores (id integer, score integer, tier integer)")
+  trial.execute("{numbers} insert into scores select id, id / 10, id / 50000 from n")
+  trial.execute("create index by_score on scores (score, id)")
+  trial.execute("create index by_tier on scores (tier, id)")
+  trial.execute("create index by_sum on scores ((id + id))")
+  trial.execute("analyze")
+
+  scores = Table("scores")
+  (id, score, tier) =
+    (scores.column<Int>("id"), scores.column<Int>("score"), scores.column<Int>("tier"))
+  twenty = Query.from(scores).select(id).limit(20)
+  by_score = twenty.order_by(score, nulls: :never_null)
+  by_tier = twenty.order_by(tier, nulls: :never_null)
+  (at_score, at_tier) = ([score.at(18_000), id.at(180_000)], [tier.at(3), id.at(180_000)])
+  doubled = id.plus(id)
+  for (query, position) in [
+    (by_score.order_by(id, nulls: :never_null), at_score.list()),
+    (by_score.order_by(id, nulls: :nulls_last), at_score.list()),
+    (by_score.order_by(id, nulls: :never_null).group_by(score).group_by(id), at_score.list()),
+    (by_tier.order_by(id, nulls: :never_null), at_tier.list()),
+    (twenty.order_by(doubled, nulls: :never_null), [doubled.at(360_000)].list()),
+  ] {
+    trial.seeks(query.after(position), run_of(180_001, 20))
+    trial.seeks(query.before(position), run_of(179_980, 20))
+  }
+
+  different =
+    Query.from(scores).select(score).distinct().order_by(score, nulls: :never_null).limit(5)
+  trial.seeks(different.after([score.at(18_000)]), run_of(18_001, 5))
+  trial.seeks(different.before([score.at(18_000)]), run_of(17_995, 5))
+
+  // This comes last, since SQLite would group by this index and then sort, even with no position.
+  trial.execute("create index by_score_and_newest on scores (score, id desc)")
+  mixed = by_score.order_by(id, :descending, :never_null).limit(3)
+  trial.seeks(mixed.after(at_score), run_of(180_017, 3).reversed())
+  trial.seeks(mixed.before(at_score), run_of(180_001, 3).reversed())
+}
+
+fn run_of(first: Int, count: Int) -> List<Text> { List.filled_by(count, at => "{first + at}") }

@@ -70,6 +70,16 @@ test "the rows before a position are found in reverse, and then sorted again" {
       + " ORDER BY t0.c2 DESC NULLS LAST, t0.c1"
 }
 
+test "the leading keys have a comparison that an index can serve" {
+  sorted = ids.order_by(city, nulls: :never_null).order_by(id, nulls: :never_null)
+  expect sql(sorted.after(oslo)).contains("WHERE (t1.city, t1.id) > ($1, $2) ORDER")
+  expect sql(sorted.before(oslo)).contains("WHERE (t1.city, t1.id) < ($1, $2) ORDER")
+  expect sorted.after(oslo)
+    .render(mysql).text
+    .replace("`", "")
+    .contains("WHERE (t1.city >= ?) AND ((t1.city > ?) OR (t1.id > ?)) ORDER")
+}
+
 test "a column keeps its name, even if it wasn't given one" {
   table = Query.from(customers.table).select(city).select(id).as_table("all")
   key = table.column(id)

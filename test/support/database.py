@@ -2,7 +2,8 @@
 
 Reads a JSON list of statements, and writes a JSON list that has the rows of each. A row is its
 cells with commas between them, and a Bool is 1 or 0. A statement that the database refuses has one
-row, which says why.
+row, which says why. So does one that's marked `must_seek`, unless it searches an index and reads
+fewer than a thousand rows.
 """
 import base64
 import ctypes
@@ -11,6 +12,9 @@ import json
 import os
 import sqlite3
 import sys
+
+
+MAX_READS = 1000
 
 
 class Refused(Exception):
@@ -33,6 +37,15 @@ class Sqlite:
             return self.connection.execute(text, contents).fetchall()
         except sqlite3.Error as error:
             raise Refused(error)
+
+    def seeks(self, text, values):
+        """Reading a row takes at least two steps, one for a column and one to move on."""
+        plan = [row[3] for row in self.rows("explain query plan " + text, values)]
+        steps = []
+        self.connection.set_progress_handler(lambda: steps.append(1), 1)
+        self.rows(text, values)
+        self.connection.set_progress_handler(lambda: True, self.MAX_STEPS)
+        return any(line.startswith("SEARCH") for line in plan) and len(steps) < 2 * MAX_READS
 
 
 class Postgres:
@@ -59,6 +72,14 @@ class Postgres:
         finally:
             self.pq.PQclear(result)
 
+    def seeks(self, text, values):
+        [[answer]] = self.rows("explain (analyze, format json) " + text, values)
+        node = json.loads(answer)[0]["Plan"]
+        while "Relation Name" not in node:
+            [node] = node["Plans"]
+        reads = (node["Actual Rows"] + node.get("Rows Removed by Filter", 0)) * node["Actual Loops"]
+        return "Index Cond" in node and reads < MAX_READS
+
     @staticmethod
     def spelled(kind, content):
         return ("\\x" + base64.b64decode(content).hex() if kind == "bytes" else str(content)).encode()
@@ -74,6 +95,8 @@ def run(database, statement):
     values = [item for value in statement["values"] for item in value.items()]
     try:
         rows = database.rows(statement["text"], values)
+        if statement["must_seek"] and not database.seeks(statement["text"], values):
+            raise Refused("it doesn't start from the position in an index")
     except Refused as error:
         return [f"refused: {error}"]
     return [",".join("null" if cell is None else str(cell) for cell in row) for row in rows]

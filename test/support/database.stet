@@ -29,8 +29,8 @@ pub fn Database.dialects(self) -> List<Dialect> {
 
 pub type Trial { pub readonly database: Database, cases: List<Case> = [] }
 
-data Case { statement: Statement, expected: List<Text>, is_ordered: Bool }
-data Request is Json { text: Text, values: List<Value> }
+data Case { statement: Statement, expected: List<Text>, is_ordered: Bool, must_seek: Bool = false }
+data Request is Json { text: Text, values: List<Value>, must_seek: Bool }
 
 pub fn Trial.new(database: Database) -> Trial { Trial { database } }
 
@@ -42,6 +42,12 @@ pub fn Trial.execute(edit self, text: Str, values: [Value] = []) {
 // Adds a query in the database's own dialect.
 pub fn Trial.finds(edit self, query: Query, take expected: List<Text>) {
   @returns(query.render(@database.dialect()), expected)
+}
+
+// Adds a query that also has to search an index, and read fewer than a thousand rows.
+pub fn Trial.seeks(edit self, query: Query, take expected: List<Text>) {
+  statement = query.render(@database.dialect())
+  @cases.push(Case { statement, expected, is_ordered: true, must_seek: true })
 }
 
 // Adds a rendered query. Each expected row is its cells, with commas between them.
@@ -56,8 +62,12 @@ pub fn Trial.returns(
 
 // Runs the statements in order, logs each wrong answer, and returns the exit code.
 pub fn Trial.run(self) -> u8 {
-  requests =
-    @cases.map(case => Request { text: case.statement.text, values: case.statement.values })
+  requests = @cases.map(case => Request {
+    text: case.statement.text,
+    values: case.statement.values,
+    must_seek: case.must_seek,
+  })
+
   output = exec.output(
     match @database {
       :sqlite => "python3 test/support/database.py sqlite"
