@@ -26,3 +26,10 @@ fn Query.with_position(take self, side: Side, position: [KeyValue]) -> Query {
   tree.position = Position { side, entries: position.map(each => each.entry) }
   Query { tree }
 }
+
+// A query whose one row and column is the number of rows on all of this one's pages: those that it
+// would return with no position, limit or offset. If this query is refused, so is its total.
+pub fn Query.total(take self, name: Literal? = none) -> Query {
+  rows = Query { tree: Select { ..@tree, is_counted: true } }
+  Query.from(rows.as_table("total")).select(count_rows(), name)
+}

@@ -27,6 +27,7 @@ fn Hasher.select(edit self, select: Select) {
     position,
     limit,
     offset,
+    is_counted,
   } = select
 
   @number(sources.size)
@@ -57,6 +58,7 @@ fn Hasher.select(edit self, select: Select) {
   @condition(having)
   @maybe_number(limit)
   @maybe_number(offset)
+  @flag(is_counted)
 }
 
 fn Hasher.position(edit self, position: Position?) {

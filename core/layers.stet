@@ -6,8 +6,20 @@ import ./dialect { Dialect }
 import ./grouping { is_grouped }
 import ./syntax { Select, SortKey, Term }
 
-// Whether the rows have to be finished in a layer before they're tested or sorted.
-pub fn needs_layer(select: Select, dialect: Dialect) -> Bool {
+// How a query is written.
+pub data Layout {
+  // Its rows are finished in a layer, and then tested and sorted.
+  is_layered: Bool = false,
+  // Its page is found backward from the position, in a layer, and then sorted again.
+  is_reversed: Bool = false,
+}
+
+pub fn layout_of(select: Select, dialect: Dialect) -> Layout {
+  if select.is_counted { return Layout {} }
+  Layout { is_layered: needs_layer(select, dialect), is_reversed: select.position?.side == :before }
+}
+
+fn needs_layer(select: Select, dialect: Dialect) -> Bool {
   select.order.any(
     key => (select.position is not none and not can_filter_by(key.term, select))
       or (sorts_by_null_test(key, dialect) and not can_sort_by_test(key.term, select))

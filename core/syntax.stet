@@ -85,6 +85,9 @@ pub data Select {
   position: Position? = none,
   limit: Int? = none,
   offset: Int? = none,
+  // A total only counts these rows. Their order, position, limit and offset are checked, but
+  // ignored.
+  is_counted: Bool = false,
 }
 
 pub fn Select.reads(self, table: TableId) -> Bool { @sources.any(source => source.table == table) }

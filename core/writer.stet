@@ -2,7 +2,7 @@
 import ./dialect { Dialect }
 import ./draft { Draft, Mark, Statement, Value, has_value, marks_have_the_values, spell }
 import ./grouping { is_implicitly_one_group, outside_columns }
-import ./layers { layer_column, needs_layer, sorts_by_null_test }
+import ./layers { Layout, layer_column, layout_of, sorts_by_null_test }
 import ./outline { Outline, Use, outline_of, marks_of_column, positions_of, uses_of }
 import ./pinning { is_constant, last_join_at_risk }
 import ./positions { Bound, Test, bounds_of, test_of }
@@ -110,14 +110,10 @@ fn Writer.select(edit self, select: Select, role: Role) {
     []
   }
 
-  is_layered = needs_layer(select, @dialect)
-
-  // The rows before a position are found in reverse, in a layer of their own, and then sorted
-  // again.
-  is_reversed = select.position?.side == :before
-  has_layer = is_layered or is_reversed
+  layout = layout_of(select, @dialect)
+  has_layer = layout.is_layered or layout.is_reversed
   if has_layer { @open_layer(select.outputs, role) }
-  if is_layered and is_reversed {
+  if layout.is_layered and layout.is_reversed {
     @keyword(:select_all_from)
     @keyword(:open)
   }
@@ -136,9 +132,11 @@ fn Writer.select(edit self, select: Select, role: Role) {
   @scope = proof_only(outer + own)
   prove sources_of(@scope) == sources_of(outer) + select.sources
   @outputs(select, if has_layer { :derived_table } else { role })
-  if has_layer { @unselected_keys(select) }
+
+  // A total selects the keys too, since an aggregate in one is enough to make the rows one group.
+  if has_layer or select.is_counted { @unselected_keys(select) }
   @sources(select.sources, proof_only(outer), proof_only(old @table_count))
-  @filter(select, if is_layered { [] } else { bounds })
+  @filter(select, if layout.is_layered or select.is_counted { [] } else { bounds })
   @group_keys(select)
   @condition(:having, select.having)
 
@@ -147,19 +145,11 @@ fn Writer.select(edit self, select: Select, role: Role) {
     fail Problem.sort_key_not_selected
   }
 
-  if is_layered {
-    @keyword(:end_layer)
-    if not bounds.is_empty() {
-      @keyword(:where)
-      @test(test_of(bounds, @dialect.has_row_comparisons), select, bounds, true)
-    }
-  }
-
-  @order(select, is_layered, is_reversed)
-  @page(select.limit, select.offset)
-  if is_reversed {
-    @keyword(:end_layer)
-    @order(select, true, false)
+  if select.is_counted {
+    check_row_count(select.limit else 0)
+    check_row_count(select.offset else 0)
+  } else {
+    @sorted_page(select, bounds, layout)
   }
 
   @aliases.truncate(outer_count)
@@ -524,6 +514,24 @@ fn Writer.group_keys(edit self, select: Select) {
   }
 }
 
+// Writes all that follows the query's HAVING, and closes its layers.
+fn Writer.sorted_page(edit self, select: Select, bounds: [Bound], layout: Layout) {
+  if layout.is_layered {
+    @keyword(:end_layer)
+    if not bounds.is_empty() {
+      @keyword(:where)
+      @test(test_of(bounds, @dialect.has_row_comparisons), select, bounds, true)
+    }
+  }
+
+  @order(select, layout.is_layered, layout.is_reversed)
+  @page(select.limit, select.offset)
+  if layout.is_reversed {
+    @keyword(:end_layer)
+    @order(select, is_layered: true, is_reversed: false)
+  }
+}
+
 fn Writer.order(edit self, select: Select, is_layered: Bool, is_reversed: Bool) {
   proved require every key in select.order { is_valid_term(key.term, sources_of(@scope)) }
   proved require every output in select.outputs { is_writable_term(output.term, @dialect) }
@@ -617,10 +625,14 @@ fn Writer.row_count(edit self, keyword: Keyword, count: Int) {
     identical(@outline(), (old self).outline().with_count(count))
   }
 
-  // SQLite would take a negative limit to mean every row.
-  if count < 0 { fail Problem.negative_row_count(count) }
+  check_row_count(count)
   @keyword(keyword)
   @draft.bind(:integer(count))
+}
+
+// SQLite would take a negative limit to mean every row.
+fn check_row_count(count: Int) {
+  if count < 0 { fail Problem.negative_row_count(count) }
 }
 
 fn Writer.term(edit self, term: Term) {

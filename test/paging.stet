@@ -1,5 +1,7 @@
 // Pages through a few customers and their orders on a real database.
-import typedsql { Dialect, Direction, KeyValue, Nulls, Query, Statement, Table, count_rows, mysql }
+import typedsql {
+  Dialect, Direction, KeyValue, Nulls, Query, Statement, Table, count_rows, mysql, parameter,
+}
 import ./support/database { Database, Trial }
 import ./support/shop { customers, orders }
 
@@ -51,6 +53,7 @@ fn main() -> u8 {
   next_pages(edit trial)
   previous_pages(edit trial)
   nested_pages(edit trial)
+  totals(edit trial)
   deep_pages(edit trial)
   trial.run()
 }
@@ -122,6 +125,8 @@ fn nested_pages(edit trial: Trial) {
     is_ordered: false,
   )
 
+  finds(edit trial, joined.total(), ["3"])
+
   // Each customer's dearest order below 500 cents.
   cheaper = Query.from(orders.table)
     .where(orders.customer_id.equals(customers.id))
@@ -132,6 +137,42 @@ fn nested_pages(edit trial: Trial) {
   finds(edit trial, by_id.where(cheaper.exists()).select(cheaper.scalar(orders.cents)), [
     "1,150", "4,180",
   ])
+}
+
+fn totals(edit trial: Trial) {
+  finds(edit trial, page.total(), ["6"])
+  for position in [
+    at("Oslo", 1),
+    at("Bern", 6),
+    at(none, 2),
+    at(none, 5),
+    at("Paris", 0),
+    at("Rome", 3),
+  ] {
+    for query in [page.after(position), page.after(position).offset(1), page.before(position)] {
+      finds(edit trial, query.total(), ["6"])
+    }
+  }
+
+  finds(edit trial, spenders.after([spent.at(650), orders.customer_id.at(1)]).total(), ["4"])
+  finds(edit trial, bands.after([count_rows().at(1), dollars.at_null()]).total(), ["4"])
+  finds(edit trial, cities.total(), ["4"])
+
+  no_orders = Query.from(orders.table).where(orders.cents.less_than(0))
+  finds(edit trial, no_orders.select(spent).total(), ["1"])
+  finds(edit trial, no_orders.select(orders.cents).total(), ["0"])
+
+  // Only the sort key makes these rows one group.
+  one_group = Query.from(orders.table).select(parameter<Int>(:integer(7))).order_by(count_rows())
+  finds(edit trial, one_group.total(), ["1"])
+
+  // The subquery keeps its position and its limit.
+  chosen = Query.from(customers.table)
+    .order_by(customers.id, nulls: :never_null)
+    .after([customers.id.at(1)])
+    .limit(3)
+  theirs = Query.from(orders.table).where(orders.customer_id.is_in_query(chosen, customers.id))
+  finds(edit trial, theirs.select(orders.cents).limit(1).total(), ["3"])
 }
 
 // Ten rows share each score, and 50,000 share each tier.
