@@ -1,8 +1,9 @@
 // Builds random queries. Each correct one has to give the model's rows on a real database, and each
 // one with a misplaced column has to be refused.
+import typedsql { Dialect }
 import ./support/calls { build, table_names }
 import ./support/database { Database, Trial }
-import ./support/model { Datum, Row, rows_of, stored_tables }
+import ./support/model { Datum, Row, rows_of, stored_tables, total_of }
 import ./support/plans { join_chain, sample }
 
 // With tens of thousands of seeds, a few queries meet the faults in SQLite 3.40 that README.md
@@ -29,12 +30,17 @@ fn main() -> u8 {
   }
 
   dialects = database.dialects()
-  for seed in 0..seed_count {
+  for seed in 0..2 * seed_count {
+    has_paging = seed >= seed_count
     for wants_mistake in [false, true] {
-      made = sample(seed, database, wants_mistake)
+      made = sample(seed, database, wants_mistake, has_paging)
       if made.has_mistake != wants_mistake { continue }
 
-      dialect = dialects[seed % dialects.size]
+      var dialect = dialects[seed % dialects.size]
+      if seed % 5 < 2 {
+        dialect = Dialect { ..dialect, has_nulls_order: false, has_row_comparisons: false }
+      }
+
       statement = build(made.plan).render(dialect) catch problem {
         if not (made.has_mistake
             and problem is :out_of_scope(_) | :ungrouped(_) | :unrepeatable_key(_)) {
@@ -51,6 +57,9 @@ fn main() -> u8 {
       }
 
       trial.returns(statement, rows_of(made.plan).map(show), made.plan.page is not none)
+      if has_paging {
+        trial.returns(build(made.plan).total().render(dialect), ["{total_of(made.plan)}"])
+      }
     }
   }
 
@@ -64,7 +73,7 @@ fn main() -> u8 {
     trial.returns(statement, rows_of(plan).map(show), is_ordered: false)
   }
 
-  if refusals < seed_count / 4 { panic("only {refusals} queries had a mistake") }
+  if refusals < seed_count / 2 { panic("only {refusals} queries had a mistake") }
   trial.run()
 }
 

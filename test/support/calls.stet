@@ -1,6 +1,7 @@
 // Turns a plan into the package's calls.
 import typedsql {
-  Direction, Expr, MinMax, Query, Rows, Table, Value, all_of, any_of, choose, count_rows, parameter,
+  Direction, Expr, KeyValue, MinMax, Nulls, Query, Rows, Table, Value, all_of, any_of, choose,
+  count_rows, parameter,
 }
 import ./model { Aggregate, Cell, Datum, Formula, Input, Plan }
 
@@ -60,15 +61,42 @@ fn Builder.without_outputs(edit self, plan: Plan) -> Query {
   for output in plan.outputs { _ = @add(copy query, :select, output) }
 
   for key in page.keys {
-    query =
-      @add(query, :order_by(if key.is_descending { :descending } else { :ascending }), key.formula)
+    direction: Direction = if key.is_descending { :descending } else { :ascending }
+    query = @add(query, :order_by(direction, nulls_of(key.nulls)), key.formula)
+  }
+
+  if page.position is some(position) {
+    values =
+      List.filled_by(page.keys.size, at => @key_value(page.keys[at].formula, position.values[at]))
+    query = if position.is_before { query.before(values) } else { query.after(values) }
   }
 
   extra = @shift.abs()
   query.limit(page.limit + extra).offset(page.offset + extra)
 }
 
-type Clause = select | group_by | order_by(Direction)
+fn nulls_of(nulls: model.Nulls?) -> Nulls? {
+  match try nulls {
+    :first => :nulls_first
+    :last => :nulls_last
+    :promised_absent => :never_null
+  }
+}
+
+fn Builder.key_value(edit self, key: Formula, datum: Datum?) -> KeyValue {
+  value = datum.map(given => value_of(given, @shift))
+  match key.kind() {
+    :number => with_value(@expr<Int>(key), value)
+    :text => with_value(@expr<Text>(key), value)
+    :truth => with_value(@expr<Bool>(key), value)
+  }
+}
+
+fn with_value<T>(key: Expr<T>, value: Value?) -> KeyValue {
+  key.at(value.map(given => parameter<T>(given)))
+}
+
+type Clause = select | group_by | order_by(Direction, Nulls?)
 
 fn Builder.add(edit self, take query: Query, clause: Clause, formula: Formula) -> Query {
   match formula.kind() {
@@ -82,7 +110,7 @@ fn with_clause<T>(take query: Query, clause: Clause, expr: Expr<T>) -> Query {
   match clause {
     :select => query.select(expr)
     :group_by => query.group_by(expr)
-    :order_by(direction) => query.order_by(expr, direction)
+    :order_by(direction, nulls) => query.order_by(expr, direction, nulls)
   }
 }
 
@@ -97,6 +125,7 @@ fn Builder.table(edit self, input: Input) -> AnyTable {
   relation = match input.origin {
     :stored(number) => Table(table_names[number], label_of(input)).relation()
     :derived(plan) => @query(plan).as_table(label_of(input)).relation()
+    :total(plan) => @query(plan).total().as_table(label_of(input)).relation()
   }
 
   AnyTable { relation }
@@ -111,6 +140,7 @@ fn Builder.column<T: Built>(edit self, cell: Cell) -> Expr<T> {
       Table(table_names[number], label_of(input)).column<T>(column_names[cell.column])
     :derived(plan) =>
       @query(plan).as_table(label_of(input)).column(@expr<T>(plan.outputs[cell.column]))
+    :total(plan) => @query(plan).total().as_table(label_of(input)).column(@expr<T>(:count_rows))
   }
 }
 

@@ -46,7 +46,8 @@ pub fn Formula.kind(self) -> Kind {
   }
 }
 
-pub type Origin = stored(Int) | derived(Plan)
+// A total has one row and one column.
+pub type Origin = stored(Int) | derived(Plan) | total(Plan)
 pub type Join = inner | left | right | full | cross
 
 // Uses that can't see each other may share a label.
@@ -58,10 +59,21 @@ pub data Input {
   on: Formula = :all([]),
 }
 
-pub data SortKey { formula: Formula, is_descending: Bool }
+pub type Nulls = first | last | promised_absent
+
+pub data SortKey { formula: Formula, is_descending: Bool, nulls: Nulls? = none }
+
+// It has a value for each sort key.
+pub data Position { values: Row, is_before: Bool }
 
 // Every output is among the keys, so that a page of the rows is well defined.
-pub data Page { keys: List<SortKey>, is_null_least: Bool, offset: Int, limit: Int }
+pub data Page {
+  keys: List<SortKey>,
+  is_null_least: Bool,
+  offset: Int,
+  limit: Int,
+  position: Position? = none,
+}
 
 pub data Plan {
   inputs: List<Input>,
@@ -104,6 +116,25 @@ fn of_truth(truth: Bool?) -> Datum? { :truth(try truth) }
 type Current = Map<Int, Row>
 
 pub fn rows_of(plan: Plan, outer: Current = Map()) -> List<Row> {
+  var found = all_rows(plan, outer)
+  page = plan.page else return found.map(each => each.row)
+  found.sort_with((a, b) => comes_before(a.sorted_by, b.sorted_by, page))
+
+  if page.position is some(position) {
+    if position.is_before {
+      found.retain(each => comes_before(each.sorted_by, position.values, page))
+      return found[..max(found.size - page.offset, 0)].last_items(page.limit).map(each => each.row)
+    }
+
+    found.retain(each => comes_before(position.values, each.sorted_by, page))
+  }
+
+  found[min(page.offset, found.size)..].first_items(page.limit).map(each => each.row)
+}
+
+pub fn total_of(plan: Plan, outer: Current = Map()) -> Int { all_rows(plan, outer).size }
+
+fn all_rows(plan: Plan, outer: Current) -> List<Found> {
   kept = joined(plan, outer).filter(current => truth(plan.filter, current, []) == true)
   sort_keys: [SortKey] = if plan.page is some(page) { page.keys } else { [] }
   var found = List<Found>()
@@ -115,9 +146,7 @@ pub fn rows_of(plan: Plan, outer: Current = Map()) -> List<Row> {
     found.push(Found { row, sorted_by: sort_keys.map(key => value(key.formula, current, group)) })
   }
 
-  page = plan.page else return found.map(each => each.row)
-  found.sort_with((a, b) => comes_before(a.sorted_by, b.sorted_by, page))
-  found[min(page.offset, found.size)..].first_items(page.limit).map(each => each.row)
+  found
 }
 
 data Found { row: Row, sorted_by: Row }
@@ -125,6 +154,11 @@ data Found { row: Row, sorted_by: Row }
 fn comes_before(a: Row, b: Row, page: Page) -> Bool {
   for at, key in page.keys {
     if a[at] == b[at] { continue }
+    if a[at] is none or b[at] is none {
+      if key.nulls == :first { return a[at] is none }
+      if key.nulls == :last { return b[at] is none }
+    }
+
     (low, high) = if key.is_descending { (b[at], a[at]) } else { (a[at], b[at]) }
     if low is some(x) and high is some(y) { return rank(x) < rank(y) }
     return if page.is_null_least { low is none } else { high is none }
@@ -136,9 +170,10 @@ fn comes_before(a: Row, b: Row, page: Page) -> Bool {
 fn joined(plan: Plan, outer: Current) -> List<Current> {
   var so_far: List<Current> = [outer]
   for input in plan.inputs {
-    rows = match input.origin {
+    rows: List<Row> = match input.origin {
       :stored(number) => stored_tables[number]
       :derived(inner) => rows_of(inner, outer)
+      :total(inner) => [[of_number(total_of(inner, outer))]]
     }
 
     var next = List<Current>(), matched = Set<Int>()

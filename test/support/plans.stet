@@ -3,18 +3,20 @@ import random
 import ./database { Database }
 import ./model {
   Aggregate, Arithmetic, Cell, Comparison, Search, SortKey, Datum, Formula, Input, Join, Kind,
-  Origin, Page, Plan, stored_kinds, stored_tables,
+  Nulls, Origin, Page, Plan, Position, stored_kinds, stored_tables,
 }
 
 pub data Sample { plan: Plan, has_mistake: Bool }
 
-// The mistake is a column in a place where it's out of scope, or not grouped.
-pub fn sample(seed: Int, database: Database, wants_mistake: Bool) -> Sample {
+// The mistake is a column in a place where it's out of scope, or not grouped. `has_paging` adds
+// orders for NULL, positions and totals.
+pub fn sample(seed: Int, database: Database, wants_mistake: Bool, has_paging: Bool) -> Sample {
   var maker = Maker {
     rng: random.new(seed),
     database,
     is_correct: not wants_mistake,
     wants_mistake,
+    has_paging,
   }
 
   plan = maker.plan(Place { usable: [], table_count: 0 }, 3, maker.kinds(2))
@@ -38,6 +40,7 @@ type Maker {
   database: Database,
   is_correct: Bool,
   wants_mistake: Bool,
+  has_paging: Bool = false,
   cells: List<Cell> = [],
   table_count: Int = 0,
 }
@@ -115,19 +118,50 @@ fn Maker.plan(edit self, outer: Place, depth: Int, kinds: [Kind], is_scalar: Boo
 
   plan.outputs.append(extras)
   plan.is_distinct = extra_keys.is_empty() and @rng.chance(0.2)
-  if is_scalar or not extra_keys.is_empty() or @rng.chance(0.3) {
+  if is_scalar or not extra_keys.is_empty() or @rng.chance(if @has_paging { 0.7 } else { 0.3 }) {
     // SQLite won't sort by an outer column that isn't selected.
     if @is_correct and @database == :sqlite { place.usable.retain(cell => own.has(cell)) }
     keys = @sort_keys(plan, extra_keys, place, depth - 1)
-    plan.page = Page {
+    var page = Page {
       keys,
       is_null_least: @database == :sqlite,
       offset: @rng.below(2),
       limit: if is_scalar { 1 } else { @rng.below(5) },
     }
+
+    if @has_paging { @add_paging(edit page) }
+    plan.page = page
   }
 
   plan
+}
+
+fn Maker.add_paging(edit self, edit page: Page) {
+  has_position = not page.keys.is_empty() and @rng.chance(0.7)
+  var values = List<Datum?>()
+  for at in 0..page.keys.size {
+    formula = copy page.keys[at].formula
+    is_known = formula is :count_rows | :constant(_) | :missing(_) | :present(_) | :exists(_)
+    if has_position or @rng.chance(0.8) {
+      page.keys[at].nulls =
+        @pick(if is_known { Nulls.all.list() } else { [Nulls.first, :last].list() })
+    }
+
+    // A key that's sorted by twice has one value.
+    values.push(
+      if page.keys[..at].find_where(key => key.formula == formula) is some(earlier) {
+        values[earlier]
+      } else if is_known or @rng.chance(0.7) {
+        @datum(formula.kind())
+      } else {
+        none
+      }
+    )
+  }
+
+  if has_position {
+    page.position = Position { values, is_before: @rng.chance(0.5) }
+  }
 }
 
 // Three to five tables, joined in any way. Some parts of the conditions use none of those tables.
@@ -194,7 +228,7 @@ fn Maker.input(edit self, outer: Place, at: Int, depth: Int) -> Input {
     // A derived table's column is known by what it selects, so two equal ones would be one column.
     var plan = @plan(outer, depth - 1, @kinds(2))
     if plan.outputs[0] == plan.outputs[1] { plan.outputs[1] = :missing(plan.outputs[0]) }
-    :derived(plan)
+    if @has_paging and @rng.chance(0.3) { :total(plan) } else { :derived(plan) }
   } else if @rng.chance(0.05) {
     :stored(stored_tables.size - 1)
   } else {
@@ -212,10 +246,10 @@ fn Maker.input(edit self, outer: Place, at: Int, depth: Int) -> Input {
 }
 
 fn cells_of(input: Input) -> List<Cell> {
-  kinds = if input.origin is :derived(plan) {
-    plan.outputs.map(output => output.kind())
-  } else {
-    stored_kinds
+  kinds: List<Kind> = match input.origin {
+    :stored(_) => stored_kinds
+    :derived(plan) => plan.outputs.map(output => output.kind())
+    :total(_) => [:number]
   }
 
   List.filled_by(kinds.size, column => Cell { table: input.table, column, kind: kinds[column] })
