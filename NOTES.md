@@ -38,7 +38,7 @@
 - A negative limit or offset is refused, and so is a query or a derived table that selects nothing.
 - Two floats in keys or in a derived table's columns are the same value if their bits are, so NaN matches itself and -0 differs from 0.
 - A sort key that's never NULL has the same text as one that says nothing about NULL.
-- A position's values are matched to the sort keys by their expressions, in any order. A key that's sorted by twice needs only one value, and two different values for one key are refused.
+- A position's values are matched to the sort keys by their expressions, in any order. A key that's sorted by twice takes two values, in the order given.
 - A position is refused if it has a column or a calculation in place of a value.
 - The text after a position shows which of its values are NULL, since those are written with IS NULL and aren't bound.
 - Where a query has to be wrapped in another SELECT, the inner one has the alias `t0`, and a calculation that I didn't name comes back as `c1`, `c2` and so on.

@@ -1,7 +1,7 @@
 // Checks a query's position, and works out the test that a row has to pass to lie beyond it.
 import ./problem { Problem }
 import ./supplied { Supplied }
-import ./syntax { Direction, Nulls, Position, SortKey }
+import ./syntax { Direction, Entry, Nulls, Position, Side, SortKey }
 import ./words { Operator }
 
 // A sort key's order, going outward from the position, with the position's value. None is NULL.
@@ -17,23 +17,26 @@ pub type Test =
   | both(Test, Test)
   | either(Test, Test)
 
-// Returns a bound for each key.
+// Returns a bound for each key. Each takes the first entry for its term that's still unmatched.
 pub fn bounds_of(position: Position, keys: [SortKey]) -> List<Bound> fails Problem {
   if keys.is_empty() { fail :position_without_order }
 
-  var bounds = List<Bound>()
-  for at, key in keys { bounds.push(bound_of(position, key, at + 1)) }
+  var bounds = List<Bound>(), unmatched = copy position.entries
+  for at, key in keys {
+    found =
+      unmatched.find_where(entry => entry.key == key.term) else fail :missing_key_value(at + 1)
+    bounds.push(bound_of(key, unmatched.remove(found), position.side, at + 1))
+  }
 
-  for at, entry in position.entries {
-    is_used = keys.any(key => key.term == entry.key) and position.entry(entry.key) == entry
-    if not is_used { fail :stray_key_value(at + 1) }
+  if unmatched is [stray, ..] {
+    index = position.entries.find_last_where(entry => entry == stray) else panic("it's one of them")
+    fail :stray_key_value(index + 1)
   }
 
   bounds
 }
 
-fn bound_of(position: Position, key: SortKey, number: Int) -> Bound fails Problem {
-  entry = position.entry(key.term) else fail :missing_key_value(number)
+fn bound_of(key: SortKey, entry: Entry, side: Side, number: Int) -> Bound fails Problem {
   nulls = key.nulls else fail :unstated_nulls(number)
   value: Supplied? = match entry.value {
     some(:value(supplied)) => supplied
@@ -43,7 +46,7 @@ fn bound_of(position: Position, key: SortKey, number: Int) -> Bound fails Proble
     none => none
   }
 
-  match position.side {
+  match side {
     :after => Bound { direction: key.direction, nulls, value }
     :before => Bound { direction: key.direction.reversed(), nulls: nulls.reversed(), value }
   }

@@ -44,7 +44,7 @@ Problem is Shown {
       :missing_key_value(key) =>
         "the position lacks sort key {key}, so give it a value or NULL for that key"
       :stray_key_value(value) =>
-        "value {value} of the position belongs to no sort key, or to one that already has another, "
+        "value {value} of the position belongs to no sort key, or to one that already has a value, "
           + "so leave it out or sort by its key"
       :calculated_key_value(key) =>
         "the position has a column or a calculation for sort key {key}, so give it a plain value"

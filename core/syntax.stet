@@ -69,11 +69,6 @@ pub type Side = after | before
 // A place in a query's order, and which side of it the rows are wanted from.
 pub data Position { side: Side, entries: List<Entry> }
 
-// The position's first entry for this key.
-pub fn Position.entry(self, key: Term) -> read Entry? {
-  @entries.first_where(entry => entry.key == key)
-}
-
 pub data Select {
   sources: List<Source>,
   outputs: List<Output> = [],

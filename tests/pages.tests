@@ -107,9 +107,11 @@ test "a position is checked in a subquery and a derived table too" {
   expect sql(query.select(count_rows())) fails :missing_key_value(2)
 }
 
-test "a key that's sorted by twice can be given once or twice" {
-  twice = by_city.order_by(id, :descending, :never_null)
-  expect twice.after(oslo + [id.at(1)]).render(sqlite) == twice.after(oslo).render(sqlite)
+test "a key that's sorted by twice takes two values, in order" {
+  twice = ids.order_by(id, nulls: :never_null).order_by(id, nulls: :never_null)
+  expect twice.after([id.at(5), id.at(3)]).render(sqlite).values == [:integer(5), :integer(3)]
+  expect sql(twice.after([id.at(5)])) fails :missing_key_value(2)
+  expect sql(twice.after([id.at(5), id.at(5), id.at(5)])) fails :stray_key_value(3)
 }
 
 test "a position takes bytes and parameters, but no column or calculation" {

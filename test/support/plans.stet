@@ -139,24 +139,14 @@ fn Maker.plan(edit self, outer: Place, depth: Int, kinds: [Kind], is_scalar: Boo
 fn Maker.add_paging(edit self, edit page: Page) {
   has_position = not page.keys.is_empty() and @rng.chance(0.7)
   var values = List<Datum?>()
-  for at in 0..page.keys.size {
-    formula = copy page.keys[at].formula
+  for edit key in page.keys {
+    formula = key.formula
     is_known = formula is :count_rows | :constant(_) | :missing(_) | :present(_) | :exists(_)
     if has_position or @rng.chance(0.8) {
-      page.keys[at].nulls =
-        @pick(if is_known { Nulls.all.list() } else { [Nulls.first, :last].list() })
+      key.nulls = @pick(if is_known { Nulls.all.list() } else { [Nulls.first, :last].list() })
     }
 
-    // A key that's sorted by twice has one value.
-    values.push(
-      if page.keys[..at].find_where(key => key.formula == formula) is some(earlier) {
-        values[earlier]
-      } else if is_known or @rng.chance(0.7) {
-        @datum(formula.kind())
-      } else {
-        none
-      }
-    )
+    values.push(if is_known or @rng.chance(0.7) { @datum(formula.kind()) } else { none })
   }
 
   if has_position {
