@@ -17,6 +17,9 @@ fn main() {
   for n in 0..size { narrowed = narrowed.where(customers.id.differs_from(n)) }
   verify("many calls of where", narrowed)
 
+  verify("the total of a long query", narrowed.total(), ending: ") AS t1")
+  paged(narrowed)
+
   var either = any_of([])
   for n in 0..size { either = either.or(customers.id.equals(n)) }
   verify("many calls of or", ids.where(either))
@@ -31,6 +34,23 @@ fn main() {
   for _ in 0..depth { negated = negated.not() }
   if from_derived(ids.where(negated)).render(postgres).text.count("NOT ") != depth {
     panic("a deep condition has the wrong text")
+  }
+}
+
+// The test for a position has to stay far smaller than the square of its keys.
+fn paged(take start: Query) {
+  key_count = 4096
+  var query = start, position = List<typedsql.KeyValue>()
+  for n in 0..key_count {
+    key = customers.id.plus(n)
+    query = query.order_by(key, nulls: :nulls_first)
+    position.push(key.at(n))
+  }
+
+  statement = query.before(position.reversed()).render(postgres)
+  if statement.text.count("$") != statement.values.size
+      or statement.values.size != size + 8 * key_count {
+    panic("a position with many keys has {statement.values.size} values")
   }
 }
 

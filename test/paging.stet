@@ -54,6 +54,7 @@ fn main() -> u8 {
   previous_pages(edit trial)
   nested_pages(edit trial)
   totals(edit trial)
+  many_keys(edit trial)
   deep_pages(edit trial)
   trial.run()
 }
@@ -173,6 +174,19 @@ fn totals(edit trial: Trial) {
     .limit(3)
   theirs = Query.from(orders.table).where(orders.customer_id.is_in_query(chosen, customers.id))
   finds(edit trial, theirs.select(orders.cents).limit(1).total(), ["3"])
+}
+
+// Only the last of three hundred keys tells Oslo's customers apart.
+fn many_keys(edit trial: Trial) {
+  var query = ids.limit(2), position = List<KeyValue>()
+  for _ in 0..299 {
+    query = query.order_by(customers.city, :descending, :nulls_last)
+    position.push(customers.city.at("Oslo"))
+  }
+
+  query = query.order_by(customers.id, nulls: :never_null)
+  finds(edit trial, query.after(position + [customers.id.at(1)]), ["4", "6"])
+  finds(edit trial, query.before(position + [customers.id.at(4)]), ["3", "1"])
 }
 
 // Ten rows share each score, and 50,000 share each tier.
