@@ -31,7 +31,7 @@ SELECT t1."city", SUM(t2."cents") FROM "customers" AS t1 JOIN "orders" AS t2 ON 
 ["Oslo", "Rome"]
 ```
 
-Bind each value with its type. `render` fails with a `Problem` that says what's wrong, such as "customers.id is neither grouped nor aggregated". Comparing `cents` with a text doesn't compile. demo/main.stet is a whole search screen, with a self-join and a subquery.
+Bind each value with its type. `render` fails with a `Problem` that says what's wrong, such as "customers.id is neither grouped nor aggregated". Comparing `cents` with a text doesn't compile. demo/main.stet is a whole search screen, with a self-join, a subquery and pages.
 
 ## The calls
 | For | Use |
@@ -39,6 +39,7 @@ Bind each value with its type. `render` fails with a `Problem` that says what's 
 | Tables | `Table(name, label, schema)`, `table.column<T>(name)` |
 | Joins | `Query.from`, `join`, `left_join`, `right_join`, `full_join`, `cross_join` |
 | Clauses | `select`, `distinct`, `where`, `group_by`, `having`, `order_by`, `limit`, `offset` |
+| Pages | `after`, `before`, `total`, and for a position `key.at(value)` and `key.at_null()` |
 | Comparisons | `equals`, `differs_from`, `less_than`, `at_most`, `greater_than`, `at_least`, `is_null`, `is_not_null`, `is_in` |
 | Logic | `and`, `or`, `not`, `all_of`, `any_of`, `choose` |
 | Text | `contains`, `starts_with` and `ends_with`, which escape wildcards, and `like`, `lower`, `upper` |
@@ -62,12 +63,46 @@ If the database holds it as a Bool, end that line with `{ is_bool = true }`. Ano
 - **A group key that holds a value or a subquery,** such as `cents.quotient(100)`, can be selected whole, and then sorted by. Any other use is refused, since a database can't tell that two placeholders are equal. To do more with it, select it in a derived table.
 - **A group key that's an AND can't be used inside a longer AND,** nor an OR inside an OR. So `having(key).having(other)` is refused as ungrouped. Postgres itself rejects that when the key comes first, even in parentheses. To get around it, select the key in a derived table, and group by that table's column.
 
+## Next, Previous and the total
+```stet
+const page = Query.from(customers)
+  .select(customer_id)
+  .select(city)
+  .order_by(city, :descending, :nulls_last)
+  .order_by(customer_id, :ascending, :never_null)
+  .limit(20)
+
+// Pass the bottom row of the page that's shown. A city that's none is NULL.
+fn next(last_city: Text?, last_id: Int) -> Query {
+  page.after([city.at(last_city), customer_id.at(last_id)])
+}
+
+// Pass its top row.
+fn previous(first_city: Text?, first_id: Int) -> Query {
+  page.before([city.at(first_city), customer_id.at(first_id)])
+}
+
+fn total() -> Query { page.total() }
+```
+A sort key can say `:nulls_first`, `:nulls_last` or `:never_null`. The first two mean the same in either direction and in every dialect. To have a position, every key has to say one of the three.
+
+A position has a value or NULL for each sort key, and needn't be a row's. `after` and `before` keep the finished rows that sort strictly after or before it, in the query's own order. The limit and the offset count outward from the position, and a later position replaces an earlier one.
+
+- **End with a unique key.** A row that ties with the position on every key is neither before nor after it, so paging would skip it.
+- **A false `:never_null` can lose rows.** It's your promise, and nothing checks it. An outer join can make any column NULL, and so can `sum`, `min` or `max`.
+- **Pass each value back exactly as the database gave it.** A rounded float or time is a different position.
+- **Name a calculation if you read it by name.** A page may be wrapped in another SELECT, where one with no name is called `c1`, `c2` and so on.
+- **A key may be worked out for rows that the query drops,** since a database tests conditions in any order. So a key mustn't rely on a `where` or a join to avoid dividing by 0.
+- **For fast deep pages, index the keys, and make the first `:never_null`.** SQLite and Postgres then start from the position in that index. They start exactly there if all the keys are never NULL and run the same way. Otherwise they may read through the rows that tie with the position on the first keys, as SQLite also does if a later key is an INTEGER PRIMARY KEY.
+
+`total` gives a query with one row and one column: the number of rows with no position, limit or offset. So it counts a grouped query's groups and a DISTINCT one's distinct rows. Subqueries and derived tables keep their own pages. It doesn't sort by the query's keys, and it's refused if the query is.
+
 ## Dialects
 Use `postgres`, `sqlite` or `mysql`, or describe your own:
 ```stet
 const standard = typedsql.Dialect { placeholders: :colon_number, quotes: :double_quotes, paging: :offset_fetch }
 ```
-For a variant of one of the three, start from it, as in `Dialect { ..sqlite, quotes: :backticks }`, so that you keep what that database needs. A dialect only changes the spelling. Where NULL sorts, whether LIKE ignores case, what a backslash means to `like` and what dividing by 0 does are up to the database. So is a result's exact type: Postgres gives a `numeric` for a `quotient`, and for an `average` of integers. It may also have limits of its own, and refuse a statement that `render` accepted:
+For a variant of one of the three, start from it, as in `Dialect { ..sqlite, quotes: :backticks }`, so that you keep what that database needs. One that's described from scratch sorts NULLs by a CASE, as `mysql` does, and compares a position one key at a time, unless it sets `has_nulls_order` and `has_row_comparisons`. A dialect only changes the spelling. Where NULL sorts if a key doesn't say, whether LIKE ignores case, what a backslash means to `like` and what dividing by 0 does are up to the database. So is a result's exact type: Postgres gives a `numeric` for a `quotient`, and for an `average` of integers. It may also have limits of its own, and refuse a statement that `render` accepted:
 - SQLite won't let a subquery group or sort by an outer column that it doesn't select.
 - Postgres 15 only does a `full_join` whose condition has an equality between its two sides. It takes at most 65,535 values.
 

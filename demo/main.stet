@@ -1,5 +1,5 @@
 // A search screen for customers. Each mix of filters gets its own query.
-import typedsql { Expr, Query, Table, any_of, count_rows, postgres }
+import typedsql { Expr, KeyValue, Query, Table, any_of, count_rows, postgres }
 
 data Customers {
   table: Table,
@@ -62,8 +62,26 @@ fn matching(filters: Filters) -> Query {
 }
 
 fn first_page(filters: Filters) -> Query {
-  matching(filters).select(customers.id).select(customers.name).order_by(customers.id).limit(20)
+  // Many customers share a city, so the id comes last to tell them apart.
+  matching(filters)
+    .select(customers.id)
+    .select(customers.name)
+    .select(customers.city)
+    .order_by(customers.city, nulls: :nulls_last)
+    .order_by(customers.id, nulls: :never_null)
+    .limit(20)
 }
+
+// What the screen remembers of its top row and its bottom row.
+data Row { id: Int, city: Text? }
+
+fn Row.position(self) -> List<KeyValue> { [customers.city.at(@city), customers.id.at(@id)] }
+
+fn next_page(filters: Filters, bottom: Row) -> Query {
+  first_page(filters).after(bottom.position())
+}
+
+fn previous_page(filters: Filters, top: Row) -> Query { first_page(filters).before(top.position()) }
 
 fn counts_by_city(filters: Filters) -> Query {
   matching(filters).group_by(customers.city).select(customers.city).select(count_rows())
@@ -81,6 +99,12 @@ fn show(title: Str, query: Query) {
 fn main() {
   show("No filters", first_page(Filters {}))
   show("Text and cities", first_page(Filters { text: "O'Hara", cities: ["Oslo", "Rome"] }))
+
+  search = Filters { text: "son" }
+  show("Next", next_page(search, Row { id: 41, city: "Oslo" }))
+  show("Previous", previous_page(search, Row { id: 7, city: none }))
+  show("The total", first_page(search).total())
+
   show("Ann's big spenders, by city", counts_by_city(Filters {
     referred_by: "Ann",
     min_cents_spent: 10_000,
