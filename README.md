@@ -119,18 +119,21 @@ These are about the query that your calls built, in any dialect.
 
 - **Scope.** A query is only rendered if every column, in every clause and subquery, belongs to a table that's visible there, and no table hides another (core/scope_rules.stet).
 - **Grouping.** A query is only rendered if, wherever it's grouped, it uses its own columns only as group keys or inside aggregates (core/grouping_rules.stet).
-- **A query that keeps the rules in those two files is rendered,** unless it does what core/writing_rules.stet rules out: selecting nothing, a subquery for a value that selects several, a negative limit or offset, sorting DISTINCT rows by what isn't selected, and a full join in a dialect that has none.
-- **Values are only ever bound.** A statement is made of fixed words, placeholders, names, aliases and positions in a select list. The last four are exactly those of the query, in order (core/outline.stet), so every number in the text is a fixed word's or comes from counting tables, outputs or placeholders. The types keep text from run time out of the names. The text can still show that two values are equal, since a key that's also selected is written as its position.
-- **Placeholders and values match.** There's one placeholder for each value, numbered in the values' order, and each stands where its value does among the query's names and other values. Every value in the query is bound unchanged, and no other is (core/value_rules.stet).
-- **A column has the alias of the use that you named,** which is the one use of its table that's visible there. No two tables of a query and the queries around it share an alias. A derived table's column is one where its query selects what you asked for, or else it's refused.
+- **A query that keeps the rules in those two files is rendered,** unless it does what core/writing_rules.stet rules out: selecting nothing, a subquery for a value that selects several, a negative limit or offset, sorting DISTINCT rows by what isn't selected, a position that doesn't fit the sort keys, and a full join in a dialect that has none.
+- **Values are only ever bound.** A statement is made of fixed words, placeholders, names, aliases and positions in a select list. The last four are exactly those of the query, in order (core/outline.stet), so every number in the text is a fixed word's or comes from counting tables, outputs, sort keys or placeholders. The types keep text from run time out of the names. The text can still show that two values are equal, since a key that's also selected is written as its position. It also shows where a page's position has a NULL.
+- **Placeholders and values match.** There's one placeholder for each value, numbered in the values' order, and each stands where its value does among the query's names and other values. Every value in the query is bound unchanged, including those of its position, and no other is (core/value_rules.stet). A total leaves out only its query's position, limit and offset.
+- **A column has the alias of the use that you named,** which is the one use of its table that's visible there. No two tables that you named, in a query and the queries around it, share an alias. A derived table's column is one where its query selects what you asked for, or else it's refused.
 - **`is_in` with an empty list** builds an AND with `1 = 0`, and with any other list it doesn't. That's proved for the types of item that the tests use. `and` keeps that part, and `where`, `having`, `all_of` and `any_of` keep every condition that they're given.
-- **A join, `select`, `group_by` or `order_by` loses nothing.** Each adds just what it was given to the end of its clause, with its kind and condition, its name or its direction, and leaves the rest of the query as it was.
+- **A join, `select`, `group_by` or `order_by` loses nothing.** Each adds just what it was given to the end of its clause, with its kind and condition, its name, or its direction and order for NULL, and leaves the rest of the query as it was. `after` and `before` replace the position, and change nothing else.
+- **The test for a position keeps just the rows that sort strictly on its side,** for any number of keys and any NULLs, so long as no `:never_null` is false (core/position_rules.stet). That's about the test as a tree of comparisons, by SQL's rules for NULL. Each key is compared with a value that was given for that key.
 
 ## Where the proofs stop
 These are only tested:
 - That the other calls build the right query, with the values that they were given.
 - That two derived tables with different queries are told apart. The proofs take a derived table to be its label and a SHA-256 hash of its query.
 - Which keywords, operators and parentheses are written, and where. Swapping LIMIT and OFFSET, or leaving out the `1 = 0`, would break no claim.
+- That pages and totals have the right rows. The proof of a position's test doesn't cover how its operators are written, which clause it goes in, or the sort, which `before` reverses twice.
+- That a total is refused if its query is, and that a page starts from its position in an index.
 - How a word, a name or a placeholder is spelled, and how wildcards are escaped.
 - That a database accepts the statement, and returns the right rows. That includes which parts of a join's condition are wrapped for SQLite, and the `min` and `max` of a Bool.
 - That `render` doesn't panic. The claims are about calls that return or fail, and the depth of the stack is checked at run time.
@@ -138,6 +141,8 @@ These are only tested:
 ## The tests
 - Three thousand random queries are run on a real SQLite, and as many on a real Postgres, and compared with a plain model. They use every operator on Int, Text and Bool, in joins, groups, subqueries and sort keys. Their text mustn't change with their values, and others with a planted mistake have to be refused. They steer around each database's limits above. SQLite's first three faults take tens of thousands of queries to meet, and their tables have no NOT NULL column for the last.
 - So are three thousand chains of up to five tables, with every kind of join, and with constant parts in their conditions. A join of 20,000 rows with such a part has to use its index on SQLite.
+- Three thousand more have orders for NULL, positions and totals at every level, with and without NULLS FIRST and row comparisons.
+- A table with every mix of values and NULLs is walked page by page, forward and back, in each order that three keys can have. Deep pages of 200,000 rows have to search an index, and read fewer than a thousand rows. A position with 300 keys runs too. All of those are on both databases.
 - F64, Moment, bytes, `average` and `divided_by` are only in hand-written queries. Those run on both databases too, as do the example at the top, and `min` and `max` of Int, F64, Text, Bool and Moment.
 - Searches for each ASCII character run on both databases.
 - Queries with a hundred joins, outputs, group keys and sort keys are compared with their expected text.
@@ -145,4 +150,4 @@ These are only tested:
 
 `stet test --scripts` runs them all. It needs Python's sqlite3 module, and Postgres with its libpq. Where Postgres isn't installed, test/postgres.sh is skipped.
 
-The output for MySQL is only compared with expected text, and hasn't been run on that database.
+The output for MySQL hasn't been run on that database. It's compared with expected text, and some of its sorts and pages are run on SQLite.

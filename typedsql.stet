@@ -70,7 +70,7 @@ pub fn Query.render(self, target: Dialect) -> Statement fails Problem {
 
   // Apart from fixed words, it has just the query's own values, names, aliases and positions, in
   // order. So a value is only ever bound, and a column has the alias of the use that's in scope.
-  claim if succeeds { spells(result, outline_of(@tree, target.paging), target) }
+  claim if succeeds { spells(result, outline_of(@tree, target), target) }
 
   // Whatever that outline says, no supplied value is lost or changed, and no other is bound.
   claim if succeeds {

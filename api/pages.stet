@@ -7,6 +7,8 @@ pub type KeyValue { entry: Entry }
 // This sort key with a value, or with NULL for none. The value can come from `blob` or `parameter`,
 // but a column or a calculation is refused.
 pub fn Expr.at<T, V: Operand of T>(self, value: V?) -> KeyValue {
+  claim result.entry.key == @term and (result.entry.value is none) == (value is none)
+
   KeyValue { entry: Entry { key: @term, value: value.map(given => given.expr().term) } }
 }
 
@@ -15,11 +17,27 @@ pub fn Expr.at_null(self) -> KeyValue { KeyValue { entry: Entry { key: @term, va
 // Keeps the finished rows that sort strictly after this position, and counts the offset and the
 // limit from there. It replaces any earlier position. Every sort key has to say where its NULLs go,
 // and the last should be unique, since a row that ties with the position is left out.
-pub fn Query.after(take self, position: [KeyValue]) -> Query { @with_position(:after, position) }
+pub fn Query.after(take self, position: [KeyValue]) -> Query {
+  claim sets_position(@tree, result.tree, :after, position)
+
+  @with_position(:after, position)
+}
 
 // Like `after`, for the rows that sort strictly before the position. The offset and the limit count
 // backward from there, and the rows still come in the query's own order.
-pub fn Query.before(take self, position: [KeyValue]) -> Query { @with_position(:before, position) }
+pub fn Query.before(take self, position: [KeyValue]) -> Query {
+  claim sets_position(@tree, result.tree, :before, position)
+
+  @with_position(:before, position)
+}
+
+// Whether `changed` is `original` with just this position in place of any other.
+spec fn sets_position(original: Select, changed: Select, side: Side, values: [KeyValue]) -> Bool {
+  changed.position is some(position)
+    and position.side == side
+    and position.entries == values.map(each => each.entry)
+    and changed == Select { ..original, position: changed.position }
+}
 
 fn Query.with_position(take self, side: Side, position: [KeyValue]) -> Query {
   var tree = @tree

@@ -4,6 +4,7 @@
 // columns. That SELECT names nothing else, so every layer can have the same alias.
 import ./dialect { Dialect }
 import ./grouping { is_grouped }
+import ./outline
 import ./syntax { Select, SortKey, Term }
 
 // How a query is written.
@@ -15,6 +16,9 @@ pub data Layout {
 }
 
 pub fn layout_of(select: Select, dialect: Dialect) -> Layout {
+  claim result.is_layered == outline.is_layered(select, dialect)
+  claim result.is_reversed == outline.is_reversed(select)
+
   if select.is_counted { return Layout {} }
   Layout { is_layered: needs_layer(select, dialect), is_reversed: select.position?.side == :before }
 }
@@ -43,6 +47,9 @@ fn can_sort_by_test(key: Term, select: Select) -> Bool {
 
 // The number of the layer's column that holds this sort key.
 pub fn layer_column(select: Select, at: Int) -> Int {
+  require 0 <= at < select.order.size
+  claim result == outline.column_of_key(select.order[at].term, at, select)
+
   selected = select.outputs.find_where(output => output.term == select.order[at].term)
   1 + (selected else (select.outputs.size + at))
 }

@@ -1,8 +1,9 @@
 // Checks a query's position, and works out the test that a row has to pass to lie beyond it.
+import ./position_rules as rules
 import ./problem { Problem }
 import ./supplied { Supplied }
 import ./syntax { Direction, Entry, Nulls, Position, Side, SortKey }
-import ./words { Operator }
+import ./words { Operator, Word }
 
 // A sort key's order, going outward from the position, with the position's value. None is NULL.
 pub data Bound { direction: Direction, nulls: Nulls, value: Supplied? }
@@ -19,10 +20,33 @@ pub type Test =
 
 // Returns a bound for each key. Each takes the first entry for its term that's still unmatched.
 pub fn bounds_of(position: Position, keys: [SortKey]) -> List<Bound> fails Problem {
+  claim succeeds == rules.fits(position, keys)
+  claim if succeeds { result == rules.outward_bounds(position, keys) }
+
+  // Whatever those rules say, no key is compared with a value that was given for another.
+  claim if succeeds {
+    position.entries.size == keys.size and every at, key in keys {
+      any entry in position.entries {
+        entry.key == key.term and rules.value_in(entry) == result[at].value
+      }
+    }
+  }
+
   if keys.is_empty() { fail :position_without_order }
 
   var bounds = List<Bound>(), unmatched = copy position.entries
   for at, key in keys {
+    invariant unmatched == rules.unmatched(position.entries, keys[..at])
+    invariant bounds == rules.outward_bounds(position, keys[..at])
+    invariant unmatched.size + at == position.entries.size
+    invariant every entry in unmatched { position.entries.has(entry) }
+    invariant every done in 0..at {
+      rules.entry_for(keys[done], position.entries, keys[..done]) is some(entry)
+        and rules.suits(entry, keys[done])
+        and entry.key == keys[done].term
+        and position.entries.has(entry)
+    }
+
     found =
       unmatched.find_where(entry => entry.key == key.term) else fail :missing_key_value(at + 1)
     bounds.push(bound_of(key, unmatched.remove(found), position.side, at + 1))
@@ -37,6 +61,9 @@ pub fn bounds_of(position: Position, keys: [SortKey]) -> List<Bound> fails Probl
 }
 
 fn bound_of(key: SortKey, entry: Entry, side: Side, number: Int) -> Bound fails Problem {
+  claim succeeds == rules.suits(entry, key)
+  claim if succeeds { result == rules.outward(key, rules.value_in(entry), side) }
+
   nulls = key.nulls else fail :unstated_nulls(number)
   value: Supplied? = match entry.value {
     some(:value(supplied)) => supplied
@@ -54,6 +81,9 @@ fn bound_of(key: SortKey, entry: Entry, side: Side, number: Int) -> Bound fails 
 
 // True for the rows that sort strictly after the bounds.
 pub fn test_of(bounds: [Bound], has_row_comparisons: Bool) -> Test {
+  require not bounds.is_empty()
+  claim result == rules.test_for(bounds, has_row_comparisons)
+
   // A database can't search an index by an OR, so the leading keys get a comparison of their own.
   longest = if has_row_comparisons { bounds.size } else { 1 }
   direction = bounds[0].direction
@@ -77,7 +107,12 @@ fn past_operator(direction: Direction) -> Operator {
 
 // True if these keys sort a row strictly after their bounds. They're split in half, since SQLite
 // can't parse a test that nests once for each key, and a flat one grows with their square.
+// allow(deep-input): each call has half as many keys.
 fn follows(bounds: [Bound], from: Int, to: Int) -> Test {
+  proved require 0 <= from < to <= bounds.size
+  claim result == rules.following(bounds, from, to)
+  decreases to - from
+
   if to - from <= 1 { return key_follows(bounds[from], from) }
   middle = from + (to - from) / 2
   :either(
@@ -86,7 +121,12 @@ fn follows(bounds: [Bound], from: Int, to: Int) -> Test {
   )
 }
 
+// allow(deep-input): each call has half as many keys.
 fn ties(bounds: [Bound], from: Int, to: Int) -> Test {
+  proved require 0 <= from < to <= bounds.size
+  claim result == rules.tying(bounds, from, to)
+  decreases to - from
+
   if to - from <= 1 {
     return if bounds[from].value is none {
       :is_null(from)
@@ -106,4 +146,49 @@ fn key_follows(bound: Bound, key: Int) -> Test {
 
   compared: Test = :compare(past_operator(bound.direction), key, key + 1)
   if bound.nulls == :nulls_last { :either(compared, :is_null(key)) } else { compared }
+}
+
+// A part of a test's text: a fixed word, a sort key, or the position's value for one.
+pub type Part = word(Word) | key(Int) | value(Int)
+
+// allow(deep-input): a test's keys are halved at each level.
+pub fn Test.parts(self) -> List<Part> {
+  claim rules.without_fixed_words(result) == rules.operands_of(self)
+
+  match self {
+    :compare(operator, from, to) => {
+      keys = List.filled_by(to - from, at => Part.key(from + at))
+      values = List.filled_by(to - from, at => Part.value(from + at))
+      row(keys) + [:word(:between(operator))] + row(values)
+    }
+    :is_null(key) => [:key(key), :word(:after(:is_null))]
+    :is_not_null(key) => [:key(key), :word(:after(:is_not_null))]
+    :impossible => [:word(:before(:falsehood))]
+    :both(left, right) =>
+      enclosed(left.parts()) + [:word(:between(:conjunction))] + enclosed(right.parts())
+    :either(left, right) =>
+      enclosed(left.parts()) + [:word(:between(:disjunction))] + enclosed(right.parts())
+  }
+}
+
+fn row(items: [Part]) -> List<Part> {
+  claim rules.without_fixed_words(result) == rules.without_fixed_words(items)
+
+  var parts = List<Part>()
+  for at, item in items {
+    invariant rules.without_fixed_words(parts) == rules.without_fixed_words(items[..at])
+
+    if at > 0 { parts.push(:word(:keyword(:comma))) }
+    parts.push(item)
+  }
+
+  if items.size > 1 { enclosed(parts) } else { parts }
+}
+
+fn enclosed(take parts: List<Part>) -> List<Part> {
+  claim rules.without_fixed_words(result) == rules.without_fixed_words(old parts)
+
+  parts.insert(0, :word(:keyword(:open)))
+  parts.push(:word(:keyword(:close)))
+  parts
 }

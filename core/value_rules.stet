@@ -3,12 +3,15 @@
 // loses no value.
 
 part proofs/value_rules
+part proofs/position_values
 
-import ./dialect { Paging }
+import ./dialect { Dialect }
 import ./draft { Value, binds }
 import ./outline { Outline, Use, outline_of, uses_of }
+import ./position_rules { bounds_in, fits, value_in }
+import ./positions { Bound, Part, Test }
 import ./supplied { value_of }
-import ./syntax { Output, Select, SortKey, Source, Term }
+import ./syntax { Entry, Output, Position, Select, SortKey, Source, Term }
 
 pub spec fn is_in_query(value: Value, select: Select) -> Bool {
   (any output in select.outputs { is_in_term(value, output.term) })
@@ -17,7 +20,25 @@ pub spec fn is_in_query(value: Value, select: Select) -> Bool {
     or (any key in select.group_keys { is_in_term(value, key) })
     or (select.having is some(having) and is_in_term(value, having))
     or (any key in select.order { is_in_term(value, key.term) })
-    or (value is :integer(count) and (select.limit == count or select.offset == count))
+    or (not select.is_counted and is_in_page(value, select))
+}
+
+// A query whose position doesn't fit is refused, so it has no values to bind.
+spec fn is_in_page(value: Value, select: Select) -> Bool {
+  (value is :integer(count) and (select.limit == count or select.offset == count))
+    or is_in_position(value, select)
+}
+
+spec fn is_in_position(value: Value, select: Select) -> Bool {
+  select.position is some(position)
+    and fits(position, select.order)
+    and is_in_entries(value, position.entries)
+}
+
+spec fn is_in_entries(value: Value, entries: [Entry]) -> Bool {
+  any entry in entries {
+    entry.value is some(:value(supplied)) and identical(value_of(supplied), value)
+  }
 }
 
 spec fn is_in_source(value: Value, source: Source) -> Bool {
@@ -36,8 +57,8 @@ pub spec fn is_in_term(value: Value, term: Term) -> Bool {
   }
 }
 
-pub proof fn outline_has_the_values(select: Select, paging: Paging, value: Value) {
-  claim binds(outline_of(select, paging), value) == is_in_query(value, select)
+pub proof fn outline_has_the_values(select: Select, dialect: Dialect, value: Value) {
+  claim binds(outline_of(select, dialect), value) == is_in_query(value, select)
 
-  query_adds(Outline { marks: [], table_count: 0, paging }, select, [], false, value)
+  query_adds(Outline { marks: [], table_count: 0, dialect }, select, [], false, value)
 }

@@ -3,15 +3,20 @@ import ./dialect { Dialect }
 import ./draft { Draft, Mark, Statement, Value, has_value, marks_have_the_values, spell }
 import ./grouping { is_implicitly_one_group, outside_columns }
 import ./layers { Layout, layer_column, layout_of, sorts_by_null_test }
-import ./outline { Outline, Use, outline_of, marks_of_column, positions_of, uses_of }
+import ./grouping_rules { is_plain }
+import ./outline {
+  Outline, Use, outline_of, marks_of_column, marks_of_key, marks_of_parts, marks_of_position,
+  plain_term_adds_its_columns, positions_of, uses_of,
+}
 import ./pinning { is_constant, last_join_at_risk }
-import ./positions { Bound, Test, bounds_of, test_of }
+import ./position_rules { bounds_in, without_fixed_words }
+import ./positions { Bound, bounds_of, test_of }
 import ./problem { Problem }
 import ./scope_rules { is_valid, is_valid_source, is_valid_term }
 import ./syntax { Column, Output, Select, Source, TableId, Term }
 import ./value_rules { is_in_query, outline_has_the_values }
 import ./words { Keyword, Operator, Word }
-import ./writing_rules { Role, can_sort_by, is_writable, is_writable_source, is_writable_term }
+import ./writing_rules { Role, is_writable, is_writable_source, is_writable_term }
 
 // `aliases` has the tables of the query that's being written, after those of the queries around it.
 // `scope` has just those that are visible at this point.
@@ -51,7 +56,22 @@ spec fn are_different(aliases: [Alias], table_count: Int) -> Bool {
 spec fn sources_of(scope: [Use]) -> [Source] { scope.map(use => use.source) }
 
 spec fn Writer.outline(self) -> Outline {
-  Outline { marks: @draft.marks(), table_count: @table_count, paging: @dialect.paging }
+  Outline { marks: @draft.marks(), table_count: @table_count, dialect: @dialect }
+}
+
+spec fn is_layout_of(layout: Layout, select: Select, dialect: Dialect) -> Bool {
+  layout.is_layered == outline.is_layered(select, dialect)
+    and layout.is_reversed == outline.is_reversed(select)
+}
+
+spec fn has_plain_keys(select: Select, scope: [Use]) -> Bool {
+  every key in select.order {
+    is_plain(key.term) and is_valid_term(key.term, sources_of(scope))
+  }
+}
+
+spec fn has_writable_keys(select: Select, dialect: Dialect) -> Bool {
+  every key in select.order { is_writable_term(key.term, dialect) }
 }
 
 type Alias { table: TableId, number: Int }
@@ -72,7 +92,7 @@ pub fn write(select: Select, dialect: Dialect) -> Statement fails Problem {
     last Draft.finish returned finished and identical(finished, result)
   }
 
-  claim if succeeds { spells(result, outline_of(select, dialect.paging), dialect) }
+  claim if succeeds { spells(result, outline_of(select, dialect), dialect) }
   claim if succeeds {
     every value: Value {
       has_value(result.values, value) == is_in_query(value, select)
@@ -85,7 +105,7 @@ pub fn write(select: Select, dialect: Dialect) -> Statement fails Problem {
     has_value(writer.draft.values, value) == is_in_query(value, select)
   } by {
     marks_have_the_values(writer.draft, value)
-    outline_has_the_values(select, dialect.paging, value)
+    outline_has_the_values(select, dialect, value)
   }
 
   writer.draft.finish(dialect)
@@ -111,12 +131,6 @@ fn Writer.select(edit self, select: Select, role: Role) {
   }
 
   layout = layout_of(select, @dialect)
-  has_layer = layout.is_layered or layout.is_reversed
-  if has_layer { @open_layer(select.outputs, role) }
-  if layout.is_layered and layout.is_reversed {
-    @keyword(:select_all_from)
-    @keyword(:open)
-  }
 
   spec outer = @scope
   spec own = uses_of(select.sources, @table_count)
@@ -131,12 +145,9 @@ fn Writer.select(edit self, select: Select, role: Role) {
 
   @scope = proof_only(outer + own)
   prove sources_of(@scope) == sources_of(outer) + select.sources
-  @outputs(select, if has_layer { :derived_table } else { role })
-
-  // A total selects the keys too, since an aggregate in one is enough to make the rows one group.
-  if has_layer or select.is_counted { @unselected_keys(select) }
+  @select_list(select, role, layout)
   @sources(select.sources, proof_only(outer), proof_only(old @table_count))
-  @filter(select, if layout.is_layered or select.is_counted { [] } else { bounds })
+  @filter(select, bounds, layout)
   @group_keys(select)
   @condition(:having, select.having)
 
@@ -145,13 +156,7 @@ fn Writer.select(edit self, select: Select, role: Role) {
     fail Problem.sort_key_not_selected
   }
 
-  if select.is_counted {
-    check_row_count(select.limit else 0)
-    check_row_count(select.offset else 0)
-  } else {
-    @sorted_page(select, bounds, layout)
-  }
-
+  @sorted_page(select, bounds, layout)
   @aliases.truncate(outer_count)
   @scope = proof_only(outer)
 }
@@ -173,6 +178,37 @@ fn Writer.subquery(edit self, select: Select, role: Role) {
   @select(select, role)
   if is_wrapped { @keyword(:close) }
   @keyword(:close)
+}
+
+// Writes all that comes before the query's FROM, and opens its layers.
+fn Writer.select_list(edit self, select: Select, role: Role, layout: Layout) {
+  proved require is_layout_of(layout, select, @dialect)
+  proved require every output in select.outputs { is_valid_term(output.term, sources_of(@scope)) }
+  proved require every key in select.order { is_valid_term(key.term, sources_of(@scope)) }
+  claim succeeds
+    == ((every output in select.outputs { is_writable_term(output.term, @dialect) })
+      and (if layout.is_layered or layout.is_reversed or select.is_counted {
+        has_writable_keys(select, @dialect)
+      }))
+
+  claim if succeeds {
+    identical(
+      @outline(),
+      (old self).outline().with_select_list(select, @scope, role == :derived_table),
+    )
+  }
+
+  has_layer = layout.is_layered or layout.is_reversed
+  if has_layer { @open_layer(select.outputs, role) }
+  if layout.is_layered and layout.is_reversed {
+    @keyword(:select_all_from)
+    @keyword(:open)
+  }
+
+  @outputs(select, if has_layer { :derived_table } else { role })
+
+  // A total selects the keys too, since an aggregate in one is enough to make the rows one group.
+  if has_layer or select.is_counted { @unselected_keys(select) }
 }
 
 fn Writer.outputs(edit self, select: Select, role: Role) {
@@ -220,9 +256,19 @@ fn Writer.outputs(edit self, select: Select, role: Role) {
 
 // Starts the SELECT around a layer, which passes on just what the query selects. See layers.stet.
 fn Writer.open_layer(edit self, outputs: [Output], role: Role) {
+  claim identical(
+    @outline(),
+    (old self).outline().with_layer_outputs(outputs, role == :derived_table),
+  )
+
   @keyword(:select)
   if outputs.is_empty() { @keyword(:one) }
   for at, output in outputs {
+    invariant identical(
+      @outline(),
+      (old self).outline().with_layer_outputs(outputs[..at], role == :derived_table),
+    )
+
     if at > 0 { @keyword(:comma) }
     @keyword(:in_layer)
     @draft.add(:column_alias(at + 1))
@@ -249,7 +295,20 @@ fn result_name(output: Output) -> Word? {
 
 // Adds the sort keys that a layer lacks to its select list.
 fn Writer.unselected_keys(edit self, select: Select) {
+  proved require every key in select.order { is_valid_term(key.term, sources_of(@scope)) }
+  proved require every output in select.outputs { is_writable_term(output.term, @dialect) }
+  claim succeeds == has_writable_keys(select, @dialect)
+  claim if succeeds {
+    identical(@outline(), (old self).outline().with_unselected_keys(select.order, select, @scope))
+  }
+
   for at, key in select.order {
+    invariant @keeps(old self)
+    invariant identical(
+      @outline(),
+      (old self).outline().with_unselected_keys(select.order[..at], select, @scope),
+    )
+
     if select.selects(key.term) { continue }
     @keyword(:comma)
     @term(key.term)
@@ -365,62 +424,69 @@ fn Writer.condition(edit self, keyword: Keyword, condition: Term?) {
   @term(term)
 }
 
-// Writes the query's WHERE, with the test for these bounds if there are any.
-fn Writer.filter(edit self, select: Select, bounds: [Bound]) {
-  if bounds.is_empty() { return @condition(:where, select.filter) }
+// Writes the query's WHERE, with the test for its position if that belongs there.
+fn Writer.filter(edit self, select: Select, bounds: [Bound], layout: Layout) {
+  proved require bounds == bounds_in(select) and is_layout_of(layout, select, @dialect)
+  proved require if select.filter is some(filter) { is_valid_term(filter, sources_of(@scope)) }
+  proved require every key in select.order { is_valid_term(key.term, sources_of(@scope)) }
+  spec is_filter_writable = if select.filter is some(filter) {
+    is_writable_term(filter, old @dialect)
+  } else {
+    true
+  }
+
+  claim if succeeds {
+    is_filter_writable
+  } else {
+    not (is_filter_writable and has_writable_keys(select, @dialect))
+  }
+
+  claim if succeeds {
+    identical(@outline(), (old self).outline().with_filter(select, @scope))
+  }
+
+  if bounds.is_empty() or layout.is_layered or select.is_counted {
+    return @condition(:where, select.filter)
+  }
 
   @keyword(:where)
-  test = test_of(bounds, @dialect.has_row_comparisons)
-  filter = select.filter else return @test(test, select, bounds, false)
+  filter = select.filter else return @test(select, bounds, is_layered: false)
   @operand(filter)
   @draft.add(:between(:conjunction))
-  @inner_test(test, select, bounds, false)
-}
-
-fn Writer.test(edit self, test: Test, select: Select, bounds: [Bound], is_layered: Bool) {
-  match test {
-    :compare(operator, from, to) => {
-      @key_row(select, from, to, is_layered)
-      @draft.add(:between(operator))
-      @value_row(bounds[from..to])
-    }
-    :is_null(key) | :is_not_null(key) => {
-      @key_operand(select, key, is_layered)
-      @draft.add(:after(if test is :is_null(_) { :is_null } else { :is_not_null }))
-    }
-    :impossible => @draft.add(:before(:falsehood))
-    :both(left, right) | :either(left, right) => {
-      @inner_test(left, select, bounds, is_layered)
-      @draft.add(:between(if test is :both(_, _) { :conjunction } else { :disjunction }))
-      @inner_test(right, select, bounds, is_layered)
-    }
-  }
-}
-
-fn Writer.key_row(edit self, select: Select, from: Int, to: Int, is_layered: Bool) {
-  if to - from > 1 { @keyword(:open) }
-  for at in from..to {
-    if at > from { @keyword(:comma) }
-    @key_operand(select, at, is_layered)
-  }
-
-  if to - from > 1 { @keyword(:close) }
-}
-
-fn Writer.value_row(edit self, bounds: [Bound]) {
-  if bounds.size > 1 { @keyword(:open) }
-  for at, bound in bounds {
-    if at > 0 { @keyword(:comma) }
-    @draft.bind((bound.value else panic("nothing is compared with NULL")).value())
-  }
-
-  if bounds.size > 1 { @keyword(:close) }
-}
-
-fn Writer.inner_test(edit self, test: Test, select: Select, bounds: [Bound], is_layered: Bool) {
   @keyword(:open)
-  @test(test, select, bounds, is_layered)
+  @test(select, bounds, is_layered: false)
   @keyword(:close)
+}
+
+// Writes the test that keeps the rows beyond these bounds.
+fn Writer.test(edit self, select: Select, bounds: [Bound], is_layered: Bool) {
+  proved require bounds.size > 0 and (is_layered or has_plain_keys(select, @scope))
+  claim if is_layered or has_writable_keys(select, @dialect) { succeeds }
+  claim if succeeds {
+    identical(
+      @outline(),
+      (old self).outline()
+        .with_marks(marks_of_position(bounds, select, @scope, is_layered, @dialect)),
+    )
+  }
+
+  parts = test_of(bounds, @dialect.has_row_comparisons).parts()
+  for at, part in parts {
+    invariant @keeps(old self)
+    invariant identical(
+      @outline(),
+      (old self).outline().with_marks(
+        marks_of_parts(without_fixed_words(parts[..at]), bounds, select, @scope, is_layered)
+      ),
+    )
+
+    match part {
+      :word(word) => @draft.add(word)
+      :key(key) => @key_operand(select, key, is_layered)
+      :value(key) =>
+        @draft.bind((bounds[key].value else panic("nothing is compared with NULL")).value())
+    }
+  }
 }
 
 // Writes a join's condition, and pins each part that uses none of these tables. See pinning.stet.
@@ -516,11 +582,28 @@ fn Writer.group_keys(edit self, select: Select) {
 
 // Writes all that follows the query's HAVING, and closes its layers.
 fn Writer.sorted_page(edit self, select: Select, bounds: [Bound], layout: Layout) {
+  proved require bounds == bounds_in(select) and is_layout_of(layout, select, @dialect)
+  proved require every key in select.order { is_valid_term(key.term, sources_of(@scope)) }
+  proved require every output in select.outputs { is_writable_term(output.term, @dialect) }
+  claim succeeds
+    == ((select.limit else 0) >= 0
+      and (select.offset else 0) >= 0
+      and (layout.is_layered or select.is_counted or has_writable_keys(select, @dialect)))
+  claim if succeeds {
+    identical(@outline(), (old self).outline().with_sorted_page(select, @scope))
+  }
+
+  if select.is_counted {
+    check_row_count(select.limit else 0)
+    check_row_count(select.offset else 0)
+    return
+  }
+
   if layout.is_layered {
     @keyword(:end_layer)
     if not bounds.is_empty() {
       @keyword(:where)
-      @test(test_of(bounds, @dialect.has_row_comparisons), select, bounds, true)
+      @test(select, bounds, is_layered: true)
     }
   }
 
@@ -535,18 +618,16 @@ fn Writer.sorted_page(edit self, select: Select, bounds: [Bound], layout: Layout
 fn Writer.order(edit self, select: Select, is_layered: Bool, is_reversed: Bool) {
   proved require every key in select.order { is_valid_term(key.term, sources_of(@scope)) }
   proved require every output in select.outputs { is_writable_term(output.term, @dialect) }
-  claim succeeds == (every key in select.order {
-    is_writable_term(key.term, @dialect) and can_sort_by(key.term, select)
-  })
-
+  claim succeeds == (is_layered or has_writable_keys(select, @dialect))
   claim if succeeds {
-    identical(@outline(), (old self).outline().with_sort_keys(select.order, select, @scope))
+    identical(@outline(), (old self).outline().with_order(select.order, select, @scope, is_layered))
   }
 
   for at, key in select.order {
+    invariant @keeps(old self)
     invariant identical(
       @outline(),
-      (old self).outline().with_sort_keys(select.order[..at], select, @scope),
+      (old self).outline().with_order(select.order[..at], select, @scope, is_layered),
     )
 
     direction = if is_reversed { key.direction.reversed() } else { key.direction }
@@ -577,6 +658,16 @@ fn Writer.order(edit self, select: Select, is_layered: Bool, is_reversed: Bool) 
 
 // Writes a sort key, or the layer's column that holds it.
 fn Writer.key(edit self, select: Select, at: Int, is_layered: Bool) {
+  proved require 0 <= at < select.order.size
+  proved require is_layered or is_valid_term(select.order[at].term, sources_of(@scope))
+  claim succeeds == (is_layered or is_writable_term(select.order[at].term, @dialect))
+  claim if succeeds {
+    identical(
+      @outline(),
+      (old self).outline().with_key(select.order[at].term, at, select, @scope, is_layered),
+    )
+  }
+
   if is_layered {
     @keyword(:in_layer)
     @draft.add(:column_alias(layer_column(select, at)))
@@ -586,7 +677,19 @@ fn Writer.key(edit self, select: Select, at: Int, is_layered: Bool) {
 }
 
 fn Writer.key_operand(edit self, select: Select, at: Int, is_layered: Bool) {
-  if is_layered { @key(select, at, true) } else { @operand(select.order[at].term) }
+  proved require is_layered or has_plain_keys(select, @scope)
+  claim if is_layered or has_writable_keys(select, @dialect) { succeeds }
+  claim if succeeds {
+    identical(
+      @outline(),
+      (old self).outline().with_marks(marks_of_key(at, select, @scope, is_layered)),
+    )
+  }
+
+  key = select.order[at].term
+  if is_layered { return @key(select, at, is_layered) }
+  proof plain_term_adds_its_columns(@outline(), key, @scope)
+  @operand(key)
 }
 
 fn Writer.page(edit self, limit: Int?, offset: Int?) {

@@ -1,6 +1,7 @@
 // What a valid query also needs before it can be written. The claims in writer.stet are written in
 // these terms, which are never compiled and call none of the code that they judge.
 import ./dialect { Dialect }
+import ./position_rules { fits }
 import ./syntax { Select, Source, Term }
 
 // What the rows of a query are for.
@@ -17,6 +18,7 @@ pub spec fn is_writable(select: Select, role: Role, dialect: Dialect) -> Bool {
     and (every key in select.order {
       is_writable_term(key.term, dialect) and can_sort_by(key.term, select)
     })
+    and (if select.position is some(position) { fits(position, select.order) } else { true })
     and (select.limit else 0) >= 0
     and (select.offset else 0) >= 0
 }

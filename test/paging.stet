@@ -135,7 +135,7 @@ fn nested_pages(edit trial: Trial) {
     .before([orders.cents.at(500)])
     .limit(1)
   by_id = ids.order_by(customers.id)
-  finds(edit trial, by_id.where(cheaper.exists()).select(cheaper.scalar(orders.cents)), [
+  finds(edit trial, by_id.where((copy cheaper).exists()).select(cheaper.scalar(orders.cents)), [
     "1,150", "4,180",
   ])
 }
@@ -150,7 +150,11 @@ fn totals(edit trial: Trial) {
     at("Paris", 0),
     at("Rome", 3),
   ] {
-    for query in [page.after(position), page.after(position).offset(1), page.before(position)] {
+    for query in [
+      (copy page).after(position),
+      (copy page).after(position).offset(1),
+      (copy page).before(position),
+    ] {
       finds(edit trial, query.total(), ["6"])
     }
   }

@@ -58,11 +58,11 @@ fn walk(
 
   for page_start in 0..rows.size by page_size {
     seen = min(page_start + page_size, rows.size)
-    next = query.after(position(keys, rows[seen - 1]))
+    next = (copy query).after(position(keys, rows[seen - 1]))
     trial.returns(next.render(dialect), rows[seen..].first_items(page_size).map(shown))
 
     earliest = rows.size - 1 - page_start
-    previous = query.before(position(keys, rows[earliest]))
+    previous = (copy query).before(position(keys, rows[earliest]))
     trial.returns(previous.render(dialect), rows[..earliest].last_items(page_size).map(shown))
   }
 }

@@ -1,0 +1,15 @@
+part of outline
+
+proof fn plain_terms_add_their_columns(start: Outline, terms: [Term], scope: [Use]) {
+  require every term in terms { is_plain(term) }
+  claim identical(
+    start.with_terms(terms, scope),
+    start.with_marks(terms.flat_map(term => marks_of_plain(term, scope))),
+  )
+
+  if terms.last() is some(term) {
+    earlier = terms[..terms.size - 1]
+    plain_terms_add_their_columns(start, earlier, scope)
+    plain_term_adds_its_columns(start.with_terms(earlier, scope), term, scope)
+  }
+}
