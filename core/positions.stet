@@ -36,9 +36,9 @@ pub fn bounds_of(position: Position, keys: [SortKey]) -> List<Bound> fails Probl
 
   var bounds = List<Bound>(), unmatched = copy position.entries
   for at, key in keys {
-    invariant unmatched == rules.unmatched(position.entries, keys[..at])
+    // Each key so far has moved one entry out of `unmatched`, and into its bound.
     invariant bounds == rules.outward_bounds(position, keys[..at])
-    invariant unmatched.size + at == position.entries.size
+    invariant unmatched == rules.unmatched(position.entries, keys[..at])
     invariant every entry in unmatched { position.entries.has(entry) }
     invariant every done in 0..at {
       rules.entry_for(keys[done], position.entries, keys[..done]) is some(entry)
@@ -176,8 +176,6 @@ fn row(items: [Part]) -> List<Part> {
 
   var parts = List<Part>()
   for at, item in items {
-    invariant rules.without_fixed_words(parts) == rules.without_fixed_words(items[..at])
-
     if at > 0 { parts.push(:word(:keyword(:comma))) }
     parts.push(item)
   }

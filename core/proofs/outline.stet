@@ -10,6 +10,5 @@ proof fn plain_terms_add_their_columns(start: Outline, terms: [Term], scope: [Us
   if terms.last() is some(term) {
     earlier = terms[..terms.size - 1]
     plain_terms_add_their_columns(start, earlier, scope)
-    plain_term_adds_its_columns(start.with_terms(earlier, scope), term, scope)
   }
 }

@@ -21,13 +21,6 @@ spec fn is_past(row: [Cell], bounds: [Bound], from: Int, to: Int) -> Bool {
   }
 }
 
-proof fn splits(row: [Cell], bounds: [Bound], from: Int, middle: Int, to: Int) {
-  require 0 <= from <= middle <= to <= bounds.size, row.size == bounds.size
-  claim is_past(row, bounds, from, to)
-    == (is_past(row, bounds, from, middle)
-      or (all_tie(row, bounds, from, middle) and is_past(row, bounds, middle, to)))
-}
-
 proof fn tying_is_right(row: [Cell], bounds: [Bound], from: Int, to: Int) {
   require 0 <= from < to <= bounds.size, row.size == bounds.size
   decreases to - from
@@ -37,10 +30,6 @@ proof fn tying_is_right(row: [Cell], bounds: [Bound], from: Int, to: Int) {
   if middle > from {
     tying_is_right(row, bounds, from, middle)
     tying_is_right(row, bounds, middle, to)
-  } else {
-    prove first_difference(row, to, to) == :equal
-    prove first_difference(row, from, to) == row[from]
-    prove all_tie(row, bounds, from, to) == (outward_place(row, bounds, from) == 0)
   }
 }
 
@@ -54,13 +43,6 @@ proof fn following_is_right(row: [Cell], bounds: [Bound], from: Int, to: Int) {
     following_is_right(row, bounds, from, middle)
     tying_is_right(row, bounds, from, middle)
     following_is_right(row, bounds, middle, to)
-    splits(row, bounds, from, middle, to)
-    prove passes(row, :both(tying(bounds, from, middle), following(bounds, middle, to)))
-      == (all_tie(row, bounds, from, middle) and is_past(row, bounds, middle, to))
-  } else {
-    prove first_difference(row, to, to) == :equal
-    prove first_difference(row, from, to) == row[from]
-    prove is_past(row, bounds, from, to) == (outward_place(row, bounds, from) == 1)
   }
 }
 
@@ -84,12 +66,7 @@ proof fn comparison_is_right(
       == (if direction == :ascending { Cell.greater } else { Cell.less }))
     == is_past(row, bounds, from, to)
 
-  if from < to {
-    comparison_is_right(row, bounds, from + 1, to, direction)
-    splits(row, bounds, from, from + 1, to)
-    prove is_past(row, bounds, from, from + 1) == (outward_place(row, bounds, from) == 1)
-    prove all_tie(row, bounds, from, from + 1) == (outward_place(row, bounds, from) == 0)
-  }
+  if from < to { comparison_is_right(row, bounds, from + 1, to, direction) }
 }
 
 proof fn test_is_right(row: [Cell], bounds: [Bound], has_row_comparisons: Bool) {
@@ -98,6 +75,5 @@ proof fn test_is_right(row: [Cell], bounds: [Bound], has_row_comparisons: Bool) 
 
   leading = leading_count(bounds, has_row_comparisons)
   comparison_is_right(row, bounds, 0, leading, bounds[0].direction)
-  splits(row, bounds, 0, leading, bounds.size)
   if leading < bounds.size { following_is_right(row, bounds, leading, bounds.size) }
 }

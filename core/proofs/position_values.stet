@@ -49,14 +49,6 @@ proof fn bounds_have_the_values(position: Position, keys: [SortKey], value: Valu
   if keys.last() is some(key) {
     earlier = keys[..keys.size - 1]
     bounds_have_the_values(position, earlier, value)
-    rest = position_rules.unmatched(position.entries, earlier)
-    is_taken = value_in(position_rules.entry_for(key, position.entries, earlier)) is some(supplied)
-      and identical(value_of(supplied), value)
-    prove is_in_entries(value, rest)
-      == (is_taken or is_in_entries(value, position_rules.unmatched(position.entries, keys)))
-    prove is_in_bounds(value, position_rules.outward_bounds(position, keys), 0, keys.size)
-      == (is_taken
-        or is_in_bounds(value, position_rules.outward_bounds(position, earlier), 0, earlier.size))
   }
 }
 
