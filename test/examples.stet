@@ -167,11 +167,40 @@ fn other_types(edit trial: Trial) {
     trial.finds(Query.from(events).select(events.column<Int>("id")).where(search), ["2"])
   }
 
+  event_ids = Query.from(events).select(events.column<Int>("id"))
+  pages(edit trial, event_ids, events.column<F64>("score"), 0.25, earlier: ["2"], later: [])
+  pages(edit trial, event_ids, events.column<List<u8>>("photo"), blob([0]), earlier: [], later: [
+    "2",
+  ])
+  pages(edit trial, event_ids, events.column<Moment>("at"), later, earlier: ["1"], later: [])
+  pages(
+    edit trial,
+    event_ids.group_by(events.column<Int>("id")),
+    events.column<Int>("id").average(),
+    1.0,
+    earlier: [],
+    later: ["2"],
+  )
+
   spans(edit trial, events, events.column<Int>("id"), 1, 2)
   spans(edit trial, events, events.column<Bool>("is_open"), false, true)
   spans(edit trial, events, events.column<F64>("score"), 0.1, 0.25)
   spans(edit trial, events, events.column<Moment>("at"), Moment.epoch(), later)
   spans(edit trial, customers.table, customers.name, "Ann", "Cy")
+}
+
+// The row that has the position's value is on neither side of it.
+fn pages<T, V: Copy + Operand of T>(
+  edit trial: Trial,
+  rows: Query,
+  key: Expr<T>,
+  value: V,
+  take earlier: List<Text>,
+  take later: List<Text>,
+) {
+  query = rows.order_by(key, nulls: :nulls_last)
+  trial.finds((copy query).before([key.at(value)]), earlier)
+  trial.finds(query.after([key.at(value)]), later)
 }
 
 fn spans<T: MinMax, V: Operand of T>(
