@@ -1,7 +1,7 @@
 # Notes
 
 ## Open questions
-- Is it enough to start at the first row that ties with the position on the leading keys? One range of an index only covers keys that run the same way and have no NULLs ahead of the position. At any other key, the database reads through the ties. Starting exactly there would take a UNION of one query for each key, so for now it doesn't.
+- Is it enough for a tag to be a string literal, as a name is? A tag is written into the SQL text, so one made at run time could carry a supplied value there, against rule 1. For now a program can choose among literals, but can't build a tag.
 
 ## Rules that must always hold
 1. A value that I supply never appears in the SQL text, whatever it contains.
@@ -16,8 +16,12 @@
 10. A query's total is the number of rows on all those pages. If the query is refused, so is its total.
 11. A position only chooses among the finished rows, so it never changes a group's sum. Its values are supplied values, so rules 1 and 2 cover them.
 12. NULLs first and NULLs last mean the same in either direction, and in every dialect.
+13. A statement has one tag at most, at its very start.
+14. Every page and the total of a tagged query have its tag, unless I replace or remove it.
+15. A query with no tag has just its statement as its text, with no comment. A tag adds its comment, and changes nothing else.
 
 ## Other rules
+- It's enough for a page to start in an index at the first row that ties with the position on the leading keys. The database may read through those ties.
 - A subquery that uses a table of a query around it is refused until one of the two has a label.
 - A `like` pattern is sent as it is, so a backslash means what the database says.
 - A group key that's an AND is refused as ungrouped inside a longer AND, and so is an OR inside an OR.
@@ -43,3 +47,5 @@
 - The text after a position shows which of its values are NULL, since those are written with IS NULL and aren't bound.
 - Where a query has to be wrapped in another SELECT, the inner one has the alias `t0`, and a calculation that I didn't name comes back as `c1`, `c2` and so on.
 - A total doesn't bind its query's position, limit or offset, but it's refused if one of those is wrong, or if the query selects nothing.
+- A tag with `*/`, `/*` or a NUL is refused in every dialect, but only if it would be written, and the query has no other reason to be refused.
+- Any other tag is written exactly as it's given. One that's only spaces isn't empty.
