@@ -25,6 +25,7 @@ import ./core/syntax {
   Column, Entry, Join, Output, Position, Select, Side, SortKey, Source, TableId, Term, connect,
   is_always_false, membership, parts_of,
 }
+import ./core/tag { Tag }
 import ./core/value_rules
 import ./core/words { Operator }
 import ./core/writer { spells, write }
@@ -80,5 +81,10 @@ pub fn Query.render(self, target: Dialect) -> Statement fails Problem {
   }
 
   check_query(@tree, [])
-  write(@tree, target)
+  statement = write(@tree, target)
+
+  // The tag is checked last, so that it never hides another reason for a refusal.
+  comment = @own_tag.comment()
+  if comment.is_empty() { return statement }
+  Statement { ..statement, text: comment + statement.text }
 }

@@ -42,12 +42,12 @@ spec fn sets_position(original: Select, changed: Select, side: Side, values: [Ke
 fn Query.with_position(take self, side: Side, position: [KeyValue]) -> Query {
   var tree = @tree
   tree.position = Position { side, entries: position.map(each => each.entry) }
-  Query { tree }
+  Query { ..self, tree }
 }
 
 // A query whose one row and column is the number of rows on all of this one's pages: those that it
 // would return with no position, limit or offset. If this query is refused, so is its total.
 pub fn Query.total(take self, name: Literal? = none) -> Query {
-  rows = Query { tree: Select { ..@tree, is_counted: true } }
-  Query.from(rows.as_table("total")).select(count_rows(), name)
+  rows = Query { tree: Select { ..@tree, is_counted: true }, own_tag: Tag("") }
+  Query { ..Query.from(rows.as_table("total")).select(count_rows(), name), own_tag: @own_tag }
 }

@@ -2,10 +2,14 @@ part of typedsql
 
 // A SELECT statement that's being built. Each call returns the longer query, so one query can be
 // the start of several others. Nothing is checked until `render`.
-pub type Query { tree: Select }
+pub type Query {
+  tree: Select,
+  // A subquery or a derived table only takes the tree, and so leaves this behind.
+  own_tag: Tag,
+}
 
 pub fn Query.from(table: any Rows) -> Query {
-  Query { tree: Select { sources: [table.relation().source] } }
+  Query { tree: Select { sources: [table.relation().source] }, own_tag: Tag("") }
 }
 
 // Pairs each row so far with the table's rows that meet the condition. That can use this table and
@@ -53,7 +57,7 @@ spec fn adds_source(before: Select, after: Select, table: Relation, join: Join, 
 fn Query.with_source(take self, join: Join, table: any Rows, take on: Term?) -> Query {
   var tree = @tree
   tree.sources.push(Source { ..table.relation().source, join, on })
-  Query { tree }
+  Query { ..self, tree }
 }
 
 // Adds a column to the result. Give it a name if your driver reads rows by name.
@@ -64,7 +68,7 @@ pub fn Query.select<T>(take self, expr: Expr<T>, name: Literal? = none) -> Query
 
   var tree = @tree
   tree.outputs.push(Output { term: expr.term, name: optional_name(name) })
-  Query { tree }
+  Query { ..self, tree }
 }
 
 // Keeps the rows that meet this condition, as well as any that were given before.
@@ -75,7 +79,7 @@ pub fn Query.where(take self, take condition: Expr<Bool>) -> Query {
 
   var tree = @tree
   tree.filter = both(tree.filter.take(), condition.term)
-  Query { tree }
+  Query { ..self, tree }
 }
 
 // Makes one row of the rows that agree on this key and on any others. What's selected, sorted by or
@@ -86,7 +90,7 @@ pub fn Query.group_by<T>(take self, key: Expr<T>) -> Query {
 
   var tree = @tree
   tree.group_keys.push(key.term)
-  Query { tree }
+  Query { ..self, tree }
 }
 
 // Keeps the groups that meet this condition, as well as any that were given before.
@@ -97,11 +101,13 @@ pub fn Query.having(take self, take condition: Expr<Bool>) -> Query {
 
   var tree = @tree
   tree.having = both(tree.having.take(), condition.term)
-  Query { tree }
+  Query { ..self, tree }
 }
 
 // Leaves out repeated rows. The query can then only be sorted by what it selects.
-pub fn Query.distinct(take self) -> Query { Query { tree: Select { ..@tree, is_distinct: true } } }
+pub fn Query.distinct(take self) -> Query {
+  Query { ..self, tree: Select { ..@tree, is_distinct: true } }
+}
 
 // Sorts by this key, among the rows that tie on the keys that were given before. Without
 // `nulls`, the database chooses where NULLs go. `:never_null` is your promise, and isn't checked.
@@ -116,18 +122,24 @@ pub fn Query.order_by<T>(
 
   var tree = @tree
   tree.order.push(SortKey { term: key.term, direction, nulls })
-  Query { tree }
+  Query { ..self, tree }
 }
 
 // Returns at most this many rows. It replaces any earlier limit.
 pub fn Query.limit(take self, count: Int) -> Query {
-  Query { tree: Select { ..@tree, limit: count } }
+  Query { ..self, tree: Select { ..@tree, limit: count } }
 }
 
 // Skips this many rows before the limit applies. It replaces any earlier offset.
 pub fn Query.offset(take self, count: Int) -> Query {
-  Query { tree: Select { ..@tree, offset: count } }
+  Query { ..self, tree: Select { ..@tree, offset: count } }
 }
+
+// Starts the statement with these words in a comment, so that you can find it in a database's log.
+// The query's pages and its total have the tag too, but a subquery's or a derived table's is
+// ignored. It replaces any earlier tag, and an empty one removes it. `render` refuses a tag that
+// has `*/`, `/*` or a NUL.
+pub fn Query.tag(take self, words: Literal) -> Query { Query { ..self, own_tag: Tag(words) } }
 
 // What a row has to meet, to be kept by a clause.
 spec fn conditions_in(clause: Term?) -> [Term] {

@@ -19,6 +19,7 @@ pub type Problem =
   | calculated_key_value(key: Int)
   | unstated_nulls(key: Int)
   | null_for_never_null(key: Int)
+  | unsafe_tag(tag: Text)
 
 Problem is Shown {
   fn text(self) -> Text {
@@ -53,6 +54,8 @@ Problem is Shown {
       :null_for_never_null(key) =>
         "the position has NULL for sort key {key}, which is :never_null, "
           + "so give it a value, or give the key :nulls_first or :nulls_last"
+      :unsafe_tag(tag) =>
+        "the tag \"{tag}\" has */, /* or a NUL, which would break its comment, so leave that out"
     }
   }
 }

@@ -9,3 +9,8 @@ pub fn condition_sql(condition: Expr<Bool>) -> Text {
   text = sql(Query.from(customers.table).select(customers.id).where(condition))
   text.cut_text(" WHERE ").1 else panic("the query has a condition")
 }
+
+pub fn refusal(query: Query) -> typedsql.Problem? {
+  _ = query.render(typedsql.postgres) catch problem { return problem }
+  none
+}

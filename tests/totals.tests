@@ -1,5 +1,5 @@
 import typedsql { Query, count_rows, mysql, postgres, sqlite }
-import ./helpers { sql }
+import ./helpers { refusal, sql }
 import /test/support/shop { customers, orders }
 
 const id = customers.id
@@ -42,11 +42,6 @@ test "if a query is refused, so is its total, and for the same reason" {
 
   expect refusal(query) is not none
   expect refusal(query.total()) == refusal(query)
-}
-
-fn refusal(query: Query) -> typedsql.Problem? {
-  _ = query.render(postgres) catch problem { return problem }
-  none
 }
 
 test "a total can be a derived table, and differs from a count of one page" {

@@ -1,0 +1,16 @@
+// The caller's words for the comment that starts a statement. They're part of the SQL text, so like
+// a name, a tag can only be made from a string that's written in the caller's source.
+import ./problem { Problem }
+
+// A query with no tag has an empty one.
+pub type Tag { pub readonly words: Text }
+
+pub fn Tag.new(written: Literal) -> Tag { Tag { words: "{written}" } }
+
+// What goes before the statement.
+pub fn Tag.comment(self) -> Text fails Problem {
+  // SQL has no escapes in a comment. `*/` would end it early, `/*` would open another in Postgres,
+  // and a NUL would end the whole text.
+  if @words.contains("*/") or @words.contains("/*") or @words.has(0) { fail :unsafe_tag(@words) }
+  if @words.is_empty() { "" } else { "/* {@words} */ " }
+}
