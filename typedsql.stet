@@ -25,7 +25,7 @@ import ./core/syntax {
   Column, Entry, Join, Output, Position, Select, Side, SortKey, Source, TableId, Term, connect,
   is_always_false, membership, parts_of,
 }
-import ./core/tag { Tag }
+import ./core/tag { Tag, no_tag }
 import ./core/value_rules
 import ./core/words { Operator }
 import ./core/writer { spells, write }

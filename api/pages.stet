@@ -48,6 +48,6 @@ fn Query.with_position(take self, side: Side, position: [KeyValue]) -> Query {
 // A query whose one row and column is the number of rows on all of this one's pages: those that it
 // would return with no position, limit or offset. If this query is refused, so is its total.
 pub fn Query.total(take self, name: Literal? = none) -> Query {
-  rows = Query { tree: Select { ..@tree, is_counted: true }, own_tag: Tag("") }
+  rows = Query { tree: Select { ..@tree, is_counted: true } }
   Query { ..Query.from(rows.as_table("total")).select(count_rows(), name), own_tag: @own_tag }
 }

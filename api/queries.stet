@@ -5,11 +5,11 @@ part of typedsql
 pub type Query {
   tree: Select,
   // A subquery or a derived table only takes the tree, and so leaves this behind.
-  own_tag: Tag,
+  own_tag: Tag = no_tag,
 }
 
 pub fn Query.from(table: any Rows) -> Query {
-  Query { tree: Select { sources: [table.relation().source] }, own_tag: Tag("") }
+  Query { tree: Select { sources: [table.relation().source] } }
 }
 
 // Pairs each row so far with the table's rows that meet the condition. That can use this table and

@@ -2,8 +2,9 @@
 // a name, a tag can only be made from a string that's written in the caller's source.
 import ./problem { Problem }
 
-// A query with no tag has an empty one.
 pub type Tag { pub readonly words: Text }
+
+pub const no_tag = Tag { words: "" }
 
 pub fn Tag.new(written: Literal) -> Tag { Tag { words: "{written}" } }
 

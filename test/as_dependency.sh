@@ -63,3 +63,5 @@ refuses 'Query.from(orders.table).where(orders.id.is_null())' 'Query.from(orders
 refuses 'Table("orders", label: typed)' 'Table(typed)'
 refuses 'orders.table.column<Int>("id")' 'orders.table.column<Int>(typed)'
 refuses 'Query.from(orders.table).select(orders.id, "id")' 'Query.from(orders.table).select(orders.id, typed)'
+refuses 'Query.from(orders.table).tag("orders")' 'Query.from(orders.table).tag(typed)'
+refuses 'Query.from(orders.table).tag(if typed.is_empty() { "a" } else { "b" })' 'Query.from(orders.table).tag("a {typed}")'

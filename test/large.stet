@@ -20,6 +20,13 @@ fn main() {
   verify("the total of a long query", narrowed.total(), ending: ") AS t1")
   paged(narrowed)
 
+  var tagged = ids.tag("large")
+  for n in 0..size {
+    tagged = tagged.where(customers.id.differs_from(n)).tag("larger")
+  }
+
+  verify("many calls of tag", tagged)
+
   var either = any_of([])
   for n in 0..size { either = either.or(customers.id.equals(n)) }
   verify("many calls of or", ids.where(either))

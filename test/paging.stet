@@ -54,6 +54,7 @@ fn main() -> u8 {
   previous_pages(edit trial)
   nested_pages(edit trial)
   totals(edit trial)
+  tags(edit trial)
   many_keys(edit trial)
   deep_pages(edit trial)
   trial.run()
@@ -178,6 +179,33 @@ fn totals(edit trial: Trial) {
     .limit(3)
   theirs = Query.from(orders.table).where(orders.customer_id.is_in_query(chosen, customers.id))
   finds(edit trial, theirs.select(orders.cents).limit(1).total(), ["3"])
+}
+
+fn tags(edit trial: Trial) {
+  search = Query.from(customers.table).select(customers.id).where(customers.city.equals("Oslo"))
+
+  // The database has to read each of these as a comment, with no placeholders in it.
+  accepted: List<Literal> = [
+    "customer search", " ", "*", "/", "* /", "+ hint", "! 1", "'", "\"", "`", "\\", "$$", "; --",
+    "a\nb", "Tromsø", "? ?2 $2 :2 @a",
+  ]
+  for words in accepted {
+    tagged = search.tag(words)
+    for dialect in trial.database.dialects() {
+      trial.returns(tagged.render(dialect), ["1", "4"], is_ordered: false)
+    }
+
+    finds(edit trial, tagged.total(), ["2"])
+  }
+
+  list = Query.from(customers.table)
+    .tag("customer list")
+    .select(customers.id)
+    .order_by(customers.city, :descending, :nulls_last)
+    .order_by(customers.id, :ascending, :never_null)
+    .limit(2)
+  finds(edit trial, list.after(at("Oslo", 1)), ["4", "6"])
+  finds(edit trial, list.before(at(none, 5)), ["6", "2"])
 }
 
 // Only the last of three hundred keys tells Oslo's customers apart.

@@ -56,6 +56,11 @@ fn main() -> u8 {
         panic("seed {seed} has a text that depends on its values")
       }
 
+      tagged = build(made.plan, tag: "screen").render(dialect)
+      if tagged.text != "/* screen */ {statement.text}" or tagged.values != statement.values {
+        panic("seed {seed} has the wrong statement when it's tagged: {tagged.text}")
+      }
+
       trial.returns(statement, rows_of(made.plan).map(show), made.plan.page is not none)
       if has_paging {
         trial.returns(build(made.plan).total().render(dialect), ["{total_of(made.plan)}"])

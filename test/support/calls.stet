@@ -8,9 +8,10 @@ import ./model { Aggregate, Cell, Datum, Formula, Input, Plan }
 pub const table_names: List<Literal> = ["a", "b", "c", "d"]
 const column_names: List<Literal> = ["x", "y", "word", "flag"]
 
-// A `shift` other than 0 changes every supplied value, and keeps different ones different.
-pub fn build(plan: Plan, shift: Int = 0) -> Query {
-  var builder = Builder { shift }
+// A `shift` other than 0 changes every supplied value, and keeps different ones different. The
+// query and each one inside it start with the tag.
+pub fn build(plan: Plan, shift: Int = 0, tag: Literal = "") -> Query {
+  var builder = Builder { shift, tag }
   builder.query(plan)
 }
 
@@ -27,7 +28,7 @@ fn shifted(text: Str, shift: Int) -> Text {
 }
 
 // It remembers each table that it has met.
-type Builder { shift: Int, inputs: Map<Int, Input> = Map() }
+type Builder { shift: Int, tag: Literal, inputs: Map<Int, Input> = Map() }
 
 fn Builder.query(edit self, plan: Plan) -> Query {
   // allow(may-not-terminate): it walks the plan, and a cell only leads to an earlier table.
@@ -39,6 +40,7 @@ fn Builder.query(edit self, plan: Plan) -> Query {
 fn Builder.without_outputs(edit self, plan: Plan) -> Query {
   tables = plan.inputs.map(input => @table(input))
   var query = Query.from(tables[0])
+  if not @tag.is_empty() { query = query.tag(@tag) }
   for at in 1..tables.size {
     on = @expr<Bool>(plan.inputs[at].on)
     query = match plan.inputs[at].join {
