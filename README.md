@@ -47,6 +47,7 @@ Bind each value with its type. `render` fails with a `Problem` that says what's 
 | Aggregates | `count_rows()`, `count`, `count_distinct`, `sum`, `average`, `min`, `max` |
 | Subqueries | `query.exists()`, `query.scalar(output)`, `expr.is_in_query(query, output)` |
 | Derived tables | `query.as_table(label)`, and then `derived.column(selected)` |
+| The slow-query log | `tag` |
 
 An operand is another expression, or an Int, F64, Text, Bool or Moment. For bytes, write `blob(data)`. For a type of your own, such as an id, give it a line for `Operand`. There are no unions, WITH clauses, window functions or raw SQL.
 
@@ -97,6 +98,21 @@ A position has a value or NULL for each sort key, and needn't be a row's. `after
 
 `total` gives a query with one row and one column: the number of rows with no position, limit or offset. So it counts a grouped query's groups and a DISTINCT one's distinct rows. Subqueries and derived tables keep their own pages. It doesn't sort by the query's keys, and it's refused if the query is.
 
+## Tags
+To find a query in the database's slow-query log, give it a tag:
+```stet
+const search = Query.from(customers).tag("customer search")
+const in_oslo = search.select(customer_id).where(city.equals("Oslo"))
+```
+```text
+/* customer search */ SELECT t1."id" FROM "customers" AS t1 WHERE t1."city" = $1
+```
+The comment is the same in every dialect. Later calls keep the tag, and so do the query's pages and its total. A later tag replaces it, and `tag("")` removes it. Where a query is used as a subquery or a derived table, its tag is ignored.
+
+- **A tag is a string literal,** as a name is, so that a supplied value can't reach the SQL text through it. A text that's made at run time doesn't compile. You can choose among literals, or pass one along as a `Literal`.
+- **A tag can't have `*/`, `/*` or a NUL,** since those would break the comment. `render` refuses one with `:unsafe_tag`, unless the query has another problem, which comes first. Any other tag is written as it is, at any length.
+- **Leave `?` and `$1` out of a tag if your driver fills in placeholders itself.** SQLite and Postgres ignore them in a comment, but such a driver may not.
+
 ## Dialects
 Use `postgres`, `sqlite` or `mysql`, or describe your own:
 ```stet
@@ -144,6 +160,7 @@ These are only tested:
 - Three thousand more have orders for NULL, positions and totals at every level, with and without NULLS FIRST and row comparisons.
 - A table with every mix of values and NULLs is walked page by page, forward and back, in each order that three keys can have. Deep pages of 200,000 rows have to search an index, and read fewer than a thousand rows. A position with 300 keys runs too. All of those are on both databases.
 - F64, Moment, bytes, `average` and `divided_by` are only in hand-written queries. Those run on both databases too, as do the example at the top, and `min` and `max` of Int, F64, Text, Bool and Moment.
+- Tags with quotes, placeholders, stars, slashes and a line break run on both databases. The random queries, apart from the chains, are also rendered with a tag at every level, which has to add just one comment.
 - Searches for each ASCII character run on both databases.
 - Queries with a hundred joins, outputs, group keys and sort keys are compared with their expected text.
 - Queries with a million values are rendered, and so are forty layers of derived tables in 16 MB.

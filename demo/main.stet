@@ -40,7 +40,8 @@ data Filters {
 }
 
 fn matching(filters: Filters) -> Query {
-  var query = Query.from(customers.table)
+  // All of the screen's queries start here, so the slow-query log shows this tag on each.
+  var query = Query.from(customers.table).tag("customer search")
   if filters.text is some(text) {
     query = query.where(any_of([customers.name.contains(text), customers.city.contains(text)]))
   }

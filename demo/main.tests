@@ -3,7 +3,7 @@ test "a blank filter adds nothing, and an empty choice of cities matches nobody"
   expect first_page(Filters { cities: [] }).render(postgres).text.contains("(1 = 0)")
 }
 
-test "every mix of filters gives a query with a value for each placeholder" (
+test "every mix of filters gives a tagged query with a value for each placeholder" (
   filters: Filters,
   row: Row,
 ) {
@@ -14,6 +14,8 @@ test "every mix of filters gives a query with a value for each placeholder" (
     counts_by_city(filters),
   )
   statement = each(query, query.total()).render(postgres)
+  expect statement.text.starts_with("/* customer search */ SELECT ")
+  expect statement.text.count("/*") == 1
   expect statement.text.count("$") == statement.values.size
 }
 
