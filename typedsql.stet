@@ -26,6 +26,7 @@ import ./core/syntax {
   is_always_false, membership, parts_of,
 }
 import ./core/tag { Tag, no_tag }
+import ./core/tag_rules
 import ./core/value_rules
 import ./core/words { Operator }
 import ./core/writer { spells, write }
@@ -56,7 +57,9 @@ pub type Problem = problem.Problem
 pub fn Query.render(self, target: Dialect) -> Statement fails Problem {
   // A query is rendered if it keeps the rules, and otherwise it's refused.
   claim succeeds
-    == (scope_rules.is_valid(@tree, []) and writing_rules.is_writable(@tree, :result, target))
+    == (scope_rules.is_valid(@tree, [])
+      and writing_rules.is_writable(@tree, :result, target)
+      and tag_rules.is_allowed(@own_tag.words))
 
   // Whatever those rules say, no column is selected from a table that the query doesn't read, or
   // from an arbitrary row of a group.
@@ -69,9 +72,12 @@ pub fn Query.render(self, target: Dialect) -> Statement fails Problem {
     }
   }
 
-  // Apart from fixed words, it has just the query's own values, names, aliases and positions, in
-  // order. So a value is only ever bound, and a column has the alias of the use that's in scope.
-  claim if succeeds { spells(result, outline_of(@tree, target), target) }
+  // It starts with its tag's comment. Then, apart from fixed words, it has just the query's own
+  // values, names, aliases and positions, in order. So a value is only ever bound, and a column has
+  // the alias of the use that's in scope.
+  claim if succeeds {
+    spells(result, tag_rules.comment_of(@own_tag.words), outline_of(@tree, target), target)
+  }
 
   // Whatever that outline says, no supplied value is lost or changed, and no other is bound.
   claim if succeeds {

@@ -18,7 +18,7 @@ pub fn Expr.at_null(self) -> KeyValue { KeyValue { entry: Entry { key: @term, va
 // limit from there. It replaces any earlier position. Every sort key has to say where its NULLs go,
 // and the last should be unique, since a row that ties with the position is left out.
 pub fn Query.after(take self, position: [KeyValue]) -> Query {
-  claim sets_position(@tree, result.tree, :after, position)
+  claim sets_position(self, result, :after, position)
 
   @with_position(:after, position)
 }
@@ -26,17 +26,17 @@ pub fn Query.after(take self, position: [KeyValue]) -> Query {
 // Like `after`, for the rows that sort strictly before the position. The offset and the limit count
 // backward from there, and the rows still come in the query's own order.
 pub fn Query.before(take self, position: [KeyValue]) -> Query {
-  claim sets_position(@tree, result.tree, :before, position)
+  claim sets_position(self, result, :before, position)
 
   @with_position(:before, position)
 }
 
 // Whether `changed` is `original` with just this position in place of any other.
-spec fn sets_position(original: Select, changed: Select, side: Side, values: [KeyValue]) -> Bool {
-  changed.position is some(position)
+spec fn sets_position(original: Query, changed: Query, side: Side, values: [KeyValue]) -> Bool {
+  changed.tree.position is some(position)
     and position.side == side
     and position.entries == values.map(each => each.entry)
-    and changed == Select { ..original, position: changed.position }
+    and changed == Query { ..original, tree: Select { ..original.tree, position } }
 }
 
 fn Query.with_position(take self, side: Side, position: [KeyValue]) -> Query {
@@ -48,6 +48,8 @@ fn Query.with_position(take self, side: Side, position: [KeyValue]) -> Query {
 // A query whose one row and column is the number of rows on all of this one's pages: those that it
 // would return with no position, limit or offset. If this query is refused, so is its total.
 pub fn Query.total(take self, name: Literal? = none) -> Query {
+  claim result.own_tag == @own_tag
+
   rows = Query { tree: Select { ..@tree, is_counted: true } }
   Query { ..Query.from(rows.as_table("total")).select(count_rows(), name), own_tag: @own_tag }
 }

@@ -76,10 +76,11 @@ spec fn has_writable_keys(select: Select, dialect: Dialect) -> Bool {
 
 type Alias { table: TableId, number: Int }
 
-// Whether the statement is the text and the values of a draft that has exactly these marks.
-pub spec fn spells(statement: Statement, marks: [Mark], dialect: Dialect) -> Bool {
+// Whether the statement is this comment, and then the text and the values of a draft that has
+// exactly these marks.
+pub spec fn spells(statement: Statement, comment: [u8], marks: [Mark], dialect: Dialect) -> Bool {
   any draft: Draft {
-    statement.text == spell(draft.pieces, dialect)
+    statement.text == comment + spell(draft.pieces, dialect).bytes
       and identical(statement.values, draft.values)
       and identical(draft.marks(), marks)
   }
@@ -92,7 +93,7 @@ pub fn write(select: Select, dialect: Dialect) -> Statement fails Problem {
     last Draft.finish returned finished and identical(finished, result)
   }
 
-  claim if succeeds { spells(result, outline_of(select, dialect), dialect) }
+  claim if succeeds { spells(result, [], outline_of(select, dialect), dialect) }
   claim if succeeds {
     every value: Value {
       has_value(result.values, value) == is_in_query(value, select)
