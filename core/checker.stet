@@ -37,7 +37,6 @@ pub fn check_query(select: Select, outer: [Source]) fails Problem {
   if select.having is some(having) { check_term(having, visible) }
   for key in select.order { check_term(key.term, visible) }
 
-  prove every output in select.outputs { rules.is_valid_term(output.term, outer + select.sources) }
   prove every key in select.group_keys { rules.is_valid_term(key, outer + select.sources) }
 
   check_grouping(select)

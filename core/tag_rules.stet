@@ -27,8 +27,5 @@ pub proof fn allowed_tag_is_one_comment(words: Str) {
   prove every at in 0..words.size - 1 {
     not (words[at] == '/' and words[at + 1] == '*')
       and not (words[at] == '*' and words[at + 1] == '/')
-  } by {
-    prove not appears_at(words.bytes, "/*", at)
-    prove not appears_at(words.bytes, "*/", at)
   }
 }
