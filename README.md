@@ -135,22 +135,31 @@ These are about the query that your calls built, in any dialect.
 
 - **Scope.** A query is only rendered if every column, in every clause and subquery, belongs to a table that's visible there, and no table hides another (core/scope_rules.stet).
 - **Grouping.** A query is only rendered if, wherever it's grouped, it uses its own columns only as group keys or inside aggregates (core/grouping_rules.stet).
-- **A query that keeps the rules in those two files is rendered,** unless it does what core/writing_rules.stet rules out: selecting nothing, a subquery for a value that selects several, a negative limit or offset, sorting DISTINCT rows by what isn't selected, a position that doesn't fit the sort keys, and a full join in a dialect that has none. The only other refusal is of a tag with `*/`, `/*` or a NUL (core/tag_rules.stet).
-- **Values are only ever bound.** After any tag, a statement is made of fixed words, placeholders, names, aliases and positions in a select list. The last four are exactly those of the query, in order (core/outline.stet), so every number there is a fixed word's or comes from counting tables, outputs, sort keys or placeholders. The types keep text from run time out of the names and the tag. The text can still show that two values are equal, since a key that's also selected is written as its position. It also shows where a page's position has a NULL.
-- **Placeholders and values match.** There's one placeholder for each value, numbered in the values' order, and each stands where its value does among the query's names and other values. Every value in the query is bound unchanged, including those of its position, and no other is (core/value_rules.stet). A total leaves out only its query's position, limit and offset.
-- **A column has the alias of the use that you named,** which is the one use of its table that's visible there. No two tables that you named, in a query and the queries around it, share an alias. A derived table's column is one where its query selects what you asked for, or else it's refused.
-- **`is_in` with an empty list** builds an AND with `1 = 0`, and with any other list it doesn't. That's proved for the types of item that the tests use. `and` keeps that part, and `where`, `having`, `all_of` and `any_of` keep every condition that they're given.
+- **Any other query is rendered,** unless it has one of these (core/grouping_rules.stet, core/writing_rules.stet and core/tag_rules.stet):
+  - an aggregate where SQL allows none, or one of only an outer query's columns
+  - a calculated group key that's used in a subquery, or in a way that "The calls" rules out
+  - nothing selected, or several things selected in a subquery that stands for a value
+  - DISTINCT rows that are sorted by what isn't selected
+  - a negative limit or offset, or a position that doesn't fit the sort keys
+  - a full join, in a dialect that has none
+  - a tag with `*/`, `/*` or a NUL
+- **Values are only ever bound.** The text has just your tag and names, fixed SQL words, placeholders, aliases and column numbers, as in `ORDER BY 2` (core/outline.stet). Tags and names are literals, so they can't hold a value. The text can still show how long a list is, where a position has a NULL, and that a key has the same values as something that's selected.
+- **Placeholders and values match.** There's one placeholder for each value, numbered in the values' order, and each stands where its value does among the query's names and other values. Every value in the query is bound unchanged, including those of its position, and no other is (core/value_rules.stet).
+- **A column has the alias of the use that you named,** which is the one use of its table that's visible there. No two tables that you named, in a query and the queries around it, share an alias. `derived.column(x)` is the column in which that table's query selects `x`, and is refused if there's none.
+- **`is_in` with an empty list builds a condition that's always false,** by an AND with `1 = 0`. No other list gets that part, and `and` keeps it. That's proved for the types of item that the tests use.
+- **No condition is dropped** by `where`, `having`, `all_of` or `any_of`.
 - **A join, `select`, `group_by` or `order_by` loses nothing.** Each adds just what it was given to the end of its clause, with its kind and condition, its name, or its direction and order for NULL, and leaves the rest of the query as it was. `after` and `before` replace the position, and change nothing else.
-- **The test for a position keeps just the rows that sort strictly on its side,** for any number of keys and any NULLs, so long as no `:never_null` is false (core/position_rules.stet). That's about the test as a tree of comparisons, by SQL's rules for NULL. Each key is compared with a value that was given for that key.
+- **The condition for a position keeps just the rows that sort strictly on its side,** for any number of keys and any NULLs (core/position_rules.stet). Each key is compared with the position's value for that key. The proof assumes that no `:never_null` is false, and that the database compares a key with a bound value just as it sorts that key. Postgres may not for a `char(n)` or a `real`, and then pages lose or repeat rows.
 - **A statement starts with its query's tag, as one whole comment,** which no tag can end early, leave open or cut short. With no tag, nothing comes before the statement. Every join, clause, position and total keeps the tag, and `tag` replaces it and changes nothing else.
 
 ## Where the proofs stop
 These are only tested:
-- That the other calls build the right query, with the values that they were given.
+- That the other calls build the right query, with the values that they were given. Those include `Query.from`, `table.column`, the comparisons, `distinct`, `limit`, `offset` and `key.at`.
 - That two derived tables with different queries are told apart. The proofs take a derived table to be its label and a SHA-256 hash of its query.
 - Which keywords, operators and parentheses are written, and where. Swapping LIMIT and OFFSET, or leaving out the `1 = 0`, would break no claim.
-- That pages and totals have the right rows. The proof of a position's test doesn't cover how its operators are written, which clause it goes in, or the sort, which `before` reverses twice.
-- That a total is refused if its query is, and that a page starts from its position in an index.
+- That pages have the right rows. The proof of a position's condition doesn't cover how it's written, which clause it goes in, or the order of the rows.
+- That a total counts the right rows, leaves out only its query's position, limit and offset, and is refused if its query is.
+- That a page starts from its position in an index.
 - That a subquery's or a derived table's tag is ignored, and that a tag doesn't change the reason for a refusal.
 - How a word, a name or a placeholder is spelled, and how wildcards are escaped.
 - That a database accepts the statement, and returns the right rows. That includes which parts of a join's condition are wrapped for SQLite, and the `min` and `max` of a Bool.
