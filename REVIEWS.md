@@ -45,3 +45,60 @@ I built README.md's examples and the demo in a user's project. On both databases
 - **A derived table's column comes back as `c1`,** even if it's a plain column or was named inside. README.md only tells those who read rows by name to name a calculation.
 - **A page whose later key is an aggregate doesn't start from its position,** on either database, even if its first key is an indexed group key. It took about 85 ms for 200,000 groups.
 - **Not seen:** a key that divides by 0 on a dropped row ran on both databases in my one try. I had no driver that fills in placeholders itself, to try a tag with `?`. MySQL's output has still never been run on MySQL.
+
+## 2027-01-07, at 6f9415d
+With the same toolchain, databases and way of binding. No code has changed since the review above, so its five bugs are still open.
+
+### What I tried
+I looked where that review didn't: the indexes and constraints of a real schema, paging by aggregates, and the cost of a second page and a total. Each bug below was seen with a statement that `render` wrote. These found none:
+- 280,000 random statements on SQLite, compared between plain tables and ones with primary keys, NOT NULL, UNIQUE, WITHOUT ROWID or views. One differed, and it's of a kind that README.md lists. Partial and expression indexes led to bug 1.
+- A pivot of 1,600 columns, 30,000 subqueries, 2,000 nested `choose` calls and 500 totals of totals. Each renders in under a second.
+- 100,000 levels of `not` inside a task. Five million is a clean panic, as NOTES.md says.
+
+### Bugs, worst first
+**1. On SQLite, ordinary joins give wrong rows if a table has an expression index or a partial one.** The SQL is correct, but rule 6 only excepts the faults that README.md lists, and it lists none of these. Postgres gives the right answers, and so does SQLite without the index. The tables are `users (id integer primary key, email text, active boolean)`, `logins (email text)` and `notes (user_id integer)`.
+- (a) **An inner join finds nothing.**
+  - Input: 100 active users have the ids 1001 to 1100, and 1,000 logins each have a user's email. Index `users (lower(email))`, and run `ANALYZE`. Render `Query.from(logins).join(users, email.lower().equals(login_email.lower())).where(active).select(id)`.
+  - Right answer: 1,000 rows, as it gives before `ANALYZE`.
+  - What it did: no rows, and a total of 0. With ids from 1 to 100 it happens to be right.
+- (b) **A row shows another row's value.**
+  - Input: the users are (1, Ann, true), (2, Bo, false) and (3, Cy, true), and the one login is `ann`. Use the same index and condition in a `right_join` or a `full_join`, with no `where`. Select `id` and `email.lower()`.
+  - Right answer: (1, ann), (2, bo), (3, cy).
+  - What it did: (1, ann), (2, bo), (3, **bo**).
+- (c) **A row that fails a join's condition is kept.**
+  - Input: the rows of (b), a note for each user, and the index `users (email) where active`. From logins, `right_join(users, email.equals(login_email).and(active))`, then `join(notes, user_id.equals(id).and(active))`, and select `id`.
+  - Right answer: 1 and 3.
+  - What it did: 1, 2 and 3.
+- With no index at all, a join also misses a match between `'ann '` in a `collate rtrim` column and `'ann'`.
+
+**2. On Postgres, paging by the `average` of an Int column loses rows.**
+- Input: `orders (customer_id integer, cents integer)`. Customer 2 has six orders of 10,000 and one of 15,000. Customer 1 has each of those twice. Group by the customer, and sort by `cents.average()` descending and then by the customer, both `:never_null`, with a limit of 1. The first page is customer 2, with 10714.2857142857142857. Ask for the rows after it, with that number as the F64 that `at` takes.
+- Right answer: customer 1, by rules 9 and 10. The unpaged query gives 2 and then 1, and the total is 2.
+- What it did: no rows. `before` customer 1 gives none either. Unlike the earlier bug 2, this needs no unusual column type.
+
+**3. On Postgres, paging by the `sum` of an F64 column repeats rows.**
+- Input: a million orders of 1,009 customers, with prices such as 12.34 in a `double precision` column, and Postgres's default settings. Group by the customer, and sort by `amount.sum()` descending and then by the customer. Walk pages of 20, and pass each value back exactly. Nothing writes to the table.
+- Right answer: 1,009 rows, each once, by rule 9.
+- What it did: 1,028, 1,026 and 1,027 rows in three walks. With `max_parallel_workers_per_gather = 0` it gave 1,009.
+
+**4. Next takes 45 seconds where the first page takes 0.15.** Its rows are right.
+- Input: 100,000 orders of 20,000 customers, indexed by customer, and 50,000 reviews with no index. Group the orders by customer. Select the customer, `cents.sum()` and a `scalar` count of that customer's reviews. Sort by the sum, descending, and then by the customer, with a limit of 20. Ask for the rows after the first page.
+- Right answer: about the first page's time. The same page, written by hand with HAVING, takes 0.07 s on Postgres and 0.3 s on SQLite.
+- What it did: 46 s on Postgres, and 41 s on SQLite. With an index on the reviews it's fast.
+- Sorted by the customer alone, its `total` takes 39 s on SQLite, where its first page takes 0.04 s. Postgres's total is fast.
+
+**5. On Postgres, a lookup by a `quotient` takes 43 seconds, where `/` takes 0.35.** Its answer is right.
+- Input: `bands (id integer primary key, rate integer)` has 2,000 rows, and there are 100,000 orders. Over the orders, sum `Query.from(bands).where(band_id.equals(cents.quotient(100))).scalar(rate)`.
+- Right answer: about the time of `id = cents / 100`, written by hand. SQLite takes 0.04 s. README.md says that the result is a `numeric`, but not that it's slow to compare.
+- What it did: 43 s.
+
+**6. Two more kinds of deep page don't start from their position,** though README.md says that both databases "start exactly there". Each has 200,000 rows, an index on its keys, and both keys ascending and `:never_null`. Ask for 20 rows after row 180,000.
+- On Postgres, by a `numeric(10,2)` price that's declared as F64, and then id: it reads and drops 180,000 rows, in 69 ms.
+- On SQLite, by `name.or_else("")` and then id, with an index on `(coalesce(name, ''), id)`: it scans the table and sorts, in 21 ms.
+
+### Known gaps that could hurt a user, for the owner to decide
+- **The paging proof's assumption fails for more of Postgres's types** than README.md names. In a `citext` column with ann, Bo and cy, the page after ann skips Bo, and the page after Bo has ann again. A `timestamp` column with no zone, declared as a Moment, lost a row when the session's zone was Europe/Oslo.
+- **A Postgres `uuid` or enum column can't be compared with a Text,** if values are bound with their types, as README.md asks: `operator does not exist: uuid = text`. `Value` has no case for either, and a uuid is a common last sort key.
+- **On SQLite, `lower` and `upper` only change ASCII.** `name.lower().contains("åse")` misses Åse, which Postgres finds. README.md's list of what's up to the database leaves this out.
+- **A query that already selects `id` can't be used in `is_in_query(query, id)`.** It's refused because it "can't select anything else", though it selects nothing else. So is `query.total().scalar(count_rows())`. A derived table gets around it.
+- **`e = condition.or(e)` in a loop is slow,** at 6 s for 30,000 conditions and 23 s for 60,000. The tests only add them the other way round.
