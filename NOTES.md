@@ -1,7 +1,7 @@
 # Notes
 
 ## Open questions
-- Is it enough for a tag to be a string literal, as a name is? A tag is written into the SQL text, so one made at run time could carry a supplied value there, against rule 1. For now a program can choose among literals, but can't build a tag.
+None.
 
 ## Rules that must always hold
 1. A value that I supply never appears in the SQL text, whatever it contains.
@@ -47,5 +47,6 @@
 - The text after a position shows which of its values are NULL, since those are written with IS NULL and aren't bound.
 - Where a query has to be wrapped in another SELECT, the inner one has the alias `t0`, and a calculation that I didn't name comes back as `c1`, `c2` and so on.
 - A total doesn't bind its query's position, limit or offset, but it's refused if one of those is wrong, or if the query selects nothing.
+- A tag is a string literal, as a name is. A program can choose among literals, but can't build a tag.
 - A tag with `*/`, `/*` or a NUL is refused in every dialect, but only if it would be written, and the query has no other reason to be refused.
 - Any other tag is written exactly as it's given. One that's only spaces isn't empty.
