@@ -42,3 +42,6 @@ test "$(grep -c '^SELECT ' printed)" = 4
 
 releases < "$package/demo/main.stet"
 grep -F '["Ann", 0, 10000]' printed
+
+releases < "$package/test/support/every_call.stet"
+test "$(grep -c '^/\* report \*/ SELECT ' printed)" = 12
