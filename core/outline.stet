@@ -155,7 +155,7 @@ pub spec fn marks_of_position(
   is_in_layer: Bool,
   dialect: Dialect,
 ) -> [Mark] {
-  require bounds.size > 0
+  require 0 < bounds.size <= Int.max_value()
 
   marks_of_parts(
     operands_of(test_for(bounds, dialect.has_row_comparisons)),

@@ -78,9 +78,11 @@ pub spec fn outward(key: SortKey, value: Supplied?, side: Side) -> Bound {
   Bound { direction, nulls, value }
 }
 
-// The shape of the test, which the outline needs for the order of its values.
+// The shape of the test, which the outline needs for the order of its values. A Test holds its
+// keys' indexes as Ints, and a proof's list can be of any size, so this and its helpers need a
+// limit.
 pub spec fn test_for(bounds: [Bound], has_row_comparisons: Bool) -> Test {
-  require bounds.size > 0
+  require 0 < bounds.size <= Int.max_value()
 
   leading = leading_count(bounds, has_row_comparisons)
   if leading == 0 { return following(bounds, 0, bounds.size) }
@@ -103,7 +105,7 @@ pub spec fn leading_count(bounds: [Bound], has_row_comparisons: Bool) -> Int {
 }
 
 pub spec fn following(bounds: [Bound], from: Int, to: Int) -> Test {
-  require 0 <= from < to <= bounds.size
+  require 0 <= from < to <= bounds.size <= Int.max_value()
   decreases to - from
 
   middle = from + (to - from) / 2
@@ -124,7 +126,7 @@ pub spec fn following(bounds: [Bound], from: Int, to: Int) -> Test {
 }
 
 pub spec fn tying(bounds: [Bound], from: Int, to: Int) -> Test {
-  require 0 <= from < to <= bounds.size
+  require 0 <= from < to <= bounds.size <= Int.max_value()
   decreases to - from
 
   middle = from + (to - from) / 2
@@ -239,6 +241,7 @@ pub proof fn test_keeps_the_wanted_rows(
 
   bounds = outward_bounds(position, keys)
   sign = if position.side == :after { 1 } else { -1 }
+  each_key_takes_an_entry(position.entries, keys)
   test_is_right(row, bounds, has_row_comparisons)
   prove every at in 0..keys.size {
     outward_place(row, bounds, at) == sign * key_place(row, position, keys, at)

@@ -22,7 +22,7 @@ spec fn is_past(row: [Cell], bounds: [Bound], from: Int, to: Int) -> Bool {
 }
 
 proof fn tying_is_right(row: [Cell], bounds: [Bound], from: Int, to: Int) {
-  require 0 <= from < to <= bounds.size, row.size == bounds.size
+  require 0 <= from < to <= bounds.size <= Int.max_value(), row.size == bounds.size
   decreases to - from
   claim passes(row, tying(bounds, from, to)) == all_tie(row, bounds, from, to)
 
@@ -34,7 +34,7 @@ proof fn tying_is_right(row: [Cell], bounds: [Bound], from: Int, to: Int) {
 }
 
 proof fn following_is_right(row: [Cell], bounds: [Bound], from: Int, to: Int) {
-  require 0 <= from < to <= bounds.size, row.size == bounds.size
+  require 0 <= from < to <= bounds.size <= Int.max_value(), row.size == bounds.size
   decreases to - from
   claim passes(row, following(bounds, from, to)) == is_past(row, bounds, from, to)
 
@@ -70,10 +70,18 @@ proof fn comparison_is_right(
 }
 
 proof fn test_is_right(row: [Cell], bounds: [Bound], has_row_comparisons: Bool) {
-  require bounds.size > 0, row.size == bounds.size
+  require 0 < bounds.size <= Int.max_value(), row.size == bounds.size
   claim passes(row, test_for(bounds, has_row_comparisons)) == is_past(row, bounds, 0, bounds.size)
 
   leading = leading_count(bounds, has_row_comparisons)
   comparison_is_right(row, bounds, 0, leading, bounds[0].direction)
   if leading < bounds.size { following_is_right(row, bounds, leading, bounds.size) }
+}
+
+// So there are no more keys than a real list can have.
+proof fn each_key_takes_an_entry(entries: [Entry], keys: [SortKey]) {
+  require every at, key in keys { entry_for(key, entries, keys[..at]) is not none }
+  claim unmatched(entries, keys).size + keys.size == entries.size
+
+  if keys.size > 0 { each_key_takes_an_entry(entries, keys[..keys.size - 1]) }
 }

@@ -57,7 +57,7 @@ spec fn names_value(test: Test, at: Int) -> Bool {
 }
 
 proof fn test_names_each_value(bounds: [Bound], has_row_comparisons: Bool, at: Int) {
-  require 0 <= at < bounds.size, bounds[at].value is not none
+  require 0 <= at < bounds.size <= Int.max_value(), bounds[at].value is not none
   claim names_value(position_rules.test_for(bounds, has_row_comparisons), at)
 
   leading = position_rules.leading_count(bounds, has_row_comparisons)
@@ -65,7 +65,7 @@ proof fn test_names_each_value(bounds: [Bound], has_row_comparisons: Bool, at: I
 }
 
 proof fn halves_name_each_value(bounds: [Bound], from: Int, to: Int, at: Int) {
-  require 0 <= from <= at < to <= bounds.size, bounds[at].value is not none
+  require 0 <= from <= at < to <= bounds.size <= Int.max_value(), bounds[at].value is not none
   decreases to - from
   claim names_value(position_rules.following(bounds, from, to), at)
 
@@ -82,6 +82,7 @@ proof fn parts_have_their_values(
   is_in_layer: Bool,
   value: Value,
 ) {
+  require bounds.size <= Int.max_value()
   claim binds(outline.marks_of_parts(parts, bounds, select, scope, is_in_layer), value)
     == any at in 0..bounds.size {
       parts.has(:value(at))
