@@ -60,9 +60,16 @@ pub fn Trial.returns(
   @cases.push(Case { statement, expected, is_ordered })
 }
 
-// Runs the statements in order, logs each wrong answer, and returns the exit code.
-pub fn Trial.run(self) -> u8 {
-  requests = @cases.map(case => Request {
+// The rows that the database gives for a query, after the statements that set it up. Those run
+// again later, so their tables have to be temporary.
+pub fn Trial.rows_of(self, query: Query) -> List<Text> {
+  asked = Case { statement: query.render(@database.dialect()), expected: [], is_ordered: true }
+  setup = @cases.filter(case => not case.statement.text.starts_with("SELECT"))
+  @answers(setup + [asked])[setup.size]
+}
+
+fn Trial.answers(self, cases: [Case]) -> List<List<Text>> {
+  requests = cases.map(case => Request {
     text: case.statement.text,
     values: case.statement.values,
     must_seek: case.must_seek,
@@ -76,8 +83,12 @@ pub fn Trial.run(self) -> u8 {
     exec.Start { input_permit: exec.any_input() },
     input: json.encode(requests).bytes,
   )
-  answers = json.decode<List<List<Text>>>(output)
+  json.decode<List<List<Text>>>(output)
+}
 
+// Runs the statements in order, logs each wrong answer, and returns the exit code.
+pub fn Trial.run(self) -> u8 {
+  answers = @answers(@cases)
   var wrong = 0
   for at, case in @cases {
     rows = answers[at]
