@@ -60,12 +60,16 @@ pub fn Trial.returns(
   @cases.push(Case { statement, expected, is_ordered })
 }
 
-// The rows that the database gives for a query, after the statements that set it up. Those run
-// again later, so their tables have to be temporary.
-pub fn Trial.rows_of(self, query: Query) -> List<Text> {
-  asked = Case { statement: query.render(@database.dialect()), expected: [], is_ordered: true }
-  setup = @cases.filter(case => not case.statement.text.starts_with("SELECT"))
-  @answers(setup + [asked])[setup.size]
+// The rows that the database gives for each query, after the statements so far. Those run again
+// later, so their tables have to be temporary.
+pub fn Trial.rows_of(self, queries: [Query]) -> List<List<Text>> {
+  asked = queries.map(query => Case {
+    statement: query.render(@database.dialect()),
+    expected: [],
+    is_ordered: true,
+  })
+
+  @answers(@cases + asked).last_items(asked.size)
 }
 
 fn Trial.answers(self, cases: [Case]) -> List<List<Text>> {
