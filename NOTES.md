@@ -42,6 +42,7 @@ None.
 - A negative limit or offset is refused, and so is a query or a derived table that selects nothing.
 - Two floats in keys or in a derived table's columns are the same value if their bits are, so NaN matches itself and -0 differs from 0.
 - A sort key that's never NULL has the same text as one that says nothing about NULL.
+- For Postgres, if a sort key gets its value from an average or a division, each of those in that query and the queries inside it is cast to a float. Rows that agree as floats then tie, and are one row to DISTINCT and GROUP BY. What a sum or an average adds up isn't cast, unless it's a derived table's column.
 - A position's values are matched to the sort keys by their expressions, in any order. A key that's sorted by twice takes two values, in the order given.
 - A position is refused if it has a column or a calculation in place of a value.
 - The text after a position shows which of its values are NULL, since those are written with IS NULL and aren't bound.

@@ -39,6 +39,8 @@ pub data Dialect {
   has_nulls_order: Bool = false,
   // Whether an index can be searched by a test such as `(a, b) > (?, ?)`.
   has_row_comparisons: Bool = false,
+  // Postgres can give an average or a division more places than a position's float has.
+  casts_sorted_fractions: Bool = false,
 }
 
 pub const postgres = Dialect {
@@ -48,6 +50,7 @@ pub const postgres = Dialect {
   has_bool_min_max: false,
   has_nulls_order: true,
   has_row_comparisons: true,
+  casts_sorted_fractions: true,
 }
 
 pub const sqlite = Dialect {

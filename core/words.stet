@@ -54,6 +54,8 @@ pub table Keyword | sql: Str {
   from_layer      | " FROM ("
   end_layer       | ") AS t0"
   in_layer        | "t0."
+  cast            | "CAST("
+  as_float        | " AS DOUBLE PRECISION)"
 }
 
 // An operator is written as `before`, its operands with `between` between them, and `after`. Where

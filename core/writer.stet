@@ -1,6 +1,7 @@
 // Writes a query that has passed its checks, and invents its aliases.
 import ./dialect { Dialect }
 import ./draft { Draft, Mark, Statement, Value, has_value, marks_have_the_values, spell }
+import ./fractions { needs_cast, sorts_by_fraction }
 import ./grouping { is_implicitly_one_group, outside_columns }
 import ./layers { Layout, layer_column, layout_of, sorts_by_null_test }
 import ./grouping_rules { is_plain }
@@ -25,6 +26,8 @@ type Writer {
   draft: Draft,
   aliases: List<Alias> = [],
   table_count: Int = 0,
+  // Whether averages and divisions are cast to floats at this point. See fractions.stet.
+  is_casting: Bool = false,
   scope: ProofOnly<List<Use>> = proof_only([]),
 }
   claim every use in @scope { is_found(use, @aliases) }
@@ -132,6 +135,8 @@ fn Writer.select(edit self, select: Select, role: Role) {
   }
 
   layout = layout_of(select, @dialect)
+  was_casting = @is_casting
+  @is_casting = was_casting or (@dialect.casts_sorted_fractions and sorts_by_fraction(select))
 
   spec outer = @scope
   spec own = uses_of(select.sources, @table_count)
@@ -158,6 +163,7 @@ fn Writer.select(edit self, select: Select, role: Role) {
   }
 
   @sorted_page(select, bounds, layout)
+  @is_casting = was_casting
   @aliases.truncate(outer_count)
   @scope = proof_only(outer)
 }
@@ -746,17 +752,27 @@ fn Writer.term(edit self, term: Term) {
     identical(@outline(), (old self).outline().with_term(term, @scope))
   }
 
+  is_cast = @is_casting and needs_cast(term)
+  if is_cast { @keyword(:cast) }
   match term {
     :column(column) => @column(column)
     :value(supplied) => @draft.bind(supplied.value())
     :apply(operator, operands) => @apply(@spelling(operator), operands)
-    :aggregate(function, operands) => @apply(@spelling(function), operands)
+    :aggregate(function, operands) => {
+      // What's added up stays exact.
+      was_casting = @is_casting
+      @is_casting = was_casting and not is_cast
+      @apply(@spelling(function), operands)
+      @is_casting = was_casting
+    }
     :subquery(select) => @subquery(select, :value)
     :exists(select) => {
       @keyword(:exists)
       @subquery(select, :existence)
     }
   }
+
+  if is_cast { @keyword(:as_float) }
 }
 
 fn Writer.spelling(self, operator: Operator) -> Operator {

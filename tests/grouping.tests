@@ -13,7 +13,8 @@ test "a grouped query can use its keys and aggregates" {
 
   expect sql(query)
     == "SELECT t1.customer_id, SUM(t1.cents) FROM orders AS t1 GROUP BY t1.customer_id"
-      + " HAVING (COUNT(*) >= $1) AND ((t1.customer_id + $2) < MAX(t1.id)) ORDER BY AVG(t1.cents)"
+      + " HAVING (COUNT(*) >= $1) AND ((t1.customer_id + $2) < MAX(t1.id))"
+      + " ORDER BY CAST(AVG(t1.cents) AS DOUBLE PRECISION)"
 }
 
 test "aggregates with no keys" {
