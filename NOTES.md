@@ -12,7 +12,7 @@ None.
 6. A query that I built correctly is accepted, and the database returns the rows that my calls describe. The only exceptions are the limits and the databases' faults that README.md lists.
 7. After a join that matches nothing, a right or full join keeps every row of its table.
 8. If `min` or `max` compiles for one of the package's own types, it runs on SQLite and on Postgres, with the same answer for a Bool.
-9. If the sort keys tell all rows apart, going page by page, forward or back, gives every row exactly once, in the query's order, whatever NULLs they hold.
+9. If the sort keys tell all rows apart, and README.md calls their SQL types and calculations safe to page by, going page by page, forward or back, gives every row exactly once, in the query's order, whatever NULLs they hold.
 10. A query's total is the number of rows on all those pages. If the query is refused, so is its total.
 11. A position only chooses among the finished rows, so it never changes a group's sum. Its values are supplied values, so rules 1 and 2 cover them.
 12. NULLs first and NULLs last mean the same in either direction, and in every dialect.

@@ -98,6 +98,24 @@ A position has a value or NULL for each sort key, and needn't be a row's. `after
 
 `total` gives a query with one row and one column: the number of rows with no position, limit or offset. So it counts a grouped query's groups and a DISTINCT one's distinct rows. Subqueries and derived tables keep their own pages. It doesn't sort by the query's keys, and it's refused if the query is.
 
+### What's safe to page by
+A key has to have the same value on every run, and the database has to compare it with your bound value just as it sorts it. The package can't see a column's SQL type, so it doesn't check either. With any other key, pages can lose or repeat rows.
+
+| Declared as | Safe SQL types on Postgres |
+|-|-|
+| Int | `smallint`, `integer`, `bigint` |
+| F64 | `double precision`, and a `decimal` or `numeric` whose values have at most 15 digits |
+| Text | `text`, `varchar` |
+| Bool | `boolean` |
+| Moment | `timestamptz` |
+| bytes | `bytea` |
+
+On SQLite, any column is safe if its values are bound in the form that they're stored in.
+
+- **These keys are safe too:** counts, `min` and `max` of a safe type, `sum` and `average` of integers or decimals, `quotient` and `divided_by`. So are other calculations on safe keys, and a derived table's column or a subquery that selects one. But a sum, a difference or a product of decimals has to stay within those 15 digits.
+- **No other type is safe on Postgres,** including `char(n)`, `real`, `citext`, and a `timestamp` with no zone. Sort by `lower()` of a `char(n)` or a `citext`, or by `times(1.0)` of a `real`, and pass back that key's value.
+- **A `sum` or an `average` of floats isn't safe.** Its last digits depend on the order of the rows, and Postgres adds up a large table in parallel, in a different order each time. A derived table's average or division counts as a float here. SQLite holds decimals as floats too, but keeps to one order unless it picks another index. Whole cents are safe on both.
+
 ## Tags
 To find a query in the database's slow-query log, give it a tag:
 ```stet
@@ -149,7 +167,7 @@ These are about the query that your calls built, in any dialect.
 - **`is_in` with an empty list builds a condition that's always false,** by an AND with `1 = 0`. No other list gets that part, and `and` keeps it. That's proved for the types of item that the tests use.
 - **No condition is dropped** by `where`, `having`, `all_of` or `any_of`.
 - **A join, `select`, `group_by` or `order_by` loses nothing.** Each adds just what it was given to the end of its clause, with its kind and condition, its name, or its direction and order for NULL, and leaves the rest of the query as it was. `after` and `before` replace the position, and change nothing else.
-- **The condition for a position keeps just the rows that sort strictly on its side,** for any number of keys and any NULLs (core/position_rules.stet). Each key is compared with the position's value for that key. The proof assumes that no `:never_null` is false, and that the database compares a key with a bound value just as it sorts that key. Postgres may not for a `char(n)` or a `real`, and then pages lose or repeat rows.
+- **The condition for a position keeps just the rows that sort strictly on its side,** for any number of keys and any NULLs (core/position_rules.stet). Each key is compared with the position's value for that key. The proof assumes that no `:never_null` is false, and that the database compares a key with a bound value just as it sorts that key. "What's safe to page by" says when it does, and that's only tested.
 - **A statement starts with its query's tag, as one whole comment,** which no tag can end early, leave open or cut short. With no tag, nothing comes before the statement. Every join, clause, position and total keeps the tag, and `tag` replaces it and changes nothing else.
 
 ## Where the proofs stop
@@ -170,6 +188,7 @@ These are only tested:
 - So are three thousand chains of up to five tables, with every kind of join, and with constant parts in their conditions. A join of 20,000 rows with such a part has to use its index on SQLite.
 - Three thousand more have orders for NULL, positions and totals at every level, with and without NULLS FIRST and row comparisons.
 - A table with every mix of values and NULLs is walked page by page, forward and back, in each order that three keys can have. Deep pages of 200,000 rows have to search an index, and read fewer than a thousand rows. A position with 300 keys runs too. All of those are on both databases.
+- Lists are walked by averages and divisions of integers and decimals, in calculations, groups, subqueries and derived tables, with each key passed back as a float. That's on both databases, as are pages by the safe SQL types.
 - F64, Moment, bytes, `average` and `divided_by` are only in hand-written queries. Those run on both databases too, as do the example at the top, and `min` and `max` of Int, F64, Text, Bool and Moment.
 - Tags with quotes, placeholders, stars, slashes and a line break run on both databases. The random queries, apart from the chains, are also rendered with a tag at every level, which has to add just one comment.
 - Searches for each ASCII character run on both databases.

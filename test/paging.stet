@@ -1,6 +1,7 @@
 // Pages through a few customers and their orders on a real database.
 import typedsql {
-  Dialect, Direction, KeyValue, Nulls, Query, Statement, Table, count_rows, mysql, parameter,
+  Dialect, Direction, Expr, KeyValue, Nulls, Query, Statement, Table, Value, count_rows, mysql,
+  parameter,
 }
 import ./support/database { Database, Trial }
 import ./support/shop { customers, orders }
@@ -56,6 +57,7 @@ fn main() -> u8 {
   totals(edit trial)
   tags(edit trial)
   many_keys(edit trial)
+  column_types(edit trial)
   deep_pages(edit trial)
   trial.run()
 }
@@ -219,6 +221,39 @@ fn many_keys(edit trial: Trial) {
   query = query.order_by(customers.id, nulls: :never_null)
   finds(edit trial, query.after(position + [customers.id.at(1)]), ["4", "6"])
   finds(edit trial, query.before(position + [customers.id.at(4)]), ["3", "1"])
+}
+
+const typed = Table("typed")
+
+// The SQL types that README.md calls safe to page by, and its ways around three that aren't.
+fn column_types(edit trial: Trial) {
+  (whole, number, text) = (typed.column<Int>("k"), typed.column<F64>("k"), typed.column<Text>("k"))
+  ties(edit trial, "smallint", "7", whole, :integer(7))
+  ties(edit trial, "bigint", "9007199254740993", whole, :integer(9007199254740993))
+  ties(edit trial, "double precision", "0.1", number, :float(0.1))
+  ties(edit trial, "decimal(15,2)", "9999999999999.01", number, :float(9999999999999.01))
+  ties(edit trial, "text", "'ab '", text, :text("ab "))
+  ties(edit trial, "varchar(4)", "'ab '", text, :text("ab "))
+  ties(edit trial, "char(4)", "'ab'", text.lower(), :text("ab"))
+
+  is_postgres = trial.database == :postgres
+  widened = if is_postgres { 0.10000000149011612 } else { 0.1 }
+  ties(edit trial, "real", "0.1", number.times(1.0), :float(widened))
+  if is_postgres { trial.execute("create extension citext") }
+  ties(edit trial, "citext", "'Bo'", text.lower(), :text("bo"))
+}
+
+// Three rows have this value, so the pages beside the second have one row each.
+fn ties<T>(edit trial: Trial, sql_type: Str, literal: Str, key: Expr<T>, take value: Value) {
+  trial.execute("create table typed (id integer, k {sql_type})")
+  trial.execute("insert into typed values (1, {literal}), (2, {literal}), (3, {literal})")
+  id = typed.column<Int>("id")
+  query =
+    Query.from(typed).select(id).order_by(key, nulls: :never_null).order_by(id, nulls: :never_null)
+  position = [key.at(parameter<T>(value)), id.at(2)]
+  finds(edit trial, (copy query).after(position), ["3"])
+  finds(edit trial, query.before(position), ["1"])
+  trial.execute("drop table typed")
 }
 
 // Ten rows share each score, and 50,000 share each tier.
