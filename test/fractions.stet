@@ -15,6 +15,7 @@ fn main() -> u8 {
   var trial = Trial(Database.chosen())
   equal_averages(edit trial)
   pages_by_fractions(edit trial)
+  whole_decimals(edit trial)
   trial.run()
 }
 
@@ -86,6 +87,21 @@ fn pages_by_fractions(edit trial: Trial) {
   }
 
   walk(edit trial, listings, page_size: 2)
+}
+
+// SQLite stores 5.0 in a decimal column as the integer 5.
+fn whole_decimals(edit trial: Trial) {
+  trial.execute("drop table sales")
+  trial.execute("create temp table sales (id integer, price decimal(10,2), quantity decimal(10,2))")
+  trial.execute(
+    "insert into sales values (1, 5.0, 2.0), (2, 7.0, 2.0), (3, 1.0, 4.0), (4, null, 2.0)"
+  )
+
+  by_id = Query.from(sales).order_by(sale_id)
+  trial.finds_numbers((copy by_id).select(unit_price), [2.5, 3.5, 0.25, none])
+  trial.finds_numbers(Query.from(sales).select(price.sum().divided_by(quantity.sum())), [1.3])
+  trial.finds((copy by_id).select(sale_id).where(unit_price.greater_than(2.0)), ["1", "2"])
+  trial.finds(by_id.select(sale_id.quotient(2)), ["0", "1", "1", "2"])
 }
 
 // A list to page through. With no id, the key alone has to tell its rows apart.

@@ -29,7 +29,14 @@ pub fn Database.dialects(self) -> List<Dialect> {
 
 pub type Trial { pub readonly database: Database, cases: List<Case> = [] }
 
-data Case { statement: Statement, expected: List<Text>, is_ordered: Bool, must_seek: Bool = false }
+data Case {
+  statement: Statement,
+  expected: List<Text>,
+  is_ordered: Bool,
+  must_seek: Bool = false,
+  is_numeric: Bool = false,
+}
+
 data Request is Json { text: Text, values: List<Value>, must_seek: Bool }
 
 pub fn Trial.new(database: Database) -> Trial { Trial { database } }
@@ -42,6 +49,13 @@ pub fn Trial.execute(edit self, text: Str, values: [Value] = []) {
 // Adds a query in the database's own dialect.
 pub fn Trial.finds(edit self, query: Query, take expected: List<Text>) {
   @returns(query.render(@database.dialect()), expected)
+}
+
+// Adds a query with one column, whose cells are compared as floats, since 2.5 may come as 2.500.
+pub fn Trial.finds_numbers(edit self, query: Query, numbers: [F64?]) {
+  expected = numbers.map(cell => if cell is some(number) { "{number}" } else { "null" })
+  statement = query.render(@database.dialect())
+  @cases.push(Case { statement, expected, is_ordered: true, is_numeric: true })
 }
 
 // Adds a query that also has to search an index, and read fewer than a thousand rows.
@@ -95,7 +109,12 @@ pub fn Trial.run(self) -> u8 {
   answers = @answers(@cases)
   var wrong = 0
   for at, case in @cases {
-    rows = answers[at]
+    rows = answers[at].map(row => if case.is_numeric and row.to_float() is some(number) {
+      "{number}"
+    } else {
+      row
+    })
+
     if rows == case.expected or (not case.is_ordered and rows.sorted() == case.expected.sorted()) {
       continue
     }
