@@ -1,5 +1,5 @@
 // Runs averages and divisions on a real database, over columns of several SQL types.
-import typedsql { Expr, KeyValue, Query, Table, choose, count_rows }
+import typedsql { Expr, KeyValue, Query, Table, choose, count_rows, parameter }
 import ./support/database { Database, Trial }
 import ./support/shop { orders }
 
@@ -16,6 +16,7 @@ fn main() -> u8 {
   equal_averages(edit trial)
   pages_by_fractions(edit trial)
   whole_decimals(edit trial)
+  every_division(edit trial)
   trial.run()
 }
 
@@ -102,6 +103,55 @@ fn whole_decimals(edit trial: Trial) {
   trial.finds_numbers(Query.from(sales).select(price.sum().divided_by(quantity.sum())), [1.3])
   trial.finds((copy by_id).select(sale_id).where(unit_price.greater_than(2.0)), ["1", "2"])
   trial.finds(by_id.select(sale_id.quotient(2)), ["0", "1", "1", "2"])
+}
+
+// Whatever SQL types hold 5 and 2, and however they reach a division, it gives 2.5 in every clause.
+fn every_division(edit trial: Trial) {
+  types = ["integer", "decimal(10,2)", "real", "double precision"]
+  for (above, below) in types.flat_map(a => types.map(b => (a, b))) {
+    trial.execute("drop table sales")
+    trial.execute("create temp table sales (id integer, price {above}, quantity {below})")
+    trial.execute("insert into sales values (1, 5, 2)")
+    for dividend in ways_to_get(price, 5.0) {
+      for divisor in ways_to_get(quantity, 2.0) {
+        is_halved(edit trial, dividend.divided_by(divisor))
+      }
+    }
+
+    for dividend in [price.sum(), price.max(), price.average()] {
+      for divisor in [quantity.sum(), quantity.min(), quantity.average()] {
+        groups = Query.from(sales).having(dividend.divided_by(divisor).equals(2.5))
+        trial.finds_numbers(groups.select(dividend.divided_by(divisor)), [2.5])
+      }
+    }
+  }
+}
+
+fn ways_to_get(column: Expr<F64>, value: F64) -> List<Expr<F64>> {
+  bound = parameter<F64>(:float(value))
+  [
+    column,
+    bound,
+    column.or_else(bound),
+    choose(sale_id.is_null(), bound, column),
+    column.plus(column).minus(column),
+    column.times(column).divided_by(column),
+    Query.from(Table("sales", "other")).scalar(column),
+  ]
+}
+
+fn is_halved(edit trial: Trial, division: Expr<F64>) {
+  rows = Query.from(sales).select(division)
+  table = (copy rows).as_table("halves")
+  for query in [
+    (copy rows).where(division.equals(2.5)),
+    (copy rows).join(Table("sales", "joined"), division.equals(2.5)),
+    (copy rows).group_by(division),
+    rows.order_by(division, nulls: :never_null).after([division.at(2.25)]),
+    Query.from(table).select(table.column(division)),
+  ] {
+    trial.finds_numbers(query, [2.5])
+  }
 }
 
 // A list to page through. With no id, the key alone has to tell its rows apart.

@@ -32,6 +32,7 @@ class Sqlite:
         self.connection.set_progress_handler(lambda: True, self.MAX_STEPS)
 
     def rows(self, text, values):
+        """A float that's a whole number is bound as an integer, as some drivers do."""
         contents = [base64.b64decode(it) if kind == "bytes" else it for kind, it in values]
         try:
             return self.connection.execute(text, contents).fetchall()
