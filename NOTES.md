@@ -19,8 +19,10 @@ None.
 13. A statement has one tag at most, at its very start.
 14. Every page and the total of a tagged query have its tag, unless I replace or remove it.
 15. A query with no tag has just its statement as its text, with no comment. A tag adds its comment, and changes nothing else.
+16. Dividing floats keeps the fraction, wherever it's used, and whatever numeric SQL types hold them.
 
 ## Other rules
+- For Postgres, a division is written as `CASE WHEN TRUE THEN a ELSE 0.0 END / b`, unless one side is a supplied float, an average or a division. That only changes the answer for two integer columns that are declared as floats.
 - It's enough for a page to start in an index at the first row that ties with the position on the leading keys. The database may read through those ties.
 - A subquery that uses a table of a query around it is refused until one of the two has a label.
 - A `like` pattern is sent as it is, so a backslash means what the database says.

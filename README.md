@@ -58,6 +58,8 @@ CustomerId is typedsql.MinMax
 ```
 If the database holds it as a Bool, end that line with `{ is_bool = true }`. Another package's type, such as a date, can't be given a line, so declare its column with a distinct type.
 
+`divided_by` keeps the fraction, even if the database holds both floats as integers, and `quotient` rounds toward 0. For `sqlite` a division is written as `a * 1.0 / b`, so write an index on one that way too.
+
 - **A table is known by its name and label.** To use one twice, in a self-join or in both a query and its subquery, give one use a label, as in `Table("customers", "referrer")`, and take its columns from that.
 - **A derived table is known by its query and label.** Take its columns from the table that you join. One made from any other query is another table, whatever its label.
 - **Names are string literals.** A name that's only known at run time doesn't compile. A label can be any text, since it's never written.
@@ -189,7 +191,8 @@ These are only tested:
 - Three thousand more have orders for NULL, positions and totals at every level, with and without NULLS FIRST and row comparisons.
 - A table with every mix of values and NULLs is walked page by page, forward and back, in each order that three keys can have. Deep pages of 200,000 rows have to search an index, and read fewer than a thousand rows. A position with 300 keys runs too. All of those are on both databases.
 - Lists are walked by averages and divisions of integers and decimals, in calculations, groups, subqueries and derived tables, with each key passed back as a float. That's on both databases, as are pages by the safe SQL types.
-- F64, Moment, bytes, `average` and `divided_by` are only in hand-written queries. Those run on both databases too, as do the example at the top, and `min` and `max` of Int, F64, Text, Bool and Moment.
+- Divisions run with every pair of four SQL types and seven kinds of operand, in each clause, on both databases.
+- Otherwise F64, Moment, bytes and `average` are only in hand-written queries. Those run on both databases too, as do the example at the top, and `min` and `max` of Int, F64, Text, Bool and Moment.
 - Tags with quotes, placeholders, stars, slashes and a line break run on both databases. The random queries, apart from the chains, are also rendered with a tag at every level, which has to add just one comment.
 - Searches for each ASCII character run on both databases.
 - Queries with a hundred joins, outputs, group keys and sort keys are compared with their expected text.

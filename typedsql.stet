@@ -38,6 +38,7 @@ pub type Placeholders = dialect.Placeholders
 pub type Quotes = dialect.Quotes
 pub type Paging = dialect.Paging
 pub type Quotients = dialect.Quotients
+pub type Divisions = dialect.Divisions
 
 pub const postgres: Dialect = dialect.postgres
 pub const sqlite: Dialect = dialect.sqlite

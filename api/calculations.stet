@@ -10,6 +10,7 @@ pub fn Expr.times<T: Number>(self, other: any Operand of T) -> Expr<T> {
   binary(:times, self, other)
 }
 
+// Divides, and keeps the fraction.
 pub fn Expr.divided_by<T: Float>(self, other: any Operand of T) -> Expr<T> {
   binary(:divide, self, other)
 }

@@ -18,6 +18,11 @@ pub table Quotes | mark: Str {
 // Postgres too if it's given a SUM.
 pub type Quotients = slash | div_operator | div_function
 
+// How to divide floats and keep the fraction, if a plain / drops it for two integers. SQLite stores
+// a whole decimal as an integer, so it needs `* 1.0`. For Postgres, a CASE widens just an integer,
+// and leaves any other type and its indexes as they are.
+pub type Divisions = slash | times_one | widening_case
+
 // How to ask for some of the rows. With `limit_required`, there's no OFFSET without a LIMIT.
 pub type Paging = limit_offset | limit_required | offset_fetch
 
@@ -26,6 +31,7 @@ pub data Dialect {
   quotes: Quotes,
   paging: Paging = :limit_offset,
   quotients: Quotients = :slash,
+  divisions: Divisions = :slash,
   has_full_join: Bool = true,
   // Whether MIN and MAX take a Bool. Postgres has BOOL_AND and BOOL_OR instead.
   has_bool_min_max: Bool = true,
@@ -47,6 +53,7 @@ pub const postgres = Dialect {
   placeholders: :dollar_number,
   quotes: :double_quotes,
   quotients: :div_function,
+  divisions: :widening_case,
   has_bool_min_max: false,
   has_nulls_order: true,
   has_row_comparisons: true,
@@ -57,6 +64,7 @@ pub const sqlite = Dialect {
   placeholders: :question_mark,
   quotes: :double_quotes,
   paging: :limit_required,
+  divisions: :times_one,
   wraps_distinct_offset: true,
   needs_selected_aggregate: true,
   pins_join_constants: true,

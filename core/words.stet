@@ -61,44 +61,46 @@ pub table Keyword | sql: Str {
 // An operator is written as `before`, its operands with `between` between them, and `after`. Where
 // one that isn't enclosed is an operand of another such, it gets parentheses, since databases
 // differ on precedence.
-pub table Operator | before: Str       | between: Str | after: Str     | is_enclosed: Bool {
-  equal            | ""                | " = "        | ""             | false
-  not_equal        | ""                | " <> "       | ""             | false
-  less             | ""                | " < "        | ""             | false
-  at_most          | ""                | " <= "       | ""             | false
-  greater          | ""                | " > "        | ""             | false
-  at_least         | ""                | " >= "       | ""             | false
-  is_null          | ""                | ""           | " IS NULL"     | false
-  is_not_null      | ""                | ""           | " IS NOT NULL" | false
-  conjunction      | ""                | " AND "      | ""             | false
-  disjunction      | ""                | " OR "       | ""             | false
-  negation         | "NOT "            | ""           | ""             | false
-  truth            | "1 = 1"           | ""           | ""             | false
-  falsehood        | "1 = 0"           | ""           | ""             | false
-  member           | ""                | " IN "       | ""             | false
-  list             | "("               | ", "         | ")"            | true
-  like             | ""                | " LIKE "     | ""             | false
-  escaped_like     | ""                | " LIKE "     | " ESCAPE '!'"  | false
-  plus             | ""                | " + "        | ""             | false
-  minus            | ""                | " - "        | ""             | false
-  times            | ""                | " * "        | ""             | false
-  divide           | ""                | " / "        | ""             | false
-  quotient         | ""                | " DIV "      | ""             | false
-  quotient_call    | "DIV("            | ", "         | ")"            | true
-  lower            | "LOWER("          | ""           | ")"            | true
-  upper            | "UPPER("          | ""           | ")"            | true
-  coalesce         | "COALESCE("       | ", "         | ")"            | true
-  case             | "CASE "           | " ELSE "     | " END"         | true
-  when             | "WHEN "           | " THEN "     | ""             | true
-  count_rows       | "COUNT(*)"        | ""           | ""             | true
-  count            | "COUNT("          | ""           | ")"            | true
-  count_distinct   | "COUNT(DISTINCT " | ""           | ")"            | true
-  sum              | "SUM("            | ""           | ")"            | true
-  average          | "AVG("            | ""           | ")"            | true
-  minimum          | "MIN("            | ""           | ")"            | true
-  maximum          | "MAX("            | ""           | ")"            | true
-  all_true         | "BOOL_AND("       | ""           | ")"            | true
-  any_true         | "BOOL_OR("        | ""           | ")"            | true
+pub table Operator | before: Str            | between: Str       | after: Str     | is_enclosed: Bool {
+  equal            | ""                     | " = "              | ""             | false
+  not_equal        | ""                     | " <> "             | ""             | false
+  less             | ""                     | " < "              | ""             | false
+  at_most          | ""                     | " <= "             | ""             | false
+  greater          | ""                     | " > "              | ""             | false
+  at_least         | ""                     | " >= "             | ""             | false
+  is_null          | ""                     | ""                 | " IS NULL"     | false
+  is_not_null      | ""                     | ""                 | " IS NOT NULL" | false
+  conjunction      | ""                     | " AND "            | ""             | false
+  disjunction      | ""                     | " OR "             | ""             | false
+  negation         | "NOT "                 | ""                 | ""             | false
+  truth            | "1 = 1"                | ""                 | ""             | false
+  falsehood        | "1 = 0"                | ""                 | ""             | false
+  member           | ""                     | " IN "             | ""             | false
+  list             | "("                    | ", "               | ")"            | true
+  like             | ""                     | " LIKE "           | ""             | false
+  escaped_like     | ""                     | " LIKE "           | " ESCAPE '!'"  | false
+  plus             | ""                     | " + "              | ""             | false
+  minus            | ""                     | " - "              | ""             | false
+  times            | ""                     | " * "              | ""             | false
+  divide           | ""                     | " / "              | ""             | false
+  divide_times_one | ""                     | " * 1.0 / "        | ""             | false
+  divide_widened   | "CASE WHEN TRUE THEN " | " ELSE 0.0 END / " | ""             | false
+  quotient         | ""                     | " DIV "            | ""             | false
+  quotient_call    | "DIV("                 | ", "               | ")"            | true
+  lower            | "LOWER("               | ""                 | ")"            | true
+  upper            | "UPPER("               | ""                 | ")"            | true
+  coalesce         | "COALESCE("            | ", "               | ")"            | true
+  case             | "CASE "                | " ELSE "           | " END"         | true
+  when             | "WHEN "                | " THEN "           | ""             | true
+  count_rows       | "COUNT(*)"             | ""                 | ""             | true
+  count            | "COUNT("               | ""                 | ")"            | true
+  count_distinct   | "COUNT(DISTINCT "      | ""                 | ")"            | true
+  sum              | "SUM("                 | ""                 | ")"            | true
+  average          | "AVG("                 | ""                 | ")"            | true
+  minimum          | "MIN("                 | ""                 | ")"            | true
+  maximum          | "MAX("                 | ""                 | ")"            | true
+  all_true         | "BOOL_AND("            | ""                 | ")"            | true
+  any_true         | "BOOL_OR("             | ""                 | ")"            | true
 }
 
 pub fn Word.sql(self, dialect: Dialect) -> Text {

@@ -1,7 +1,7 @@
 // Writes a query that has passed its checks, and invents its aliases.
 import ./dialect { Dialect }
 import ./draft { Draft, Mark, Statement, Value, has_value, marks_have_the_values, spell }
-import ./fractions { needs_cast, sorts_by_fraction }
+import ./fractions { is_never_integer, needs_cast, sorts_by_fraction }
 import ./grouping { is_implicitly_one_group, outside_columns }
 import ./layers { Layout, layer_column, layout_of, sorts_by_null_test }
 import ./grouping_rules { is_plain }
@@ -757,12 +757,12 @@ fn Writer.term(edit self, term: Term) {
   match term {
     :column(column) => @column(column)
     :value(supplied) => @draft.bind(supplied.value())
-    :apply(operator, operands) => @apply(@spelling(operator), operands)
+    :apply(operator, operands) => @apply(@spelling(operator, operands), operands)
     :aggregate(function, operands) => {
       // What's added up stays exact.
       was_casting = @is_casting
       @is_casting = was_casting and not is_cast
-      @apply(@spelling(function), operands)
+      @apply(@spelling(function, operands), operands)
       @is_casting = was_casting
     }
     :subquery(select) => @subquery(select, :value)
@@ -775,8 +775,13 @@ fn Writer.term(edit self, term: Term) {
   if is_cast { @keyword(:as_float) }
 }
 
-fn Writer.spelling(self, operator: Operator) -> Operator {
+fn Writer.spelling(self, operator: Operator, operands: [Term]) -> Operator {
   match operator {
+    :divide => match @dialect.divisions {
+      :slash => :divide
+      :times_one => :divide_times_one
+      :widening_case => if operands.any(is_never_integer) { :divide } else { :divide_widened }
+    }
     :quotient => match @dialect.quotients {
       :slash => :divide
       :div_operator => :quotient
@@ -815,7 +820,7 @@ fn Writer.operand(edit self, term: Term) {
   }
 
   needs_parentheses = match term {
-    :apply(operator, _) => not @spelling(operator).is_enclosed
+    :apply(operator, operands) => not @spelling(operator, operands).is_enclosed
     :exists(_) => true
     :column(_) | :value(_) | :aggregate(_, _) | :subquery(_) => false
   }

@@ -17,6 +17,7 @@ fn main() -> u8 {
   pages_by_fractions(edit trial)
   whole_decimals(edit trial)
   every_division(edit trial)
+  indexed_division(edit trial)
   trial.run()
 }
 
@@ -125,6 +126,20 @@ fn every_division(edit trial: Trial) {
       }
     }
   }
+}
+
+// Postgres sees through what's added to a division. SQLite's index has to have the same text.
+fn indexed_division(edit trial: Trial) {
+  numbers = "with recursive n (id) as (select 1 union all select id + 1 from n where id < 20000)"
+  indexed = if trial.database == :sqlite { "price * 1.0 / quantity" } else { "price / quantity" }
+  trial.execute("drop table sales")
+  trial.execute("create temp table sales (id integer, price float8, quantity float8)")
+  trial.execute("{numbers} insert into sales select id, id, 2 from n")
+  trial.execute("create index by_unit_price on sales (({indexed}))")
+  trial.execute("analyze")
+
+  page = Query.from(sales).select(sale_id).order_by(unit_price, nulls: :never_null).limit(2)
+  trial.seeks(page.after([unit_price.at(9000.0)]), ["18001", "18002"])
 }
 
 fn ways_to_get(column: Expr<F64>, value: F64) -> List<Expr<F64>> {

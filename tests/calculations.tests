@@ -21,6 +21,14 @@ test "each dialect divides integers in its own way" {
   expect written(tens, postgres) == "DIV(t1.id, $1) * $2"
 }
 
+test "each dialect keeps the fraction in its own way" {
+  (a, b) = (customers.table.column<F64>("a"), customers.table.column<F64>("b"))
+  expect written(a.divided_by(b), sqlite) == "t1.a * 1.0 / t1.b"
+  expect written(a.divided_by(b), mysql) == "t1.a / t1.b"
+  expect written(a.divided_by(b), postgres) == "CASE WHEN TRUE THEN t1.a ELSE 0.0 END / t1.b"
+  expect written(a.average().divided_by(b.sum()), postgres) == "AVG(t1.a) / SUM(t1.b)"
+}
+
 test "functions of text and of NULL" {
   expect condition_sql(customers.name.lower().equals(customers.city.upper()))
     == "LOWER(t1.name) = UPPER(t1.city)"
