@@ -17,6 +17,11 @@ fn main() -> u8 {
   trial.execute("insert into b values (1)")
 
   is_one_where_matched(edit trial, greatest)
+  is_one_where_matched(edit trial, Query.from(other).exists())
+
+  // SQLite knows that b.x is never NULL, so it doesn't count this as a use of the column.
+  is_one_where_matched(edit trial, Query.from(other).where(b_x.is_not_null()).exists())
+  is_one_where_matched(edit trial, Query.from(other).where(b_x.is_in(List<Int>()).not()).exists())
   trial.run()
 }
 

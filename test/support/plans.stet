@@ -35,12 +35,41 @@ pub fn join_chain(seed: Int, database: Database) -> Plan {
   Plan { inputs: [outer], outputs: [:scalar(counted)] }
 }
 
+// Like a chain, but most of its tables select a subquery, and an outer query adds up how often each
+// column isn't NULL.
+pub fn subquery_chain(seed: Int, database: Database) -> Plan {
+  var maker = Maker {
+    rng: random.new(seed),
+    database,
+    is_correct: true,
+    wants_mistake: false,
+    selects_subqueries: true,
+  }
+
+  top = Place { usable: [], table_count: 0 }
+  if maker.rng.chance(0.5) { return maker.chain(top) }
+
+  outer = maker.input(top, 0, 0)
+  chain = maker.chain(Place { usable: cells_of(outer), table_count: 1 })
+
+  // This makes the chain run again for each outer row.
+  again = Formula.present(:or_else(:cell(cells_of(outer)[0]), :constant(:number(0))))
+  var count = Formula.count_rows
+  for output in chain.outputs {
+    count = :calculated(count, :plus, :aggregate(:count, output))
+  }
+
+  counted = Plan { ..chain, filter: again, is_grouped: true, outputs: [count] }
+  Plan { inputs: [outer], outputs: [:scalar(counted)] }
+}
+
 type Maker {
   rng: random.Rng,
   database: Database,
   is_correct: Bool,
   wants_mistake: Bool,
   has_paging: Bool = false,
+  selects_subqueries: Bool = false,
   cells: List<Cell> = [],
   table_count: Int = 0,
 }
@@ -160,6 +189,11 @@ fn Maker.chain(edit self, outer: Place) -> Plan {
   for at in 0..@rng.between(3, 5) {
     // SQLite can get an outer join wrong if its derived table has an outer query's column.
     var input = @input(Place { usable: [], table_count: outer.table_count }, at, 1)
+    if @selects_subqueries and @rng.chance(0.7) {
+      input.origin = :derived(@subquery_table(outer.table_count))
+      plan.outputs.push(:cell(cells_of(input)[1]))
+    }
+
     cell = cells_of(input)[0]
     place.usable.append(cells_of(input))
     place.table_count += 1
@@ -179,6 +213,33 @@ fn Maker.chain(edit self, outer: Place) -> Plan {
 
     plan.inputs.push(input)
     plan.outputs.push(:cell(cell))
+  }
+
+  plan
+}
+
+// Selects a column and a subquery, maybe by way of more derived tables. It's simple enough for
+// SQLite to merge into the query around it.
+fn Maker.subquery_table(edit self, table_count: Int) -> Plan {
+  top = Place { usable: [], table_count }
+  stored = @input(top, 0, 0)
+  cells = cells_of(stored)
+  place = Place { usable: if @rng.chance(0.3) { cells } else { [] }, table_count: table_count + 1 }
+  subquery: Formula = match @rng.below(4) {
+    0 => :exists(@plan(place, 0, []))
+    1 => @formula(@kind(), place, 1)
+    else => :scalar(@plan(place, 0, [@kind()], is_scalar: true))
+  }
+
+  first: Formula = :cell(cells[0])
+  var plan = Plan {
+    inputs: [stored],
+    outputs: [first, if subquery == first { :missing(first) } else { subquery }],
+  }
+
+  for _ in 0..@rng.below(3) {
+    layer = Input { ..@input(top, 0, 0), origin: :derived(plan) }
+    plan = Plan { inputs: [layer], outputs: cells_of(layer).map(cell => Formula.cell(cell)) }
   }
 
   plan
