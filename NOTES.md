@@ -38,6 +38,7 @@ None.
 - On SQLite, `contains`, `starts_with` and `ends_with` match nothing if their text has a NUL. A `like` pattern just ends there.
 - For SQLite, a subquery with both DISTINCT and an offset is wrapped in `SELECT * FROM (…)`.
 - For SQLite, a left join's constant parts get the same `COALESCE(…, 0, RANDOM())` as an inner join's, if an inner join and then a right or full join follow.
+- For SQLite, a derived table's subquery also gets its `COALESCE(…, NULL)` if it only uses outer columns in a test for NULL, a key or a derived table of its own.
 - For SQLite and MySQL, a grouped query with no key and no selected aggregate has its first output wrapped in `CASE WHEN COUNT(*) >= 0 THEN … END`.
 - There's no limit on a query's size. Conditions joined by `where`, `and` or `or` don't nest, but an expression that's nested too deeply for the stack is a panic. A native program holds 100,000 levels of `not`.
 - A join's condition can't use a table that's joined later. Otherwise the order of the calls doesn't matter to scope.

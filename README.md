@@ -142,13 +142,14 @@ For a variant of one of the three, start from it, as in `Dialect { ..sqlite, quo
 - SQLite won't let a subquery group or sort by an outer column that it doesn't select.
 - Postgres 15 only does a `full_join` whose condition has an equality between its two sides. It takes at most 65,535 values.
 
-SQLite 3.40 returns wrong rows for four kinds of correct SQL that the package can write:
+SQLite 3.40 returns wrong rows for three kinds of correct SQL that the package can write:
 - An outer join to a derived table that selects a bare column of an outer query.
-- An outer join to a derived table that selects a subquery with no outer columns. After a row that matches nothing, that column can stay NULL.
 - A DISTINCT query with a full join, and then an inner join to a derived table that has a left join.
 - An aggregate in a subquery that has an outer query's column, and only uses its own columns to test a NOT NULL one with `is_null` or an empty list.
 
 It would also lose a right or full join's rows after an inner join whose condition has a part that's always false, such as an empty list. So for `sqlite`, each part of such a condition that uses none of the query's tables is written as `COALESCE(part, 0, RANDOM())`. `RANDOM()` is never reached, and only stops SQLite from moving the part. The other parts can still use an index. If there are none, SQLite tries every pair of rows.
+
+And if an outer join's derived table selects a subquery with no outer columns, SQLite would leave that NULL after a row that matches nothing. So for `sqlite`, it's written as `COALESCE(subquery, NULL)`.
 
 ## What's proved
 These are about the query that your calls built, in any dialect.
@@ -182,12 +183,12 @@ These are only tested:
 - That a page starts from its position in an index.
 - That a subquery's or a derived table's tag is ignored, and that a tag doesn't change the reason for a refusal.
 - How a word, a name or a placeholder is spelled, and how wildcards are escaped.
-- That a database accepts the statement, and returns the right rows. That includes which parts of a join's condition are wrapped for SQLite, and the `min` and `max` of a Bool.
+- That a database accepts the statement, and returns the right rows. That includes what's wrapped, grouped or cast for one database, and the `min` and `max` of a Bool.
 - That `render` doesn't panic. The claims are about calls that return or fail, and the depth of the stack is checked at run time.
 
 ## The tests
-- Three thousand random queries are run on a real SQLite, and as many on a real Postgres, and compared with a plain model. They use every operator on Int, Text and Bool, in joins, groups, subqueries and sort keys. Their text mustn't change with their values, and others with a planted mistake have to be refused. They steer around each database's limits above. SQLite's first three faults take tens of thousands of queries to meet, and their tables have no NOT NULL column for the last.
-- So are three thousand chains of up to five tables, with every kind of join, and with constant parts in their conditions. A join of 20,000 rows with such a part has to use its index on SQLite.
+- Three thousand random queries are run on a real SQLite, and as many on a real Postgres, and compared with a plain model. They use every operator on Int, Text and Bool, in joins, groups, subqueries and sort keys. Their text mustn't change with their values, and others with a planted mistake have to be refused. They steer around each database's limits above. SQLite's first two faults take tens of thousands of queries to meet, and their tables have no NOT NULL column for the last.
+- So are three thousand chains of up to five tables, with every kind of join, and with constant parts in their conditions, and as many whose derived tables select subqueries. A join of 20,000 rows with such a part has to use its index on SQLite.
 - Three thousand more have orders for NULL, positions and totals at every level, with and without NULLS FIRST and row comparisons.
 - A table with every mix of values and NULLs is walked page by page, forward and back, in each order that three keys can have. Deep pages of 200,000 rows have to search an index, and read fewer than a thousand rows. A position with 300 keys runs too. All of those are on both databases.
 - Lists are walked by averages and divisions of integers and decimals, in calculations, groups, subqueries and derived tables, with each key passed back as a float. That's on both databases, as are pages by the safe SQL types.

@@ -41,6 +41,8 @@ pub data Dialect {
   needs_selected_aggregate: Bool = false,
   // SQLite loses a right or full join's rows if an earlier join's condition has a false constant.
   pins_join_constants: Bool = false,
+  // SQLite can overwrite a derived table's subquery with NULL, if an outer join matches nothing.
+  shields_subqueries: Bool = false,
   // Whether it has NULLS FIRST and NULLS LAST. If not, rows are sorted by whether the key is NULL.
   has_nulls_order: Bool = false,
   // Whether an index can be searched by a test such as `(a, b) > (?, ?)`.
@@ -68,6 +70,7 @@ pub const sqlite = Dialect {
   wraps_distinct_offset: true,
   needs_selected_aggregate: true,
   pins_join_constants: true,
+  shields_subqueries: true,
   has_nulls_order: true,
   has_row_comparisons: true,
 }

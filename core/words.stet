@@ -51,6 +51,8 @@ pub table Keyword | sql: Str {
   end             | " END"
   pin             | "COALESCE("
   end_pin         | ", 0, RANDOM())"
+  shield          | "COALESCE("
+  end_shield      | ", NULL)"
   from_layer      | " FROM ("
   end_layer       | ") AS t0"
   in_layer        | "t0."

@@ -14,6 +14,7 @@ import ./position_rules { bounds_in, without_fixed_words }
 import ./positions { Bound, bounds_of, test_of }
 import ./problem { Problem }
 import ./scope_rules { is_valid, is_valid_source, is_valid_term }
+import ./shielding { may_be_unmatched, may_run_once }
 import ./syntax { Column, Output, Select, Source, TableId, Term }
 import ./value_rules { is_in_query, outline_has_the_values }
 import ./words { Keyword, Operator, Word }
@@ -28,6 +29,8 @@ type Writer {
   table_count: Int = 0,
   // Whether averages and divisions are cast to floats at this point. See fractions.stet.
   is_casting: Bool = false,
+  // Whether the query's columns may come out of an outer join as NULL. See shielding.stet.
+  is_shielding: Bool = false,
   scope: ProofOnly<List<Use>> = proof_only([]),
 }
   claim every use in @scope { is_found(use, @aliases) }
@@ -182,7 +185,10 @@ fn Writer.subquery(edit self, select: Select, role: Role) {
     @keyword(:open)
   }
 
+  was_shielding = @is_shielding
+  @is_shielding = was_shielding and role == :derived_table
   @select(select, role)
+  @is_shielding = was_shielding
   if is_wrapped { @keyword(:close) }
   @keyword(:close)
 }
@@ -249,7 +255,10 @@ fn Writer.outputs(edit self, select: Select, role: Role) {
     if at > 0 { @keyword(:comma) }
     is_wrapped = at == 0 and lacks_aggregate and @dialect.needs_selected_aggregate
     if is_wrapped { @keyword(:for_the_group) }
+    is_shielded = @is_shielding and may_run_once(output.term)
+    if is_shielded { @keyword(:shield) }
     @term(output.term)
+    if is_shielded { @keyword(:end_shield) }
     if is_wrapped { @keyword(:end) }
     if role == :derived_table {
       @keyword(:named)
@@ -351,7 +360,10 @@ fn Writer.sources(
     if source.join == :full and not @dialect.has_full_join { fail Problem.no_full_join }
     @keyword(source.join.keyword)
     @scope = proof_only(outer)
+    was_shielding = @is_shielding
+    @is_shielding = was_shielding or (@dialect.shields_subqueries and may_be_unmatched(sources, at))
     @table(source)
+    @is_shielding = was_shielding
 
     @scope = proof_only(outer + uses_of(sources[..=at], table_count))
     prove sources_of(@scope) == sources_of(outer) + sources[..at] + [source]

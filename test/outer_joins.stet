@@ -22,6 +22,7 @@ fn main() -> u8 {
   // SQLite knows that b.x is never NULL, so it doesn't count this as a use of the column.
   is_one_where_matched(edit trial, Query.from(other).where(b_x.is_not_null()).exists())
   is_one_where_matched(edit trial, Query.from(other).where(b_x.is_in(List<Int>()).not()).exists())
+  uses_index(edit trial)
   trial.run()
 }
 
@@ -37,4 +38,16 @@ fn is_one_where_matched<T>(edit trial: Trial, subquery: Expr<T>) {
     statement = joined.select(a_x).select(table.column(subquery)).render(trial.database.dialect())
     trial.returns(statement, ["1,1", "2,null", "1,1"], is_ordered: false)
   }
+}
+
+// The derived table isn't worked out in full. This adds to b, so it comes last.
+fn uses_index(edit trial: Trial) {
+  if trial.database != :sqlite { return }
+  numbers = "with recursive n (x) as (select 3 union all select x + 1 from n where x < 20000)"
+  trial.execute("{numbers} insert into b select x from n")
+  trial.execute("create index by_x on b (x)")
+
+  table = Query.from(b).select(b_x).select(greatest).as_table("derived")
+  joined = Query.from(a).left_join(table, table.column(b_x).equals(a_x))
+  trial.seeks(joined.select(table.column(greatest)), ["20000", "null", "20000"])
 }

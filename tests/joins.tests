@@ -1,4 +1,4 @@
-import typedsql { Query, Table, any_of, mysql, parameter, postgres, sqlite }
+import typedsql { DerivedTable, Expr, Query, Table, any_of, mysql, parameter, postgres, sqlite }
 import ./helpers { sql }
 import /test/support/shop { Customers, customers, orders }
 
@@ -70,6 +70,38 @@ test "nothing is pinned unless a right or full join follows an inner one" {
     names.join(orders.table, nothing).left_join(referrers.table, referred),
     names.left_join(orders.table, nothing).right_join(referrers.table, referred),
     names.full_join(referrers.table, nothing).join(orders.table, nothing),
+  )
+
+  expect query.render(sqlite).text == query.render(postgres).text
+}
+
+const dearest = Query.from(orders.table).scalar(orders.cents.max())
+
+fn selecting(subquery: Expr<Int>) -> DerivedTable {
+  Query.from(referrers.table).select(subquery).as_table("derived")
+}
+
+test "for SQLite alone, a derived table's subquery is shielded from an outer join" {
+  on = any_of([])
+  query = each(
+    names.left_join(selecting(dearest), on),
+    names.full_join(selecting(dearest), on),
+    Query.from(selecting(dearest)).right_join(customers.table, on).select(customers.name),
+  )
+
+  expect query.render(sqlite).text.contains("(SELECT COALESCE((SELECT MAX(")
+  expect not sql(query).contains("COALESCE")
+}
+
+test "nothing is shielded unless it may run once, and its table may match nothing" {
+  on = any_of([])
+  theirs = Query.from(orders.table).where(orders.customer_id.equals(referrers.id))
+  query = each(
+    names.join(selecting(dearest), on),
+    names.right_join(selecting(dearest), on),
+    names.left_join(selecting(theirs.scalar(orders.cents.max())), on),
+    names.left_join(selecting(dearest.plus(referrers.id)), on),
+    names.left_join(referrers.table, dearest.is_null()).select(dearest),
   )
 
   expect query.render(sqlite).text == query.render(postgres).text
