@@ -58,7 +58,7 @@ CustomerId is typedsql.MinMax
 ```
 If the database holds it as a Bool, end that line with `{ is_bool = true }`. Another package's type, such as a date, can't be given a line, so declare its column with a distinct type.
 
-`divided_by` keeps the fraction, even if the database holds both floats as integers, and `quotient` rounds toward 0. For `sqlite` a division is written as `a * 1.0 / b`, so write an index on one that way too.
+`divided_by` keeps the fraction, even if the database holds both floats as integers, and `quotient` rounds toward 0. For `sqlite` a division is written as `a * 1.0 / b`, so write an index on one that way too, but see SQLite's faults with such indexes under "Dialects".
 
 - **A table is known by its name and label.** To use one twice, in a self-join or in both a query and its subquery, give one use a label, as in `Table("customers", "referrer")`, and take its columns from that.
 - **A derived table is known by its query and label.** Take its columns from the table that you join. One made from any other query is another table, whatever its label.
@@ -147,7 +147,15 @@ SQLite 3.40 returns wrong rows for three kinds of correct SQL that the package c
 - A DISTINCT query with a full join, and then an inner join to a derived table that has a left join.
 - An aggregate in a subquery that has an outer query's column, and only uses its own columns to test a NOT NULL one with `is_null` or an empty list.
 
-It would also lose a right or full join's rows after an inner join whose condition has a part that's always false, such as an empty list. So for `sqlite`, each part of such a condition that uses none of the query's tables is written as `COALESCE(part, 0, RANDOM())`. `RANDOM()` is never reached, and only stops SQLite from moving the part. The other parts can still use an index. If there are none, SQLite tries every pair of rows.
+It also gets some joins wrong because of the schema, which the package can't see:
+
+| If a table has | A join can | To get around it |
+|-|-|-|
+| An index on an expression, such as `lower(email)`, or on a virtual generated column | find no rows after `ANALYZE`, or in a right or full join, show another row's value | Drop that index. Keep the lowered text in an ordinary column, and index and join by that. |
+| A partial index, such as `(email) WHERE active` | keep a row that fails its condition, after a right join | Index all the rows instead, as in `(email, active)`. |
+| A `COLLATE RTRIM` column | miss a match between `'ann '` and `'ann'` | Index that column, so that SQLite doesn't make an index of its own for the join. |
+
+SQLite would also lose a right or full join's rows after an inner join whose condition has a part that's always false, such as an empty list. So for `sqlite`, each part of such a condition that uses none of the query's tables is written as `COALESCE(part, 0, RANDOM())`. `RANDOM()` is never reached, and only stops SQLite from moving the part. The other parts can still use an index. If there are none, SQLite tries every pair of rows.
 
 And if an outer join's derived table selects a subquery with no outer columns, SQLite would leave that NULL after a row that matches nothing. So for `sqlite`, it's written as `COALESCE(subquery, NULL)`.
 
@@ -195,6 +203,7 @@ These are only tested:
 - Divisions run with every pair of four SQL types and seven kinds of operand, in each clause, on both databases.
 - Otherwise F64, Moment, bytes and `average` are only in hand-written queries. Those run on both databases too, as do the example at the top, and `min` and `max` of Int, F64, Text, Bool and Moment.
 - Tags with quotes, placeholders, stars, slashes and a line break run on both databases. The random queries, apart from the chains, are also rendered with a tag at every level, which has to add just one comment.
+- The three ways around SQLite's faults with a schema are run on SQLite.
 - Searches for each ASCII character run on both databases.
 - Queries with a hundred joins, outputs, group keys and sort keys are compared with their expected text.
 - Queries with a million values are rendered, and so are forty layers of derived tables in 16 MB.

@@ -22,7 +22,11 @@ fn main() -> u8 {
   // SQLite knows that b.x is never NULL, so it doesn't count this as a use of the column.
   is_one_where_matched(edit trial, Query.from(other).where(b_x.is_not_null()).exists())
   is_one_where_matched(edit trial, Query.from(other).where(b_x.is_in(List<Int>()).not()).exists())
-  uses_index(edit trial)
+  if trial.database == :sqlite {
+    uses_index(edit trial)
+    ways_around_indexes(edit trial)
+  }
+
   trial.run()
 }
 
@@ -40,9 +44,8 @@ fn is_one_where_matched<T>(edit trial: Trial, subquery: Expr<T>) {
   }
 }
 
-// The derived table isn't worked out in full. This adds to b, so it comes last.
+// The derived table isn't worked out in full.
 fn uses_index(edit trial: Trial) {
-  if trial.database != :sqlite { return }
   numbers = "with recursive n (x) as (select 3 union all select x + 1 from n where x < 20000)"
   trial.execute("{numbers} insert into b select x from n")
   trial.execute("create index by_x on b (x)")
@@ -50,4 +53,50 @@ fn uses_index(edit trial: Trial) {
   table = Query.from(b).select(b_x).select(greatest).as_table("derived")
   joined = Query.from(a).left_join(table, table.column(b_x).equals(a_x))
   trial.seeks(joined.select(table.column(greatest)), ["20000", "null", "20000"])
+}
+
+// README.md's ways around the faults that SQLite has with some indexes and collations.
+fn ways_around_indexes(edit trial: Trial) {
+  (users, logins, notes) = (Table("users"), Table("logins"), Table("notes"))
+  (id, active) = (users.column<Int>("id"), users.column<Bool>("active"))
+  (email, folded) = (users.column<Text>("email"), users.column<Text>("folded"))
+  login = logins.column<Text>("email")
+  trial.execute(
+    "create table users (id integer primary key, email text, folded text, active boolean)"
+  )
+  trial.execute(
+    "insert into users values (1, 'Ann', 'ann', true), (2, 'Bo', 'bo', false), (3, 'Cy', 'cy', true)"
+  )
+  trial.execute("create table logins as select 'ann' as email")
+  trial.execute("create table notes as select id as user_id from users")
+  ids = Query.from(logins).select(id).order_by(id)
+
+  // An ordinary column stands in for an index on lower(email).
+  trial.execute("create index by_folded on users (folded)")
+  same = folded.equals(login.lower())
+  for joined in [(copy ids).right_join(users, same), (copy ids).full_join(users, same)] {
+    trial.finds(joined.select(folded), ["1,ann", "2,bo", "3,cy"])
+  }
+
+  // A whole index stands in for one on (email) where active.
+  trial.execute("create index by_email on users (email, active)")
+  noted = (copy ids).right_join(users, email.equals(login).and(active))
+    .join(notes, notes.column<Int>("user_id").equals(id).and(active))
+  trial.finds(noted, ["1", "3"])
+
+  numbers = "with recursive n (x) as (select 0 union all select x + 1 from n where x < 999)"
+  trial.execute("delete from users")
+  trial.execute(
+    "{numbers} insert into users select 1001 + x, 'U' || x, 'u' || x, true from n where x < 100"
+  )
+  trial.execute("{numbers} insert into logins select 'U' || (x % 100) from n")
+  trial.execute("analyze")
+  trial.finds((copy ids).join(users, same).where(active).total(), ["1000"])
+
+  // An index of its own stands in for the one that SQLite would make for a join.
+  trial.execute("drop table users")
+  trial.execute("create table users (id integer, email text collate rtrim)")
+  trial.execute("insert into users values (1, 'ann '), (2, 'bo')")
+  trial.execute("create index by_email on users (email)")
+  trial.finds(ids.join(users, email.equals(login)), ["1"])
 }
