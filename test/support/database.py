@@ -3,7 +3,7 @@
 Reads a JSON list of statements, and writes a JSON list that has the rows of each. A row is its
 cells with commas between them, and a Bool is 1 or 0. A statement that the database refuses has one
 row, which says why. So does one that's marked `must_seek`, unless it searches an index and reads
-fewer than a thousand rows.
+fewer than a thousand rows, and one that's marked `must_search`, if its plan scans a table.
 """
 import base64
 import ctypes
@@ -48,6 +48,9 @@ class Sqlite:
         self.connection.set_progress_handler(lambda: True, self.MAX_STEPS)
         return any(line.startswith("SEARCH") for line in plan) and len(steps) < 2 * MAX_READS
 
+    def scans(self, text, values):
+        return any(row[3].startswith("SCAN") for row in self.rows("explain query plan " + text, values))
+
 
 class Postgres:
     """The database in DATABASE_URL, through libpq, which binds each value with its type."""
@@ -81,6 +84,9 @@ class Postgres:
         reads = (node["Actual Rows"] + node.get("Rows Removed by Filter", 0)) * node["Actual Loops"]
         return "Index Cond" in node and reads < MAX_READS
 
+    def scans(self, text, values):
+        return not any("Index Cond" in line for [line] in self.rows("explain " + text, values))
+
     @staticmethod
     def spelled(kind, content):
         return ("\\x" + base64.b64decode(content).hex() if kind == "bytes" else str(content)).encode()
@@ -98,6 +104,8 @@ def run(database, statement):
         rows = database.rows(statement["text"], values)
         if statement["must_seek"] and not database.seeks(statement["text"], values):
             raise Refused("it doesn't start from the position in an index")
+        if statement["must_search"] and database.scans(statement["text"], values):
+            raise Refused("it doesn't search an index")
     except Refused as error:
         return [f"refused: {error}"]
     return [",".join("null" if cell is None else str(cell) for cell in row) for row in rows]

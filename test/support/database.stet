@@ -34,10 +34,11 @@ data Case {
   expected: List<Text>,
   is_ordered: Bool,
   must_seek: Bool = false,
+  must_search: Bool = false,
   is_numeric: Bool = false,
 }
 
-data Request is Json { text: Text, values: List<Value>, must_seek: Bool }
+data Request is Json { text: Text, values: List<Value>, must_seek: Bool, must_search: Bool }
 
 pub fn Trial.new(database: Database) -> Trial { Trial { database } }
 
@@ -62,6 +63,12 @@ pub fn Trial.finds_numbers(edit self, query: Query, numbers: [F64?]) {
 pub fn Trial.seeks(edit self, query: Query, take expected: List<Text>) {
   statement = query.render(@database.dialect())
   @cases.push(Case { statement, expected, is_ordered: true, must_seek: true })
+}
+
+// Adds a query whose plan also has to search an index, and scan no table, however long it takes.
+pub fn Trial.searches(edit self, query: Query, take expected: List<Text>) {
+  statement = query.render(@database.dialect())
+  @cases.push(Case { statement, expected, is_ordered: true, must_search: true })
 }
 
 // Adds a rendered query. Each expected row is its cells, with commas between them.
@@ -91,6 +98,7 @@ fn Trial.answers(self, cases: [Case]) -> List<List<Text>> {
     text: case.statement.text,
     values: case.statement.values,
     must_seek: case.must_seek,
+    must_search: case.must_search,
   })
 
   output = exec.output(
