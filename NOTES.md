@@ -20,6 +20,8 @@ None.
 14. Every page and the total of a tagged query have its tag, unless I replace or remove it.
 15. A query with no tag has just its statement as its text, with no comment. A tag adds its comment, and changes nothing else.
 16. Dividing floats keeps the fraction, wherever it's used, and whatever numeric SQL types hold them.
+17. Chains of 250 choices, and of 3,000 conditions joined by AND or by OR, run in any clause. An index that serves one of those conditions is still used, within README.md's limits.
+18. A program that imports the package can be released, if its own code can.
 
 ## Other rules
 - For Postgres, a division is written as `CASE WHEN TRUE THEN a ELSE 0.0 END / b`, unless one side is a supplied float, an average or a division. That only changes the answer for two integer columns that are declared as floats.
@@ -40,7 +42,7 @@ None.
 - For SQLite, a left join's constant parts get the same `COALESCE(…, 0, RANDOM())` as an inner join's, if an inner join and then a right or full join follow.
 - For SQLite, a derived table's subquery also gets its `COALESCE(…, NULL)` if it only uses outer columns in a test for NULL, a key or a derived table of its own.
 - For SQLite and MySQL, a grouped query with no key and no selected aggregate has its first output wrapped in `CASE WHEN COUNT(*) >= 0 THEN … END`.
-- There's no limit on a query's size. Conditions joined by `where`, `and` or `or` don't nest, but an expression that's nested too deeply for the stack is a panic. A native program holds 100,000 levels of `not`.
+- The package has no limit of its own on a query's size. Conditions joined by `where`, `and` or `or` don't nest, but an expression that's nested too deeply for the stack is a panic. A native program holds 100,000 levels of `not`.
 - A join's condition can't use a table that's joined later. Otherwise the order of the calls doesn't matter to scope.
 - A negative limit or offset is refused, and so is a query or a derived table that selects nothing.
 - Two floats in keys or in a derived table's columns are the same value if their bits are, so NaN matches itself and -0 differs from 0.

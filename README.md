@@ -139,6 +139,7 @@ Use `postgres`, `sqlite` or `mysql`, or describe your own:
 const standard = typedsql.Dialect { placeholders: :colon_number, quotes: :double_quotes, paging: :offset_fetch }
 ```
 For a variant of one of the three, start from it, as in `Dialect { ..sqlite, quotes: :backticks }`, so that you keep what that database needs. One that's described from scratch sorts NULLs by a CASE, as `mysql` does, and compares a position one key at a time, unless it sets `has_nulls_order` and `has_row_comparisons`. A dialect only changes the spelling. Where NULL sorts if a key doesn't say, whether LIKE ignores case, what a backslash means to `like` and what dividing by 0 does are up to the database. So is a result's exact type: Postgres gives a `numeric` for a `quotient`, and for an `average` or a `divided_by` of integers or decimals. But if a query is sorted by an average or a division, `postgres` casts all those in it to `double precision`, so that a float can be its position. A database may also have limits of its own, and refuse a statement that `render` accepted:
+- SQLite has limits on a query's size, which are under "Long chains, and SQLite's limits".
 - SQLite won't let a subquery group or sort by an outer column that it doesn't select.
 - Postgres 15 only does a `full_join` whose condition has an equality between its two sides. It takes at most 65,535 values.
 
@@ -158,6 +159,28 @@ It also gets some joins wrong because of the schema, which the package can't see
 SQLite would also lose a right or full join's rows after an inner join whose condition has a part that's always false, such as an empty list. So for `sqlite`, each part of such a condition that uses none of the query's tables is written as `COALESCE(part, 0, RANDOM())`. `RANDOM()` is never reached, and only stops SQLite from moving the part. The other parts can still use an index. If there are none, SQLite tries every pair of rows.
 
 And if an outer join's derived table selects a subquery with no outer columns, SQLite would leave that NULL after a row that matches nothing. So for `sqlite`, it's written as `COALESCE(subquery, NULL)`.
+
+### Long chains, and SQLite's limits
+SQLite would refuse a long chain as it's written for Postgres, so `sqlite` makes it shallower, in any clause:
+- More than 10 choices, each the "otherwise" of the next, are written as one CASE.
+- More than 100 conditions that are joined by AND or by OR are written in groups.
+- In such an AND, SQLite's planner only sees the first of any conditions that differ just in their values, and 100 at most, with equalities and then ranges preferred. Those can use an index. The rest are inside `NOT NOT (…)`, which changes no result. So if one of many like conditions is the narrowest, or is a `starts_with` among `contains`, give it first.
+
+Its other limits stay, and `render` doesn't check them. These are for SQLite 3.40.1, as Debian builds it:
+
+| What | At most |
+|-|-|
+| Nested derived tables | 15, where a page can take two and a total one |
+| Nested subqueries | 9 to 18 |
+| Nested arithmetic | about 90 calls in a row, or 30 that are each inside an operand |
+| Other nesting, such as `or_else`, an AND in an OR in an AND, or a choice in another's first branch | 18 to 30 |
+| An expression's depth, where a chain of conditions adds 100 or so, and as much again for each subquery that it's in | 1,000 |
+| Tables in a join | 64 |
+| Outputs, group keys or sort keys | 2,000 |
+| Bound values | 250,000, or 32,766 in SQLite's default build |
+| A `like` pattern or a search text | 50,000 bytes |
+
+The first four share one stack in its parser, so a mix of them gets less of each, and a chain of 10 choices takes four tenths of it. SQLite can also take seconds to prepare conditions that have tens of thousands of values.
 
 ## What's proved
 These are about the query that your calls built, in any dialect.
@@ -204,6 +227,7 @@ These are only tested:
 - Otherwise F64, Moment, bytes and `average` are only in hand-written queries. Those run on both databases too, as do the example at the top, and `min` and `max` of Int, F64, Text, Bool and Moment.
 - Tags with quotes, placeholders, stars, slashes and a line break run on both databases. The random queries, apart from the chains, are also rendered with a tag at every level, which has to add just one comment.
 - The three ways around SQLite's faults with a schema are run on SQLite.
+- Chains of up to 250 choices and 3,000 conditions run in every clause and kind of join, on both databases. One condition among 3,000 has to use its index.
 - Searches for each ASCII character run on both databases.
 - Queries with a hundred joins, outputs, group keys and sort keys are compared with their expected text.
 - Queries with a million values are rendered, and so are forty layers of derived tables in 16 MB.

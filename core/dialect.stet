@@ -43,6 +43,8 @@ pub data Dialect {
   pins_join_constants: Bool = false,
   // SQLite can overwrite a derived table's subquery with NULL, if an outer join matches nothing.
   shields_subqueries: Bool = false,
+  // SQLite refuses a long chain of choices or of conditions, unless it's made shallower.
+  flattens_long_chains: Bool = false,
   // Whether it has NULLS FIRST and NULLS LAST. If not, rows are sorted by whether the key is NULL.
   has_nulls_order: Bool = false,
   // Whether an index can be searched by a test such as `(a, b) > (?, ?)`.
@@ -71,6 +73,7 @@ pub const sqlite = Dialect {
   needs_selected_aggregate: true,
   pins_join_constants: true,
   shields_subqueries: true,
+  flattens_long_chains: true,
   has_nulls_order: true,
   has_row_comparisons: true,
 }

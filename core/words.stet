@@ -53,6 +53,8 @@ pub table Keyword | sql: Str {
   end_pin         | ", 0, RANDOM())"
   shield          | "COALESCE("
   end_shield      | ", NULL)"
+  hide            | "NOT NOT ("
+  next_choice     | " "
   from_layer      | " FROM ("
   end_layer       | ") AS t0"
   in_layer        | "t0."

@@ -1,4 +1,5 @@
 // Writes a query that has passed its checks, and invents its aliases.
+import ./chains { Brackets, brackets_for, is_long_choice, no_brackets }
 import ./dialect { Dialect }
 import ./draft { Draft, Mark, Statement, Value, has_value, marks_have_the_values, spell }
 import ./fractions { is_never_integer, needs_cast, sorts_by_fraction }
@@ -522,12 +523,15 @@ fn Writer.pinned_condition(edit self, term: Term, sources: [Source]) {
     return
   }
 
+  brackets = @brackets(:conjunction, parts)
   for at, part in parts {
     invariant @keeps(old self)
     invariant identical(@outline(), (old self).outline().with_terms(parts[..at], @scope))
 
     if at > 0 { @draft.add(:between(:conjunction)) }
+    @keywords(brackets.before(at))
     if is_constant(part, sources) { @pinned(part) } else { @operand(part) }
+    @keywords(brackets.after(at))
   }
 }
 
@@ -769,6 +773,11 @@ fn Writer.term(edit self, term: Term) {
   match term {
     :column(column) => @column(column)
     :value(supplied) => @draft.bind(supplied.value())
+    :apply(:case, operands) if @dialect.flattens_long_chains and is_long_choice(term) => {
+      @draft.add(:before(:case))
+      @choices(operands)
+      @draft.add(:after(:case))
+    }
     :apply(operator, operands) => @apply(@spelling(operator, operands), operands)
     :aggregate(function, operands) => {
       // What's added up stays exact.
@@ -812,16 +821,45 @@ fn Writer.apply(edit self, operator: Operator, operands: [Term]) {
     identical(@outline(), (old self).outline().with_terms(operands, @scope))
   }
 
+  brackets = @brackets(operator, operands)
   @draft.add(:before(operator))
   for at, operand in operands {
     invariant @keeps(old self)
     invariant identical(@outline(), (old self).outline().with_terms(operands[..at], @scope))
 
     if at > 0 { @draft.add(:between(operator)) }
+    @keywords(brackets.before(at))
     if operator.is_enclosed { @term(operand) } else { @operand(operand) }
+    @keywords(brackets.after(at))
   }
 
   @draft.add(:after(operator))
+}
+
+fn Writer.brackets(self, operator: Operator, operands: [Term]) -> Brackets {
+  if @dialect.flattens_long_chains { brackets_for(operator, operands) } else { no_brackets() }
+}
+
+// Writes a choice's WHEN, and then carries on in the same CASE if its "otherwise" is a choice too.
+fn Writer.choices(edit self, operands: [Term]) {
+  proved require every operand in operands { is_valid_term(operand, sources_of(@scope)) }
+  claim succeeds == (every operand in operands { is_writable_term(operand, @dialect) })
+  claim if succeeds {
+    identical(@outline(), (old self).outline().with_terms(operands, @scope))
+  }
+
+  for at, operand in operands {
+    invariant @keeps(old self)
+    invariant identical(@outline(), (old self).outline().with_terms(operands[..at], @scope))
+
+    if operand is :apply(:case, rest) {
+      @keyword(:next_choice)
+      @choices(rest)
+    } else {
+      if at > 0 { @draft.add(:between(:case)) }
+      @term(operand)
+    }
+  }
 }
 
 fn Writer.operand(edit self, term: Term) {
@@ -846,4 +884,10 @@ fn Writer.keyword(edit self, keyword: Keyword) {
   claim identical(@outline(), (old self).outline())
 
   @draft.add(:keyword(keyword))
+}
+
+fn Writer.keywords(edit self, keywords: [Keyword]) {
+  claim identical(@outline(), (old self).outline())
+
+  for keyword in keywords { @keyword(keyword) }
 }

@@ -54,16 +54,27 @@ fn Chain.of(self, code: Expr<Int>, count: Int) -> Expr<Bool> {
       all_of(List.filled_by(count, i => code.differs_from(if i == 0 { 5000 } else { 49 + i })))
     :ranges => all_of(List.filled_by(count, i => code.at_most(count + 1 - i)))
     :equalities => any_of(List.filled_by(count, i => code.equals(i + 3 - count)))
-    :pairs => any_of(List.filled_by(count, i => code.at_least(2 - i).and(code.at_most(2 - i))))
-    // No two of the lists are the same length, and only the last condition leaves out 50.
-    :mixed => all_of(List.filled_by(count, i => if i == count - 1 {
-      code.less_than(50)
-    } else if i % 20 == 0 {
-      code.is_in(List.filled(i / 20, 50) + [1, 2, 50])
-    } else {
-      code.plus(i).greater_than(0)
-    }))
+    :pairs => any_of(List.filled_by(count, i => code.equals(2 - i).and(code.at_most(code))))
+    :mixed => all_of(varied(code, count - 1) + [code.less_than(50)])
   }
+}
+
+// Conditions that any positive number meets. One in twenty has a form that's all its own.
+fn varied(column: Expr<Int>, count: Int) -> List<Expr<Bool>> {
+  List.filled_by(
+    count,
+    i => unlike_others(column, if i % 20 == 0 { i / 20 } else { 0 }).at_least(-i),
+  )
+}
+
+// A multiple of the column, by a different calculation for each number.
+fn unlike_others(column: Expr<Int>, number: Int) -> Expr<Int> {
+  decreases number
+
+  if number <= 0 { return copy column }
+  if number == 1 { return column.plus(0) }
+  start = unlike_others(column, number / 2)
+  if number % 2 == 0 { start.plus(column) } else { start.or_else(column) }
 }
 
 // Chains of each kind and of many lengths mean the same wherever they're used. SQLite moves a
@@ -160,7 +171,7 @@ fn indexed_conditions(edit trial: Trial) {
     for others in [
       List.filled_by(2999, i => part.differs_from(-i)),
       List.filled_by(2999, i => size.at_least(-i)),
-      List.filled_by(2999, i => unlike_others(size, u8(i % 256)).at_least(-i)),
+      varied(size, 2999),
     ] {
       for at in [0, 1500, 2999] {
         test = all_of(others[..at] + [wanted] + others[at..])
@@ -172,16 +183,14 @@ fn indexed_conditions(edit trial: Trial) {
     }
   }
 
+  // The first of these two equalities can't use an index.
+  itself = Query.from(items).where(id.equals(1)).scalar(part)
+  equalities = [part.equals(itself), part.equals(7)].list()
+  trial.searches((copy found).where(all_of(equalities + varied(size, 2998))), ["7"])
+
   trial.searches((copy found).where(any_of(List.filled_by(3000, i => part.equals(7 - 8 * i)))), [
     "7",
   ])
   either = List.filled_by(3000, i => (if i % 2 == 0 { part } else { code }).equals(7 - 8 * i))
   trial.searches(found.where(any_of(either)), ["7"])
-}
-
-// The column's value, by a different calculation for each number.
-fn unlike_others(column: Expr<Int>, number: u8) -> Expr<Int> {
-  if number == 0 { return column }
-  start = unlike_others(column, number / 2)
-  if number % 2 == 0 { start.plus(0) } else { start.minus(0) }
 }

@@ -1,0 +1,112 @@
+// SQLite's parser can only nest about 23 CASEs, and an expression can only be 1,000 deep, where
+// each AND or OR is a level. So the writer gives a long chain of choices a single CASE, and puts a
+// long chain of conditions in groups. The limits here leave room for the query around a chain.
+import ./grouping { outside_columns }
+import ./syntax { Term }
+import ./words { Keyword, Operator }
+
+const max_nested_choices = 10
+const max_conditions = 100
+
+// Whether too many choices are each the "otherwise" of the one before.
+pub fn is_long_choice(term: Term) -> Bool { has_choices(term, max_nested_choices + 1) }
+
+fn has_choices(term: Term, count: Size) -> Bool {
+  count == 0 or (term is :apply(:case, [_, otherwise]) and has_choices(otherwise, count - 1))
+}
+
+// What's written before and after some of an operator's operands, by their indexes.
+pub type Brackets {
+  opening: Map<Int, List<Keyword>> = Map(),
+  closing: Map<Int, List<Keyword>> = Map(),
+}
+
+pub fn Brackets.before(self, at: Int) -> List<Keyword> { @opening.get(at) else [] }
+
+pub fn Brackets.after(self, at: Int) -> List<Keyword> { @closing.get(at) else [] }
+
+pub fn no_brackets() -> Brackets { Brackets {} }
+
+pub fn brackets_for(operator: Operator, operands: [Term]) -> Brackets {
+  var brackets = Brackets {}
+  if operands.size <= max_conditions { return brackets }
+  if operator == :disjunction { brackets.group(0, operands.size) }
+  if operator != :conjunction { return brackets }
+
+  // SQLite's planner splits an AND through any parentheses, and often joins the parts up again in
+  // one chain. So it's only shown a few, and each run of the others is hidden behind NOT NOT.
+  var start = 0
+  for end in shown(operands).sorted() + [operands.size] {
+    if end > start + 1 {
+      brackets.group(start, end)
+      brackets.enclose(start, end, :hide)
+    }
+
+    start = end + 1
+  }
+
+  brackets
+}
+
+// Makes groups of these operands, and groups of those, until none has too many parts.
+fn Brackets.group(edit self, from: Int, to: Int) {
+  var width = max_conditions
+  while width < to - from {
+    decreases to - from - width
+
+    for start in from..to by width { @enclose(start, min(start + width, to), :open) }
+    width *= max_conditions
+  }
+}
+
+// This goes around any brackets that the operands already have.
+fn Brackets.enclose(edit self, from: Int, to: Int, opener: Keyword) {
+  @opening.get_or_insert(from, []).insert(0, opener)
+  @closing.get_or_insert(to - 1, []).push(:close)
+}
+
+// The indexes of the conditions that the planner may want. Of those that differ only in their
+// values, it would search by just one. If that leaves too many, the least promising are left out.
+fn shown(conditions: [Term]) -> List<Int> {
+  var indexes = List<Int>(), shapes = List<Term>()
+  for promise in Promise.all {
+    for at, condition in conditions {
+      if indexes.size == max_conditions { return indexes }
+      if promise_of(condition) != promise { continue }
+      shape = shape_of(condition)
+      if shapes.has(shape) { continue }
+      shapes.push(shape)
+      indexes.push(at)
+    }
+  }
+
+  indexes
+}
+
+// How an index might serve a condition, best first. Any condition can be that of a partial index.
+type Promise = lookup | search | partial_index
+
+fn promise_of(condition: Term) -> Promise {
+  :apply(operator, operands) = condition else return :partial_index
+  if operator == :disjunction { return :search }
+  if not operands.any(operand => operand.is_repeatable()) { return :partial_index }
+  match operator {
+    :equal | :member | :is_null => :lookup
+    :less | :at_most | :greater | :at_least | :like | :escaped_like => :search
+    else => :partial_index
+  }
+}
+
+// Keeps a term's operators and columns, and gives a list the same shape at any length.
+fn shape_of(term: Term) -> Term {
+  match term {
+    :column(_) => term
+    :value(_) | :subquery(_) | :exists(_) =>
+      :apply(:list, outside_columns(term).map(column => Term.column(column)))
+    :apply(operator, operands) | :aggregate(operator, operands) => {
+      var shapes = operands.map(operand => shape_of(operand))
+      shapes.dedup()
+      :apply(operator, shapes)
+    }
+  }
+}
