@@ -1,7 +1,7 @@
 # Notes
 
 ## Open questions
-None.
+- Should an average or a division always be a float on Postgres? For now it's only cast in a query that's sorted by one, so that other queries keep their text and their exact `numeric`. So the type that a driver sees can depend on the sort.
 
 ## Rules that must always hold
 1. A value that I supply never appears in the SQL text, whatever it contains.

@@ -31,6 +31,13 @@ fn main() {
   for n in 0..size { either = either.or(customers.id.equals(n)) }
   verify("many calls of or", ids.where(either))
 
+  for chain in [narrowed, ids.where(either)] {
+    text = chain.render(sqlite).text
+    if text.count("?") != size or text.count("(") != text.count(")") {
+      panic("a long chain has the wrong text for SQLite")
+    }
+  }
+
   constants = all_of(List.filled(size, parameter<Bool>(:boolean(false))))
   joined = ids.join(orders.table, constants).right_join(Orders("other").table, all_of([]))
   if joined.render(sqlite).text.count("COALESCE(?, 0, RANDOM())") != size {
