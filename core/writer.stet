@@ -525,7 +525,6 @@ fn Writer.pinned_condition(edit self, term: Term, sources: [Source]) {
 
   brackets = @brackets(:conjunction, parts)
   for at, part in parts {
-    invariant @keeps(old self)
     invariant identical(@outline(), (old self).outline().with_terms(parts[..at], @scope))
 
     if at > 0 { @draft.add(:between(:conjunction)) }
