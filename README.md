@@ -138,7 +138,7 @@ Use `postgres`, `sqlite` or `mysql`, or describe your own:
 ```stet
 const standard = typedsql.Dialect { placeholders: :colon_number, quotes: :double_quotes, paging: :offset_fetch }
 ```
-For a variant of one of the three, start from it, as in `Dialect { ..sqlite, quotes: :backticks }`, so that you keep what that database needs. One that's described from scratch sorts NULLs by a CASE, as `mysql` does, and compares a position one key at a time, unless it sets `has_nulls_order` and `has_row_comparisons`. A dialect only changes the spelling. Where NULL sorts if a key doesn't say, whether LIKE ignores case, what a backslash means to `like` and what dividing by 0 does are up to the database. So is a result's exact type: Postgres gives a `numeric` for a `quotient`, and for an `average` or a `divided_by` of integers or decimals. But if a query is sorted by an average or a division, `postgres` casts all those in it to `double precision`, so that a float can be its position. A database may also have limits of its own, and refuse a statement that `render` accepted:
+For a variant of one of the three, start from it, as in `Dialect { ..sqlite, quotes: :backticks }`, so that you keep what that database needs. One that's described from scratch sorts NULLs by a CASE, as `mysql` does, and compares a position one key at a time, unless it sets `has_nulls_order` and `has_row_comparisons`. Apart from the workarounds here, a dialect only changes the spelling. Where NULL sorts if a key doesn't say, whether LIKE ignores case, what a backslash means to `like` and what dividing by 0 does are up to the database. So is a result's exact type: Postgres gives a `numeric` for a `quotient`, and for an `average` or a `divided_by` of integers or decimals. But if a query is sorted by an average or a division, `postgres` casts all those in it to `double precision`, so that a float can be its position. To serve that order, an index on a division of decimals needs the cast too. A database may also have limits of its own, and refuse a statement that `render` accepted:
 - SQLite has limits on a query's size, which are under "Long chains, and SQLite's limits".
 - SQLite won't let a subquery group or sort by an outer column that it doesn't select.
 - Postgres 15 only does a `full_join` whose condition has an equality between its two sides. It takes at most 65,535 values.
