@@ -1,5 +1,6 @@
 import typedsql { Query, count_rows, sqlite }
 import ./helpers { sql }
+import /test/support/numbers { b, y }
 import /test/support/shop { customers, orders }
 
 const spent = orders.cents.sum()
@@ -14,6 +15,13 @@ test "a query's rows can be joined as a table" {
   expect sql(query)
     == "SELECT t2.c2 FROM customers AS t1 LEFT JOIN (SELECT t3.customer_id AS c1, SUM(t3.cents) AS c2"
       + " FROM orders AS t3 GROUP BY t3.customer_id) AS t2 ON t2.c1 = t1.id"
+}
+
+test "a derived table's column loses its name, unless it's named again" {
+  table = Query.from(b).select(y, "n").as_table("named")
+  rest = "FROM (SELECT t2.y AS c1 FROM b AS t2) AS t1"
+  expect sql(Query.from(table).select(table.column(y))) == "SELECT t1.c1 {rest}"
+  expect sql(Query.from(table).select(table.column(y), "n")) == "SELECT t1.c1 AS n {rest}"
 }
 
 test "an aggregate is a plain column from outside" {

@@ -1,8 +1,10 @@
-import typedsql { Expr, Query }
+import typedsql { Dialect, Expr, Query, postgres }
 import /test/support/shop { customers }
 
-// Renders a query for Postgres, and leaves out the quotes so that the text is easier to read.
-pub fn sql(query: Query) -> Text { query.render(typedsql.postgres).text.replace(`"`, "") }
+// Renders a query, and leaves out the quotes so that the text is easier to read.
+pub fn sql(query: Query, dialect: Dialect = postgres) -> Text {
+  query.render(dialect).text.replace(dialect.quotes.mark, "")
+}
 
 // What a condition on customers is rendered as.
 pub fn condition_sql(condition: Expr<Bool>) -> Text {
@@ -11,6 +13,6 @@ pub fn condition_sql(condition: Expr<Bool>) -> Text {
 }
 
 pub fn refusal(query: Query) -> typedsql.Problem? {
-  _ = query.render(typedsql.postgres) catch problem { return problem }
+  _ = query.render(postgres) catch problem { return problem }
   none
 }

@@ -1,5 +1,6 @@
 import typedsql { Query, count_rows, sqlite }
 import ./helpers { condition_sql, sql }
+import /test/support/numbers { a, b, x, y }
 import /test/support/shop { Customers, customers, orders }
 
 const names = Query.from(customers.table).select(customers.name)
@@ -61,6 +62,11 @@ test "a subquery for a value selects only that" {
   wide = their_orders.select(orders.cents)
   expect sql(names.select(wide.scalar(orders.id))) fails :subquery_too_wide
   expect sql(names.where(customers.id.is_in_query(wide, orders.id))) fails :subquery_too_wide
+}
+
+test "a subquery for a list can't already select its column" {
+  listed = x.is_in_query(Query.from(b).select(y), y)
+  expect sql(Query.from(a).select(x).where(listed)) fails :subquery_too_wide
 }
 
 test "a subquery can't reach an ungrouped column of a grouped query" {

@@ -1,0 +1,20 @@
+// Runs queries in which a workaround ends, or meets another, on a real database.
+import ./support/database { Database, Trial }
+import ./support/numbers { long_choice_of_a_division, outer_join_to_one_group, two_averages }
+
+fn main() -> u8 {
+  var trial = Trial(Database.chosen())
+  trial.execute("create table a (x integer, p decimal(10,2))")
+  trial.execute("insert into a values (1, 3.0), (2, 5.0), (10, 7.0), (2, 9.0)")
+  trial.execute("create table b as select 1 as y union all select 2")
+  trial.execute("create table c as select y as z from b")
+
+  trial.finds(two_averages(), [
+    if trial.database == :sqlite { "2.0,3.75" } else { "2,3.7500000000000000" },
+  ])
+
+  joined = outer_join_to_one_group().render(trial.database.dialect())
+  trial.returns(joined, ["1,null", "2,2", "10,null", "2,2"], is_ordered: false)
+  trial.finds_numbers(long_choice_of_a_division(), [0.5, 0.5, 0.5, 7.0])
+  trial.run()
+}
