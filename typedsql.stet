@@ -17,6 +17,7 @@ import ./core/dialect
 import ./core/draft
 import ./core/fingerprint { fingerprint_of }
 import ./core/name { Name }
+import ./core/operators { Operator }
 import ./core/outline { outline_of }
 import ./core/problem
 import ./core/scope_rules
@@ -28,7 +29,6 @@ import ./core/syntax {
 import ./core/tag { Tag, no_tag }
 import ./core/tag_rules
 import ./core/value_rules
-import ./core/words { Operator }
 import ./core/writer { spells, write }
 import ./core/writing_rules
 

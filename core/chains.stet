@@ -2,8 +2,9 @@
 // each AND or OR is a level. So the writer gives a long chain of choices a single CASE, and puts a
 // long chain of conditions in groups. The limits here leave room for the query around a chain.
 import ./grouping { outside_columns }
+import ./operators { Operator }
 import ./syntax { Term }
-import ./words { Keyword, Operator }
+import ./words { Keyword }
 
 const max_nested_choices = 10
 const max_conditions = 100

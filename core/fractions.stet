@@ -14,11 +14,6 @@ pub fn needs_cast(term: Term) -> Bool {
   term is :apply(:divide, _) | :aggregate(:average | :sum, _) and origins_of(term).has(:fraction)
 }
 
-// Whether a term's SQL type can hold a fraction, whatever the types of its columns are.
-pub fn is_never_integer(term: Term) -> Bool {
-  term is :value(:float_bits(_)) | :apply(:divide, _) | :aggregate(:average, _)
-}
-
 // Where a number may get its value: from a fraction, or from a derived table's column.
 type Origin = fraction | output(TableId, index: Int)
 

@@ -3,10 +3,10 @@
 
 part proofs/position_rules
 
+import ./operators { Operator }
 import ./positions { Bound, Part, Test }
 import ./supplied { Supplied }
 import ./syntax { Direction, Entry, Nulls, Position, Select, Side, SortKey }
-import ./words { Operator }
 
 pub spec fn fits(position: Position, keys: [SortKey]) -> Bool {
   keys.size > 0 and unmatched(position.entries, keys).size == 0 and every at, key in keys {

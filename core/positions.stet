@@ -1,9 +1,10 @@
 // Checks a query's position, and works out the test that a row has to pass to lie beyond it.
+import ./operators { Operator }
 import ./position_rules as rules
 import ./problem { Problem }
 import ./supplied { Supplied }
 import ./syntax { Direction, Entry, Nulls, Position, Side, SortKey }
-import ./words { Operator, Word }
+import ./words { Word }
 
 // A sort key's order, going outward from the position, with the position's value. None is NULL.
 pub data Bound { direction: Direction, nulls: Nulls, value: Supplied? }
@@ -159,15 +160,15 @@ pub fn Test.parts(self) -> List<Part> {
     :compare(operator, from, to) => {
       keys = List.filled_by(to - from, at => Part.key(from + at))
       values = List.filled_by(to - from, at => Part.value(from + at))
-      row(keys) + [:word(:between(operator))] + row(values)
+      row(keys) + [:word(:between(operator.usual_spelling))] + row(values)
     }
-    :is_null(key) => [:key(key), :word(:after(:is_null))]
-    :is_not_null(key) => [:key(key), :word(:after(:is_not_null))]
-    :impossible => [:word(:before(:falsehood))]
+    :is_null(key) => [:key(key), :word(:after(:is_null_words))]
+    :is_not_null(key) => [:key(key), :word(:after(:not_null_words))]
+    :impossible => [:word(:before(:one_equals_zero))]
     :both(left, right) =>
-      enclosed(left.parts()) + [:word(:between(:conjunction))] + enclosed(right.parts())
+      enclosed(left.parts()) + [:word(:between(:and_word))] + enclosed(right.parts())
     :either(left, right) =>
-      enclosed(left.parts()) + [:word(:between(:disjunction))] + enclosed(right.parts())
+      enclosed(left.parts()) + [:word(:between(:or_word))] + enclosed(right.parts())
   }
 }
 

@@ -1,8 +1,9 @@
 // The tree that the builder's calls make. It has no types, and nothing in it has been checked.
 import ./grouping_rules { is_plain }
 import ./name { Name }
+import ./operators { Operator }
 import ./supplied { Supplied }
-import ./words { Keyword, Operator }
+import ./words { Keyword }
 
 // One use of a table. The label tells two uses of the same table apart, and isn't part of the SQL.
 pub type TableId =

@@ -5,9 +5,9 @@ import ./name { Name }
 
 pub type Word =
   | keyword(Keyword)
-  | before(Operator)
-  | between(Operator)
-  | after(Operator)
+  | before(Spelling)
+  | between(Spelling)
+  | after(Spelling)
   | quoted(Name)
   | table_alias(Int)
   | column_alias(Int)
@@ -62,57 +62,57 @@ pub table Keyword | sql: Str {
   as_float        | " AS DOUBLE PRECISION)"
 }
 
-// An operator is written as `before`, its operands with `between` between them, and `after`. Where
-// one that isn't enclosed is an operand of another such, it gets parentheses, since databases
+// How an operator is written: `before`, its operands with `between` between them, and `after`.
+// Where one that isn't enclosed is an operand of another such, it gets parentheses, since databases
 // differ on precedence.
-pub table Operator | before: Str            | between: Str       | after: Str     | is_enclosed: Bool {
-  equal            | ""                     | " = "              | ""             | false
-  not_equal        | ""                     | " <> "             | ""             | false
-  less             | ""                     | " < "              | ""             | false
-  at_most          | ""                     | " <= "             | ""             | false
-  greater          | ""                     | " > "              | ""             | false
-  at_least         | ""                     | " >= "             | ""             | false
-  is_null          | ""                     | ""                 | " IS NULL"     | false
-  is_not_null      | ""                     | ""                 | " IS NOT NULL" | false
-  conjunction      | ""                     | " AND "            | ""             | false
-  disjunction      | ""                     | " OR "             | ""             | false
-  negation         | "NOT "                 | ""                 | ""             | false
-  truth            | "1 = 1"                | ""                 | ""             | false
-  falsehood        | "1 = 0"                | ""                 | ""             | false
-  member           | ""                     | " IN "             | ""             | false
-  list             | "("                    | ", "               | ")"            | true
-  like             | ""                     | " LIKE "           | ""             | false
-  escaped_like     | ""                     | " LIKE "           | " ESCAPE '!'"  | false
-  plus             | ""                     | " + "              | ""             | false
-  minus            | ""                     | " - "              | ""             | false
-  times            | ""                     | " * "              | ""             | false
-  divide           | ""                     | " / "              | ""             | false
-  divide_times_one | ""                     | " * 1.0 / "        | ""             | false
-  divide_widened   | "CASE WHEN TRUE THEN " | " ELSE 0.0 END / " | ""             | false
-  quotient         | ""                     | " DIV "            | ""             | false
-  quotient_call    | "DIV("                 | ", "               | ")"            | true
-  lower            | "LOWER("               | ""                 | ")"            | true
-  upper            | "UPPER("               | ""                 | ")"            | true
-  coalesce         | "COALESCE("            | ", "               | ")"            | true
-  case             | "CASE "                | " ELSE "           | " END"         | true
-  when             | "WHEN "                | " THEN "           | ""             | true
-  count_rows       | "COUNT(*)"             | ""                 | ""             | true
-  count            | "COUNT("               | ""                 | ")"            | true
-  count_distinct   | "COUNT(DISTINCT "      | ""                 | ")"            | true
-  sum              | "SUM("                 | ""                 | ")"            | true
-  average          | "AVG("                 | ""                 | ")"            | true
-  minimum          | "MIN("                 | ""                 | ")"            | true
-  maximum          | "MAX("                 | ""                 | ")"            | true
-  all_true         | "BOOL_AND("            | ""                 | ")"            | true
-  any_true         | "BOOL_OR("             | ""                 | ")"            | true
+pub table Spelling    | before: Str            | between: Str       | after: Str     | is_enclosed: Bool {
+  equals_sign         | ""                     | " = "              | ""             | false
+  unequal_sign        | ""                     | " <> "             | ""             | false
+  less_sign           | ""                     | " < "              | ""             | false
+  at_most_sign        | ""                     | " <= "             | ""             | false
+  greater_sign        | ""                     | " > "              | ""             | false
+  at_least_sign       | ""                     | " >= "             | ""             | false
+  is_null_words       | ""                     | ""                 | " IS NULL"     | false
+  not_null_words      | ""                     | ""                 | " IS NOT NULL" | false
+  and_word            | ""                     | " AND "            | ""             | false
+  or_word             | ""                     | " OR "             | ""             | false
+  not_word            | "NOT "                 | ""                 | ""             | false
+  one_equals_one      | "1 = 1"                | ""                 | ""             | false
+  one_equals_zero     | "1 = 0"                | ""                 | ""             | false
+  in_word             | ""                     | " IN "             | ""             | false
+  commas              | "("                    | ", "               | ")"            | true
+  like_word           | ""                     | " LIKE "           | ""             | false
+  like_and_escape     | ""                     | " LIKE "           | " ESCAPE '!'"  | false
+  plus_sign           | ""                     | " + "              | ""             | false
+  minus_sign          | ""                     | " - "              | ""             | false
+  star                | ""                     | " * "              | ""             | false
+  slash               | ""                     | " / "              | ""             | false
+  times_one_slash     | ""                     | " * 1.0 / "        | ""             | false
+  widening_slash      | "CASE WHEN TRUE THEN " | " ELSE 0.0 END / " | ""             | false
+  div_word            | ""                     | " DIV "            | ""             | false
+  div_call            | "DIV("                 | ", "               | ")"            | true
+  lower_call          | "LOWER("               | ""                 | ")"            | true
+  upper_call          | "UPPER("               | ""                 | ")"            | true
+  coalesce_call       | "COALESCE("            | ", "               | ")"            | true
+  case_else           | "CASE "                | " ELSE "           | " END"         | true
+  when_then           | "WHEN "                | " THEN "           | ""             | true
+  count_star          | "COUNT(*)"             | ""                 | ""             | true
+  count_call          | "COUNT("               | ""                 | ")"            | true
+  count_distinct_call | "COUNT(DISTINCT "      | ""                 | ")"            | true
+  sum_call            | "SUM("                 | ""                 | ")"            | true
+  avg_call            | "AVG("                 | ""                 | ")"            | true
+  min_call            | "MIN("                 | ""                 | ")"            | true
+  max_call            | "MAX("                 | ""                 | ")"            | true
+  bool_and_call       | "BOOL_AND("            | ""                 | ")"            | true
+  bool_or_call        | "BOOL_OR("             | ""                 | ")"            | true
 }
 
 pub fn Word.sql(self, dialect: Dialect) -> Text {
   match self {
     :keyword(keyword) => keyword.sql
-    :before(operator) => operator.before
-    :between(operator) => operator.between
-    :after(operator) => operator.after
+    :before(spelling) => spelling.before
+    :between(spelling) => spelling.between
+    :after(spelling) => spelling.after
     :quoted(name) => dialect.quoted(name.spelling)
     :table_alias(number) => "t{number}"
     :column_alias(number) => "c{number}"

@@ -2,10 +2,11 @@
 import ./chains { Brackets, brackets_for, is_long_choice, no_brackets }
 import ./dialect { Dialect }
 import ./draft { Draft, Mark, Statement, Value, has_value, marks_have_the_values, spell }
-import ./fractions { is_never_integer, needs_cast, sorts_by_fraction }
+import ./fractions { needs_cast, sorts_by_fraction }
 import ./grouping { is_implicitly_one_group, outside_columns }
 import ./layers { Layout, layer_column, layout_of, sorts_by_null_test }
 import ./grouping_rules { is_plain }
+import ./operators { Operator }
 import ./outline {
   Outline, Use, outline_of, marks_of_column, marks_of_key, marks_of_parts, marks_of_position,
   plain_term_adds_its_columns, positions_of, uses_of,
@@ -18,7 +19,7 @@ import ./scope_rules { is_valid, is_valid_source, is_valid_term }
 import ./shielding { may_be_unmatched, may_run_once }
 import ./syntax { Column, Output, Select, Source, TableId, Term }
 import ./value_rules { is_in_query, outline_has_the_values }
-import ./words { Keyword, Operator, Word }
+import ./words { Keyword, Word }
 import ./writing_rules { Role, is_writable, is_writable_source, is_writable_term }
 
 // `aliases` has the tables of the query that's being written, after those of the queries around it.
@@ -243,7 +244,7 @@ fn Writer.outputs(edit self, select: Select, role: Role) {
 
   // Only EXISTS allows this.
   if select.outputs.is_empty() {
-    if lacks_aggregate { @draft.add(:before(:count_rows)) } else { @keyword(:one) }
+    if lacks_aggregate { @draft.add(:before(:count_star)) } else { @keyword(:one) }
   }
 
   for at, output in select.outputs {
@@ -472,7 +473,7 @@ fn Writer.filter(edit self, select: Select, bounds: [Bound], layout: Layout) {
   @keyword(:where)
   filter = select.filter else return @test(select, bounds, is_layered: false)
   @operand(filter)
-  @draft.add(:between(:conjunction))
+  @draft.add(:between(:and_word))
   @keyword(:open)
   @test(select, bounds, is_layered: false)
   @keyword(:close)
@@ -527,7 +528,7 @@ fn Writer.pinned_condition(edit self, term: Term, sources: [Source]) {
   for at, part in parts {
     invariant identical(@outline(), (old self).outline().with_terms(parts[..at], @scope))
 
-    if at > 0 { @draft.add(:between(:conjunction)) }
+    if at > 0 { @draft.add(:between(:and_word)) }
     @keywords(brackets.before(at))
     if is_constant(part, sources) { @pinned(part) } else { @operand(part) }
     @keywords(brackets.after(at))
@@ -773,16 +774,16 @@ fn Writer.term(edit self, term: Term) {
     :column(column) => @column(column)
     :value(supplied) => @draft.bind(supplied.value())
     :apply(:case, operands) if @dialect.flattens_long_chains and is_long_choice(term) => {
-      @draft.add(:before(:case))
+      @draft.add(:before(:case_else))
       @choices(operands)
-      @draft.add(:after(:case))
+      @draft.add(:after(:case_else))
     }
-    :apply(operator, operands) => @apply(@spelling(operator, operands), operands)
+    :apply(operator, operands) => @apply(operator, operands)
     :aggregate(function, operands) => {
       // What's added up stays exact.
       was_casting = @is_casting
       @is_casting = was_casting and not is_cast
-      @apply(@spelling(function, operands), operands)
+      @apply(function, operands)
       @is_casting = was_casting
     }
     :subquery(select) => @subquery(select, :value)
@@ -795,24 +796,6 @@ fn Writer.term(edit self, term: Term) {
   if is_cast { @keyword(:as_float) }
 }
 
-fn Writer.spelling(self, operator: Operator, operands: [Term]) -> Operator {
-  match operator {
-    :divide => match @dialect.divisions {
-      :slash => :divide
-      :times_one => :divide_times_one
-      :widening_case => if operands.any(is_never_integer) { :divide } else { :divide_widened }
-    }
-    :quotient => match @dialect.quotients {
-      :slash => :divide
-      :div_operator => :quotient
-      :div_function => :quotient_call
-    }
-    :all_true if @dialect.has_bool_min_max => :minimum
-    :any_true if @dialect.has_bool_min_max => :maximum
-    else => operator
-  }
-}
-
 fn Writer.apply(edit self, operator: Operator, operands: [Term]) {
   proved require every operand in operands { is_valid_term(operand, sources_of(@scope)) }
   claim succeeds == (every operand in operands { is_writable_term(operand, @dialect) })
@@ -820,19 +803,20 @@ fn Writer.apply(edit self, operator: Operator, operands: [Term]) {
     identical(@outline(), (old self).outline().with_terms(operands, @scope))
   }
 
+  spelling = operator.spelling(operands, @dialect)
   brackets = @brackets(operator, operands)
-  @draft.add(:before(operator))
+  @draft.add(:before(spelling))
   for at, operand in operands {
     invariant @keeps(old self)
     invariant identical(@outline(), (old self).outline().with_terms(operands[..at], @scope))
 
-    if at > 0 { @draft.add(:between(operator)) }
+    if at > 0 { @draft.add(:between(spelling)) }
     @keywords(brackets.before(at))
-    if operator.is_enclosed { @term(operand) } else { @operand(operand) }
+    if spelling.is_enclosed { @term(operand) } else { @operand(operand) }
     @keywords(brackets.after(at))
   }
 
-  @draft.add(:after(operator))
+  @draft.add(:after(spelling))
 }
 
 fn Writer.brackets(self, operator: Operator, operands: [Term]) -> Brackets {
@@ -855,7 +839,7 @@ fn Writer.choices(edit self, operands: [Term]) {
       @keyword(:next_choice)
       @choices(rest)
     } else {
-      if at > 0 { @draft.add(:between(:case)) }
+      if at > 0 { @draft.add(:between(:case_else)) }
       @term(operand)
     }
   }
@@ -869,7 +853,7 @@ fn Writer.operand(edit self, term: Term) {
   }
 
   needs_parentheses = match term {
-    :apply(operator, operands) => not @spelling(operator, operands).is_enclosed
+    :apply(operator, operands) => not operator.spelling(operands, @dialect).is_enclosed
     :exists(_) => true
     :column(_) | :value(_) | :aggregate(_, _) | :subquery(_) => false
   }
