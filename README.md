@@ -230,7 +230,7 @@ These are only tested:
 - Chains of up to 250 choices and 3,000 conditions run in every clause and kind of join, on both databases. One condition among 3,000 has to use its index.
 - Searches for each ASCII character run on both databases.
 - Queries with a hundred joins, outputs, group keys and sort keys are compared with their expected text.
-- Queries with a million values are rendered, and so are forty layers of derived tables in 16 MB.
+- Queries with a million values are rendered, and so are forty nested derived tables in 16 MB.
 - The examples at the top and under "Next, Previous and the total", the demo, and a program that makes every call are each proved and released in a new project.
 
 `stet test --scripts` runs them all. It needs Python's sqlite3 module, and Postgres with its libpq. Where Postgres isn't installed, test/postgres.sh is skipped.

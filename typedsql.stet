@@ -74,8 +74,8 @@ pub fn Query.render(self, target: Dialect) -> Statement fails Problem {
   }
 
   // It starts with its tag's comment. Then, apart from fixed words, it has just the query's own
-  // values, names, aliases and positions, in order. So a value is only ever bound, and a column has
-  // the alias of the use that's in scope.
+  // values, names, aliases and output numbers, in order. So a value is only ever bound, and a
+  // column has the alias of the use that's in scope.
   claim if succeeds {
     spells(result, tag_rules.comment_of(@own_tag.words), outline_of(@tree, target), target)
   }

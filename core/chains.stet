@@ -40,7 +40,7 @@ pub fn brackets_for(operator: Operator, operands: [Term]) -> Brackets {
   for end in shown(operands).sorted() + [operands.size] {
     if end > start + 1 {
       brackets.group(start, end)
-      brackets.enclose(start, end, :hide)
+      brackets.enclose(start, end, :not_not)
     }
 
     start = end + 1

@@ -87,7 +87,7 @@ pub const mysql = Dialect {
   needs_selected_aggregate: true,
 }
 
-// The placeholder for the value at this position, counting from 1.
+// The placeholder for the value with this number, counting from 1.
 pub fn Dialect.placeholder(self, number: Int) -> Text {
   if @placeholders.is_numbered { "{@placeholders.mark}{number}" } else { @placeholders.mark }
 }

@@ -53,7 +53,7 @@ pub spec type Mark =
   | name(Name)
   | table_alias(Int)
   | column_alias(Int)
-  | position(Int)
+  | output_number(Int)
 
 // Each placeholder is read as the value that a database would bind to it.
 pub spec fn Draft.marks(self) -> [Mark] { marks_of(@pieces, @values) }
@@ -79,7 +79,7 @@ pub spec fn marks_of_word(word: Word) -> [Mark] {
     :quoted(name) => [:name(name)]
     :table_alias(number) => [:table_alias(number)]
     :column_alias(number) => [:column_alias(number)]
-    :output_position(number) => [:position(number)]
+    :output_number(number) => [:output_number(number)]
   }
 }
 

@@ -1,5 +1,5 @@
 // Tells one query from another in a few bytes. A derived table's columns carry this in place of its
-// query, since queries that held copies of each other would multiply in size with each layer.
+// query, since queries that held copies of each other would multiply in size at each level.
 import bytes
 import sha256 { Sha256 }
 import ./name { Name }

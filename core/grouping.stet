@@ -54,7 +54,7 @@ fn check_per_row(term: Term) fails Problem {
 }
 
 // Checks a term that's selected or sorted by. A selected key needn't be repeatable, since the
-// writer can refer to it by its position.
+// writer can refer to it by its number in the select list.
 fn check_result(term: Term, select: Select) fails Problem {
   claim succeeds == rules.is_group_result(term, select)
 

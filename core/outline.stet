@@ -1,5 +1,5 @@
 // What a query's statement has to hold, apart from its keywords, operators and punctuation: every
-// value, name, alias and position, from left to right. The claims in writer.stet are written in
+// value, name, alias and output number, from left to right. The writer's claims are written in
 // these terms, which are never compiled and call none of the code that they judge.
 
 part proofs/outline
@@ -223,7 +223,7 @@ pub proof fn plain_term_adds_its_columns(start: Outline, term: Term, scope: [Use
   }
 }
 
-// A derived table's columns are named by their positions.
+// A derived table's columns are named by their numbers.
 pub spec fn Outline.with_outputs(self, outputs: [Output], scope: [Use], is_table: Bool) -> Outline {
   output = outputs.last() else return self
   written =
@@ -266,9 +266,9 @@ pub spec fn Outline.with_condition(self, condition: Term?, scope: [Use]) -> Outl
 pub spec fn Outline.with_group_keys(self, keys: [Term], select: Select, scope: [Use]) -> Outline {
   key = keys.last() else return self
   earlier = @with_group_keys(keys[..keys.size - 1], select, scope)
-  copies = positions_of(key, select)
+  copies = output_numbers_of(key, select)
   if copies.size == 0 { return earlier.with_term(key, scope) }
-  earlier.with_marks(copies.map(position => Mark.position(position)))
+  earlier.with_marks(copies.map(number => Mark.output_number(number)))
 }
 
 pub spec fn Outline.with_order(
@@ -287,12 +287,12 @@ pub spec fn Outline.with_order(
     earlier
   }
 
-  copies = positions_of(key.term, select)
+  copies = output_numbers_of(key.term, select)
   if is_in_layer or copies.size == 0 {
     return tested.with_key(key.term, at, select, scope, is_in_layer)
   }
 
-  tested.with_marks([:position(copies[0])])
+  tested.with_marks([:output_number(copies[0])])
 }
 
 pub spec fn Outline.with_key(
@@ -310,11 +310,10 @@ pub spec fn Outline.with_key(
   }
 }
 
-// Where a key is selected, if it holds a value, a subquery or an outer query's column.
-pub spec fn positions_of(key: Term, select: Select) -> [Int] {
+// Which outputs a key is, if it holds a value, a subquery or an outer query's column.
+pub spec fn output_numbers_of(key: Term, select: Select) -> [Int] {
   if is_plain(key) and every column in free_columns(key) { is_own(column, select) } { return [] }
-  range_list(1, select.outputs.size + 1)
-    .filter(position => select.outputs[position - 1].term == key)
+  range_list(1, select.outputs.size + 1).filter(number => select.outputs[number - 1].term == key)
 }
 
 pub spec fn Outline.with_page(self, limit: Int?, offset: Int?) -> Outline {

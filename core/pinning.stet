@@ -6,7 +6,7 @@
 import ./grouping { outside_columns }
 import ./syntax { Column, Source, Term }
 
-// The position of the last inner join that a right or full join follows.
+// The index of the last inner join that a right or full join follows.
 pub fn last_join_at_risk(sources: [Source]) -> Int? {
   keeping = try sources.find_last_where(source => source.join is :right | :full)
   sources[..keeping].find_last_where(source => source.join == :inner)

@@ -16,7 +16,7 @@ pub type Fingerprint = [u8; 32]
 pub data Column { table: TableId, field: Field }
 
 // A derived table's column is known by its index among the outputs, and has none if it isn't
-// selected. It holds no term, so its size doesn't depend on the layers below it. The name is only
+// selected. It holds no term, so its size doesn't depend on the tables below it. The name is only
 // for a refusal's message.
 pub type Field = named(Name) | output(index: Int?, name: Name?)
 

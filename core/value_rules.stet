@@ -1,6 +1,6 @@
 // Which values a query was given, wherever they are, and the proof that its outline has those and
-// no others. The outline leaves out a key that's written as a position, and this shows that that
-// loses no value.
+// no others. The outline leaves out a key that's written as an output's number, and this shows
+// that that loses no value.
 
 part proofs/value_rules
 part proofs/position_values

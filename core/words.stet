@@ -11,55 +11,55 @@ pub type Word =
   | quoted(Name)
   | table_alias(Int)
   | column_alias(Int)
-  | output_position(Int)
+  | output_number(Int)
 
-pub table Keyword | sql: Str {
-  select          | "SELECT "
-  from            | " FROM "
-  where           | " WHERE "
-  named           | " AS "
-  comma           | ", "
-  dot             | "."
-  open            | "("
-  close           | ")"
-  inner_join      | " JOIN "
-  left_join       | " LEFT JOIN "
-  right_join      | " RIGHT JOIN "
-  full_join       | " FULL JOIN "
-  cross_join      | " CROSS JOIN "
-  on              | " ON "
-  distinct        | "DISTINCT "
-  order_by        | " ORDER BY "
-  descending      | " DESC"
-  nulls_first     | " NULLS FIRST"
-  nulls_last      | " NULLS LAST"
-  if_null         | "CASE WHEN "
-  then_first      | " IS NULL THEN 0 ELSE 1 END, "
-  then_last       | " IS NULL THEN 1 ELSE 0 END, "
-  limit           | " LIMIT "
-  limit_to_all    | " LIMIT 9223372036854775807"
-  offset          | " OFFSET "
-  rows            | " ROWS"
-  fetch_next      | " FETCH NEXT "
-  rows_only       | " ROWS ONLY"
-  group_by        | " GROUP BY "
-  having          | " HAVING "
-  exists          | "EXISTS "
-  one             | "1"
-  select_all_from | "SELECT * FROM "
-  for_the_group   | "CASE WHEN COUNT(*) >= 0 THEN "
-  end             | " END"
-  pin             | "COALESCE("
-  end_pin         | ", 0, RANDOM())"
-  shield          | "COALESCE("
-  end_shield      | ", NULL)"
-  hide            | "NOT NOT ("
-  next_choice     | " "
-  from_layer      | " FROM ("
-  end_layer       | ") AS t0"
-  in_layer        | "t0."
-  cast            | "CAST("
-  as_float        | " AS DOUBLE PRECISION)"
+pub table Keyword   | sql: Str {
+  select            | "SELECT "
+  from              | " FROM "
+  where             | " WHERE "
+  named             | " AS "
+  comma             | ", "
+  dot               | "."
+  open              | "("
+  close             | ")"
+  inner_join        | " JOIN "
+  left_join         | " LEFT JOIN "
+  right_join        | " RIGHT JOIN "
+  full_join         | " FULL JOIN "
+  cross_join        | " CROSS JOIN "
+  on                | " ON "
+  distinct          | "DISTINCT "
+  order_by          | " ORDER BY "
+  descending        | " DESC"
+  nulls_first       | " NULLS FIRST"
+  nulls_last        | " NULLS LAST"
+  if_null           | "CASE WHEN "
+  then_first        | " IS NULL THEN 0 ELSE 1 END, "
+  then_last         | " IS NULL THEN 1 ELSE 0 END, "
+  limit             | " LIMIT "
+  limit_to_all      | " LIMIT 9223372036854775807"
+  offset            | " OFFSET "
+  rows              | " ROWS"
+  fetch_next        | " FETCH NEXT "
+  rows_only         | " ROWS ONLY"
+  group_by          | " GROUP BY "
+  having            | " HAVING "
+  exists            | "EXISTS "
+  one               | "1"
+  select_all_from   | "SELECT * FROM "
+  when_rows_counted | "CASE WHEN COUNT(*) >= 0 THEN "
+  end               | " END"
+  pin               | "COALESCE("
+  end_pin           | ", 0, RANDOM())"
+  shield            | "COALESCE("
+  end_shield        | ", NULL)"
+  not_not           | "NOT NOT ("
+  space_before_when | " "
+  from_layer        | " FROM ("
+  end_layer         | ") AS t0"
+  in_layer          | "t0."
+  cast              | "CAST("
+  as_float          | " AS DOUBLE PRECISION)"
 }
 
 // How an operator is written: `before`, its operands with `between` between them, and `after`.
@@ -116,6 +116,6 @@ pub fn Word.sql(self, dialect: Dialect) -> Text {
     :quoted(name) => dialect.quoted(name.spelling)
     :table_alias(number) => "t{number}"
     :column_alias(number) => "c{number}"
-    :output_position(number) => "{number}"
+    :output_number(number) => "{number}"
   }
 }

@@ -9,7 +9,7 @@ import ./grouping_rules { is_plain }
 import ./operators { Operator }
 import ./outline {
   Outline, Use, outline_of, marks_of_column, marks_of_key, marks_of_parts, marks_of_position,
-  plain_term_adds_its_columns, positions_of, uses_of,
+  plain_term_adds_its_columns, output_numbers_of, uses_of,
 }
 import ./pinning { is_constant, last_join_at_risk }
 import ./position_rules { bounds_in, without_fixed_words }
@@ -256,7 +256,7 @@ fn Writer.outputs(edit self, select: Select, role: Role) {
 
     if at > 0 { @keyword(:comma) }
     is_wrapped = at == 0 and lacks_aggregate and @dialect.needs_selected_aggregate
-    if is_wrapped { @keyword(:for_the_group) }
+    if is_wrapped { @keyword(:when_rows_counted) }
     is_shielded = @is_shielding and may_run_once(output.term)
     if is_shielded { @keyword(:shield) }
     @term(output.term)
@@ -547,10 +547,10 @@ fn Writer.pinned(edit self, term: Term) {
   @keyword(:end_pin)
 }
 
-// The positions in the select list to write in place of a key, counting from 1. There are none if
+// The numbers of the outputs to write in place of a key, counting from 1. There are none if
 // the key can just be written again.
-fn positions(select: Select, key: Term) -> List<Int> {
-  claim result == positions_of(key, select)
+fn output_numbers(select: Select, key: Term) -> List<Int> {
+  claim result == output_numbers_of(key, select)
 
   var found = List<Int>()
 
@@ -582,23 +582,23 @@ fn Writer.group_keys(edit self, select: Select) {
     @keyword(if at == 0 { :group_by } else { :comma })
 
     // To the database each selected copy is a different expression, so each has to be a key.
-    copies = positions(select, key)
+    copies = output_numbers(select, key)
 
-    // A key that's named by its position was written as an output.
+    // A key that's named by its number was written as an output.
     prove if copies.size > 0 {
       select.outputs[copies[0] - 1].term == key and is_writable_term(key, @dialect)
     }
 
     if copies.is_empty() { @term(key) }
     spec before = @outline()
-    for index, position in copies {
+    for index, number in copies {
       invariant identical(
         @outline(),
-        before.with_marks(copies[..index].map(each => Mark.position(each))),
+        before.with_marks(copies[..index].map(each => Mark.output_number(each))),
       )
 
       if index > 0 { @keyword(:comma) }
-      @draft.add(:output_position(position))
+      @draft.add(:output_number(number))
     }
   }
 }
@@ -662,8 +662,8 @@ fn Writer.order(edit self, select: Select, is_layered: Bool, is_reversed: Bool) 
       @keyword(if nulls == :nulls_first { :then_first } else { :then_last })
     }
 
-    if not is_layered and positions(select, key.term) is [first, ..] {
-      @draft.add(:output_position(first))
+    if not is_layered and output_numbers(select, key.term) is [first, ..] {
+      @draft.add(:output_number(first))
     } else {
       @key(select, at, is_layered)
     }
@@ -836,7 +836,7 @@ fn Writer.choices(edit self, operands: [Term]) {
     invariant identical(@outline(), (old self).outline().with_terms(operands[..at], @scope))
 
     if operand is :apply(:case, rest) {
-      @keyword(:next_choice)
+      @keyword(:space_before_when)
       @choices(rest)
     } else {
       if at > 0 { @draft.add(:between(:case_else)) }

@@ -33,11 +33,11 @@ test "fractions are added up exactly, and a sum of integers isn't cast" {
   expect sql(query).ends_with("ORDER BY CAST(SUM(t1.price / $5) AS DOUBLE PRECISION)")
 }
 
-test "a key is followed through forty layers that each use it twice" {
+test "a key is followed through forty derived tables that each use it twice" {
   var query = by_customer, key = average
   for _ in 0..40 {
-    layer = query.select(key).as_table("layer")
-    (query, key) = (Query.from(layer), layer.column(key).plus(layer.column(key)))
+    table = query.select(key).as_table("table")
+    (query, key) = (Query.from(table), table.column(key).plus(table.column(key)))
   }
 
   expect query.select(key).order_by(key).render(postgres).text.count("CAST(AVG(") == 1

@@ -103,7 +103,7 @@ test "a key that's an AND is refused inside a longer AND, and an OR inside an OR
   expect sql(query) fails :ungrouped("orders.cents")
 }
 
-test "a key that has a value is written once, and then named by its position" {
+test "a key that has a value is written once, and then named by its number" {
   bonus = orders.cents.plus(100)
   grouped = all_orders.group_by(bonus).select(count_rows())
   expect sql(grouped).ends_with("GROUP BY t1.cents + $1")

@@ -23,7 +23,7 @@ test "distinct rows can only be sorted by what's selected" {
   expect sql(cities.order_by(customers.id).distinct()) fails :sort_key_not_selected
 }
 
-test "a selected sort key that has a value is named by its position" {
+test "a selected sort key that has a value is named by its number" {
   key = customers.id.plus(1)
   expect sql(cities.select(key).distinct().order_by(key))
     == "SELECT DISTINCT t1.city, t1.id + $1 FROM customers AS t1 ORDER BY 2"

@@ -96,7 +96,7 @@ test "an aggregate of only outer columns is refused" {
   expect sql(names.select(their_orders.scalar(customers.id.plus(orders.id).sum()))) succeeds
 }
 
-test "a selected sort key that uses an outer column is named by its position" {
+test "a selected sort key that uses an outer column is named by its number" {
   gap = orders.id.minus(customers.id)
   expect sql(names.select(their_orders.order_by(gap).limit(1).scalar(gap)))
     .contains("ORDER BY 1 LIMIT")

@@ -238,8 +238,8 @@ fn Maker.subquery_table(edit self, table_count: Int) -> Plan {
   }
 
   for _ in 0..@rng.below(3) {
-    layer = Input { ..@input(top, 0, 0), origin: :derived(plan) }
-    plan = Plan { inputs: [layer], outputs: cells_of(layer).map(cell => Formula.cell(cell)) }
+    table = Input { ..@input(top, 0, 0), origin: :derived(plan) }
+    plan = Plan { inputs: [table], outputs: cells_of(table).map(cell => Formula.cell(cell)) }
   }
 
   plan

@@ -1,39 +1,42 @@
-// A query can be built in layers, each of which reads the one before as a derived table.
+// Derived tables can be nested deeply, with each one reading the one before.
 import tasks
 import typedsql { Expr, Query, choose, postgres }
 import /test/support/shop { orders }
 
 // The statements here are a few kilobytes long.
 const limits = tasks.Limits { memory: 16 << 20 }
-const layer_count = 40
+const depth = 40
 
-// How a layer uses the column of the one before. Each way uses it more than once.
+// How a table uses the column of the one before. Each way uses it more than once.
 type Use = calculated | aggregated | grouped | filtered | sorted | correlated
 
-test "forty layers that each use a column twice need little memory" {
-  expect layered([:aggregated]).count("MAX(") == layer_count
+test "forty derived tables that each use a column twice need little memory" {
+  expect nested([:aggregated]).count("MAX(") == depth
 }
 
-test "layers need little memory, however they use the one before" (first: Use, others: List<Use>) {
+test "derived tables need little memory, however they use the one before" (
+  first: Use,
+  others: List<Use>,
+) {
   set_time_limit(120s)
-  expect layered([first].list() + others).count(" AS c1") == layer_count
+  expect nested([first].list() + others).count(" AS c1") == depth
 }
 
-// The layers take turns at these uses.
-fn layered(uses: [Use]) -> Text {
+// The tables take turns at these uses.
+fn nested(uses: [Use]) -> Text {
   tasks.isolated(limits: limits, () => {
     var query = Query.from(orders.table), value = orders.cents
-    for at in 0..layer_count {
-      layer = query.select(value).as_table("layer")
-      (query, value) = next_layer(Query.from(layer), layer.column(value), uses[at % uses.size])
+    for at in 0..depth {
+      table = query.select(value).as_table("table")
+      (query, value) = next_table(Query.from(table), table.column(value), uses[at % uses.size])
     }
 
     query.select(value).render(postgres).text
   })
 }
 
-// Returns the layer's query, and what it should select.
-fn next_layer(rows: Query, column: Expr<Int>, use: Use) -> (Query, Expr<Int>) {
+// Returns the table's query, and what it should select.
+fn next_table(rows: Query, column: Expr<Int>, use: Use) -> (Query, Expr<Int>) {
   match use {
     :calculated => (rows, choose(column.at_least(0), column, 0))
     :aggregated => (rows, column.max().minus(column.min()))
