@@ -3,7 +3,6 @@
 // *layer*: a derived table that also selects its sort keys, which a SELECT around it reads as plain
 // columns. That SELECT names nothing else, so every layer can have the same alias.
 import ./dialect { Dialect }
-import ./grouping { is_grouped }
 import ./outline
 import ./syntax { Select, SortKey, Term }
 
@@ -33,7 +32,7 @@ fn needs_layer(select: Select, dialect: Dialect) -> Bool {
 // Whether a test of this key can be in the query's own WHERE, which lets an index serve its order
 // and its limit too. A test of a group key keeps or drops each group whole.
 fn can_filter_by(key: Term, select: Select) -> Bool {
-  key.is_repeatable() and (select.group_keys.has(key) or not is_grouped(select))
+  key.is_repeatable() and (select.group_keys.has(key) or not select.is_grouped())
 }
 
 pub fn sorts_by_null_test(key: SortKey, dialect: Dialect) -> Bool {

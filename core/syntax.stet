@@ -1,5 +1,5 @@
 // The tree that the builder's calls make. It has no types, and nothing in it has been checked.
-import ./grouping_rules { is_plain }
+import ./grouping_rules { aggregates, has_groups, is_plain }
 import ./name { Name }
 import ./operators { Operator }
 import ./supplied { Supplied }
@@ -89,6 +89,26 @@ pub data Select {
 pub fn Select.reads(self, table: TableId) -> Bool { @sources.any(source => source.table == table) }
 
 pub fn Select.selects(self, term: Term) -> Bool { @outputs.any(output => output.term == term) }
+
+pub fn Select.is_grouped(self) -> Bool {
+  claim result == has_groups(self)
+
+  not @group_keys.is_empty()
+    or @having is not none
+    or @outputs.any(output => output.term.has_aggregate())
+    or @order.any(key => key.term.has_aggregate())
+}
+
+// An aggregate in a subquery belongs to that subquery, so it doesn't count.
+pub fn Term.has_aggregate(self) -> Bool {
+  claim result == aggregates(self)
+
+  match self {
+    :column(_) | :value(_) | :subquery(_) | :exists(_) => false
+    :apply(_, operands) => operands.any(operand => operand.has_aggregate())
+    :aggregate(_, _) => true
+  }
+}
 
 // Whether a database that meets this term twice can tell that it's the same. It can't if the term
 // has a value or a subquery, since each copy gets its own placeholders and aliases.

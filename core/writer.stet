@@ -1,25 +1,26 @@
 // Writes a query that has passed its checks, and invents its aliases.
-import ./chains { Brackets, brackets_for, is_long_choice, no_brackets }
+import ./columns { outside_columns }
 import ./dialect { Dialect }
 import ./draft { Draft, Mark, Statement, Value, has_value, marks_have_the_values, spell }
-import ./fractions { needs_cast, sorts_by_fraction }
-import ./grouping { is_implicitly_one_group, outside_columns }
-import ./layers { Layout, layer_column, layout_of, sorts_by_null_test }
 import ./grouping_rules { is_plain }
+import ./layers { Layout, layer_column, layout_of, sorts_by_null_test }
 import ./operators { Operator }
 import ./outline {
   Outline, Use, outline_of, marks_of_column, marks_of_key, marks_of_parts, marks_of_position,
   plain_term_adds_its_columns, output_numbers_of, uses_of,
 }
-import ./pinning { is_constant, last_join_at_risk }
 import ./position_rules { bounds_in, without_fixed_words }
 import ./positions { Bound, bounds_of, test_of }
 import ./problem { Problem }
 import ./scope_rules { is_valid, is_valid_source, is_valid_term }
-import ./shielding { may_be_unmatched, may_run_once }
 import ./syntax { Column, Output, Select, Source, TableId, Term }
 import ./value_rules { is_in_query, outline_has_the_values }
 import ./words { Keyword, Word }
+import ./workarounds/casting { needs_cast, sorts_by_fraction }
+import ./workarounds/chains { Brackets, brackets_for, is_long_choice, no_brackets }
+import ./workarounds/one_group { is_implicitly_one_group }
+import ./workarounds/pinning { is_constant, last_join_at_risk }
+import ./workarounds/shielding { may_be_unmatched, may_run_once }
 import ./writing_rules { Role, is_writable, is_writable_source, is_writable_term }
 
 // `aliases` has the tables of the query that's being written, after those of the queries around it.
@@ -29,7 +30,7 @@ type Writer {
   draft: Draft,
   aliases: List<Alias> = [],
   table_count: Int = 0,
-  // Whether averages and divisions are cast to floats at this point. See fractions.stet.
+  // Whether averages and divisions are cast to floats at this point. See casting.stet.
   is_casting: Bool = false,
   // Whether the query's columns may come out of an outer join as NULL. See shielding.stet.
   is_shielding: Bool = false,

@@ -1,10 +1,10 @@
 // SQLite's parser can only nest about 23 CASEs, and an expression can only be 1,000 deep, where
 // each AND or OR is a level. So the writer gives a long chain of choices a single CASE, and puts a
 // long chain of conditions in groups. The limits here leave room for the query around a chain.
-import ./grouping { outside_columns }
-import ./operators { Operator }
-import ./syntax { Term }
-import ./words { Keyword }
+import ../columns { outside_columns }
+import ../operators { Operator }
+import ../syntax { Term }
+import ../words { Keyword }
 
 const max_nested_choices = 10
 const max_conditions = 100

@@ -3,8 +3,8 @@
 // full join follows. It leaves a part in its place if that calls RANDOM(), so the writer *pins*
 // such a part, with a call that's never reached. The other parts stay as they are, for an index to
 // use.
-import ./grouping { outside_columns }
-import ./syntax { Column, Source, Term }
+import ../columns { outside_columns }
+import ../syntax { Column, Source, Term }
 
 // The index of the last inner join that a right or full join follows.
 pub fn last_join_at_risk(sources: [Source]) -> Int? {

@@ -3,7 +3,7 @@
 // would disagree with that order. So a query that's sorted by a fraction casts its fractions to
 // floats, and so do the queries inside it. That's done where they're worked out, and not in the
 // sort key, so that DISTINCT and GROUP BY can't keep two rows that no position tells apart.
-import ./syntax { Column, Select, TableId, Term }
+import ../syntax { Column, Select, TableId, Term }
 
 pub fn sorts_by_fraction(select: Select) -> Bool {
   traced(select.order.flat_map(key => origins_of(key.term)), select).has(:fraction)

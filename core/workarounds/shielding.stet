@@ -2,7 +2,7 @@
 // selects that, an outer join that matches nothing writes its NULL over the kept result. So the
 // writer *shields* such a column with `COALESCE(…, NULL)`, which makes a copy for each row. SQLite
 // can still merge the table into its query, and use its indexes.
-import ./syntax { Select, Source, TableId, Term }
+import ../syntax { Select, Source, TableId, Term }
 
 // Whether an outer join can leave this table's columns NULL.
 pub fn may_be_unmatched(sources: [Source], at: Int) -> Bool {
