@@ -26,15 +26,25 @@ pub type Divisions = slash | times_one | widening_case
 // How to ask for some of the rows. With `limit_required`, there's no OFFSET without a LIMIT.
 pub type Paging = limit_offset | limit_required | offset_fetch
 
+// Callers set these fields by name, so the three kinds stay in one record.
 pub data Dialect {
+  // How things are spelled.
   placeholders: Placeholders,
   quotes: Quotes,
   paging: Paging = :limit_offset,
   quotients: Quotients = :slash,
   divisions: Divisions = :slash,
+
+  // Which parts of SQL the database has.
   has_full_join: Bool = true,
   // Whether MIN and MAX take a Bool. Postgres has BOOL_AND and BOOL_OR instead.
   has_bool_min_max: Bool = true,
+  // Whether it has NULLS FIRST and NULLS LAST. If not, rows are sorted by whether the key is NULL.
+  has_nulls_order: Bool = false,
+  // Whether an index can be searched by a test such as `(a, b) > (?, ?)`.
+  has_row_comparisons: Bool = false,
+
+  // Which workarounds it needs.
   // SQLite miscounts the OFFSET of a DISTINCT subquery, unless that's wrapped in another SELECT.
   wraps_distinct_offset: Bool = false,
   // Whether a query with no keys is only taken as one group if it selects an aggregate.
@@ -45,10 +55,6 @@ pub data Dialect {
   shields_subqueries: Bool = false,
   // SQLite refuses a long chain of choices or of conditions, unless it's made shallower.
   flattens_long_chains: Bool = false,
-  // Whether it has NULLS FIRST and NULLS LAST. If not, rows are sorted by whether the key is NULL.
-  has_nulls_order: Bool = false,
-  // Whether an index can be searched by a test such as `(a, b) > (?, ?)`.
-  has_row_comparisons: Bool = false,
   // Postgres can give an average or a division more places than a position's float has.
   casts_sorted_fractions: Bool = false,
 }
@@ -69,13 +75,13 @@ pub const sqlite = Dialect {
   quotes: :double_quotes,
   paging: :limit_required,
   divisions: :times_one,
+  has_nulls_order: true,
+  has_row_comparisons: true,
   wraps_distinct_offset: true,
   needs_selected_aggregate: true,
   pins_join_constants: true,
   shields_subqueries: true,
   flattens_long_chains: true,
-  has_nulls_order: true,
-  has_row_comparisons: true,
 }
 
 pub const mysql = Dialect {
