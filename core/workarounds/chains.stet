@@ -3,7 +3,7 @@
 // long chain of conditions in groups. The limits here leave room for the query around a chain.
 import ../columns { outside_columns }
 import ../operators { Operator }
-import ../syntax { Term }
+import ../syntax { Column, Term }
 import ../words { Keyword }
 
 const max_nested_choices = 10
@@ -69,7 +69,7 @@ fn Brackets.enclose(edit self, from: Int, to: Int, opener: Keyword) {
 // The indexes of the conditions that the planner may want. Of those that differ only in their
 // values, it would search by just one. If that leaves too many, the least promising are left out.
 fn shown(conditions: [Term]) -> List<Int> {
-  var indexes = List<Int>(), shapes = List<Term>()
+  var indexes = List<Int>(), shapes = List<Shape>()
   for promise in Promise.all {
     for at, condition in conditions {
       if indexes.size == max_conditions { return indexes }
@@ -98,16 +98,24 @@ fn promise_of(condition: Term) -> Promise {
   }
 }
 
-// Keeps a term's operators and columns, and gives a list the same shape at any length.
-fn shape_of(term: Term) -> Term {
+// What's left of a term without its values. All that matters of a list, a value or a subquery is
+// what it holds, so `x IN (y)` has the shape of `x IN (SELECT y …)`.
+type Shape = column(Column) | applied(Operator, List<Shape>) | holding(List<Shape>)
+
+fn shape_of(term: Term) -> Shape {
   match term {
-    :column(_) => term
+    :column(column) => :column(column)
     :value(_) | :subquery(_) | :exists(_) =>
-      :apply(:list, outside_columns(term).map(column => Term.column(column)))
-    :apply(operator, operands) | :aggregate(operator, operands) => {
-      var shapes = operands.map(operand => shape_of(operand))
-      shapes.dedup()
-      :apply(operator, shapes)
-    }
+      :holding(outside_columns(term).map(column => Shape.column(column)))
+    :apply(:list, items) => :holding(shapes_of(items))
+    :apply(operator, operands) | :aggregate(operator, operands) =>
+      :applied(operator, shapes_of(operands))
   }
+}
+
+// A run of one shape counts once, so a list of values has the same shape at any length.
+fn shapes_of(terms: [Term]) -> List<Shape> {
+  var shapes = terms.map(term => shape_of(term))
+  shapes.dedup()
+  shapes
 }
