@@ -22,11 +22,10 @@ import ./scope_rules { is_valid, is_valid_source, is_valid_term }
 import ./syntax { Column, Output, Select, Source, TableId, Term }
 import ./value_rules { is_in_query, outline_has_the_values }
 import ./words { Keyword, Word }
-import ./workarounds/casting { needs_cast, sorts_by_fraction }
 import ./workarounds/chains { Brackets, brackets_for, is_long_choice, no_brackets }
+import ./workarounds/context { Context }
 import ./workarounds/one_group { is_implicitly_one_group }
 import ./workarounds/pinning { is_constant, last_join_at_risk }
-import ./workarounds/shielding { may_be_unmatched, may_run_once }
 import ./writing_rules { Role, is_writable, is_writable_source, is_writable_term }
 
 // `aliases` has the tables of the query that's being written, after those of the queries around it.
@@ -36,10 +35,6 @@ type Writer {
   draft: Draft,
   aliases: List<Alias> = [],
   table_count: Int = 0,
-  // Whether averages and divisions are cast to floats at this point. See casting.stet.
-  is_casting: Bool = false,
-  // Whether the query's columns may come out of an outer join as NULL. See shielding.stet.
-  is_shielding: Bool = false,
   scope: ProofOnly<List<Use>> = proof_only([]),
 }
   claim every use in @scope { is_found(use, @aliases) }
@@ -86,7 +81,7 @@ pub fn write(select: Select, dialect: Dialect) -> Statement fails Problem {
   }
 
   var writer = Writer { dialect, draft: Draft() }
-  writer.select(select, :result)
+  writer.select(select, :result, Context(dialect))
   prove every value: Value {
     has_value(writer.draft.values, value) == is_in_query(value, select)
   } by {
@@ -97,7 +92,7 @@ pub fn write(select: Select, dialect: Dialect) -> Statement fails Problem {
   writer.draft.finish(dialect)
 }
 
-fn Writer.select(edit self, select: Select, role: Role) {
+fn Writer.select(edit self, select: Select, role: Role, around: Context) {
   proved require is_valid(select, sources_of(@scope))
   claim succeeds == is_writable(select, role, @dialect)
   claim if succeeds {
@@ -117,8 +112,7 @@ fn Writer.select(edit self, select: Select, role: Role) {
   }
 
   layout = layout_of(select, @dialect)
-  was_casting = @is_casting
-  @is_casting = was_casting or (@dialect.casts_sorted_fractions and sorts_by_fraction(select))
+  context = around.in_query(select)
 
   spec outer = @scope
   spec own = uses_of(select.sources, @table_count)
@@ -133,19 +127,18 @@ fn Writer.select(edit self, select: Select, role: Role) {
 
   @scope = proof_only(outer + own)
   prove sources_of(@scope) == sources_of(outer) + select.sources
-  @select_list(select, role, layout)
-  @sources(select.sources, proof_only(outer), proof_only(old @table_count))
-  @filter(select, bounds, layout)
-  @group_keys(select)
-  @condition(:having, select.having)
+  @select_list(select, role, layout, context)
+  @sources(select.sources, proof_only(outer), proof_only(old @table_count), context)
+  @filter(select, bounds, layout, context)
+  @group_keys(select, context)
+  @condition(:having, select.having, context)
 
   // Rows that DISTINCT merges could disagree on such a key.
   if select.is_distinct and not select.order.all(key => select.selects(key.term)) {
     fail Problem.sort_key_not_selected
   }
 
-  @sorted_page(select, bounds, layout)
-  @is_casting = was_casting
+  @sorted_page(select, bounds, layout, context)
   @aliases.truncate(outer_count)
   @scope = proof_only(outer)
 }

@@ -1,7 +1,7 @@
 // Writes a query's clauses, in the order that they're here.
 part of writer
 
-fn Writer.outputs(edit self, select: Select, role: Role) {
+fn Writer.outputs(edit self, select: Select, role: Role, context: Context) {
   proved require every output in select.outputs { is_valid_term(output.term, sources_of(@scope)) }
   claim succeeds == (every output in select.outputs { is_writable_term(output.term, @dialect) })
   claim if succeeds {
@@ -32,9 +32,9 @@ fn Writer.outputs(edit self, select: Select, role: Role) {
     if at > 0 { @keyword(:comma) }
     is_wrapped = at == 0 and lacks_aggregate and @dialect.needs_selected_aggregate
     if is_wrapped { @keyword(:when_rows_counted) }
-    is_shielded = @is_shielding and may_run_once(output.term)
+    is_shielded = context.shields(output.term)
     if is_shielded { @keyword(:shield) }
-    @term(output.term)
+    @term(output.term, context)
     if is_shielded { @keyword(:end_shield) }
     if is_wrapped { @keyword(:end) }
     if role == :derived_table {
@@ -52,6 +52,7 @@ fn Writer.sources(
   sources: [Source],
   outer: ProofOnly<List<Use>>,
   table_count: ProofOnly<Int>,
+  context: Context,
 ) {
   proved require @scope == outer + uses_of(sources, table_count)
   proved require every at, source in sources {
@@ -74,10 +75,7 @@ fn Writer.sources(
     if source.join == :full and not @dialect.has_full_join { fail Problem.no_full_join }
     @keyword(source.join.keyword)
     @scope = proof_only(outer)
-    was_shielding = @is_shielding
-    @is_shielding = was_shielding or (@dialect.shields_subqueries and may_be_unmatched(sources, at))
-    @table(source)
-    @is_shielding = was_shielding
+    @table(source, context.in_table(sources, at))
 
     @scope = proof_only(outer + uses_of(sources[..=at], table_count))
     prove sources_of(@scope) == sources_of(outer) + sources[..at] + [source]
@@ -89,16 +87,16 @@ fn Writer.sources(
     // SQLite makes a left join an inner one, if a later inner join would drop its unmatched rows.
     needs_pins = source.join is :inner | :left and last_pinned is some(last) and at <= last
     if needs_pins and source.on is some(on) {
-      @pinned_condition(on, sources)
+      @pinned_condition(on, sources, context)
     } else {
-      @condition(:on, source.on)
+      @condition(:on, source.on, context)
     }
 
     @scope = proof_only(old @scope)
   }
 }
 
-fn Writer.table(edit self, source: Source) {
+fn Writer.table(edit self, source: Source, context: Context) {
   proved require if source.query is some(query) { is_valid(query, sources_of(@scope)) }
   claim succeeds
     == (if source.table is :derived(_, _) and source.query is some(query) {
@@ -121,11 +119,11 @@ fn Writer.table(edit self, source: Source) {
       @draft.add(:quoted(name))
     }
     :derived(_, _) =>
-      @subquery(source.query else panic("a derived table has a query"), :derived_table)
+      @subquery(source.query else panic("a derived table has a query"), :derived_table, context)
   }
 }
 
-fn Writer.condition(edit self, keyword: Keyword, condition: Term?) {
+fn Writer.condition(edit self, keyword: Keyword, condition: Term?, context: Context) {
   proved require if condition is some(term) { is_valid_term(term, sources_of(@scope)) }
   claim succeeds == if condition is some(term) { is_writable_term(term, @dialect) } else { true }
   claim if succeeds {
@@ -134,10 +132,10 @@ fn Writer.condition(edit self, keyword: Keyword, condition: Term?) {
 
   term = condition else return
   @keyword(keyword)
-  @term(term)
+  @term(term, context)
 }
 
-fn Writer.group_keys(edit self, select: Select) {
+fn Writer.group_keys(edit self, select: Select, context: Context) {
   proved require every key in select.group_keys { is_valid_term(key, sources_of(@scope)) }
   proved require every output in select.outputs { is_writable_term(output.term, @dialect) }
   claim succeeds == (every key in select.group_keys { is_writable_term(key, @dialect) })
@@ -161,7 +159,7 @@ fn Writer.group_keys(edit self, select: Select) {
       select.outputs[copies[0] - 1].term == key and is_writable_term(key, @dialect)
     }
 
-    if copies.is_empty() { @term(key) }
+    if copies.is_empty() { @term(key, context) }
     spec before = @outline()
     for index, number in copies {
       invariant identical(
@@ -193,7 +191,7 @@ fn output_numbers(select: Select, key: Term) -> List<Int> {
   found
 }
 
-fn Writer.order(edit self, select: Select, is_layered: Bool, is_reversed: Bool) {
+fn Writer.order(edit self, select: Select, context: Context, is_layered: Bool, is_reversed: Bool) {
   proved require every key in select.order { is_valid_term(key.term, sources_of(@scope)) }
   proved require every output in select.outputs { is_writable_term(output.term, @dialect) }
   claim succeeds == (is_layered or has_writable_keys(select, @dialect))
@@ -213,14 +211,14 @@ fn Writer.order(edit self, select: Select, is_layered: Bool, is_reversed: Bool) 
     @keyword(if at == 0 { :order_by } else { :comma })
     if sorts_by_null_test(key, @dialect) {
       @keyword(:if_null)
-      @key(select, at, is_layered)
+      @key(select, at, context, is_layered)
       @keyword(if nulls == :nulls_first { :then_first } else { :then_last })
     }
 
     if not is_layered and output_numbers(select, key.term) is [first, ..] {
       @draft.add(:output_number(first))
     } else {
-      @key(select, at, is_layered)
+      @key(select, at, context, is_layered)
     }
 
     if direction == :descending { @keyword(:descending) }

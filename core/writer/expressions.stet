@@ -1,42 +1,36 @@
 // Writes terms, with their operands and subqueries.
 part of writer
 
-fn Writer.term(edit self, term: Term) {
+fn Writer.term(edit self, term: Term, around: Context) {
   proved require is_valid_term(term, sources_of(@scope))
   claim succeeds == is_writable_term(term, @dialect)
   claim if succeeds {
     identical(@outline(), (old self).outline().with_term(term, @scope))
   }
 
-  is_cast = @is_casting and needs_cast(term)
+  (is_cast, context) = around.enter(term)
   if is_cast { @keyword(:cast) }
   match term {
     :column(column) => @column(column)
     :value(supplied) => @draft.bind(supplied.value())
     :apply(:case, operands) if @dialect.flattens_long_chains and is_long_choice(term) => {
       @draft.add(:before(:case_else))
-      @choices(operands)
+      @choices(operands, context)
       @draft.add(:after(:case_else))
     }
-    :apply(operator, operands) => @apply(operator, operands)
-    :aggregate(function, operands) => {
-      // What's added up stays exact.
-      was_casting = @is_casting
-      @is_casting = was_casting and not is_cast
-      @apply(function, operands)
-      @is_casting = was_casting
-    }
-    :subquery(select) => @subquery(select, :value)
+    :apply(operator, operands) | :aggregate(operator, operands) =>
+      @apply(operator, operands, context)
+    :subquery(select) => @subquery(select, :value, context)
     :exists(select) => {
       @keyword(:exists)
-      @subquery(select, :existence)
+      @subquery(select, :existence, context)
     }
   }
 
   if is_cast { @keyword(:as_float) }
 }
 
-fn Writer.apply(edit self, operator: Operator, operands: [Term]) {
+fn Writer.apply(edit self, operator: Operator, operands: [Term], context: Context) {
   proved require every operand in operands { is_valid_term(operand, sources_of(@scope)) }
   claim succeeds == (every operand in operands { is_writable_term(operand, @dialect) })
   claim if succeeds {
@@ -52,7 +46,7 @@ fn Writer.apply(edit self, operator: Operator, operands: [Term]) {
 
     if at > 0 { @draft.add(:between(spelling)) }
     @keywords(brackets.before(at))
-    if spelling.is_enclosed { @term(operand) } else { @operand(operand) }
+    if spelling.is_enclosed { @term(operand, context) } else { @operand(operand, context) }
     @keywords(brackets.after(at))
   }
 
@@ -63,7 +57,7 @@ fn Writer.brackets(self, operator: Operator, operands: [Term]) -> Brackets {
   if @dialect.flattens_long_chains { brackets_for(operator, operands) } else { no_brackets() }
 }
 
-fn Writer.operand(edit self, term: Term) {
+fn Writer.operand(edit self, term: Term, context: Context) {
   proved require is_valid_term(term, sources_of(@scope))
   claim succeeds == is_writable_term(term, @dialect)
   claim if succeeds {
@@ -77,11 +71,11 @@ fn Writer.operand(edit self, term: Term) {
   }
 
   if needs_parentheses { @keyword(:open) }
-  @term(term)
+  @term(term, context)
   if needs_parentheses { @keyword(:close) }
 }
 
-fn Writer.subquery(edit self, select: Select, role: Role) {
+fn Writer.subquery(edit self, select: Select, role: Role, context: Context) {
   proved require is_valid(select, sources_of(@scope))
   claim succeeds == is_writable(select, role, @dialect)
   claim if succeeds {
@@ -95,16 +89,13 @@ fn Writer.subquery(edit self, select: Select, role: Role) {
     @keyword(:open)
   }
 
-  was_shielding = @is_shielding
-  @is_shielding = was_shielding and role == :derived_table
-  @select(select, role)
-  @is_shielding = was_shielding
+  @select(select, role, context)
   if is_wrapped { @keyword(:close) }
   @keyword(:close)
 }
 
 // Writes a choice's WHEN, and then carries on in the same CASE if its "otherwise" is a choice too.
-fn Writer.choices(edit self, operands: [Term]) {
+fn Writer.choices(edit self, operands: [Term], context: Context) {
   proved require every operand in operands { is_valid_term(operand, sources_of(@scope)) }
   claim succeeds == (every operand in operands { is_writable_term(operand, @dialect) })
   claim if succeeds {
@@ -117,16 +108,16 @@ fn Writer.choices(edit self, operands: [Term]) {
 
     if operand is :apply(:case, rest) {
       @keyword(:space_before_when)
-      @choices(rest)
+      @choices(rest, context)
     } else {
       if at > 0 { @draft.add(:between(:case_else)) }
-      @term(operand)
+      @term(operand, context)
     }
   }
 }
 
 // Writes a join's condition, and pins each part that uses none of these tables. See pinning.stet.
-fn Writer.pinned_condition(edit self, term: Term, sources: [Source]) {
+fn Writer.pinned_condition(edit self, term: Term, sources: [Source], context: Context) {
   proved require is_valid_term(term, sources_of(@scope))
   claim succeeds == is_writable_term(term, @dialect)
   claim if succeeds {
@@ -135,7 +126,7 @@ fn Writer.pinned_condition(edit self, term: Term, sources: [Source]) {
 
   @keyword(:on)
   :apply(:conjunction, parts) = term else {
-    if is_constant(term, sources) { @pinned(term) } else { @term(term) }
+    if is_constant(term, sources) { @pinned(term, context) } else { @term(term, context) }
     return
   }
 
@@ -145,12 +136,12 @@ fn Writer.pinned_condition(edit self, term: Term, sources: [Source]) {
 
     if at > 0 { @draft.add(:between(:and_word)) }
     @keywords(brackets.before(at))
-    if is_constant(part, sources) { @pinned(part) } else { @operand(part) }
+    if is_constant(part, sources) { @pinned(part, context) } else { @operand(part, context) }
     @keywords(brackets.after(at))
   }
 }
 
-fn Writer.pinned(edit self, term: Term) {
+fn Writer.pinned(edit self, term: Term, context: Context) {
   proved require is_valid_term(term, sources_of(@scope))
   claim succeeds == is_writable_term(term, @dialect)
   claim if succeeds {
@@ -158,6 +149,6 @@ fn Writer.pinned(edit self, term: Term) {
   }
 
   @keyword(:pin)
-  @term(term)
+  @term(term, context)
   @keyword(:end_pin)
 }

@@ -2,7 +2,7 @@
 part of writer
 
 // Writes all that comes before the query's FROM, and opens its layers.
-fn Writer.select_list(edit self, select: Select, role: Role, layout: Layout) {
+fn Writer.select_list(edit self, select: Select, role: Role, layout: Layout, context: Context) {
   proved require is_layout_of(layout, select, @dialect)
   proved require every output in select.outputs { is_valid_term(output.term, sources_of(@scope)) }
   proved require every key in select.order { is_valid_term(key.term, sources_of(@scope)) }
@@ -26,10 +26,10 @@ fn Writer.select_list(edit self, select: Select, role: Role, layout: Layout) {
     @keyword(:open)
   }
 
-  @outputs(select, if has_layer { :derived_table } else { role })
+  @outputs(select, if has_layer { :derived_table } else { role }, context)
 
   // A total selects the keys too, since an aggregate in one is enough to make the rows one group.
-  if has_layer or select.is_counted { @unselected_keys(select) }
+  if has_layer or select.is_counted { @unselected_keys(select, context) }
 }
 
 // Starts the SELECT around a layer, which passes on just what the query selects. See layers.stet.
@@ -72,7 +72,7 @@ fn result_name(output: Output) -> Word? {
 }
 
 // Adds the sort keys that a layer lacks to its select list.
-fn Writer.unselected_keys(edit self, select: Select) {
+fn Writer.unselected_keys(edit self, select: Select, context: Context) {
   proved require every key in select.order { is_valid_term(key.term, sources_of(@scope)) }
   proved require every output in select.outputs { is_writable_term(output.term, @dialect) }
   claim succeeds == has_writable_keys(select, @dialect)
@@ -89,14 +89,14 @@ fn Writer.unselected_keys(edit self, select: Select) {
 
     if select.selects(key.term) { continue }
     @keyword(:comma)
-    @term(key.term)
+    @term(key.term, context)
     @keyword(:named)
     @draft.add(:column_alias(layer_column(select, at)))
   }
 }
 
 // Writes the query's WHERE, with the test for its position if that belongs there.
-fn Writer.filter(edit self, select: Select, bounds: [Bound], layout: Layout) {
+fn Writer.filter(edit self, select: Select, bounds: [Bound], layout: Layout, context: Context) {
   proved require bounds == bounds_in(select) and is_layout_of(layout, select, @dialect)
   proved require if select.filter is some(filter) { is_valid_term(filter, sources_of(@scope)) }
   proved require every key in select.order { is_valid_term(key.term, sources_of(@scope)) }
@@ -117,20 +117,26 @@ fn Writer.filter(edit self, select: Select, bounds: [Bound], layout: Layout) {
   }
 
   if bounds.is_empty() or layout.is_layered or select.is_counted {
-    return @condition(:where, select.filter)
+    return @condition(:where, select.filter, context)
   }
 
   @keyword(:where)
-  filter = select.filter else return @test(select, bounds, is_layered: false)
-  @operand(filter)
+  filter = select.filter else return @test(select, bounds, context, is_layered: false)
+  @operand(filter, context)
   @draft.add(:between(:and_word))
   @keyword(:open)
-  @test(select, bounds, is_layered: false)
+  @test(select, bounds, context, is_layered: false)
   @keyword(:close)
 }
 
 // Writes all that follows the query's HAVING, and closes its layers.
-fn Writer.sorted_page(edit self, select: Select, bounds: [Bound], layout: Layout) {
+fn Writer.sorted_page(
+  edit self,
+  select: Select,
+  bounds: [Bound],
+  layout: Layout,
+  context: Context,
+) {
   proved require bounds == bounds_in(select) and is_layout_of(layout, select, @dialect)
   proved require every key in select.order { is_valid_term(key.term, sources_of(@scope)) }
   proved require every output in select.outputs { is_writable_term(output.term, @dialect) }
@@ -152,20 +158,20 @@ fn Writer.sorted_page(edit self, select: Select, bounds: [Bound], layout: Layout
     @keyword(:end_layer)
     if not bounds.is_empty() {
       @keyword(:where)
-      @test(select, bounds, is_layered: true)
+      @test(select, bounds, context, is_layered: true)
     }
   }
 
-  @order(select, layout.is_layered, layout.is_reversed)
+  @order(select, context, layout.is_layered, layout.is_reversed)
   @limit_and_offset(select.limit, select.offset)
   if layout.is_reversed {
     @keyword(:end_layer)
-    @order(select, is_layered: true, is_reversed: false)
+    @order(select, context, is_layered: true, is_reversed: false)
   }
 }
 
 // Writes the test that keeps the rows beyond these bounds.
-fn Writer.test(edit self, select: Select, bounds: [Bound], is_layered: Bool) {
+fn Writer.test(edit self, select: Select, bounds: [Bound], context: Context, is_layered: Bool) {
   proved require bounds.size > 0 and (is_layered or has_plain_keys(select, @scope))
   claim if is_layered or has_writable_keys(select, @dialect) { succeeds }
   claim if succeeds {
@@ -188,7 +194,7 @@ fn Writer.test(edit self, select: Select, bounds: [Bound], is_layered: Bool) {
 
     match part {
       :word(word) => @draft.add(word)
-      :key(key) => @key_operand(select, key, is_layered)
+      :key(key) => @key_operand(select, key, context, is_layered)
       :value(key) =>
         @draft.bind((bounds[key].value else panic("nothing is compared with NULL")).value())
     }
@@ -196,7 +202,7 @@ fn Writer.test(edit self, select: Select, bounds: [Bound], is_layered: Bool) {
 }
 
 // Writes a sort key, or the layer's column that holds it.
-fn Writer.key(edit self, select: Select, at: Int, is_layered: Bool) {
+fn Writer.key(edit self, select: Select, at: Int, context: Context, is_layered: Bool) {
   proved require 0 <= at < select.order.size
   proved require is_layered or is_valid_term(select.order[at].term, sources_of(@scope))
   claim succeeds == (is_layered or is_writable_term(select.order[at].term, @dialect))
@@ -211,11 +217,11 @@ fn Writer.key(edit self, select: Select, at: Int, is_layered: Bool) {
     @keyword(:in_layer)
     @draft.add(:column_alias(layer_column(select, at)))
   } else {
-    @term(select.order[at].term)
+    @term(select.order[at].term, context)
   }
 }
 
-fn Writer.key_operand(edit self, select: Select, at: Int, is_layered: Bool) {
+fn Writer.key_operand(edit self, select: Select, at: Int, context: Context, is_layered: Bool) {
   proved require is_layered or has_plain_keys(select, @scope)
   claim if is_layered or has_writable_keys(select, @dialect) { succeeds }
   claim if succeeds {
@@ -226,9 +232,9 @@ fn Writer.key_operand(edit self, select: Select, at: Int, is_layered: Bool) {
   }
 
   key = select.order[at].term
-  if is_layered { return @key(select, at, is_layered) }
+  if is_layered { return @key(select, at, context, is_layered) }
   proof plain_term_adds_its_columns(@outline(), key, @scope)
-  @operand(key)
+  @operand(key, context)
 }
 
 spec fn is_layout_of(layout: Layout, select: Select, dialect: Dialect) -> Bool {
