@@ -44,7 +44,7 @@ pub data Dialect {
   // Whether an index can be searched by a test such as `(a, b) > (?, ?)`.
   has_row_comparisons: Bool = false,
 
-  // Which workarounds it needs.
+  // Which workarounds it needs. Only workarounds/context.stet reads these.
   // SQLite miscounts the OFFSET of a DISTINCT subquery, unless that's wrapped in another SELECT.
   wraps_distinct_offset: Bool = false,
   // Whether a query with no keys is only taken as one group if it selects an aggregate.

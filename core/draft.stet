@@ -75,7 +75,7 @@ spec fn marks_of_piece(piece: Piece, values: [Value]) -> [Mark] {
 
 pub spec fn marks_of_word(word: Word) -> [Mark] {
   match word {
-    :keyword(_) | :before(_) | :between(_) | :after(_) => []
+    :keyword(_) | :before(_) | :between(_) | :after(_) | :opening(_) | :closing(_) => []
     :quoted(name) => [:name(name)]
     :table_alias(number) => [:table_alias(number)]
     :column_alias(number) => [:column_alias(number)]

@@ -149,7 +149,10 @@ pub spec fn operands_of(test: Test) -> [Part] {
 }
 
 pub spec fn without_fixed_words(parts: [Part]) -> [Part] {
-  parts.filter(part => part is not :word(:keyword(_) | :before(_) | :between(_) | :after(_)))
+  parts.filter(
+    part => part
+      is not :word(:keyword(_) | :before(_) | :between(_) | :after(_) | :opening(_) | :closing(_))
+  )
 }
 
 // What a row has for one key, beside the position's value. Beside a NULL, any but `null` will do.

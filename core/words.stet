@@ -8,6 +8,8 @@ pub type Word =
   | before(Spelling)
   | between(Spelling)
   | after(Spelling)
+  | opening(Wrapper)
+  | closing(Wrapper)
   | quoted(Name)
   | table_alias(Int)
   | column_alias(Int)
@@ -47,19 +49,10 @@ pub table Keyword   | sql: Str {
   exists            | "EXISTS "
   one               | "1"
   select_all_from   | "SELECT * FROM "
-  when_rows_counted | "CASE WHEN COUNT(*) >= 0 THEN "
-  end               | " END"
-  pin               | "COALESCE("
-  end_pin           | ", 0, RANDOM())"
-  shield            | "COALESCE("
-  end_shield        | ", NULL)"
-  not_not           | "NOT NOT ("
   space_before_when | " "
   from_layer        | " FROM ("
   end_layer         | ") AS t0"
   in_layer          | "t0."
-  cast              | "CAST("
-  as_float          | " AS DOUBLE PRECISION)"
 }
 
 // How an operator is written: `before`, its operands with `between` between them, and `after`.
@@ -107,12 +100,25 @@ pub table Spelling    | before: Str            | between: Str       | after: Str
   bool_or_call        | "BOOL_OR("             | ""                 | ")"            | true
 }
 
+// What can be written around a term or a query. All but the first are for workarounds/.
+pub table Wrapper      | opening: Str                    | closing: Str {
+  parentheses          | "("                             | ")"
+  cast_to_float        | "CAST("                         | " AS DOUBLE PRECISION)"
+  not_not              | "NOT NOT ("                     | ")"
+  select_all_from      | "SELECT * FROM ("               | ")"
+  when_rows_counted    | "CASE WHEN COUNT(*) >= 0 THEN " | " END"
+  coalesce_with_random | "COALESCE("                     | ", 0, RANDOM())"
+  coalesce_with_null   | "COALESCE("                     | ", NULL)"
+}
+
 pub fn Word.sql(self, dialect: Dialect) -> Text {
   match self {
     :keyword(keyword) => keyword.sql
     :before(spelling) => spelling.before
     :between(spelling) => spelling.between
     :after(spelling) => spelling.after
+    :opening(wrapper) => wrapper.opening
+    :closing(wrapper) => wrapper.closing
     :quoted(name) => dialect.quoted(name.spelling)
     :table_alias(number) => "t{number}"
     :column_alias(number) => "c{number}"

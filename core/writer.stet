@@ -4,6 +4,7 @@ part writer/aliases
 part writer/clauses
 part writer/pages
 part writer/expressions
+part writer/long_chains
 
 import ./columns { outside_columns }
 import ./dialect { Dialect }
@@ -21,11 +22,10 @@ import ./problem { Problem }
 import ./scope_rules { is_valid, is_valid_source, is_valid_term }
 import ./syntax { Column, Output, Select, Source, TableId, Term }
 import ./value_rules { is_in_query, outline_has_the_values }
-import ./words { Keyword, Word }
-import ./workarounds/chains { Brackets, brackets_for, is_long_choice, no_brackets }
+import ./words { Keyword, Word, Wrapper }
+import ./workarounds/chains { Groups, groups_for, no_groups }
 import ./workarounds/context { Context }
-import ./workarounds/one_group { is_implicitly_one_group }
-import ./workarounds/pinning { is_constant, last_join_at_risk }
+import ./workarounds/one_group { stand_in_output }
 import ./writing_rules { Role, is_writable, is_writable_source, is_writable_term }
 
 // `aliases` has the tables of the query that's being written, after those of the queries around it.
@@ -149,8 +149,15 @@ fn Writer.keyword(edit self, keyword: Keyword) {
   @draft.add(:keyword(keyword))
 }
 
-fn Writer.keywords(edit self, keywords: [Keyword]) {
+// The outermost wrapper comes first, here and in `close`.
+fn Writer.open(edit self, wrappers: [Wrapper]) {
   claim identical(@outline(), (old self).outline())
 
-  for keyword in keywords { @keyword(keyword) }
+  for wrapper in wrappers { @draft.add(:opening(wrapper)) }
+}
+
+fn Writer.close(edit self, wrappers: [Wrapper]) {
+  claim identical(@outline(), (old self).outline())
+
+  for wrapper in reverse wrappers { @draft.add(:closing(wrapper)) }
 }

@@ -4,66 +4,71 @@
 import ../columns { outside_columns }
 import ../operators { Operator }
 import ../syntax { Column, Term }
-import ../words { Keyword }
+import ../words { Wrapper }
 
 const max_nested_choices = 10
 const max_conditions = 100
 
-// Whether too many choices are each the "otherwise" of the one before.
-pub fn is_long_choice(term: Term) -> Bool { has_choices(term, max_nested_choices + 1) }
+// In a chain of choices, each is the "otherwise" of the one before.
+pub fn is_too_long(operator: Operator, operands: [Term]) -> Bool {
+  match operator {
+    :case => operands is [_, otherwise] and has_choices(otherwise, max_nested_choices)
+    :conjunction | :disjunction => operands.size > max_conditions
+    else => false
+  }
+}
 
 fn has_choices(term: Term, count: Size) -> Bool {
   count == 0 or (term is :apply(:case, [_, otherwise]) and has_choices(otherwise, count - 1))
 }
 
-// What's written before and after some of an operator's operands, by their indexes.
-pub type Brackets {
-  opening: Map<Int, List<Keyword>> = Map(),
-  closing: Map<Int, List<Keyword>> = Map(),
-}
+// The wrappers around runs of an operator's operands, by the indexes where those start and end.
+pub type Groups { edges: Map<Int, Edges> = Map() }
+pub data Edges { starting: List<Wrapper> = [], ending: List<Wrapper> = [] }
 
-pub fn Brackets.before(self, at: Int) -> List<Keyword> { @opening.get(at) else [] }
+pub const no_groups = Groups {}
+const no_edges = Edges {}
 
-pub fn Brackets.after(self, at: Int) -> List<Keyword> { @closing.get(at) else [] }
+pub fn Groups.edges_at(self, at: Int) -> read Edges { @edges.get(at) else no_edges }
 
-pub fn no_brackets() -> Brackets { Brackets {} }
-
-pub fn brackets_for(operator: Operator, operands: [Term]) -> Brackets {
-  var brackets = Brackets {}
-  if operands.size <= max_conditions { return brackets }
-  if operator == :disjunction { brackets.group(0, operands.size) }
-  if operator != :conjunction { return brackets }
+// The groups for an AND or an OR that's too long.
+pub fn groups_for(operator: Operator, operands: [Term]) -> Groups {
+  var groups = Groups {}
+  if operator == :disjunction {
+    groups.split(0, operands.size)
+    return groups
+  }
 
   // SQLite's planner splits an AND through any parentheses, and often joins the parts up again in
   // one chain. So it's only shown a few, and each run of the others is hidden behind NOT NOT.
   var start = 0
   for end in shown(operands).sorted() + [operands.size] {
     if end > start + 1 {
-      brackets.group(start, end)
-      brackets.enclose(start, end, :not_not)
+      groups.split(start, end)
+      groups.enclose(start, end, :not_not)
     }
 
     start = end + 1
   }
 
-  brackets
+  groups
 }
 
 // Makes groups of these operands, and groups of those, until none has too many parts.
-fn Brackets.group(edit self, from: Int, to: Int) {
+fn Groups.split(edit self, from: Int, to: Int) {
   var width = max_conditions
   while width < to - from {
     decreases to - from - width
 
-    for start in from..to by width { @enclose(start, min(start + width, to), :open) }
+    for start in from..to by width { @enclose(start, min(start + width, to), :parentheses) }
     width *= max_conditions
   }
 }
 
-// This goes around any brackets that the operands already have.
-fn Brackets.enclose(edit self, from: Int, to: Int, opener: Keyword) {
-  @opening.get_or_insert(from, []).insert(0, opener)
-  @closing.get_or_insert(to - 1, []).push(:close)
+// This goes around any groups that the operands already have.
+fn Groups.enclose(edit self, from: Int, to: Int, wrapper: Wrapper) {
+  @edges.get_or_insert(from, Edges {}).starting.insert(0, wrapper)
+  @edges.get_or_insert(to - 1, Edges {}).ending.insert(0, wrapper)
 }
 
 // The indexes of the conditions that the planner may want. Of those that differ only in their

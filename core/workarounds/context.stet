@@ -1,8 +1,16 @@
 // Which workarounds apply at one point in a statement. The writer hands a Context down to each part
-// that it writes, and never changes one, so a workaround can't outlast the part that needs it.
+// that it writes, and never changes one, so a workaround can't outlast the part that needs it. It
+// asks the Context what to put around a part, and for a dialect with no faults that's nothing. Each
+// of the other files here explains one fault, and finds the queries that would meet it.
 import ../dialect { Dialect }
+import ../operators { Operator }
 import ../syntax { Select, Source, Term }
+import ../words { Wrapper }
 import ./casting { needs_cast, sorts_by_fraction }
+import ./chains { is_too_long }
+import ./distinct_offset { has_distinct_offset }
+import ./one_group { is_implicitly_one_group }
+import ./pinning { is_at_risk, is_constant }
 import ./shielding { may_be_unmatched, may_run_once }
 
 pub type Context {
@@ -11,6 +19,8 @@ pub type Context {
   is_casting: Bool = false,
   // Whether the query's columns may come out of an outer join as NULL.
   is_shielding: Bool = false,
+  // The query's tables, if this is the top of a join's condition whose constant parts are pinned.
+  joined: [Source]? = none,
 }
 
 pub fn Context.new(dialect: Dialect) -> Context { Context { dialect } }
@@ -23,17 +33,65 @@ pub fn Context.in_query(self, select: Select) -> Context {
 pub fn Context.in_table(self, sources: [Source], at: Int) -> Context {
   require 0 <= at < sources.size
 
+  if sources[at].table is :stored(_, _, _) { return self }
   is_shielding = @is_shielding or (@dialect.shields_subqueries and may_be_unmatched(sources, at))
   Context { ..self, is_shielding }
 }
 
-// Returns whether a term is cast, and the context for its parts.
-pub fn Context.enter(self, term: Term) -> (Bool, Context) {
-  is_cast = @is_casting and needs_cast(term)
+pub fn Context.in_join_condition(self, sources: [Source], at: Int) -> Context {
+  require 0 <= at < sources.size
 
-  // What's added up stays exact. A subquery's own columns don't come out of the join.
-  is_casting = @is_casting and not (is_cast and term is :aggregate(_, _))
-  (is_cast, Context { ..self, is_casting, is_shielding: false })
+  is_pinning = @dialect.pins_join_constants and is_at_risk(sources, at)
+  Context { ..self, joined: if is_pinning { sources } else { none } }
 }
 
-pub fn Context.shields(self, output: Term) -> Bool { @is_shielding and may_run_once(output) }
+// A subquery's own columns don't come out of a join around it, and its conditions aren't that
+// join's.
+pub fn Context.in_subquery(self) -> Context {
+  Context { ..self, is_shielding: false, joined: none }
+}
+
+// Returns what goes around a calculation or an aggregate, and the context for its operands.
+pub fn Context.enter(self, term: Term) -> ([Wrapper], Context) {
+  is_cast = @is_casting and needs_cast(term)
+  inside = Context {
+    ..self,
+    // What's added up stays exact.
+    is_casting: @is_casting and not (is_cast and term is :aggregate(_, _)),
+    joined: if term is :apply(:conjunction, _) { @joined } else { none },
+  }
+
+  (if is_cast { [:cast_to_float] } else { [] }, inside)
+}
+
+// What goes around a clause's condition or an operand, in place of any parentheses. An AND isn't
+// pinned whole, since SQLite splits it.
+pub fn Context.around_condition(self, term: Term) -> [Wrapper] {
+  is_pinned =
+    @joined is some(sources) and term is not :apply(:conjunction, _) and is_constant(term, sources)
+  if is_pinned { [:coalesce_with_random] } else { [] }
+}
+
+pub fn Context.around_output(self, select: Select, at: Int) -> List<Wrapper> {
+  require 0 <= at < select.outputs.size
+
+  var wrappers = List<Wrapper>()
+  if @dialect.needs_selected_aggregate and at == 0 and is_implicitly_one_group(select) {
+    wrappers.push(:when_rows_counted)
+  }
+
+  if @is_shielding and may_run_once(select.outputs[at].term) { wrappers.push(:coalesce_with_null) }
+  wrappers
+}
+
+pub fn Context.around_subquery(self, select: Select) -> [Wrapper] {
+  if @dialect.wraps_distinct_offset and has_distinct_offset(select) {
+    [:select_all_from]
+  } else {
+    []
+  }
+}
+
+pub fn Context.is_long_chain(self, operator: Operator, operands: [Term]) -> Bool {
+  @dialect.flattens_long_chains and is_too_long(operator, operands)
+}

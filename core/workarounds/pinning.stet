@@ -6,10 +6,15 @@
 import ../columns { outside_columns }
 import ../syntax { Column, Source, Term }
 
-// The index of the last inner join that a right or full join follows.
-pub fn last_join_at_risk(sources: [Source]) -> Int? {
-  keeping = try sources.find_last_where(source => source.join is :right | :full)
-  sources[..keeping].find_last_where(source => source.join == :inner)
+// Whether this is an inner join that a right or full join follows, or a left join before one such.
+// SQLite makes a left join an inner one, if a later inner join would drop its unmatched rows.
+pub fn is_at_risk(sources: [Source], at: Int) -> Bool {
+  require 0 <= at < sources.size
+
+  if sources[at].join is not :inner | :left { return false }
+  rest = sources[at..]
+  inner = rest.find_where(source => source.join == :inner) else return false
+  rest[inner..].any(source => source.join is :right | :full)
 }
 
 // Whether a term has the same value for every row of these tables.

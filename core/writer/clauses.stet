@@ -14,13 +14,8 @@ fn Writer.outputs(edit self, select: Select, role: Role, context: Context) {
   @keyword(:select)
   if select.is_distinct { @keyword(:distinct) }
 
-  // Some databases won't group without a key unless an aggregate is selected, so one is added.
-  lacks_aggregate = is_implicitly_one_group(select)
-
   // Only EXISTS allows this.
-  if select.outputs.is_empty() {
-    if lacks_aggregate { @draft.add(:before(:count_star)) } else { @keyword(:one) }
-  }
+  if select.outputs.is_empty() { @draft.add(stand_in_output(select)) }
 
   for at, output in select.outputs {
     invariant @keeps(old self)
@@ -30,13 +25,7 @@ fn Writer.outputs(edit self, select: Select, role: Role, context: Context) {
     )
 
     if at > 0 { @keyword(:comma) }
-    is_wrapped = at == 0 and lacks_aggregate and @dialect.needs_selected_aggregate
-    if is_wrapped { @keyword(:when_rows_counted) }
-    is_shielded = context.shields(output.term)
-    if is_shielded { @keyword(:shield) }
-    @term(output.term, context)
-    if is_shielded { @keyword(:end_shield) }
-    if is_wrapped { @keyword(:end) }
+    @wrapped(output.term, context.around_output(select, at), context)
     if role == :derived_table {
       @keyword(:named)
       @draft.add(:column_alias(at + 1))
@@ -64,7 +53,6 @@ fn Writer.sources(
     identical(@outline(), (old self).outline().with_sources(sources, outer, table_count))
   }
 
-  last_pinned = if @dialect.pins_join_constants { last_join_at_risk(sources) } else { none }
   for at, source in sources {
     invariant @keeps(old self)
     invariant identical(
@@ -83,15 +71,7 @@ fn Writer.sources(
     @keyword(:named)
     number = @alias(source.table).number
     @draft.add(:table_alias(number))
-
-    // SQLite makes a left join an inner one, if a later inner join would drop its unmatched rows.
-    needs_pins = source.join is :inner | :left and last_pinned is some(last) and at <= last
-    if needs_pins and source.on is some(on) {
-      @pinned_condition(on, sources, context)
-    } else {
-      @condition(:on, source.on, context)
-    }
-
+    @condition(:on, source.on, context.in_join_condition(sources, at))
     @scope = proof_only(old @scope)
   }
 }
@@ -132,7 +112,7 @@ fn Writer.condition(edit self, keyword: Keyword, condition: Term?, context: Cont
 
   term = condition else return
   @keyword(keyword)
-  @term(term, context)
+  @wrapped(term, context.around_condition(term), context)
 }
 
 fn Writer.group_keys(edit self, select: Select, context: Context) {
