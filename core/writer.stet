@@ -4,7 +4,7 @@ part writer/aliases
 part writer/clauses
 part writer/pages
 part writer/expressions
-part writer/long_chains
+part writer/workarounds
 
 import ./columns { outside_columns }
 import ./dialect { Dialect }
@@ -23,9 +23,11 @@ import ./scope_rules { is_valid, is_valid_source, is_valid_term }
 import ./syntax { Column, Output, Select, Source, TableId, Term }
 import ./value_rules { is_in_query, outline_has_the_values }
 import ./words { Keyword, Word, Wrapper }
-import ./workarounds/chains { Groups, groups_for, no_groups }
+import ./workarounds/brackets { Brackets, no_brackets }
+import ./workarounds/chains { groups_for }
 import ./workarounds/context { Context }
 import ./workarounds/one_group { stand_in_output }
+import ./workarounds/pinning { pin_for }
 import ./writing_rules { Role, is_writable, is_writable_source, is_writable_term }
 
 // `aliases` has the tables of the query that's being written, after those of the queries around it.

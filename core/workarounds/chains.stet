@@ -4,7 +4,7 @@
 import ../columns { outside_columns }
 import ../operators { Operator }
 import ../syntax { Column, Term }
-import ../words { Wrapper }
+import ./brackets { Brackets, no_brackets }
 
 const max_nested_choices = 10
 const max_conditions = 100
@@ -22,20 +22,11 @@ fn has_choices(term: Term, count: Size) -> Bool {
   count == 0 or (term is :apply(:case, [_, otherwise]) and has_choices(otherwise, count - 1))
 }
 
-// The wrappers around runs of an operator's operands, by the indexes where those start and end.
-pub type Groups { edges: Map<Int, Edges> = Map() }
-pub data Edges { starting: List<Wrapper> = [], ending: List<Wrapper> = [] }
-
-pub const no_groups = Groups {}
-const no_edges = Edges {}
-
-pub fn Groups.edges_at(self, at: Int) -> read Edges { @edges.get(at) else no_edges }
-
 // The groups for an AND or an OR that's too long.
-pub fn groups_for(operator: Operator, operands: [Term]) -> Groups {
-  var groups = Groups {}
+pub fn groups_for(operator: Operator, operands: [Term]) -> Brackets {
+  var groups = no_brackets
   if operator == :disjunction {
-    groups.split(0, operands.size)
+    split(edit groups, 0, operands.size)
     return groups
   }
 
@@ -44,7 +35,7 @@ pub fn groups_for(operator: Operator, operands: [Term]) -> Groups {
   var start = 0
   for end in shown(operands).sorted() + [operands.size] {
     if end > start + 1 {
-      groups.split(start, end)
+      split(edit groups, start, end)
       groups.enclose(start, end, :not_not)
     }
 
@@ -55,20 +46,14 @@ pub fn groups_for(operator: Operator, operands: [Term]) -> Groups {
 }
 
 // Makes groups of these operands, and groups of those, until none has too many parts.
-fn Groups.split(edit self, from: Int, to: Int) {
+fn split(edit groups: Brackets, from: Int, to: Int) {
   var width = max_conditions
   while width < to - from {
     decreases to - from - width
 
-    for start in from..to by width { @enclose(start, min(start + width, to), :parentheses) }
+    for start in from..to by width { groups.enclose(start, min(start + width, to), :parentheses) }
     width *= max_conditions
   }
-}
-
-// This goes around any groups that the operands already have.
-fn Groups.enclose(edit self, from: Int, to: Int, wrapper: Wrapper) {
-  @edges.get_or_insert(from, Edges {}).starting.insert(0, wrapper)
-  @edges.get_or_insert(to - 1, Edges {}).ending.insert(0, wrapper)
 }
 
 // The indexes of the conditions that the planner may want. Of those that differ only in their

@@ -10,7 +10,7 @@ import ./casting { needs_cast, sorts_by_fraction }
 import ./chains { is_too_long }
 import ./distinct_offset { has_distinct_offset }
 import ./one_group { is_implicitly_one_group }
-import ./pinning { is_at_risk, is_constant }
+import ./pinning { is_at_risk }
 import ./shielding { may_be_unmatched, may_run_once }
 
 pub type Context {
@@ -19,8 +19,6 @@ pub type Context {
   is_casting: Bool = false,
   // Whether the query's columns may come out of an outer join as NULL.
   is_shielding: Bool = false,
-  // The query's tables, if this is the top of a join's condition whose constant parts are pinned.
-  joined: [Source]? = none,
 }
 
 pub fn Context.new(dialect: Dialect) -> Context { Context { dialect } }
@@ -38,38 +36,15 @@ pub fn Context.in_table(self, sources: [Source], at: Int) -> Context {
   Context { ..self, is_shielding }
 }
 
-pub fn Context.in_join_condition(self, sources: [Source], at: Int) -> Context {
-  require 0 <= at < sources.size
-
-  is_pinning = @dialect.pins_join_constants and is_at_risk(sources, at)
-  Context { ..self, joined: if is_pinning { sources } else { none } }
-}
-
-// A subquery's own columns don't come out of a join around it, and its conditions aren't that
-// join's.
-pub fn Context.in_subquery(self) -> Context {
-  Context { ..self, is_shielding: false, joined: none }
-}
+// A subquery's own columns don't come out of any join around it.
+pub fn Context.in_subquery(self) -> Context { Context { ..self, is_shielding: false } }
 
 // Returns what goes around a calculation or an aggregate, and the context for its operands.
 pub fn Context.enter(self, term: Term) -> ([Wrapper], Context) {
-  is_cast = @is_casting and needs_cast(term)
-  inside = Context {
-    ..self,
-    // What's added up stays exact.
-    is_casting: @is_casting and not (is_cast and term is :aggregate(_, _)),
-    joined: if term is :apply(:conjunction, _) { @joined } else { none },
-  }
+  if not (@is_casting and needs_cast(term)) { return ([], self) }
 
-  (if is_cast { [:cast_to_float] } else { [] }, inside)
-}
-
-// What goes around a clause's condition or an operand, in place of any parentheses. An AND isn't
-// pinned whole, since SQLite splits it.
-pub fn Context.around_condition(self, term: Term) -> [Wrapper] {
-  is_pinned =
-    @joined is some(sources) and term is not :apply(:conjunction, _) and is_constant(term, sources)
-  if is_pinned { [:coalesce_with_random] } else { [] }
+  // What's added up stays exact.
+  ([:cast_to_float], Context { ..self, is_casting: term is not :aggregate(_, _) })
 }
 
 pub fn Context.around_output(self, select: Select, at: Int) -> List<Wrapper> {
@@ -94,4 +69,10 @@ pub fn Context.around_subquery(self, select: Select) -> [Wrapper] {
 
 pub fn Context.is_long_chain(self, operator: Operator, operands: [Term]) -> Bool {
   @dialect.flattens_long_chains and is_too_long(operator, operands)
+}
+
+pub fn Context.needs_pins(self, sources: [Source], at: Int) -> Bool {
+  require 0 <= at < sources.size
+
+  @dialect.pins_join_constants and is_at_risk(sources, at)
 }

@@ -5,6 +5,7 @@
 // use.
 import ../columns { outside_columns }
 import ../syntax { Column, Source, Term }
+import ../words { Wrapper }
 
 // Whether this is an inner join that a right or full join follows, or a left join before one such.
 // SQLite makes a left join an inner one, if a later inner join would drop its unmatched rows.
@@ -17,8 +18,12 @@ pub fn is_at_risk(sources: [Source], at: Int) -> Bool {
   rest[inner..].any(source => source.join is :right | :full)
 }
 
+pub fn pin_for(part: Term, sources: [Source]) -> Wrapper? {
+  if is_constant(part, sources) { :coalesce_with_random } else { none }
+}
+
 // Whether a term has the same value for every row of these tables.
-pub fn is_constant(term: Term, sources: [Source]) -> Bool {
+fn is_constant(term: Term, sources: [Source]) -> Bool {
   outside_columns(term).all(column => is_outer(column, sources))
 }
 

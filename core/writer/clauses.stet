@@ -71,7 +71,12 @@ fn Writer.sources(
     @keyword(:named)
     number = @alias(source.table).number
     @draft.add(:table_alias(number))
-    @condition(:on, source.on, context.in_join_condition(sources, at))
+    if source.on is some(on) and context.needs_pins(sources, at) {
+      @pinned_condition(on, sources, context)
+    } else {
+      @condition(:on, source.on, context)
+    }
+
     @scope = proof_only(old @scope)
   }
 }
@@ -112,7 +117,7 @@ fn Writer.condition(edit self, keyword: Keyword, condition: Term?, context: Cont
 
   term = condition else return
   @keyword(keyword)
-  @wrapped(term, context.around_condition(term), context)
+  @term(term, context)
 }
 
 fn Writer.group_keys(edit self, select: Select, context: Context) {

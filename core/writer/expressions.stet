@@ -36,7 +36,7 @@ inline fn Writer.apply(
   operator: Operator,
   operands: [Term],
   context: Context,
-  groups: Groups = no_groups,
+  brackets: Brackets = no_brackets,
 ) {
   proved require every operand in operands { is_valid_term(operand, sources_of(@scope)) }
   claim succeeds == (every operand in operands { is_writable_term(operand, @dialect) })
@@ -51,9 +51,16 @@ inline fn Writer.apply(
     invariant identical(@outline(), (old self).outline().with_terms(operands[..at], @scope))
 
     if at > 0 { @draft.add(:between(spelling)) }
-    edges = groups.edges_at(at)
+    edges = brackets.edges_at(at)
     @open(edges.starting)
-    if spelling.is_enclosed { @term(operand, context) } else { @operand(operand, context) }
+    if brackets.replacement_at(at) is some(wrapper) {
+      @wrapped(operand, [wrapper], context)
+    } else if spelling.is_enclosed {
+      @term(operand, context)
+    } else {
+      @operand(operand, context)
+    }
+
     @close(edges.ending)
   }
 
@@ -73,9 +80,7 @@ inline fn Writer.operand(edit self, term: Term, context: Context) {
     :column(_) | :value(_) | :aggregate(_, _) | :subquery(_) => false
   }
 
-  parentheses: [Wrapper] = if needs_parentheses { [:parentheses] } else { [] }
-  wrappers = context.around_condition(term)
-  @wrapped(term, if wrappers.is_empty() { parentheses } else { wrappers }, context)
+  @wrapped(term, if needs_parentheses { [:parentheses] } else { [] }, context)
 }
 
 inline fn Writer.wrapped(edit self, term: Term, wrappers: [Wrapper], context: Context) {
