@@ -117,17 +117,8 @@ fn Writer.select(edit self, select: Select, role: Role, around: Context) {
   context = around.in_query(select)
 
   spec outer = @scope
-  spec own = uses_of(select.sources, @table_count)
   outer_count = @aliases.size
-  for at, source in select.sources {
-    invariant @table_count == old @table_count + at
-    invariant every use in outer + own[..at] { is_found(use, @aliases) }
-
-    @table_count += 1
-    @aliases.push(Alias { table: source.table, number: @table_count })
-  }
-
-  @scope = proof_only(outer + own)
+  bring_into_scope(edit self, select.sources)
   prove sources_of(@scope) == sources_of(outer) + select.sources
   @select_list(select, role, layout, context)
   @sources(select.sources, proof_only(outer), proof_only(old @table_count), context)

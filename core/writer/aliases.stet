@@ -16,6 +16,31 @@ spec fn are_different(aliases: [Alias], table_count: Int) -> Bool {
   }
 }
 
+// Gives each of a query's tables the next alias. This isn't a method, since each of those leaves
+// the scope as it was.
+fn bring_into_scope(edit writer: Writer, sources: [Source]) {
+  proved require every at, source in sources {
+    every other in sources_of(writer.scope) + sources[..at] { other.table != source.table }
+  }
+
+  spec start = old writer
+  spec own = uses_of(sources, start.table_count)
+  claim writer.scope == start.scope + own and writer.table_count == start.table_count + sources.size
+  claim writer.aliases.size == start.aliases.size + sources.size
+    and writer.aliases[..start.aliases.size] == start.aliases
+  claim writer.dialect == start.dialect and identical(writer.draft, start.draft)
+
+  for at, source in sources {
+    invariant writer.table_count == start.table_count + at
+    invariant every use in start.scope + own[..at] { is_found(use, writer.aliases) }
+
+    writer.table_count += 1
+    writer.aliases.push(Alias { table: source.table, number: writer.table_count })
+  }
+
+  writer.scope = proof_only(start.scope + own)
+}
+
 // An earlier alias for the same table would be one that isn't visible here, such as a later join's.
 fn Writer.alias(self, table: TableId) -> read Alias {
   @aliases.last_where(alias => alias.table == table) else panic("the scope was checked")
