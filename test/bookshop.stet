@@ -70,8 +70,7 @@ fn paid_orders(edit trial: Trial) {
 // the orders, so it comes last.
 fn many_products(edit trial: Trial) {
   count = 20_000
-  numbers = "with recursive n (id) as (select 2 union all select id + 1 from n where id < {count})"
-  trial.execute("{numbers} insert into products select id, 'book' from n")
+  trial.fill("products", "n, 'book'", 2, count)
   trial.execute("delete from orders")
   trial.execute("insert into orders select 1, id, 500, true from products")
 
@@ -97,6 +96,6 @@ fn lists_customers(edit trial: Trial, wanted: Expr<Bool>, expected: List<Text>) 
     sales.right_join(customers.table, placed),
     sales.full_join(customers.table, placed),
   ] {
-    trial.returns(query.render(trial.database.dialect()), expected, is_ordered: false)
+    trial.finds(query, expected, :in_any_order)
   }
 }

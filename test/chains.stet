@@ -151,9 +151,8 @@ fn joined_tables(edit trial: Trial) {
 
 // One condition among 3,000 can use an index, wherever it is, and so can an OR of them all.
 fn indexed_conditions(edit trial: Trial) {
-  numbers = "with recursive n (id) as (select 1 union all select id + 1 from n where id < 100000)"
   trial.execute("create table parts (id integer, code integer, size integer)")
-  trial.execute("{numbers} insert into parts select id, id, id from n")
+  trial.fill("parts", "n, n, n", 1, 100_000)
   trial.execute("create index by_part on parts (id)")
   trial.execute("create index by_code on parts (code)")
   trial.execute("analyze")
@@ -175,10 +174,12 @@ fn indexed_conditions(edit trial: Trial) {
     ] {
       for at in [0, 1500, 2999] {
         test = all_of(others[..at] + [wanted] + others[at..])
-        trial.searches((copy found).where(test), ["7"])
-        trial.searches((copy found).group_by(part).group_by(code).group_by(size).having(test), [
-          "7",
-        ])
+        trial.finds((copy found).where(test), ["7"], index_use: :scans_no_table)
+        trial.finds(
+          (copy found).group_by(part).group_by(code).group_by(size).having(test),
+          ["7"],
+          index_use: :scans_no_table,
+        )
       }
     }
   }
@@ -186,11 +187,17 @@ fn indexed_conditions(edit trial: Trial) {
   // The first of these two equalities can't use an index.
   itself = Query.from(items).where(id.equals(1)).scalar(part)
   equalities = [part.equals(itself), part.equals(7)].list()
-  trial.searches((copy found).where(all_of(equalities + varied(size, 2998))), ["7"])
+  trial.finds(
+    (copy found).where(all_of(equalities + varied(size, 2998))),
+    ["7"],
+    index_use: :scans_no_table,
+  )
 
-  trial.searches((copy found).where(any_of(List.filled_by(3000, i => part.equals(7 - 8 * i)))), [
-    "7",
-  ])
+  trial.finds(
+    (copy found).where(any_of(List.filled_by(3000, i => part.equals(7 - 8 * i)))),
+    ["7"],
+    index_use: :scans_no_table,
+  )
   either = List.filled_by(3000, i => (if i % 2 == 0 { part } else { code }).equals(7 - 8 * i))
-  trial.searches(found.where(any_of(either)), ["7"])
+  trial.finds(found.where(any_of(either)), ["7"], index_use: :scans_no_table)
 }

@@ -39,8 +39,7 @@ fn readme_example(edit trial: Trial) {
     .group_by(customers.city)
     .select(customers.city)
     .select(orders.cents.sum())
-  statement = sales.render(trial.database.dialect())
-  trial.returns(statement, ["Oslo,349", "Rome,500"], is_ordered: false)
+  trial.finds(sales, ["Oslo,349", "Rome,500"], :in_any_order)
 }
 
 // An empty list matches nothing, and its negation matches every row, even one with NULL.
@@ -293,8 +292,7 @@ fn every_character(edit trial: Trial) {
         (body.starts_with(text), stored.filter(each => each.starts_with(text))),
         (body.ends_with(text), stored.filter(each => each.ends_with(text))),
       ] {
-        statement = Query.from(notes).select(body).where(search).render(trial.database.dialect())
-        trial.returns(statement, expected, is_ordered: false)
+        trial.finds(Query.from(notes).select(body).where(search), expected, :in_any_order)
       }
     }
   }

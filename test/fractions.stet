@@ -100,8 +100,12 @@ fn whole_decimals(edit trial: Trial) {
   )
 
   by_id = Query.from(sales).order_by(sale_id)
-  trial.finds_numbers((copy by_id).select(unit_price), [2.5, 3.5, 0.25, none])
-  trial.finds_numbers(Query.from(sales).select(price.sum().divided_by(quantity.sum())), [1.3])
+  trial.finds((copy by_id).select(unit_price), ["2.5", "3.5", "0.25", "null"], :as_numbers)
+  trial.finds(
+    Query.from(sales).select(price.sum().divided_by(quantity.sum())),
+    ["1.3"],
+    :as_numbers,
+  )
   trial.finds((copy by_id).select(sale_id).where(unit_price.greater_than(2.0)), ["1", "2"])
   trial.finds(by_id.select(sale_id.quotient(2)), ["0", "1", "1", "2"])
 }
@@ -122,7 +126,7 @@ fn every_division(edit trial: Trial) {
     for dividend in [price.sum(), price.max(), price.average()] {
       for divisor in [quantity.sum(), quantity.min(), quantity.average()] {
         groups = Query.from(sales).having(dividend.divided_by(divisor).equals(2.5))
-        trial.finds_numbers(groups.select(dividend.divided_by(divisor)), [2.5])
+        trial.finds(groups.select(dividend.divided_by(divisor)), ["2.5"], :as_numbers)
       }
     }
   }
@@ -130,16 +134,15 @@ fn every_division(edit trial: Trial) {
 
 // Postgres sees through what's added to a division. SQLite's index has to have the same text.
 fn indexed_division(edit trial: Trial) {
-  numbers = "with recursive n (id) as (select 1 union all select id + 1 from n where id < 20000)"
   indexed = if trial.database == :sqlite { "price * 1.0 / quantity" } else { "price / quantity" }
   trial.execute("drop table sales")
   trial.execute("create temp table sales (id integer, price float8, quantity float8)")
-  trial.execute("{numbers} insert into sales select id, id, 2 from n")
+  trial.fill("sales", "n, n, 2", 1, 20_000)
   trial.execute("create index by_unit_price on sales (({indexed}))")
   trial.execute("analyze")
 
   page = Query.from(sales).select(sale_id).order_by(unit_price, nulls: :never_null).limit(2)
-  trial.seeks(page.after([unit_price.at(9000.0)]), ["18001", "18002"])
+  trial.finds(page.after([unit_price.at(9000.0)]), ["18001", "18002"], index_use: :reads_few_rows)
 }
 
 fn ways_to_get(column: Expr<F64>, value: F64) -> List<Expr<F64>> {
@@ -165,7 +168,7 @@ fn is_halved(edit trial: Trial, division: Expr<F64>) {
     rows.order_by(division, nulls: :never_null).after([division.at(2.25)]),
     Query.from(table).select(table.column(division)),
   ] {
-    trial.finds_numbers(query, [2.5])
+    trial.finds(query, ["2.5"], :as_numbers)
   }
 }
 

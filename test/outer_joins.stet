@@ -39,20 +39,26 @@ fn is_one_where_matched<T>(edit trial: Trial, subquery: Expr<T>) {
     Query.from(a).full_join(table, on),
     Query.from(table).right_join(a, on),
   ] {
-    statement = joined.select(a_x).select(table.column(subquery)).render(trial.database.dialect())
-    trial.returns(statement, ["1,1", "2,null", "1,1"], is_ordered: false)
+    trial.finds(
+      joined.select(a_x).select(table.column(subquery)),
+      ["1,1", "2,null", "1,1"],
+      :in_any_order,
+    )
   }
 }
 
 // The derived table isn't worked out in full.
 fn uses_index(edit trial: Trial) {
-  numbers = "with recursive n (x) as (select 3 union all select x + 1 from n where x < 20000)"
-  trial.execute("{numbers} insert into b select x from n")
+  trial.fill("b", "n", 3, 20_000)
   trial.execute("create index by_x on b (x)")
 
   table = Query.from(b).select(b_x).select(greatest).as_table("derived")
   joined = Query.from(a).left_join(table, table.column(b_x).equals(a_x))
-  trial.seeks(joined.select(table.column(greatest)), ["20000", "null", "20000"])
+  trial.finds(
+    joined.select(table.column(greatest)),
+    ["20000", "null", "20000"],
+    index_use: :reads_few_rows,
+  )
 }
 
 // README.md's ways around the faults that SQLite has with some indexes and collations.
@@ -84,12 +90,9 @@ fn ways_around_indexes(edit trial: Trial) {
     .join(notes, notes.column<Int>("user_id").equals(id).and(active))
   trial.finds(noted, ["1", "3"])
 
-  numbers = "with recursive n (x) as (select 0 union all select x + 1 from n where x < 999)"
   trial.execute("delete from users")
-  trial.execute(
-    "{numbers} insert into users select 1001 + x, 'U' || x, 'u' || x, true from n where x < 100"
-  )
-  trial.execute("{numbers} insert into logins select 'U' || (x % 100) from n")
+  trial.fill("users", "1001 + n, 'U' || n, 'u' || n, true", 0, 99)
+  trial.fill("logins", "'U' || (n % 100)", 0, 999)
   trial.execute("analyze")
   trial.finds((copy ids).join(users, same).where(active).total(), ["1000"])
 

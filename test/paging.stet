@@ -3,7 +3,7 @@ import typedsql {
   Dialect, Direction, Expr, KeyValue, Nulls, Query, Statement, Table, Value, count_rows, mysql,
   parameter,
 }
-import ./support/database { Database, Trial }
+import ./support/database { Database, Trial, without_nulls_order }
 import ./support/shop { customers, orders }
 
 const ids = Query.from(customers.table).select(customers.id, "n")
@@ -68,7 +68,7 @@ fn finds(edit trial: Trial, query: Query, expected: List<Text>) {
   plain = if trial.database == :sqlite {
     Dialect { ..mysql, quotients: :slash }
   } else {
-    Dialect { ..typedsql.postgres, has_nulls_order: false }
+    without_nulls_order(typedsql.postgres, has_row_comparisons: true)
   }
 
   statement = query.render(plain)
@@ -123,11 +123,7 @@ fn nested_pages(edit trial: Trial) {
     .join(orders.table, orders.customer_id.equals(id))
     .select(id)
     .select(orders.cents)
-  trial.returns(
-    joined.render(trial.database.dialect()),
-    ["4,120", "4,180", "6,null"],
-    is_ordered: false,
-  )
+  trial.finds(joined, ["4,120", "4,180", "6,null"], :in_any_order)
 
   finds(edit trial, joined.total(), ["3"])
 
@@ -194,7 +190,7 @@ fn tags(edit trial: Trial) {
   for words in accepted {
     tagged = search.tag(words)
     for dialect in trial.database.dialects() {
-      trial.returns(tagged.render(dialect), ["1", "4"], is_ordered: false)
+      trial.returns(tagged.render(dialect), ["1", "4"], :in_any_order)
     }
 
     finds(edit trial, tagged.total(), ["2"])
@@ -258,9 +254,8 @@ fn ties<T>(edit trial: Trial, sql_type: Str, literal: Str, key: Expr<T>, take va
 
 // Ten rows share each score, and 50,000 share each tier.
 fn deep_pages(edit trial: Trial) {
-  numbers = "with recursive n (id) as (select 1 union all select id + 1 from n where id < 200000)"
   trial.execute("create table scores (id integer, score integer, tier integer)")
-  trial.execute("{numbers} insert into scores select id, id / 10, id / 50000 from n")
+  trial.fill("scores", "n, n / 10, n / 50000", 1, 200_000)
   trial.execute("create index by_score on scores (score, id)")
   trial.execute("create index by_tier on scores (tier, id)")
   trial.execute("create index by_sum on scores ((id + id))")
@@ -281,20 +276,20 @@ fn deep_pages(edit trial: Trial) {
     (by_tier.order_by(id, nulls: :never_null), at_tier.list()),
     (twenty.order_by(doubled, nulls: :never_null), [doubled.at(360_000)].list()),
   ] {
-    trial.seeks(query.after(position), run_of(180_001, 20))
-    trial.seeks(query.before(position), run_of(179_980, 20))
+    trial.finds(query.after(position), run_of(180_001, 20), index_use: :reads_few_rows)
+    trial.finds(query.before(position), run_of(179_980, 20), index_use: :reads_few_rows)
   }
 
   different =
     Query.from(scores).select(score).distinct().order_by(score, nulls: :never_null).limit(5)
-  trial.seeks(different.after([score.at(18_000)]), run_of(18_001, 5))
-  trial.seeks(different.before([score.at(18_000)]), run_of(17_995, 5))
+  trial.finds(different.after([score.at(18_000)]), run_of(18_001, 5), index_use: :reads_few_rows)
+  trial.finds(different.before([score.at(18_000)]), run_of(17_995, 5), index_use: :reads_few_rows)
 
   // This comes last, since SQLite would group by this index and then sort, even with no position.
   trial.execute("create index by_score_and_newest on scores (score, id desc)")
   mixed = by_score.order_by(id, :descending, :never_null).limit(3)
-  trial.seeks(mixed.after(at_score), run_of(180_017, 3).reversed())
-  trial.seeks(mixed.before(at_score), run_of(180_001, 3).reversed())
+  trial.finds(mixed.after(at_score), run_of(180_017, 3).reversed(), index_use: :reads_few_rows)
+  trial.finds(mixed.before(at_score), run_of(180_001, 3).reversed(), index_use: :reads_few_rows)
 }
 
 fn run_of(first: Int, count: Int) -> List<Text> { List.filled_by(count, at => "{first + at}") }

@@ -1,8 +1,7 @@
 // Builds random queries. Each correct one has to give the model's rows on a real database, and each
 // one with a misplaced column has to be refused.
-import typedsql { Dialect }
 import ./support/calls { build, table_names }
-import ./support/database { Database, Trial }
+import ./support/database { Comparison, Database, Trial, without_nulls_order }
 import ./support/model { Datum, Row, rows_of, stored_tables, total_of }
 import ./support/plans { join_chain, sample, subquery_chain }
 
@@ -37,9 +36,7 @@ fn main() -> u8 {
       if made.has_mistake != wants_mistake { continue }
 
       var dialect = dialects[seed % dialects.size]
-      if seed % 5 < 2 {
-        dialect = Dialect { ..dialect, has_nulls_order: false, has_row_comparisons: false }
-      }
+      if seed % 5 < 2 { dialect = without_nulls_order(dialect) }
 
       statement = build(made.plan).render(dialect) catch problem {
         if not (made.has_mistake
@@ -61,7 +58,8 @@ fn main() -> u8 {
         panic("seed {seed} has the wrong statement when it's tagged: {tagged.text}")
       }
 
-      trial.returns(statement, rows_of(made.plan).map(show), made.plan.page is not none)
+      compare: Comparison = if made.plan.page is none { :in_any_order } else { :in_order }
+      trial.returns(statement, rows_of(made.plan).map(show), compare)
       if has_paging {
         trial.returns(build(made.plan).total().render(dialect), ["{total_of(made.plan)}"])
       }
@@ -80,7 +78,7 @@ fn main() -> u8 {
       panic("the joins of seed {seed} have a text that depends on their values")
     }
 
-    trial.returns(statement, rows_of(plan).map(show), is_ordered: false)
+    trial.returns(statement, rows_of(plan).map(show), :in_any_order)
   }
 
   if refusals < seed_count / 2 { panic("only {refusals} queries had a mistake") }

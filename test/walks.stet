@@ -1,7 +1,7 @@
 // Goes through a table page by page, forward and back, in every order that three keys can have. It
 // has one row for each mix of 0, 1 and NULL, so the keys tell all the rows apart.
 import typedsql { Dialect, Direction, Expr, KeyValue, Nulls, Query, Table }
-import ./support/database { Database, Trial }
+import ./support/database { Database, Trial, without_nulls_order }
 
 const grid = Table("grid")
 const columns = [grid.column<Int>("a"), grid.column<Int>("b"), grid.column<Int>("c")]
@@ -19,7 +19,7 @@ fn main() -> u8 {
 
   orders = Direction.all.flat_map(direction => Nulls.all.map(nulls => Order { direction, nulls }))
   own = trial.database.dialect()
-  plain = Dialect { ..own, has_nulls_order: false, has_row_comparisons: false }
+  plain = without_nulls_order(own)
   for three in orders.flat_map(a => orders.flat_map(b => orders.map(c => [a, b, c].list()))) {
     for dialect in [own, plain] {
       walk(edit trial, Query.from(grid), columns, three, rows, dialect)

@@ -9,12 +9,8 @@ fn main() -> u8 {
   trial.execute("create table b as select 1 as y union all select 2")
   trial.execute("create table c as select y as z from b")
 
-  trial.finds(two_averages(), [
-    if trial.database == :sqlite { "2.0,3.75" } else { "2,3.7500000000000000" },
-  ])
-
-  joined = outer_join_to_one_group().render(trial.database.dialect())
-  trial.returns(joined, ["1,null", "2,2", "10,null", "2,2"], is_ordered: false)
-  trial.finds_numbers(long_choice_of_a_division(), [0.5, 0.5, 0.5, 7.0])
+  trial.finds(two_averages(), ["2,3.75"], :as_numbers)
+  trial.finds(outer_join_to_one_group(), ["1,null", "2,2", "10,null", "2,2"], :in_any_order)
+  trial.finds(long_choice_of_a_division(), ["0.5", "0.5", "0.5", "7"], :as_numbers)
   trial.run()
 }

@@ -2,8 +2,8 @@
 
 Reads a JSON list of statements, and writes a JSON list that has the rows of each. A row is its
 cells with commas between them, and a Bool is 1 or 0. A statement that the database refuses has one
-row, which says why. So does one that's marked `must_seek`, unless it searches an index and reads
-fewer than a thousand rows, and one that's marked `must_search`, if its plan scans a table.
+row, which says why. So does one whose plan doesn't meet its `index_use`, which database.stet
+describes.
 """
 import base64
 import ctypes
@@ -39,7 +39,7 @@ class Sqlite:
         except sqlite3.Error as error:
             raise Refused(error)
 
-    def seeks(self, text, values):
+    def reads_few_rows(self, text, values):
         """Reading a row takes at least two steps, one for a column and one to move on."""
         plan = [row[3] for row in self.rows("explain query plan " + text, values)]
         steps = []
@@ -48,8 +48,9 @@ class Sqlite:
         self.connection.set_progress_handler(lambda: True, self.MAX_STEPS)
         return any(line.startswith("SEARCH") for line in plan) and len(steps) < 2 * MAX_READS
 
-    def scans(self, text, values):
-        return any(row[3].startswith("SCAN") for row in self.rows("explain query plan " + text, values))
+    def scans_no_table(self, text, values):
+        plan = self.rows("explain query plan " + text, values)
+        return not any(row[3].startswith("SCAN") for row in plan)
 
 
 class Postgres:
@@ -76,7 +77,7 @@ class Postgres:
         finally:
             self.pq.PQclear(result)
 
-    def seeks(self, text, values):
+    def reads_few_rows(self, text, values):
         [[answer]] = self.rows("explain (analyze, format json) " + text, values)
         node = json.loads(answer)[0]["Plan"]
         while "Relation Name" not in node:
@@ -84,8 +85,8 @@ class Postgres:
         reads = (node["Actual Rows"] + node.get("Rows Removed by Filter", 0)) * node["Actual Loops"]
         return "Index Cond" in node and reads < MAX_READS
 
-    def scans(self, text, values):
-        return not any("Index Cond" in line for [line] in self.rows("explain " + text, values))
+    def scans_no_table(self, text, values):
+        return any("Index Cond" in line for [line] in self.rows("explain " + text, values))
 
     @staticmethod
     def spelled(kind, content):
@@ -99,13 +100,12 @@ class Postgres:
 
 
 def run(database, statement):
+    text, index_use = statement["text"], statement["index_use"]
     values = [item for value in statement["values"] for item in value.items()]
     try:
-        rows = database.rows(statement["text"], values)
-        if statement["must_seek"] and not database.seeks(statement["text"], values):
-            raise Refused("it doesn't start from the position in an index")
-        if statement["must_search"] and database.scans(statement["text"], values):
-            raise Refused("it doesn't search an index")
+        rows = database.rows(text, values)
+        if index_use != "optional" and not getattr(database, index_use)(text, values):
+            raise Refused(f"its plan doesn't meet {index_use}")
     except Refused as error:
         return [f"refused: {error}"]
     return [",".join("null" if cell is None else str(cell) for cell in row) for row in rows]

@@ -27,18 +27,23 @@ pub fn Database.dialects(self) -> List<Dialect> {
   }
 }
 
-pub type Trial { pub readonly database: Database, cases: List<Case> = [] }
-
-data Case {
-  statement: Statement,
-  expected: List<Text>,
-  is_ordered: Bool,
-  must_seek: Bool = false,
-  must_search: Bool = false,
-  is_numeric: Bool = false,
+// Such a dialect sorts NULLs by a CASE, and by default compares a position one key at a time.
+pub fn without_nulls_order(dialect: Dialect, has_row_comparisons: Bool = false) -> Dialect {
+  Dialect { ..dialect, has_nulls_order: false, has_row_comparisons }
 }
 
-data Request is Json { text: Text, values: List<Value>, must_seek: Bool, must_search: Bool }
+// How the rows are compared with those expected. As numbers they're in order too, and 2.500 is 2.5.
+pub type Comparison = in_order | in_any_order | as_numbers
+
+// What's asked of the database's plan, which has to search an index in all but the first case. With
+// `reads_few_rows` it reads fewer than a thousand, and with `scans_no_table` any number.
+pub type IndexUse = optional | reads_few_rows | scans_no_table
+
+pub type Trial { pub readonly database: Database, cases: List<Case> = [] }
+
+data Case { request: Request, expected: List<Text>, compare: Comparison }
+
+data Request is Json { text: Text, values: List<Value>, index_use: IndexUse }
 
 pub fn Trial.new(database: Database) -> Trial { Trial { database } }
 
@@ -47,28 +52,23 @@ pub fn Trial.execute(edit self, text: Str, values: [Value] = []) {
   @returns(Statement { text, values }, [])
 }
 
+// Inserts a row for each number from `first` to `last`. `cells` is SQL in which that number is n.
+pub fn Trial.fill(edit self, table: Str, cells: Str, first: Int, last: Int) {
+  numbers = "select {first} union all select n + 1 from numbers where n < {last}"
+  @execute(
+    "with recursive numbers (n) as ({numbers}) insert into {table} select {cells} from numbers"
+  )
+}
+
 // Adds a query in the database's own dialect.
-pub fn Trial.finds(edit self, query: Query, take expected: List<Text>) {
-  @returns(query.render(@database.dialect()), expected)
-}
-
-// Adds a query with one column, whose cells are compared as floats, since 2.5 may come as 2.500.
-pub fn Trial.finds_numbers(edit self, query: Query, numbers: [F64?]) {
-  expected = numbers.map(cell => if cell is some(number) { "{number}" } else { "null" })
-  statement = query.render(@database.dialect())
-  @cases.push(Case { statement, expected, is_ordered: true, is_numeric: true })
-}
-
-// Adds a query that also has to search an index, and read fewer than a thousand rows.
-pub fn Trial.seeks(edit self, query: Query, take expected: List<Text>) {
-  statement = query.render(@database.dialect())
-  @cases.push(Case { statement, expected, is_ordered: true, must_seek: true })
-}
-
-// Adds a query whose plan also has to search an index, and scan no table, however long it takes.
-pub fn Trial.searches(edit self, query: Query, take expected: List<Text>) {
-  statement = query.render(@database.dialect())
-  @cases.push(Case { statement, expected, is_ordered: true, must_search: true })
+pub fn Trial.finds(
+  edit self,
+  query: Query,
+  take expected: List<Text>,
+  compare: Comparison = :in_order,
+  index_use: IndexUse = :optional,
+) {
+  @returns(query.render(@database.dialect()), expected, compare, index_use)
 }
 
 // Adds a rendered query. Each expected row is its cells, with commas between them.
@@ -76,31 +76,27 @@ pub fn Trial.returns(
   edit self,
   take statement: Statement,
   take expected: List<Text>,
-  is_ordered: Bool = true,
+  compare: Comparison = :in_order,
+  index_use: IndexUse = :optional,
 ) {
-  @cases.push(Case { statement, expected, is_ordered })
+  Statement { text, values } = take statement
+  @cases.push(Case { request: Request { text, values, index_use }, expected, compare })
 }
 
 // The rows that the database gives for each query, after the statements so far. Those run again
 // later, so their tables have to be temporary.
 pub fn Trial.rows_of(self, queries: [Query]) -> List<List<Text>> {
-  asked = queries.map(query => Case {
-    statement: query.render(@database.dialect()),
-    expected: [],
-    is_ordered: true,
+  asked = queries.map(query => {
+    Statement { text, values } = query.render(@database.dialect())
+    Request { text, values, index_use: :optional }
   })
 
-  @answers(@cases + asked).last_items(asked.size)
+  @answers(asked).last_items(asked.size)
 }
 
-fn Trial.answers(self, cases: [Case]) -> List<List<Text>> {
-  requests = cases.map(case => Request {
-    text: case.statement.text,
-    values: case.statement.values,
-    must_seek: case.must_seek,
-    must_search: case.must_search,
-  })
-
+// Runs the statements so far, and then these.
+fn Trial.answers(self, more: [Request]) -> List<List<Text>> {
+  requests = @cases.map(case => case.request) + more
   output = exec.output(
     match @database {
       :sqlite => "python3 test/support/database.py sqlite"
@@ -114,23 +110,29 @@ fn Trial.answers(self, cases: [Case]) -> List<List<Text>> {
 
 // Runs the statements in order, logs each wrong answer, and returns the exit code.
 pub fn Trial.run(self) -> u8 {
-  answers = @answers(@cases)
+  answers = @answers([])
   var wrong = 0
   for at, case in @cases {
-    rows = answers[at].map(row => if case.is_numeric and row.to_float() is some(number) {
-      "{number}"
-    } else {
-      row
-    })
-
-    if rows == case.expected or (not case.is_ordered and rows.sorted() == case.expected.sorted()) {
-      continue
-    }
-
+    if case.accepts(answers[at]) { continue }
     wrong += 1
-    Console.print("{case.statement}\n  expected {case.expected}\n  returned {rows}")
+    Console.print("{case.request.text}\n  values {case.request.values}")
+    Console.print("  expected {case.expected}\n  returned {answers[at]}")
   }
 
   Console.print("{wrong} of {@cases.size} statements went wrong")
   if wrong == 0 { 0 } else { 1 }
+}
+
+fn Case.accepts(self, rows: [Text]) -> Bool {
+  match @compare {
+    :in_order => rows == @expected
+    :in_any_order => rows.sorted() == @expected.sorted()
+    :as_numbers => rows.map(with_plain_numbers) == @expected
+  }
+}
+
+fn with_plain_numbers(row: Text) -> Text {
+  row.split(',')
+    .map(cell => if cell.to_float() is some(number) { "{number}" } else { "{cell}" })
+    .join(",")
 }
