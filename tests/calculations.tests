@@ -1,42 +1,37 @@
-import typedsql { Dialect, Expr, MinMax, Query, choose, mysql, postgres, sqlite }
-import ./helpers { condition_sql }
+import typedsql { Dialect, MinMax, choose, mysql, postgres, sqlite }
+import ./helpers { condition_sql, output_sql }
 import /test/support/shop { customers }
-
-fn written<T>(expr: Expr<T>, dialect: Dialect = postgres) -> Text {
-  text = Query.from(customers.table).select(expr).render(dialect).text
-  text.cut_text(" FROM ").0.trim_prefix("SELECT ").replace(dialect.quotes.mark, "")
-}
 
 test "arithmetic is done in the order of the calls" {
   id = customers.id
-  expect written(id.plus(1).times(2)) == "(t1.id + $1) * $2"
-  expect written(id.minus(id.minus(1))) == "t1.id - (t1.id - $1)"
-  expect written(customers.table.column<F64>("score").divided_by(2.0)) == "t1.score / $1"
+  expect output_sql(id.plus(1).times(2)) == "(t1.id + $1) * $2"
+  expect output_sql(id.minus(id.minus(1))) == "t1.id - (t1.id - $1)"
+  expect output_sql(customers.table.column<F64>("score").divided_by(2.0)) == "t1.score / $1"
 }
 
 test "each dialect divides integers in its own way" {
   tens = customers.id.quotient(10).times(10)
-  expect written(tens, sqlite) == "(t1.id / ?) * ?"
-  expect written(tens, mysql) == "(t1.id DIV ?) * ?"
-  expect written(tens, postgres) == "DIV(t1.id, $1) * $2"
+  expect output_sql(tens, sqlite) == "(t1.id / ?) * ?"
+  expect output_sql(tens, mysql) == "(t1.id DIV ?) * ?"
+  expect output_sql(tens, postgres) == "DIV(t1.id, $1) * $2"
 }
 
 test "each dialect keeps the fraction in its own way" {
   (a, b) = (customers.table.column<F64>("a"), customers.table.column<F64>("b"))
-  expect written(a.divided_by(b), sqlite) == "t1.a * 1.0 / t1.b"
-  expect written(a.divided_by(b), mysql) == "t1.a / t1.b"
-  expect written(a.divided_by(b), postgres) == "CASE WHEN TRUE THEN t1.a ELSE 0.0 END / t1.b"
-  expect written(a.average().divided_by(b.sum()), postgres) == "AVG(t1.a) / SUM(t1.b)"
+  expect output_sql(a.divided_by(b), sqlite) == "t1.a * 1.0 / t1.b"
+  expect output_sql(a.divided_by(b), mysql) == "t1.a / t1.b"
+  expect output_sql(a.divided_by(b), postgres) == "CASE WHEN TRUE THEN t1.a ELSE 0.0 END / t1.b"
+  expect output_sql(a.average().divided_by(b.sum()), postgres) == "AVG(t1.a) / SUM(t1.b)"
 }
 
 test "functions of text and of NULL" {
   expect condition_sql(customers.name.lower().equals(customers.city.upper()))
     == "LOWER(t1.name) = UPPER(t1.city)"
-  expect written(customers.city.or_else("unknown")) == "COALESCE(t1.city, $1)"
+  expect output_sql(customers.city.or_else("unknown")) == "COALESCE(t1.city, $1)"
 }
 
 test "a choice between two values" {
-  expect written(choose(customers.city.is_null(), "unknown", customers.name))
+  expect output_sql(choose(customers.city.is_null(), "unknown", customers.name))
     == "CASE WHEN t1.city IS NULL THEN $1 ELSE t1.name END"
 }
 
@@ -48,7 +43,7 @@ Consent is MinMax { is_bool = true }
 
 fn min_and_max<T: MinMax>(dialect: Dialect) -> Text {
   column = customers.table.column<T>("a")
-  "{written(column.min(), dialect)} {written(column.max(), dialect)}"
+  "{output_sql(column.min(), dialect)} {output_sql(column.max(), dialect)}"
 }
 
 test "min and max are spelled alike in every dialect" {

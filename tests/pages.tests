@@ -74,9 +74,7 @@ test "the leading keys have a comparison that an index can serve" {
   sorted = ids.order_by(city, nulls: :never_null).order_by(id, nulls: :never_null)
   expect sql(sorted.after(oslo)).contains("WHERE (t1.city, t1.id) > ($1, $2) ORDER")
   expect sql(sorted.before(oslo)).contains("WHERE (t1.city, t1.id) < ($1, $2) ORDER")
-  expect sorted.after(oslo)
-    .render(mysql).text
-    .replace("`", "")
+  expect sql(sorted.after(oslo), mysql)
     .contains("WHERE (t1.city >= ?) AND ((t1.city > ?) OR (t1.id > ?)) ORDER")
 }
 
