@@ -3,7 +3,7 @@
 import ./support/calls { build, table_names }
 import ./support/database { Comparison, Database, Trial, without_nulls_order }
 import ./support/model { Datum, Row, rows_of, stored_tables, total_of }
-import ./support/plans { join_chain, sample, subquery_chain }
+import ./support/plans { join_chain, sample }
 
 // With tens of thousands of seeds, a few queries meet the faults in SQLite 3.40 that README.md
 // lists.
@@ -67,12 +67,7 @@ fn main() -> u8 {
   }
 
   for seed in 0..2 * seed_count {
-    plan = if seed < seed_count {
-      join_chain(seed, database)
-    } else {
-      subquery_chain(seed, database)
-    }
-
+    plan = join_chain(seed, database, selects_subqueries: seed >= seed_count)
     statement = build(plan).render(database.dialect())
     if build(plan, shifts[seed % shifts.size]).render(database.dialect()).text != statement.text {
       panic("the joins of seed {seed} have a text that depends on their values")

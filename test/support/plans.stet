@@ -23,44 +23,34 @@ pub fn sample(seed: Int, database: Database, wants_mistake: Bool, has_paging: Bo
   Sample { plan, has_mistake: wants_mistake and not maker.wants_mistake }
 }
 
-// The rows of a long chain of joins, or their count for each row of an outer query.
-pub fn join_chain(seed: Int, database: Database) -> Plan {
-  var maker = Maker { rng: random.new(seed), database, is_correct: true, wants_mistake: false }
-  top = Place { usable: [], table_count: 0 }
-  if maker.rng.chance(0.5) { return maker.chain(top) }
-
-  outer = maker.input(top, 0, 0)
-  chain = maker.chain(Place { usable: cells_of(outer), table_count: 1 })
-  counted = Plan { ..chain, is_grouped: true, outputs: [:count_rows] }
-  Plan { inputs: [outer], outputs: [:scalar(counted)] }
-}
-
-// Like a chain, but most of its tables select a subquery, and an outer query adds up how often each
-// column isn't NULL.
-pub fn subquery_chain(seed: Int, database: Database) -> Plan {
+// The rows of a long chain of joins, or their count for each row of an outer query. With
+// `selects_subqueries`, most of its tables select one, and the count adds how often each column
+// isn't NULL.
+pub fn join_chain(seed: Int, database: Database, selects_subqueries: Bool) -> Plan {
   var maker = Maker {
     rng: random.new(seed),
     database,
     is_correct: true,
     wants_mistake: false,
-    selects_subqueries: true,
+    selects_subqueries,
   }
 
   top = Place { usable: [], table_count: 0 }
   if maker.rng.chance(0.5) { return maker.chain(top) }
 
   outer = maker.input(top, 0, 0)
-  chain = maker.chain(Place { usable: cells_of(outer), table_count: 1 })
-
-  // This makes the chain run again for each outer row.
-  again = Formula.present(:or_else(:cell(cells_of(outer)[0]), :constant(:number(0))))
+  var chain = maker.chain(Place { usable: cells_of(outer), table_count: 1 })
   var count = Formula.count_rows
-  for output in chain.outputs {
-    count = :calculated(count, :plus, :aggregate(:count, output))
+  if selects_subqueries {
+    for output in chain.outputs {
+      count = :calculated(count, :plus, :aggregate(:count, output))
+    }
+
+    // This makes the chain run again for each outer row.
+    chain.filter = :present(:or_else(:cell(cells_of(outer)[0]), :constant(:number(0))))
   }
 
-  counted = Plan { ..chain, filter: again, is_grouped: true, outputs: [count] }
-  Plan { inputs: [outer], outputs: [:scalar(counted)] }
+  Plan { inputs: [outer], outputs: [:scalar(Plan { ..chain, is_grouped: true, outputs: [count] })] }
 }
 
 type Maker {
