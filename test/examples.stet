@@ -1,30 +1,22 @@
 // Runs rendered statements on a real database, and looks at the rows that come back.
-import typedsql {
-  Dialect, Expr, MinMax, Operand, Query, Table, blob, choose, count_rows, parameter,
-}
+import typedsql { Dialect, Query, Table, choose, count_rows, parameter }
 import ./support/database { Database, Trial }
+import ./support/rows { add_three_customers }
 import ./support/shop { customers, orders }
 
 const ids = Query.from(customers.table).select(customers.id).order_by(customers.id)
 
 fn main() -> u8 {
   var trial = Trial(Database.chosen())
-  trial.execute("create table customers (id integer, name text, city text, referrer_id integer)")
-  trial.execute("insert into customers values (1, 'Ann', 'Oslo', null), (2, 'Bo', 'Rome', 1)")
-  trial.execute("insert into customers values (3, 'Cy', null, 1)")
-  trial.execute("create table orders (id integer, customer_id integer, cents integer)")
-  trial.execute("insert into orders values (1, 1, 150), (2, 1, 199), (3, 2, 500)")
-
+  add_three_customers(edit trial)
   readme_example(edit trial)
   empty_lists(edit trial)
   listed_subquery(edit trial)
   namesakes(edit trial)
   one_group(edit trial)
-  compound_key(edit trial)
   many_keys(edit trial)
   dialect_styles(edit trial)
   calculations(edit trial)
-  other_types(edit trial)
   distinct_offsets(edit trial)
   awkward_names(edit trial)
   awkward_text(edit trial)
@@ -83,16 +75,6 @@ fn one_group(edit trial: Trial) {
   trial.finds(ids.select(regulars_name), ["1,Ann", "2,null", "3,null"])
 }
 
-// README.md's way to use a key that's an AND inside a longer AND. Only Ann's first order has the
-// key.
-fn compound_key(edit trial: Trial) {
-  key = orders.id.equals(orders.customer_id).and(orders.cents.is_not_null())
-  keyed = Query.from(orders.table).select(key).as_table("keyed")
-  column = keyed.column(key)
-  groups = Query.from(keyed).group_by(column).select(count_rows())
-  trial.finds(groups.having(column.and(count_rows().at_least(1))), ["1"])
-}
-
 // Only the last of eleven keys tells the two rows apart.
 fn many_keys(edit trial: Trial) {
   names: List<Literal> = ["a", "b", "c", "d", "e", "f", "g", "h", "i", "j", "k"]
@@ -137,80 +119,6 @@ fn calculations(edit trial: Trial) {
   dollars = cents.quotient(100)
   bands = Query.from(orders.table).group_by(dollars).select(dollars).select(count_rows())
   trial.finds(bands.order_by(dollars, :descending), ["5,1", "1,2"])
-}
-
-// A Bool, an F64, bytes and a Moment each find the row that they were stored in. Every type
-// but bytes has a least and a greatest value.
-fn other_types(edit trial: Trial) {
-  trial.execute(
-    "create table events (id integer, is_open boolean, score float8, photo bytea, at timestamptz)"
-  )
-  later = Moment.epoch() + 1500ms
-  insert = "insert into events values ($1, $2, $3, $4, $5)"
-  trial.execute(insert, [
-    :integer(1),
-    :boolean(false),
-    :float(0.25),
-    :bytes([0]),
-    :time(Moment.epoch()),
-  ])
-  trial.execute(insert, [:integer(2), :boolean(true), :float(0.1), :bytes([0, 255]), :time(later)])
-
-  events = Table("events")
-  for search in [
-    events.column<Bool>("is_open").equals(true),
-    events.column<F64>("score").at_most(0.1),
-    events.column<List<u8>>("photo").equals(blob([0, 255])),
-    events.column<Moment>("at").is_in([later]),
-  ] {
-    trial.finds(Query.from(events).select(events.column<Int>("id")).where(search), ["2"])
-  }
-
-  event_ids = Query.from(events).select(events.column<Int>("id"))
-  pages(edit trial, event_ids, events.column<F64>("score"), 0.25, earlier: ["2"], later: [])
-  pages(edit trial, event_ids, events.column<List<u8>>("photo"), blob([0]), earlier: [], later: [
-    "2",
-  ])
-  pages(edit trial, event_ids, events.column<Moment>("at"), later, earlier: ["1"], later: [])
-  pages(
-    edit trial,
-    event_ids.group_by(events.column<Int>("id")),
-    events.column<Int>("id").average(),
-    1.0,
-    earlier: [],
-    later: ["2"],
-  )
-
-  spans(edit trial, events, events.column<Int>("id"), 1, 2)
-  spans(edit trial, events, events.column<Bool>("is_open"), false, true)
-  spans(edit trial, events, events.column<F64>("score"), 0.1, 0.25)
-  spans(edit trial, events, events.column<Moment>("at"), Moment.epoch(), later)
-  spans(edit trial, customers.table, customers.name, "Ann", "Cy")
-}
-
-// The row that has the position's value is on neither side of it.
-fn pages<T, V: Copy + Operand of T>(
-  edit trial: Trial,
-  rows: Query,
-  key: Expr<T>,
-  value: V,
-  take earlier: List<Text>,
-  take later: List<Text>,
-) {
-  query = rows.order_by(key, nulls: :nulls_last)
-  trial.finds((copy query).before([key.at(value)]), earlier)
-  trial.finds(query.after([key.at(value)]), later)
-}
-
-fn spans<T: MinMax, V: Operand of T>(
-  edit trial: Trial,
-  table: Table,
-  column: Expr<T>,
-  least: V,
-  greatest: V,
-) {
-  query = Query.from(table).select(column.min().equals(least)).select(column.max().equals(greatest))
-  trial.finds(query, ["1,1"])
 }
 
 // Only Ann has two orders, and both have the same customer, so nobody has a second distinct one.

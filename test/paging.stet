@@ -1,10 +1,11 @@
 // Pages through a few customers and their orders on a real database.
 import typedsql {
-  Dialect, Direction, Expr, KeyValue, Nulls, Query, Statement, Table, Value, count_rows, mysql,
-  parameter,
+  Dialect, Direction, Expr, KeyValue, Nulls, Operand, Query, Statement, Table, Value, blob,
+  count_rows, mysql, parameter,
 }
 import ./support/database { Database, Trial, without_nulls_order }
-import ./support/shop { customers, orders }
+import ./support/rows { add_events, later }
+import ./support/shop { customers, events, orders }
 
 const ids = Query.from(customers.table).select(customers.id, "n")
 
@@ -58,6 +59,7 @@ fn main() -> u8 {
   tags(edit trial)
   many_keys(edit trial)
   column_types(edit trial)
+  other_types(edit trial)
   deep_pages(edit trial)
   trial.run()
 }
@@ -293,3 +295,35 @@ fn deep_pages(edit trial: Trial) {
 }
 
 fn run_of(first: Int, count: Int) -> List<Text> { List.filled_by(count, at => "{first + at}") }
+
+fn other_types(edit trial: Trial) {
+  add_events(edit trial)
+  event_ids = Query.from(events).select(events.column<Int>("id"))
+  has_sides(edit trial, event_ids, events.column<F64>("score"), 0.25, before: ["2"], after: [])
+  has_sides(edit trial, event_ids, events.column<List<u8>>("photo"), blob([0]), before: [], after: [
+    "2",
+  ])
+  has_sides(edit trial, event_ids, events.column<Moment>("at"), later, before: ["1"], after: [])
+  has_sides(
+    edit trial,
+    event_ids.group_by(events.column<Int>("id")),
+    events.column<Int>("id").average(),
+    1.0,
+    before: [],
+    after: ["2"],
+  )
+}
+
+// The row that has the position's value is on neither side of it.
+fn has_sides<T, V: Copy + Operand of T>(
+  edit trial: Trial,
+  rows: Query,
+  key: Expr<T>,
+  value: V,
+  take before: List<Text>,
+  take after: List<Text>,
+) {
+  query = rows.order_by(key, nulls: :nulls_last)
+  trial.finds((copy query).before([key.at(value)]), before)
+  trial.finds(query.after([key.at(value)]), after)
+}

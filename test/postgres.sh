@@ -15,8 +15,9 @@ mkdir "$project/src" "$project/test"
 echo 'fn main() {}' > "$project/src/main.stet"
 { cat package.stet; printf '\nlimits src/main.stet\n  may connect to $DATABASE_URL\n'; } > "$project/package.stet"
 
-for name in bookshop chains examples fractions outer_joins paging random_queries walks workarounds; do
-  stet build "test/$name.stet" --dev -o "$project/$name"
+for script in $(grep -l 'Database.chosen()' test/*.stet); do
+  name=$(basename "$script" .stet)
+  stet build "$script" --dev -o "$project/$name"
   printf '#!/bin/sh\ncd "%s" && exec "%s" postgres\n' "$PWD" "$project/$name" > "$project/test/$name.sh"
   chmod +x "$project/test/$name.sh"
 done

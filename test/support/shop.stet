@@ -43,3 +43,4 @@ pub fn Orders.new(label: Str = "") -> Orders {
 
 pub const customers = Customers()
 pub const orders = Orders()
+pub const events = Table("events")

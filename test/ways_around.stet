@@ -1,68 +1,28 @@
-// Runs joins that SQLite 3.40 would get wrong, on a real database.
-import typedsql { Expr, Query, Table }
+// Runs the ways around a limit or a fault that README.md gives, on a real database.
+import typedsql { Query, Table, count_rows }
 import ./support/database { Database, Trial }
-
-const a = Table("a")
-const a_x = a.column<Int>("x")
-const b = Table("b")
-const b_x = b.column<Int>("x")
-const other = Table("b", "other")
-const greatest = Query.from(other).scalar(other.column<Int>("x").max())
+import ./support/rows { add_three_customers }
+import ./support/shop { orders }
 
 fn main() -> u8 {
   var trial = Trial(Database.chosen())
-  trial.execute("create table a (x integer)")
-  trial.execute("insert into a values (1), (2), (1)")
-  trial.execute("create table b (x integer not null)")
-  trial.execute("insert into b values (1)")
-
-  is_one_where_matched(edit trial, greatest)
-  is_one_where_matched(edit trial, Query.from(other).exists())
-
-  // SQLite knows that b.x is never NULL, so it doesn't count this as a use of the column.
-  is_one_where_matched(edit trial, Query.from(other).where(b_x.is_not_null()).exists())
-  is_one_where_matched(edit trial, Query.from(other).where(b_x.is_in(List<Int>()).not()).exists())
-  if trial.database == :sqlite {
-    uses_index(edit trial)
-    ways_around_indexes(edit trial)
-  }
-
+  add_three_customers(edit trial)
+  compound_key(edit trial)
+  if trial.database == :sqlite { schema_faults(edit trial) }
   trial.run()
 }
 
-// The row between the two that match has NULL.
-fn is_one_where_matched<T>(edit trial: Trial, subquery: Expr<T>) {
-  table = Query.from(b).select(b_x).select(subquery).as_table("derived")
-  on = table.column(b_x).equals(a_x)
-  for joined in [
-    Query.from(a).left_join(table, on),
-    Query.from(a).full_join(table, on),
-    Query.from(table).right_join(a, on),
-  ] {
-    trial.finds(
-      joined.select(a_x).select(table.column(subquery)),
-      ["1,1", "2,null", "1,1"],
-      :in_any_order,
-    )
-  }
+// A derived table lets a key that's an AND be used in a longer AND. Only Ann's first order has it.
+fn compound_key(edit trial: Trial) {
+  key = orders.id.equals(orders.customer_id).and(orders.cents.is_not_null())
+  keyed = Query.from(orders.table).select(key).as_table("keyed")
+  column = keyed.column(key)
+  groups = Query.from(keyed).group_by(column).select(count_rows())
+  trial.finds(groups.having(column.and(count_rows().at_least(1))), ["1"])
 }
 
-// The derived table isn't worked out in full.
-fn uses_index(edit trial: Trial) {
-  trial.fill("b", "n", 3, 20_000)
-  trial.execute("create index by_x on b (x)")
-
-  table = Query.from(b).select(b_x).select(greatest).as_table("derived")
-  joined = Query.from(a).left_join(table, table.column(b_x).equals(a_x))
-  trial.finds(
-    joined.select(table.column(greatest)),
-    ["20000", "null", "20000"],
-    index_use: :reads_few_rows,
-  )
-}
-
-// README.md's ways around the faults that SQLite has with some indexes and collations.
-fn ways_around_indexes(edit trial: Trial) {
+// SQLite gets some joins wrong because of an index or a collation.
+fn schema_faults(edit trial: Trial) {
   (users, logins, notes) = (Table("users"), Table("logins"), Table("notes"))
   (id, active) = (users.column<Int>("id"), users.column<Bool>("active"))
   (email, folded) = (users.column<Text>("email"), users.column<Text>("folded"))

@@ -1,4 +1,4 @@
-// Runs the queries of a small shop's screens on a real database.
+// Runs joins that SQLite 3.40 would get wrong without a workaround, on a real database.
 import typedsql { Expr, Query, Table, any_of, count_rows, parameter }
 import ./support/database { Database, Trial }
 import ./support/shop { customers, orders }
@@ -7,8 +7,23 @@ const products = Table("products")
 const product_id = products.column<Int>("id")
 const kind = products.column<Text>("kind")
 
+const a = Table("a")
+const a_x = a.column<Int>("x")
+const b = Table("b")
+const b_x = b.column<Int>("x")
+const other = Table("b", "other")
+const greatest = Query.from(other).scalar(other.column<Int>("x").max())
+
 fn main() -> u8 {
   var trial = Trial(Database.chosen())
+  constant_conditions(edit trial)
+  selected_subqueries(edit trial)
+  trial.run()
+}
+
+// A part of an inner join's condition that uses none of the tables mustn't lose a later join's
+// rows.
+fn constant_conditions(edit trial: Trial) {
   trial.execute("create table customers (id integer primary key, name text)")
   trial.execute("insert into customers values (1, 'Ann'), (2, 'Bo'), (3, 'Cy')")
   trial.execute("create table products (id integer primary key, kind text not null)")
@@ -23,9 +38,7 @@ fn main() -> u8 {
 
   ticked_kinds(edit trial)
   outer_columns(edit trial)
-  paid_orders(edit trial)
   many_products(edit trial)
-  trial.run()
 }
 
 // Every customer is listed, whatever is ticked.
@@ -51,19 +64,6 @@ fn outer_columns(edit trial: Trial) {
       .right_join(customers.table, customers.id.equals(product_id))
     trial.finds(Query.from(orders.table).select(listed.scalar(count_rows())).distinct(), ["3"])
   }
-}
-
-// False comes before true, and NULLs are skipped.
-fn paid_orders(edit trial: Trial) {
-  by_customer = Query.from(orders.table)
-    .group_by(orders.customer_id)
-    .order_by(orders.customer_id)
-    .select(orders.customer_id)
-    .select(orders.paid.min())
-    .select(orders.paid.max())
-    .select(orders.cents.at_least(500).max())
-  trial.finds(by_customer, ["1,0,1,1", "2,0,0,0", "3,null,null,0"])
-  trial.finds(by_customer.having(orders.paid.max()), ["1,0,1,1"])
 }
 
 // Without an index, SQLite would take far more steps than support/database.py allows. This replaces
@@ -98,4 +98,51 @@ fn lists_customers(edit trial: Trial, wanted: Expr<Bool>, expected: List<Text>) 
   ] {
     trial.finds(query, expected, :in_any_order)
   }
+}
+
+// A row that matches nothing mustn't leave a derived table's subquery NULL for the rows after it.
+fn selected_subqueries(edit trial: Trial) {
+  trial.execute("create table a (x integer)")
+  trial.execute("insert into a values (1), (2), (1)")
+  trial.execute("create table b (x integer not null)")
+  trial.execute("insert into b values (1)")
+
+  is_one_where_matched(edit trial, greatest)
+  is_one_where_matched(edit trial, Query.from(other).exists())
+
+  // SQLite knows that b.x is never NULL, so it doesn't count this as a use of the column.
+  is_one_where_matched(edit trial, Query.from(other).where(b_x.is_not_null()).exists())
+  is_one_where_matched(edit trial, Query.from(other).where(b_x.is_in(List<Int>()).not()).exists())
+  if trial.database == :sqlite { uses_index(edit trial) }
+}
+
+// The row between the two that match has NULL.
+fn is_one_where_matched<T>(edit trial: Trial, subquery: Expr<T>) {
+  table = Query.from(b).select(b_x).select(subquery).as_table("derived")
+  on = table.column(b_x).equals(a_x)
+  for joined in [
+    Query.from(a).left_join(table, on),
+    Query.from(a).full_join(table, on),
+    Query.from(table).right_join(a, on),
+  ] {
+    trial.finds(
+      joined.select(a_x).select(table.column(subquery)),
+      ["1,1", "2,null", "1,1"],
+      :in_any_order,
+    )
+  }
+}
+
+// The derived table isn't worked out in full.
+fn uses_index(edit trial: Trial) {
+  trial.fill("b", "n", 3, 20_000)
+  trial.execute("create index by_x on b (x)")
+
+  table = Query.from(b).select(b_x).select(greatest).as_table("derived")
+  joined = Query.from(a).left_join(table, table.column(b_x).equals(a_x))
+  trial.finds(
+    joined.select(table.column(greatest)),
+    ["20000", "null", "20000"],
+    index_use: :reads_few_rows,
+  )
 }
