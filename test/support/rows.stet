@@ -10,6 +10,17 @@ pub fn add_three_customers(edit trial: Trial) {
   trial.execute("insert into orders values (1, 1, 150), (2, 1, 199), (3, 2, 500)")
 }
 
+// Some share a city, and some have none.
+pub fn add_six_customers(edit trial: Trial) {
+  trial.execute("create table customers (id integer, city text)")
+  trial.execute("insert into customers values (1, 'Oslo'), (2, null), (3, 'Rome'), (4, 'Oslo')")
+  trial.execute("insert into customers values (5, null), (6, 'Bern')")
+  trial.execute("create table orders (customer_id integer, cents integer)")
+  trial.execute(
+    "insert into orders values (1, 500), (1, 150), (3, 650), (4, 120), (4, 180), (6, null)"
+  )
+}
+
 // The time of the second event.
 pub const later = Moment.epoch() + 1500ms
 
