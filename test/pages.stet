@@ -83,8 +83,12 @@ fn previous_pages(edit trial: Trial) {
   finds_both_ways(edit trial, page.before(at("Rome", 3)), [])
 
   finds_both_ways(edit trial, cities.before([customers.city.at_null()]).limit(2), ["Oslo", "Rome"])
-  finds_both_ways(edit trial, spenders.before([spent.at(300), orders.customer_id.at(4)]), ["1,650", "3,650"])
-  finds_both_ways(edit trial, bands.before([count_rows().at(1), dollars.at(6)]).limit(2), ["null,1", "5,1"])
+  finds_both_ways(edit trial, spenders.before([spent.at(300), orders.customer_id.at(4)]), [
+    "1,650", "3,650",
+  ])
+  finds_both_ways(edit trial, bands.before([count_rows().at(1), dollars.at(6)]).limit(2), [
+    "null,1", "5,1",
+  ])
 
   // The database itself finds the column by its name.
   named = page.before(at(none, 5)).render(trial.database.dialect())
@@ -109,9 +113,11 @@ fn nested_pages(edit trial: Trial) {
     .before([orders.cents.at(500)])
     .limit(1)
   by_id = ids.order_by(customers.id)
-  finds_both_ways(edit trial, by_id.where((copy cheaper).exists()).select(cheaper.scalar(orders.cents)), [
-    "1,150", "4,180",
-  ])
+  finds_both_ways(
+    edit trial,
+    by_id.where((copy cheaper).exists()).select(cheaper.scalar(orders.cents)),
+    ["1,150", "4,180"],
+  )
 }
 
 fn totals(edit trial: Trial) {
@@ -133,7 +139,9 @@ fn totals(edit trial: Trial) {
     }
   }
 
-  finds_both_ways(edit trial, spenders.after([spent.at(650), orders.customer_id.at(1)]).total(), ["4"])
+  finds_both_ways(edit trial, spenders.after([spent.at(650), orders.customer_id.at(1)]).total(), [
+    "4",
+  ])
   finds_both_ways(edit trial, bands.after([count_rows().at(1), dollars.at_null()]).total(), ["4"])
   finds_both_ways(edit trial, cities.total(), ["4"])
 

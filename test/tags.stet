@@ -38,6 +38,10 @@ fn tagged_pages(edit trial: Trial) {
     .order_by(customers.city, :descending, :nulls_last)
     .order_by(customers.id, :ascending, :never_null)
     .limit(2)
-  finds_both_ways(edit trial, list.after([customers.city.at("Oslo"), customers.id.at(1)]), ["4", "6"])
-  finds_both_ways(edit trial, list.before([customers.city.at_null(), customers.id.at(5)]), ["6", "2"])
+  finds_both_ways(edit trial, list.after([customers.city.at("Oslo"), customers.id.at(1)]), [
+    "4", "6",
+  ])
+  finds_both_ways(edit trial, list.before([customers.city.at_null(), customers.id.at(5)]), [
+    "6", "2",
+  ])
 }
