@@ -19,7 +19,6 @@
 
 ## Other rules
 What's accepted and refused:
-- A subquery that uses a table of a query around it is refused until one of the two has a label, and so is a table that's joined twice.
 - A join's condition can't use a table that's joined later. Otherwise the order of the calls doesn't matter to scope.
 - A query is grouped if it has a group key, a `having`, or an aggregate in what it selects or sorts by.
 - Grouping by a primary key doesn't let a query use the table's other columns, since keys aren't declared.
@@ -33,7 +32,7 @@ What's written:
 - A selected sort key or group key that holds a supplied value, a subquery or an outer query's column is written as its number in the select list, as in `ORDER BY 2`.
 - Membership in a list whose only item is a subquery is written with `=`.
 - A `like` pattern is sent as it is. On SQLite it ends at a NUL, and `contains`, `starts_with` and `ends_with` match nothing if their text has one.
-- A position's NULLs are written with IS NULL, and aren't bound. A total doesn't bind its query's position, limit or offset.
+- A position's NULLs are written with IS NULL, and aren't bound.
 - Where a query has to be wrapped in another SELECT for its page or its order, the inner one has the alias `t0`.
 - For Postgres, a division is written as `CASE WHEN TRUE THEN a ELSE 0.0 END / b`, unless one side is a supplied float, an average or a division. That only changes the answer for two integer columns that are declared as floats.
 - For Postgres, the cast of averages and divisions starts at a query whose sort key gets its value from one, and covers the queries inside it. Rows that agree as floats then tie, and are one row to DISTINCT and GROUP BY. What a sum or an average adds up isn't cast, unless it's a derived table's column.

@@ -1,4 +1,4 @@
-// What it means for one query to be well grouped. The claims in grouping.stet are written in these
+// What it means for one query to be well grouped. The claims about grouping are written in these
 // terms, which are never compiled and call none of the code that they judge.
 import ./syntax { Column, Select, Source, Term }
 

@@ -1,4 +1,4 @@
-// What a valid query also needs before it can be written. The claims in writer.stet are written in
+// What a valid query also needs before it can be written. The writer's claims are written in
 // these terms, which are never compiled and call none of the code that they judge.
 import ./dialect { Dialect }
 import ./position_rules { fits }

@@ -31,14 +31,17 @@ blocks stet 1 | releases
 blocks text 1 | diff - printed
 
 {
-  blocks stet '1|3' | sed '/^fn main/,/^}/d'
+  blocks stet '[0-9]+' | sed '/^fn main/,/^}/d'
   echo 'fn main() {'
   echo '  for query in [next("Oslo", 1), previous(none, 2), total(), sales_by_city(none)] {'
   echo '    Console.print(query.render(postgres).text)'
   echo '  }'
+  echo '  Console.print(in_oslo.render(postgres).text)'
+  echo '  Console.print(total().render(standard).text)'
   echo '}'
 } | releases
-test "$(grep -c '^SELECT ' printed)" = 4
+test "$(grep -c '^SELECT ' printed)" = 5
+grep -Fx "$(blocks text 2)" printed
 
 releases < "$package/demo/main.stet"
 grep -F '["Ann", 0, 10000]' printed
