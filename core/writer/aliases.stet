@@ -32,6 +32,8 @@ fn bring_into_scope(edit writer: Writer, sources: [Source]) {
 
   for at, source in sources {
     invariant writer.table_count == start.table_count + at
+
+    // No new alias hides an earlier one, since no table is in scope twice.
     invariant every use in start.scope + own[..at] { is_found(use, writer.aliases) }
 
     writer.table_count += 1

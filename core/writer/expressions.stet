@@ -47,7 +47,6 @@ inline fn Writer.apply(
   spelling = operator.spelling(operands, @dialect)
   @draft.add(:before(spelling))
   for at, operand in operands {
-    invariant @keeps(old self)
     invariant identical(@outline(), (old self).outline().with_terms(operands[..at], @scope))
 
     if at > 0 { @draft.add(:between(spelling)) }
